@@ -1,4 +1,6 @@
 // Round-numbered inputs that the tests share, and vary.
+import ./chart { Distance, Port }
+import ./inquiry { Cargo, Request, Window }
 import ./ship { Ship, Speed }
 import ./units { GivenTime, Time }
 
@@ -27,5 +29,45 @@ pub fn aurora() -> Ship {
     fuel_aboard_price: 550,
     port_fuel_per_day: 3,
     speeds: [slow, fast],
+  }
+}
+
+// Soybeans from Santos to Qingdao, for a ship that's open in Dakar. She can stop for fuel at Durban
+// and Singapore. At 10 knots she sails 240 miles a day, so each leg takes a whole number of days.
+pub fn soybeans() -> Request {
+  Request {
+    cargo: Cargo {
+      min_tonnes: 50_000,
+      max_tonnes: 65_000,
+      freight_per_tonne: 40,
+      commission_percent: 2.5,
+      load_port: "Santos",
+      loading_window: Window { opens: february("10T00:00"), closes: february("15T00:00") },
+      load_hours: 96,
+      discharge_port: "Qingdao",
+      discharge_hours: 72,
+    },
+    ports: [
+      Port { name: "Dakar", depth: 12 },
+      Port { name: "Santos", depth: 15, dues: 60_000, fuel_price: 600 },
+      Port { name: "Qingdao", depth: 15, dues: 80_000 },
+      Port { name: "Durban", depth: 15, dues: 9_000, fuel_price: 650, fuel_stop_hours: 24 },
+      Port { name: "Singapore", depth: 20, dues: 4_000, fuel_price: 500, fuel_stop_hours: 24 },
+    ],
+    distances: [
+      Distance { from: "Dakar", to: "Santos", miles: 2_400 },
+      Distance { from: "Santos", to: "Qingdao", miles: 12_000 },
+      Distance { from: "Santos", to: "Durban", miles: 4_800 },
+      Distance { from: "Durban", to: "Singapore", miles: 4_800 },
+      Distance { from: "Santos", to: "Singapore", miles: 9_600 },
+      Distance { from: "Singapore", to: "Qingdao", miles: 2_400 },
+    ],
+    ships: [aurora()],
+  }
+}
+
+pub fn change_port(edit request: Request, name: Str, change: fn(edit Port)) {
+  for edit port in request.ports {
+    if port.name == name { change(edit port) }
   }
 }

@@ -1,0 +1,45 @@
+// A broker's question: which of these ships suits this cargo?
+import ./chart { Chart, Distance, Mistake, Port }
+import ./ship { Ship }
+import ./units { GivenTime, Hours, Name, Percent, Price, Tonnes }
+
+pub const max_ships = 200
+
+pub data Window { opens: GivenTime, closes: GivenTime }
+  where opens.minutes <= closes.minutes, "can't close before it opens"
+
+pub data Cargo {
+  min_tonnes: Tonnes,
+  max_tonnes: Tonnes,
+  freight_per_tonne: Price,
+  commission_percent: Percent = 0,
+  load_port: Name,
+  loading_window: Window,
+  load_hours: Hours,
+  discharge_port: Name,
+  discharge_hours: Hours,
+}
+  where 1 <= min_tonnes <= max_tonnes, "needs min_tonnes from 1 to max_tonnes",
+    load_port != discharge_port, "can't be discharged where it's loaded"
+
+pub type Fleet = List<Ship> where 1 <= it.size <= max_ships, "must have 1 to 200 ships"
+
+// An inquiry as it's sent, before its names have been checked against each other.
+pub data Request { cargo: Cargo, ports: List<Port>, distances: List<Distance>, ships: Fleet }
+
+pub type Inquiry { pub readonly cargo: Cargo, pub readonly chart: Chart, pub readonly ships: Fleet }
+
+pub fn Inquiry.new(take request: Request) -> Inquiry fails Mistake {
+  Request { cargo, ports, distances, ships } = take request
+  chart = Chart.new(ports, distances)
+  chart.check_port(cargo.load_port)
+  chart.check_port(cargo.discharge_port)
+
+  var names = Set<Text>()
+  for ship in ships {
+    chart.check_port(ship.open_port)
+    if not names.add(ship.name) { fail Mistake { reason: "two ships are named {ship.name}" } }
+  }
+
+  Inquiry { cargo, chart, ships }
+}
