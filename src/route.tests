@@ -1,0 +1,49 @@
+import ./chart { Distance }
+import ./inquiry { Request }
+import ./samples { soybeans }
+
+fn routes_of(request: Request) -> List<Text> {
+  all_routes(Inquiry.new(request), request.ships[0])
+    .map(route => route.map(stop => stop.port.name).join(" "))
+}
+
+test "routes follow the distances, with the fewest stops first" {
+  expect routes_of(soybeans()) == [
+    "Dakar Santos Qingdao",
+    "Dakar Santos Singapore Qingdao",
+    "Dakar Santos Durban Singapore Qingdao",
+  ]
+}
+
+test "each stop knows the leg that leads to it" {
+  request = soybeans()
+  route = all_routes(Inquiry.new(request), request.ships[0])[1]
+  expect route.map(stop => (stop.purpose, Int(stop.miles), stop.is_laden, stop.hours)) == [
+    (:open, 0, false, 0),
+    (:load, 2_400, false, 96),
+    (:fuel, 9_600, true, 24),
+    (:discharge, 2_400, true, 72),
+  ]
+}
+
+test "both passages may use a port, within three stops in all" {
+  var request = soybeans()
+  request.distances.push(Distance { from: "Dakar", to: "Durban", miles: 4_000 })
+  routes = routes_of(request)
+  expect routes.has("Dakar Durban Santos Durban Singapore Qingdao")
+  expect routes.has("Dakar Durban Singapore Santos Singapore Qingdao")
+  expect not routes.has("Dakar Durban Singapore Santos Durban Singapore Qingdao")
+  expect routes.size == 8
+}
+
+test "a ship that's open at the load port needs no distance to it" {
+  var request = soybeans()
+  request.ships[0].open_port = "Santos"
+  expect routes_of(request)[0] == "Santos Santos Qingdao"
+}
+
+test "a ship with no distance to the load port has no route" {
+  var request = soybeans()
+  request.distances.remove(0)
+  expect routes_of(request) == []
+}
