@@ -1,0 +1,48 @@
+import ./inquiry { Inquiry }
+import ./route { all_routes }
+import ./samples { aurora, fast, february, slow, soybeans }
+
+// Aurora's timetable for the direct route, with a window between two times in February.
+fn direct(pace: Pace, opens: Str, closes: Str) -> List<Visit>? {
+  route = all_routes(Inquiry.new(soybeans()), aurora())[0]
+  timetable(aurora(), route, pace, Window { opens: february(opens), closes: february(closes) })
+}
+
+const slow_then_fast: Pace = Pace { ballast: slow, laden: fast }
+
+test sailing_minutes {
+  0, 10   => 0
+  240, 10 => 1440
+  1, 12.5 => 5
+  100, 7  => 858
+}
+
+test fuel_burned {
+  20, 0      => 0
+  20, 1      => 1
+  20, 1440   => 20
+  28.5, 1440 => 29
+}
+
+test "each passage has its own speed and consumption" {
+  visits = direct(slow_then_fast, "10T00:00", "15T00:00") else panic("she's in time")
+  expect visits.map(visit => "{visit.arrives} {visit.departs} {visit.sea_fuel} {visit.port_fuel}")
+    == [
+      "2027-02-01T00:00:00Z 2027-02-01T00:00:00Z 0 0",
+      "2027-02-11T00:00:00Z 2027-02-15T00:00:00Z 150 12",
+      "2027-03-27T00:00:00Z 2027-03-30T00:00:00Z 1600 9",
+    ]
+}
+
+test "an early ship waits for the window, and burns fuel while she does" {
+  visits = direct(slow_then_fast, "13T00:00", "15T00:00") else panic("she's in time")
+  expect visits[1].arrives == february("11T00:00")
+  expect visits[1].starts == february("13T00:00")
+  expect visits[1].port_fuel == 18
+}
+
+test "she may arrive as the window closes, but not a minute later" {
+  expect direct(slow_then_fast, "05T00:00", "11T00:00") is not none
+  expect direct(slow_then_fast, "05T00:00", "10T23:59") is none
+  expect direct(Pace { ballast: fast, laden: slow }, "05T00:00", "10T23:59") is not none
+}
