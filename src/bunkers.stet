@@ -1,0 +1,73 @@
+// Where to buy a voyage's fuel. Every amount here is a running total: the tonnes bought from the
+// start of the voyage until the ship sails on a leg.
+import ./units { Price, Usd }
+
+pub data Leg {
+  price: Price?,  // in the port where the leg begins, if that sells fuel
+  least: Int,     // With less, she'd be below her reserve before she could buy more.
+  most: Int,      // With more, she'd overflow, or be too heavy or too deep.
+}
+
+// Whether buying just the least for each leg would work.
+fn can_be_fueled(legs: [Leg]) -> Bool {
+  every i, leg in legs {
+    before = if i == 0 { 0 } else { legs[i - 1].least }
+    before <= leg.least <= leg.most
+      and (leg.price is not none or leg.least == before)
+      and legs[i..].all(later => leg.least <= later.least)
+  }
+}
+
+// The running totals that cost least. In each port she buys enough to reach the next one that's
+// as cheap, or as much of that as she has room for on the way there.
+pub fn cheapest_totals(legs: [Leg]) -> List<Int> {
+  require can_be_fueled(legs)
+  claim result.size == legs.size
+  claim every i, leg in legs { leg.least <= result[i] <= leg.most }
+
+  var totals = List<Int>(), bought = 0
+  for i, leg in legs {
+    invariant totals.size == i and every k in 0..i { legs[k].least <= totals[k] <= legs[k].most }
+    invariant every k in i..legs.size { bought <= legs[k].most }
+    invariant bought >= if i == 0 { 0 } else { legs[i - 1].least }
+
+    if leg.price is some(price) { bought = max(bought, worth_buying(legs, i, price)) }
+    totals.push(bought)
+  }
+
+  totals
+}
+
+fn worth_buying(legs: [Leg], at: Size, price: Price) -> Int {
+  require can_be_fueled(legs), at < legs.size
+  claim result >= legs[at].least
+  claim every k in at..legs.size { result <= legs[k].most }
+
+  var wanted = legs[at].least, room = legs[at].most
+  for next in at + 1..legs.size {
+    invariant wanted == legs[next - 1].least and room >= legs[at].least
+    invariant every k in at..next { room <= legs[k].most }
+
+    if legs[next].price is some(later_price) and later_price <= price { break }
+    wanted = legs[next].least
+    room = min(room, legs[next].most)
+  }
+
+  min(wanted, room)
+}
+
+// The tonnes bought at the start of each leg.
+pub fn purchases(totals: [Int]) -> List<Int> {
+  List.filled_by(totals.size, i => if i == 0 { totals[0] } else { totals[i] - totals[i - 1] })
+}
+
+pub fn least_cost(legs: [Leg]) -> Usd {
+  var cost = Usd(0)
+  for i, tonnes in purchases(cheapest_totals(legs)) {
+    if tonnes > 0 {
+      cost += (legs[i].price else panic("fuel is bought only where it's sold")) * tonnes
+    }
+  }
+
+  cost
+}
