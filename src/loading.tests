@@ -1,0 +1,63 @@
+import ./inquiry { Inquiry, Request }
+import ./route { all_routes }
+import ./samples { change_port, slow, soybeans }
+import ./timetable { timetable, Pace }
+
+// Aurora's loading at 10 knots by way of Singapore. She leaves Santos with 338 tonnes of her own
+// fuel, burns 803 by the end of her stay in Singapore, and 209 after that.
+fn by_singapore(change: fn(edit Request)) -> Loading {
+  var request = soybeans()
+  change(edit request)
+  ship = request.ships[0]
+  route = all_routes(Inquiry.new(request), ship)[1]
+  visits = timetable(ship, route, Pace { ballast: slow, laden: slow }, request.cargo.loading_window)
+    else panic("she's in time")
+  best_loading(request.cargo, ship, route, visits)
+}
+
+fn sell_fuel_at(edit request: Request, name: Str, price: Price?) {
+  change_port(edit request, name, port => port.fuel_price = price)
+}
+
+test "she takes the least fuel that reaches the cheaper port, and fills up with cargo" {
+  expect by_singapore(_ => {}) == Loading { cargo: 60_000 - 903, bought: [0, 565, 209, 0] }
+}
+
+// A tonne of cargo earns $39 after commission, and fuel costs $500 in Singapore.
+test "cheap fuel displaces cargo only if it saves more than the cargo earns" {
+  expect by_singapore(request => sell_fuel_at(edit request, "Santos", 461))
+    == Loading { cargo: 60_000 - 903, bought: [0, 565, 209, 0] }
+  expect by_singapore(request => sell_fuel_at(edit request, "Santos", 460.99))
+    == Loading { cargo: 60_000 - 1_112, bought: [0, 774, 0, 0] }
+}
+
+test "cheap fuel never displaces the cargo's minimum" {
+  loading = by_singapore(request => {
+    sell_fuel_at(edit request, "Santos", 100)
+    request.cargo.min_tonnes = 59_000
+  })
+
+  expect loading == Loading { cargo: 59_000, bought: [0, 662, 112, 0] }
+}
+
+test "a shallow port limits the cargo, by the fuel that's aboard there" {
+  expect by_singapore(request => request.ports[1].depth = 12).cargo == 54_000 - 903
+  expect by_singapore(request => request.ports[4].depth = 12).cargo == 54_000 - 309
+  expect by_singapore(request => request.ports[2].depth = 12).cargo == 54_000 - 109
+  expect by_singapore(request => request.ports[2].keel_clearance = 3).cargo == 54_000 - 109
+}
+
+test "a ship that can't carry the fuel is short of it" {
+  expect by_singapore(request => request.ships[0].fuel_capacity = 903) succeeds
+  expect by_singapore(request => request.ships[0].fuel_capacity = 902) fails :short_of_fuel
+  expect by_singapore(request => request.ships[0].fuel_aboard = 262) succeeds
+  expect by_singapore(request => request.ships[0].fuel_aboard = 261) fails :short_of_fuel
+  expect by_singapore(request => sell_fuel_at(edit request, "Santos", none)) fails :short_of_fuel
+}
+
+test "the cargo's minimum has to fit beside the fuel" {
+  expect by_singapore(request => request.cargo.min_tonnes = 59_097) succeeds
+  expect by_singapore(request => request.cargo.min_tonnes = 59_098) fails :too_heavy
+  expect by_singapore(request => request.ports[2].depth = 11) fails :too_deep("Qingdao")
+  expect by_singapore(request => request.ports[0].depth = 6.99) fails :too_deep("Dakar")
+}
