@@ -1,0 +1,92 @@
+// A voyage's money, item by item. Income is positive, and costs are negative.
+import json { Json }
+import ./inquiry { Cargo }
+import ./loading { Loading }
+import ./route { Stop }
+import ./ship { Ship }
+import ./units { minutes_per_day, Name, Price, Tonnes, Usd }
+
+pub type ItemKind = freight | commission | port_dues | fuel_bought | fuel_from_tanks
+
+pub data Item {
+  kind: ItemKind,
+  port: Name? = none,
+  tonnes: Tonnes? = none,
+  price: Price? = none,
+  amount: Usd,
+}
+
+pub type Accounts {
+  pub readonly items: List<Item>,
+  pub readonly profit: Usd,
+  pub readonly minutes: Int,  // from when the ship is open until she has discharged
+  pub readonly daily_earnings: Usd,
+}
+  claim @profit == @items.sum(item => item.amount)
+
+  // The daily earnings are within half a cent of the profit divided by the days.
+  claim -@minutes
+    <= 2 * (@daily_earnings.units * @minutes - @profit.units * minutes_per_day)
+    <= @minutes
+
+pub Accounts is Json
+
+pub fn Accounts.new(take items: List<Item>, minutes: Int) -> Accounts {
+  require minutes >= 1
+  claim result.items == items and result.minutes == minutes
+
+  profit = items.sum(item => item.amount)
+  daily_earnings = (profit * minutes_per_day).div(minutes, :half_even)
+  Accounts { items, profit, minutes, daily_earnings }
+}
+
+// `from_tanks` is how much the voyage uses of the fuel that was aboard when the ship was open.
+pub fn itemize(
+  cargo: Cargo,
+  ship: Ship,
+  route: [Stop],
+  loading: Loading,
+  from_tanks: Tonnes,
+) -> List<Item> {
+  claim every item in result { is_worked_right(item) }
+
+  freight = cargo.freight_per_tonne * loading.cargo
+  commission = (freight * cargo.commission_percent.units).div(100 * 100, :half_up)
+  var items: List<Item> = [
+    Item { kind: :freight, tonnes: loading.cargo, price: cargo.freight_per_tonne, amount: freight },
+    Item { kind: :commission, amount: -commission },
+  ]
+
+  for i, stop in route {
+    port = stop.port
+
+    // Her last voyage paid for the call at the port where she's open.
+    if stop.purpose is not :open {
+      items.push(Item { kind: :port_dues, port: port.name, amount: -port.dues })
+    }
+
+    if loading.bought[i] > 0 {
+      price = port.fuel_price else panic("fuel is bought only where it's sold")
+      items.push(fuel_item(:fuel_bought, port.name, loading.bought[i], price))
+    }
+  }
+
+  if from_tanks > 0 {
+    items.push(fuel_item(:fuel_from_tanks, none, from_tanks, ship.fuel_aboard_price))
+  }
+
+  items
+}
+
+fn fuel_item(kind: ItemKind, take port: Name?, tonnes: Tonnes, price: Price) -> Item {
+  Item { kind, port, tonnes, price, amount: -(price * tonnes) }
+}
+
+// Only freight is income, and an item that shows tonnes and a price comes to exactly their product.
+spec fn is_worked_right(item: Item) -> Bool {
+  size = if item.kind is :freight { item.amount.units } else { -item.amount.units }
+  size >= 0
+    and if item.tonnes is some(tonnes) and item.price is some(price) {
+      size == tonnes * price.units
+    }
+}
