@@ -1,0 +1,74 @@
+// One way to make the voyage, and the workings that the broker is shown for it.
+import ./accounts { itemize, Accounts }
+import ./inquiry { Cargo }
+import ./loading { best_loading, Loading, Misfit }
+import ./route { Purpose, Stop }
+import ./ship { Ship }
+import ./timetable { Visit }
+import ./units { Knots, Metres, Miles, Name, Time, Tonnes }
+
+pub data Plan { visits: List<Visit>, loading: Loading, accounts: Accounts }
+
+// The most profitable plan that follows this timetable.
+pub fn Plan.new(cargo: Cargo, ship: Ship, route: [Stop], take visits: List<Visit>) -> Plan
+    fails Misfit {
+  loading = best_loading(cargo, ship, route, visits)
+  burned = visits.sum(visit => visit.sea_fuel + visit.port_fuel)
+  items = itemize(cargo, ship, route, loading, Tonnes(burned - loading.bought.sum()))
+  minutes = visits[visits.size - 1].departs.minutes - ship.open_at.minutes
+  Plan { visits, loading, accounts: Accounts.new(items, minutes) }
+}
+
+pub data Estimate { cargo_tonnes: Tonnes, accounts: Accounts, calls: List<Call> }
+
+// A port of the voyage, and the leg that leads to it.
+pub data Call {
+  port: Name,
+  purpose: Purpose,
+  miles: Miles,
+  knots: Knots,
+  arrives: Time,
+  starts: Time,
+  departs: Time,
+  sea_fuel: Tonnes,
+  fuel_on_arrival: Tonnes,
+  port_fuel: Tonnes,
+  fuel_bought: Tonnes,
+  fuel_on_departure: Tonnes,
+  draft_on_arrival: Metres,
+  draft_on_departure: Metres,
+}
+
+pub fn Plan.write_up(self, ship: Ship, route: [Stop]) -> Estimate {
+  var calls = List<Call>(), fuel = ship.fuel_aboard, cargo: Tonnes = 0
+  for i, stop in route {
+    visit = @visits[i]
+    fuel_on_arrival = Tonnes(fuel - visit.sea_fuel)
+    draft_on_arrival = ship.draft(cargo + fuel_on_arrival)
+    fuel = Tonnes(fuel_on_arrival - visit.port_fuel + @loading.bought[i])
+    match stop.purpose {
+      :load => cargo = @loading.cargo
+      :discharge => cargo = 0
+      :open | :fuel => {}
+    }
+
+    calls.push(Call {
+      port: stop.port.name,
+      purpose: stop.purpose,
+      miles: stop.miles,
+      knots: visit.knots,
+      arrives: visit.arrives,
+      starts: visit.starts,
+      departs: visit.departs,
+      sea_fuel: Tonnes(visit.sea_fuel),
+      fuel_on_arrival,
+      port_fuel: Tonnes(visit.port_fuel),
+      fuel_bought: @loading.bought[i],
+      fuel_on_departure: fuel,
+      draft_on_arrival,
+      draft_on_departure: ship.draft(cargo + fuel),
+    })
+  }
+
+  Estimate { cargo_tonnes: @loading.cargo, accounts: @accounts, calls }
+}

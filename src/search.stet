@@ -1,0 +1,51 @@
+// Finds a ship's best plan, by trying every route at every pace.
+import ./accounts { Accounts }
+import ./estimate { Estimate, Plan }
+import ./inquiry { Inquiry }
+import ./route { all_routes, Stop }
+import ./ship { Ship }
+import ./timetable { timetable, Pace }
+import ./units { Name, Usd }
+
+// What stops a plan, in the order that they're met.
+pub type Obstacle = no_route | misses_window | short_of_fuel | too_heavy | too_deep
+
+// `reason` is what stopped the plan that got furthest. `port` is where she'd be too deep.
+pub data Unsuitable { reason: Obstacle, port: Name? = none }
+
+pub fn best_estimate(inquiry: Inquiry, ship: Ship) -> Estimate fails Unsuitable {
+  var best: Estimate? = none, furthest = Unsuitable { reason: :no_route }
+  paces = ship.speeds.flat_map(ballast => ship.speeds.map(laden => Pace { ballast, laden }))
+  for route in all_routes(inquiry, ship) {
+    for pace in paces {
+      plan = plan_voyage(inquiry, ship, route, pace) catch e {
+        if Int(e.reason) > Int(furthest.reason) { furthest = e }
+        continue
+      }
+
+      // Of equal plans the first is kept, which has the fewest stops.
+      if best is some(so_far) and merit(plan.accounts) <= merit(so_far.accounts) { continue }
+      best = plan.write_up(ship, route)
+    }
+  }
+
+  best else fail furthest
+}
+
+// A loss is judged as a whole, since a slower or longer voyage would make it look smaller per day.
+fn merit(accounts: Accounts) -> Usd {
+  if accounts.profit >= 0 { accounts.daily_earnings } else { accounts.profit }
+}
+
+fn plan_voyage(inquiry: Inquiry, ship: Ship, route: [Stop], pace: Pace) -> Plan fails Unsuitable {
+  visits = timetable(ship, route, pace, inquiry.cargo.loading_window)
+    else fail Unsuitable { reason: :misses_window }
+
+  Plan.new(inquiry.cargo, ship, route, visits) catch e {
+    fail match e {
+      :short_of_fuel => Unsuitable { reason: :short_of_fuel }
+      :too_heavy => Unsuitable { reason: :too_heavy }
+      :too_deep(port) => Unsuitable { reason: :too_deep, port }
+    }
+  }
+}
