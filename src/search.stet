@@ -1,5 +1,6 @@
 // Finds a ship's best plan, by trying every route at every pace.
 import ./accounts { Accounts }
+import ./audit
 import ./estimate { Estimate, Plan }
 import ./inquiry { Inquiry }
 import ./route { all_routes, Stop }
@@ -14,6 +15,8 @@ pub type Obstacle = no_route | misses_window | short_of_fuel | too_heavy | too_d
 pub data Unsuitable { reason: Obstacle, port: Name? = none }
 
 pub fn best_estimate(inquiry: Inquiry, ship: Ship) -> Estimate fails Unsuitable {
+  claim if succeeds { audit.is_sound(inquiry, ship, result) }
+
   var best: Estimate? = none, furthest = Unsuitable { reason: :no_route }
   paces = ship.speeds.flat_map(ballast => ship.speeds.map(laden => Pace { ballast, laden }))
   for route in all_routes(inquiry, ship) {
@@ -29,7 +32,9 @@ pub fn best_estimate(inquiry: Inquiry, ship: Ship) -> Estimate fails Unsuitable 
     }
   }
 
-  best else fail furthest
+  chosen = best else fail furthest
+  if not audit.is_sound(inquiry, ship, chosen) { panic("the search chose an unsound plan") }
+  chosen
 }
 
 // A loss is judged as a whole, since a slower or longer voyage would make it look smaller per day.

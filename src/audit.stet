@@ -1,0 +1,99 @@
+// Checks a finished estimate against what the broker supplied. It trusts none of the search's
+// figures, and looks up each port, distance and speed for itself.
+import ./chart { Port }
+import ./estimate { Call, Estimate }
+import ./inquiry { Cargo, Inquiry }
+import ./ship { Ship }
+import ./units { minutes_per_day, Metres, TonnesPerDay }
+
+pub fn is_sound(inquiry: Inquiry, ship: Ship, estimate: Estimate) -> Bool {
+  cargo = inquiry.cargo
+  calls = estimate.calls
+  if not is_the_voyage(cargo, ship, estimate) { return false }
+
+  var carried = 0
+  for i, call in calls {
+    if i > 0 and not follows(inquiry, ship, calls[i - 1], call, is_laden: carried > 0) {
+      return false
+    }
+
+    port = inquiry.chart.port(call.port)
+    if not keeps_time(cargo, port, call) or not keeps_reserve(ship, port, call) { return false }
+    if not floats(ship, port, carried + call.fuel_on_arrival, call.draft_on_arrival) {
+      return false
+    }
+
+    if call.purpose is :load { carried = estimate.cargo_tonnes }
+    if call.purpose is :discharge { carried = 0 }
+    if not floats(ship, port, carried + call.fuel_on_departure, call.draft_on_departure) {
+      return false
+    }
+  }
+
+  true
+}
+
+// She starts as the broker described her, loads the cargo, and ends by discharging it.
+fn is_the_voyage(cargo: Cargo, ship: Ship, estimate: Estimate) -> Bool {
+  [first, .., last] = estimate.calls else return false
+  main_calls = estimate.calls.filter(call => call.purpose is not :fuel)
+  [_, load, _] = main_calls else return false
+
+  (first.purpose is :open and first.port == ship.open_port)
+    and (first.arrives == ship.open_at and first.fuel_on_arrival == ship.fuel_aboard)
+    and (load.purpose is :load and load.port == cargo.load_port)
+    and (last.purpose is :discharge and last.port == cargo.discharge_port)
+    and cargo.min_tonnes <= estimate.cargo_tonnes <= cargo.max_tonnes
+}
+
+// The leg between two calls allows enough time and fuel, at one of the ship's own speeds.
+fn follows(inquiry: Inquiry, ship: Ship, from: Call, to: Call, is_laden: Bool) -> Bool {
+  minutes = to.arrives.minutes - from.departs.minutes
+  inquiry.chart.miles_between(from.port, to.port) == to.miles
+    and minutes * to.knots.units >= to.miles * 60 * 100
+    and to.fuel_on_arrival == from.fuel_on_departure - to.sea_fuel
+    and ship.speeds.any(speed => {
+      per_day = if is_laden { speed.laden_fuel_per_day } else { speed.ballast_fuel_per_day }
+      speed.knots == to.knots and lasts(to.sea_fuel, per_day, minutes)
+    })
+}
+
+fn lasts(tonnes: Int, per_day: TonnesPerDay, minutes: Int) -> Bool {
+  tonnes * 100 * minutes_per_day >= per_day.units * minutes
+}
+
+fn keeps_time(cargo: Cargo, port: Port, call: Call) -> Bool {
+  window = cargo.loading_window
+  hours: Int = match call.purpose {
+    :open => 0
+    :fuel => port.fuel_stop_hours else return false
+    :load => cargo.load_hours
+    :discharge => cargo.discharge_hours
+  }
+
+  call.arrives.minutes <= call.starts.minutes
+    and call.departs == call.starts.plus(hours * 60)
+    and (call.purpose is not :load
+      or window.opens.minutes <= call.starts.minutes <= window.closes.minutes)
+}
+
+// Her fuel is lowest at the end of a stay, just before she takes more.
+fn keeps_reserve(ship: Ship, port: Port, call: Call) -> Bool {
+  lowest = call.fuel_on_arrival - call.port_fuel
+  lowest >= ship.fuel_reserve
+    and lasts(call.port_fuel, ship.port_fuel_per_day, call.departs.minutes - call.arrives.minutes)
+    and call.fuel_on_departure == lowest + call.fuel_bought
+    and call.fuel_on_departure <= ship.fuel_capacity
+    and (call.fuel_bought == 0 or port.fuel_price is not none)
+}
+
+fn floats(ship: Ship, port: Port, load: Int, draft: Metres) -> Bool {
+  claim if result {
+    load + ship.stores <= ship.deadweight
+      and ship.draws_at_most(load, port.depth.units - port.keel_clearance.units)
+  }
+
+  0 <= load <= ship.max_load()
+    and draft == ship.draft(load)
+    and draft + port.keel_clearance <= port.depth
+}

@@ -1,0 +1,66 @@
+import ./inquiry { Request }
+import ./samples { aurora, change_port, fast, february, soybeans }
+import ./search { best_estimate }
+
+// Aurora arrives in Santos on the 11th, leaves it with 903 tonnes of fuel and a draft of 13 metres,
+// and is down to her reserve in Singapore, where she arrives drawing 12.87 and leaves at 12.91.
+fn sample_estimate() -> Estimate { best_estimate(Inquiry.new(soybeans()), aurora()) }
+
+// Whether that estimate would still be sound if the broker had supplied something else.
+fn holds_if(change: fn(edit Request)) -> Bool {
+  var request = soybeans()
+  change(edit request)
+  is_sound(Inquiry.new(request), request.ships[0], sample_estimate())
+}
+
+fn holds_if_doctored(change: fn(edit Estimate)) -> Bool {
+  var estimate = sample_estimate()
+  change(edit estimate)
+  is_sound(Inquiry.new(soybeans()), aurora(), estimate)
+}
+
+test "the audit catches a missed window" {
+  expect holds_if(request => request.cargo.loading_window.closes = february("11T00:00"))
+  expect not holds_if(request => request.cargo.loading_window.closes = february("10T23:59"))
+  expect not holds_if(request => request.cargo.loading_window.opens = february("11T00:01"))
+  expect not holds_if(request => request.ships[0].open_at = february("01T00:01"))
+  expect not holds_if(request => request.distances[0].miles = 2_401)
+  expect not holds_if(request => request.cargo.load_hours = 97)
+  expect not holds_if(request => request.ships[0].speeds = [fast])
+  expect not holds_if_doctored(estimate => estimate.calls[1].arrives = february("10T23:59"))
+}
+
+test "the audit catches a shortage of fuel" {
+  expect not holds_if(request => request.ships[0].fuel_reserve = 101)
+  expect not holds_if(request => request.ships[0].fuel_aboard = 499)
+  expect not holds_if(request => request.ships[0].speeds[0].laden_fuel_per_day = 20.01)
+  expect not holds_if(request => request.ships[0].speeds[0].ballast_fuel_per_day = 15.01)
+  expect not holds_if(request => request.ships[0].port_fuel_per_day = 3.01)
+  expect not holds_if(request => request.ports[1].fuel_price = none)
+  expect holds_if(request => request.ships[0].fuel_capacity = 903)
+  expect not holds_if(request => request.ships[0].fuel_capacity = 902)
+  expect not holds_if_doctored(estimate => estimate.calls[2].fuel_bought = 208)
+  expect not holds_if_doctored(estimate => estimate.calls[3].fuel_on_arrival = 110)
+}
+
+test "the audit catches a ship that's too deep or too heavy" {
+  (name, deepest) =
+    each(("Dakar", Metres(7)), ("Santos", 13), ("Singapore", 12.91), ("Qingdao", 12.87))
+  expect holds_if(request => change_port(edit request, name, port => port.depth = deepest))
+  expect not holds_if(
+    request => change_port(edit request, name, port => port.depth = deepest - 0.01)
+  )
+  expect not holds_if(request => request.ports[1].keel_clearance = 2.01)
+  expect not holds_if(request => request.ships[0].stores = 501)
+  expect not holds_if_doctored(estimate => estimate.calls[1].draft_on_departure = 12)
+}
+
+test "the audit catches an estimate for some other voyage" {
+  expect not holds_if(request => request.cargo.min_tonnes = 59_098)
+  expect not holds_if(request => request.cargo.max_tonnes = 59_096)
+  expect not holds_if(request => request.cargo.discharge_port = "Durban")
+  expect not holds_if(request => request.cargo.load_port = "Durban")
+  expect not holds_if(request => request.ships[0].open_port = "Durban")
+  expect not holds_if_doctored(estimate => estimate.calls = [])
+  expect not holds_if_doctored(estimate => estimate.calls[1].purpose = :fuel)
+}
