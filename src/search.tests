@@ -1,6 +1,9 @@
-// The expected figures were worked out by hand.
-import ./inquiry { Request }
+import ./inquiry { Cargo, Request }
+import ./model { Rules }
 import ./samples { change_port, february, soybeans }
+import ./ship { Speed }
+import ./units { Miles, Percent, Price, Time }
+import ./worlds { tiny_world }
 
 fn estimate_after(change: fn(edit Request)) -> Estimate {
   var request = soybeans()
@@ -81,5 +84,75 @@ test "an unsuitable ship is told what stopped her best attempt" {
   expect estimate_after(request => request.ports[2].depth = 11) fails Unsuitable {
     reason: :too_deep,
     port: "Qingdao",
+  }
+}
+
+// Compares the search with the model, and says what kind of answer they agreed on.
+fn agreed_answer(request: Request) -> Text {
+  expected = model.best_merit(request, :depth)
+  inquiry = Inquiry.new(request)
+  estimate = best_estimate(inquiry, request.ships[0]) catch e {
+    expect expected is none
+    expect Rules.all.find_where(rules => model.best_merit(request, rules) is none) == Int(e.reason)
+    return e.reason.name
+  }
+
+  profit = estimate.accounts.profit
+  expect expected == if profit < 0 { profit.units } else { estimate.accounts.daily_earnings.units }
+  if profit < 0 { "loss" } else { "{estimate.calls.size - 3} stops" }
+}
+
+test "the search agrees with the model" (seed: u64) { _ = agreed_answer(tiny_world(seed)) }
+
+test "the search agrees with the model on every kind of answer" {
+  set_time_limit(120s)
+  answers = Set.of(List.filled_by(1_500, seed => agreed_answer(tiny_world(u64(seed)))))
+  expect answers.keys().sorted() == [
+    "0 stops", "1 stops", "2 stops", "3 stops", "loss", "misses_window", "no_route",
+    "short_of_fuel", "too_deep", "too_heavy",
+  ]
+}
+
+// Generated ships and cargoes are rarely suitable, so this one is built from the ends of the
+// ranges.
+test "the largest figures give a sound estimate" {
+  estimate = estimate_after(request => {
+    request.cargo.max_tonnes = 1_000_000
+    request.cargo.freight_per_tonne = each(Price(0), 100_000)
+    request.cargo.commission_percent = each(Percent(0), 100)
+    request.cargo.loading_window.closes =
+      Time.read("2999-12-31T23:59:00Z") else panic("that's a time")
+    request.cargo.loading_window.opens = request.cargo.loading_window.closes
+    request.cargo.load_hours = 10_000
+    request.ships = [
+      Ship {
+        ..request.ships[0],
+        open_at: Time { minutes: 0 },
+        deadweight: 1_000_000,
+        fuel_capacity: 1_000_000,
+        fuel_aboard: 1_000,
+        fuel_aboard_price: 100_000,
+        port_fuel_per_day: 0,
+        speeds: [Speed { knots: 1, ballast_fuel_per_day: 0, laden_fuel_per_day: 400 }],
+      },
+    ]
+    for edit distance in request.distances { distance.miles = 50_000 }
+    for edit port in request.ports {
+      port.dues = 100_000_000
+      port.fuel_price = 100_000
+    }
+  })
+
+  expect "{estimate.calls[2].departs}" == "3006-11-08T23:59:00Z"
+}
+
+test "any ship and cargo that can be sent get a verdict" (ship: Ship, cargo: Cargo, miles: Miles) {
+  _ = estimate_after(request => {
+    request.ships = [Ship { ..ship, open_port: "Dakar" }]
+    request.cargo = Cargo { ..cargo, load_port: "Santos", discharge_port: "Qingdao" }
+    request.distances[0].miles = miles
+  }) catch Unsuitable(e) {
+    expect e.reason is not :no_route
+    return
   }
 }

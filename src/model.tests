@@ -1,0 +1,133 @@
+// A slow model of the search, which shares no code with it. It tries every route, every pair of
+// speeds, every tonne of cargo and every tonne of fuel in every port, so keep its ships tiny.
+import ./chart { Port }
+import ./inquiry { Request }
+import ./ship { Ship, Speed }
+
+// The rules, each of which includes those before it.
+pub type Rules = route | window | fuel | weight | depth
+
+// The daily earnings of the best plan that keeps these rules, or the least loss if they all lose
+// money. It's in cents, and is none if there's no such plan.
+pub fn best_merit(request: Request, rules: Rules) -> Int? {
+  ship = request.ships[0]
+  var merits = List<Int>()
+  for ballast_stops in stop_lists(request, ship.open_port, request.cargo.load_port) {
+    for laden_stops in stop_lists(request, request.cargo.load_port, request.cargo.discharge_port) {
+      if ballast_stops.size + laden_stops.size > 3 { continue }
+      names = [Text(ship.open_port)]
+        + ballast_stops
+        + [Text(request.cargo.load_port)]
+        + laden_stops
+        + [Text(request.cargo.discharge_port)]
+      for ballast in ship.speeds {
+        for laden in ship.speeds {
+          for tonnes in request.cargo.min_tonnes..=request.cargo.max_tonnes {
+            voyage = Voyage { names, load_at: ballast_stops.size + 1, ballast, laden, tonnes }
+            if merit(request, voyage, rules) is some(cents) { merits.push(cents) }
+          }
+        }
+      }
+    }
+  }
+
+  merits.max()
+}
+
+data Voyage { names: List<Text>, load_at: Int, ballast: Speed, laden: Speed, tonnes: Int }
+
+fn stop_lists(request: Request, from: Str, to: Str) -> List<List<Text>> {
+  names = request.ports
+    .filter(port => port.fuel_stop_hours is not none and port.name != from and port.name != to)
+    .map(port => Text(port.name))
+  var lists: List<List<Text>> = [[]]
+  for length in 0..3 {
+    for shorter in lists.filter(list => list.size == length) {
+      for name in names {
+        if not shorter.has(name) { lists.push(shorter + [name]) }
+      }
+    }
+  }
+
+  lists
+}
+
+fn merit(request: Request, voyage: Voyage, rules: Rules) -> Int? {
+  ship = request.ships[0]
+  cargo = request.cargo
+  last = voyage.names.size - 1
+
+  // The least that she can have spent on fuel, for each amount that she may have aboard.
+  var spent = Map.of_pairs([(Int(ship.fuel_aboard), 0)])
+  var now = ship.open_at.minutes, burned = 0, dues = 0
+  for i, name in voyage.names {
+    port = request.ports.first_where(each => each.name == name) else panic("the port is listed")
+    var at_sea = 0, in_port = 0
+    if i > 0 {
+      miles = try miles_between(request, voyage.names[i - 1], name)
+      speed = if i > voyage.load_at { voyage.laden } else { voyage.ballast }
+      daily = if i > voyage.load_at { speed.laden_fuel_per_day } else { speed.ballast_fuel_per_day }
+      sailing = (miles * 6_000).ceil_div(speed.knots.units)
+      at_sea = (sailing * daily.units).ceil_div(144_000)
+      arrived = now + sailing
+      if i == voyage.load_at {
+        if rules is not :route and arrived > cargo.loading_window.closes.minutes { return none }
+        now = max(arrived, cargo.loading_window.opens.minutes) + cargo.load_hours * 60
+      } else if i == last {
+        now = arrived + cargo.discharge_hours * 60
+      } else {
+        now = arrived + (try port.fuel_stop_hours) * 60
+      }
+
+      in_port = ((now - arrived) * ship.port_fuel_per_day.units).ceil_div(144_000)
+      burned += at_sea + in_port
+      dues += port.dues.units
+    }
+
+    if rules is :route | :window { continue }
+    cargo_in = if i > voyage.load_at { voyage.tonnes } else { 0 }
+    cargo_out = if voyage.load_at <= i < last { voyage.tonnes } else { 0 }
+    var next = Map<Int, Int>()
+    for fuel, cost in spent {
+      lowest = fuel - at_sea - in_port
+      if lowest < ship.fuel_reserve or not fits(ship, port, cargo_in + fuel - at_sea, rules) {
+        continue
+      }
+
+      for filled in lowest..=(if port.fuel_price is none { lowest } else { ship.fuel_capacity }) {
+        total = cost + (filled - lowest) * (port.fuel_price?.units else 0)
+        if fits(ship, port, cargo_out + filled, rules) {
+          next[filled] = min(next.get(filled) else total, total)
+        }
+      }
+    }
+
+    spent = next
+  }
+
+  freight = voyage.tonnes * cargo.freight_per_tonne.units
+  commission = (freight * cargo.commission_percent.units + 5_000) / 10_000
+  own_fuel = min(burned, ship.fuel_aboard - ship.fuel_reserve) * ship.fuel_aboard_price.units
+  profit = freight - commission - dues - own_fuel - (try spent.values().min())
+  if profit < 0 {
+    profit
+  } else {
+    profit.mul_div(1_440, now - ship.open_at.minutes, :half_even)
+  }
+}
+
+fn miles_between(request: Request, a: Str, b: Str) -> Int? {
+  if a == b { return 0 }
+  request.distances.first_where(
+    each => (each.from == a and each.to == b) or (each.from == b and each.to == a)
+  )?.miles
+}
+
+fn fits(ship: Ship, port: Port, load: Int, rules: Rules) -> Bool {
+  spare = ship.deadweight - ship.stores - load
+  water = port.depth.units - port.keel_clearance.units
+  is_afloat = ship.ballast_draft.units <= water
+    and ship.summer_draft.units * ship.tonnes_per_cm.units - spare * 100
+      <= water * ship.tonnes_per_cm.units
+  rules is :fuel or (spare >= 0 and (rules is :weight or is_afloat))
+}

@@ -1,0 +1,91 @@
+// Random inquiries with one tiny ship, scaled so that every rule often decides the answer.
+import random
+import ./chart { Distance, Port }
+import ./inquiry { Cargo, Request, Window }
+import ./ship { Ship, Speed }
+import ./units { Hundredths, Time, Usd }
+
+pub fn tiny_world(seed: u64) -> Request {
+  var dice = Dice { rng: random.new(seed) }
+  names = ["Load", "Discharge", "Open", "East", "West"]
+  ports = names.map(name => dice.port(name))
+
+  var distances = List<Distance>()
+  for i, from in names {
+    for to in names[..i] {
+      if not dice.one_in(6) {
+        distances.push(Distance { from, to, miles: dice.roll(0, 400) })
+      }
+    }
+  }
+
+  open_port = if dice.one_in(4) { names[dice.roll(0, 4)] } else { "Open" }
+  Request { cargo: dice.cargo(), ports, distances, ships: [dice.ship(open_port)] }
+}
+
+data Dice { rng: random.Rng }
+
+fn Dice.roll(edit self, low: Int, high: Int) -> Int { low + @rng.below(high - low + 1) }
+fn Dice.one_in(edit self, n: Int) -> Bool { @roll(1, n) == 1 }
+
+fn Dice.hundredths(edit self, low: Int, high: Int) -> Hundredths {
+  Hundredths.units(@roll(low, high))
+}
+
+fn Dice.cents(edit self, low: Int, high: Int) -> Usd { Usd.units(@roll(low, high)) }
+
+fn Dice.port(edit self, name: Str) -> Port {
+  sells_fuel = not @one_in(4)
+  Port {
+    name,
+    depth: @hundredths(92, 115),
+    keel_clearance: @hundredths(0, 2),
+    dues: @cents(0, 100),
+    fuel_price: if sells_fuel { @cents(0, 2_000) } else { none },
+    fuel_stop_hours: if sells_fuel and (name is "East" | "West" or @one_in(4)) {
+      @roll(1, 3)
+    } else {
+      none
+    },
+  }
+}
+
+fn Dice.cargo(edit self) -> Cargo {
+  min_tonnes = @roll(8, 18)
+  opens = Time { minutes: @roll(0, 2_000) }
+  Cargo {
+    min_tonnes,
+    max_tonnes: min_tonnes + @roll(0, 9),
+    freight_per_tonne: @cents(0, 1_500),
+    commission_percent: @hundredths(0, 1_000),
+    load_port: "Load",
+    loading_window: Window { opens, closes: opens.plus(@roll(0, 3_000)) },
+    load_hours: @roll(1, 24),
+    discharge_port: "Discharge",
+    discharge_hours: @roll(1, 24),
+  }
+}
+
+fn Dice.ship(edit self, open_port: Str) -> Ship {
+  fuel_capacity = @roll(6, 12)
+  Ship {
+    name: "Tiny",
+    open_port,
+    open_at: Time { minutes: @roll(0, 500) },
+    deadweight: @roll(20, 30),
+    stores: @roll(0, 2),
+    summer_draft: 1,
+    ballast_draft: @hundredths(80, 92),
+    tonnes_per_cm: @hundredths(100, 200),
+    fuel_capacity,
+    fuel_reserve: @roll(0, 2),
+    fuel_aboard: @roll(1, fuel_capacity),
+    fuel_aboard_price: @cents(0, 1_000),
+    port_fuel_per_day: @hundredths(0, 100),
+    speeds: List.filled_by(@roll(1, 2), _ => Speed {
+      knots: @hundredths(800, 1_600),
+      ballast_fuel_per_day: @hundredths(100, 600),
+      laden_fuel_per_day: @hundredths(200, 900),
+    }),
+  }
+}
