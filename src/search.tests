@@ -3,7 +3,7 @@ import ./model { Rules }
 import ./samples { change_port, february, soybeans }
 import ./ship { Speed }
 import ./units { Miles, Percent, Price, Time }
-import ./worlds { tiny_world }
+import ./worlds { close_call, tiny_world }
 
 fn estimate_after(change: fn(edit Request)) -> Estimate {
   var request = soybeans()
@@ -103,6 +103,10 @@ fn agreed_answer(request: Request) -> Text {
 }
 
 test "the search agrees with the model" (seed: u64) { _ = agreed_answer(tiny_world(seed)) }
+
+test "the search agrees with the model where cargo and fuel compete" {
+  for seed in 0..200 { _ = agreed_answer(close_call(u64(seed))) }
+}
 
 test "the search agrees with the model on every kind of answer" {
   set_time_limit(120s)

@@ -89,3 +89,19 @@ fn Dice.ship(edit self, open_port: Str) -> Ship {
     }),
   }
 }
+
+// A world where the ship always fills up, and a tonne of cargo earns about what a tonne of cheaper
+// fuel saves, so that the two compete for her capacity.
+pub fn close_call(seed: u64) -> Request {
+  var request = tiny_world(seed), dice = Dice { rng: random.new(seed +% 1) }
+  request.cargo.min_tonnes = 6
+  request.cargo.max_tonnes = 30
+  request.cargo.freight_per_tonne = dice.cents(400, 600)
+  request.cargo.loading_window.closes = Time { minutes: 10_000 }
+  request.distances.retain(distance => distance.from != "Discharge" or distance.to != "Load")
+  for edit port in request.ports {
+    port.fuel_price = if port.name == "Load" { dice.cents(0, 100) } else { dice.cents(450, 650) }
+  }
+
+  request
+}
