@@ -1,5 +1,8 @@
 // These tests run the real main on a simulated network and clock.
-import server/scenarios { checkpoint, send_sigterm, write_bytes }
+import json
+import server/scenarios { checkpoint, send_sigterm, wait, write_bytes }
+import ./protocol { Command, Message }
+import ./samples { aurora, soybeans }
 
 fn with_server(scenario: fn()) {
   scenarios.run(main, settings: ["--listen", "127.0.0.1:8090"], scenario)
@@ -16,7 +19,7 @@ const no_batch = `{"type":"refused","reason":"no batch is running"}`
 test "a mistaken command is refused, and the connection stays open" with scenarios {
   with_server(() => {
     expect send("ann", `{"type":"cancel"}`)
-      == [`{"type":"refused","reason":"\"type\": must be cancel_ship or cancel_batch"}`]
+      == [`{"type":"refused","reason":"\"type\": must be estimate, cancel_ship or cancel_batch"}`]
     expect send("ann", cancel_batch) == [no_batch]
   })
 }
@@ -45,5 +48,114 @@ test "a shutdown doesn't wait for an idle client" with scenarios {
     send_sigterm()
     expect since.exit_codes() == [0]
     expect checkpoint().at - since.at < 1000
+  })
+}
+
+test "a batch streams each ship's workings, and then the ranking" with scenarios {
+  with_server(() => {
+    var request = soybeans()
+    request.ships.push(Ship { ..aurora(), name: "Deep", summer_draft: 18 })
+    lines = send("ann", json.encode(Command.estimate(request)))
+    expect lines.size == 4
+    expect lines[0] == `{"type":"started","ships":2}`
+    expect lines.has(`{"type":"unsuitable","ship":"Deep","reason":"too_deep","port":"Santos"}`)
+    expect lines.has(aurora_estimate.lines().map(line => line.trim()).join(""))
+    expect lines[3]
+      == `{"type":"closed","ranking":[{"ship":"Aurora","daily_earnings":22018.87}],`
+        + `"unsuitable":["Deep"],"canceled":[]}`
+  })
+}
+
+const aurora_estimate: Str = embed "../examples/aurora_estimate.json"
+
+test "a mistaken inquiry is refused, and starts no batch" with scenarios {
+  with_server(() => {
+    line = json.encode(Command.estimate(soybeans()))
+    (right, wrong, reason) = each(
+      (`"open_port":"Dakar"`, `"open_port":"Oslo"`, "Oslo isn't among the ports"),
+      (`"knots":10.00`, `"knots":0`, `"ships[0].speeds[0].knots": must be 1 to 100`),
+      (
+        `"dues":60000.00`,
+        `"dues":0.001`,
+        `"ports[1].dues": must have at most 2 digits after the point`,
+      ),
+      (
+        `"keel_clearance"`,
+        `"keel_clearence"`,
+        `"ports[0].keel_clearence": line 1: keel_clearence isn't allowed here. Did you mean keel_clearance?`,
+      ),
+      (
+        `"fuel_aboard":500`,
+        `"fuel_aboard":2001`,
+        `"ships[0]": can't have more fuel_aboard than fuel_capacity`,
+      ),
+      ("2027-02-15", "2027-02-09", `"cargo.loading_window": can't close before it opens`),
+      (
+        "2027-02-15",
+        "3027-02-15",
+        `"cargo.loading_window.closes": must be in the years 1970 to 2999`,
+      ),
+      (
+        "T00:00:00Z",
+        "T00:00:30Z",
+        `"cargo.loading_window.opens": must be a time in whole minutes, such as 2027-02-01T06:00:00Z`,
+      ),
+    )
+    expect gist(send("ann", line.replace(right, wrong))) == ["refused: {reason}"]
+    expect send("ann", cancel_batch) == [no_batch]
+  })
+}
+
+// In this server, a ship's name ends with the number of seconds that her estimate takes.
+fn with_slow_server(scenario: fn()) {
+  scenarios.run(slow_main, settings: ["--listen", "127.0.0.1:8090"], scenario)
+}
+
+fn slow_main() -> u8 {
+  serve(slow_estimator) catch e { panic("bad options: {e}") }
+  0
+}
+
+fn slow_estimator(inquiry: Inquiry, ship: Ship) -> Outcome? {
+  seconds = ship.name[1..].to_int() else panic("the name ends with a number")
+  if tasks.sleep(Duration.from_seconds(seconds)) is not :woke { return none }
+  estimating.outcome_for(inquiry, ship)
+}
+
+// A batch of sister ships, which all earn the same.
+fn batch_of(names: [Str]) -> Text {
+  var request = soybeans()
+  request.ships = names.map(name => Ship { ..aurora(), name })
+  json.encode(Command.estimate(request))
+}
+
+// Each message in a few words. A `closed` lists the ranked, the unsuitable and the canceled.
+fn gist(lines: [Text]) -> List<Text> {
+  lines.map(line => match json.decode<Message>(line) {
+    :started(started) => "started {started.ships}"
+    :estimated(about) => "estimated {about.ship}"
+    :unsuitable(about) => "unsuitable {about.ship}"
+    :canceled(choice) => "canceled {choice.ship}"
+    :closed(summary) => {
+      ranked = summary.ranking.map(each => each.ship)
+      "closed {ranked.join(",")}/{summary.unsuitable.join(",")}/{summary.canceled.join(",")}"
+    }
+    :refused(refusal) => "refused: {refusal.reason}"
+  })
+}
+
+// What has arrived on the connection after this long.
+fn heard_after(connection: Str, delay: Duration) -> List<Text> {
+  wait(delay)
+  gist(write_bytes(connection, "", 100ms).bytes().utf8_lossy().lines().map(each => Text(each)))
+}
+
+test "estimates arrive as they finish, and another batch can follow" with scenarios {
+  with_slow_server(() => {
+    expect gist(send("ann", batch_of(["A30", "B10", "C20"]))) == ["started 3"]
+    expect heard_after("ann", 12s) == ["estimated B10"]
+    expect heard_after("ann", 10s) == ["estimated C20"]
+    expect heard_after("ann", 10s) == ["estimated A30", "closed A30,B10,C20//"]
+    expect gist(send("ann", batch_of(["A0"]))) == ["started 1", "estimated A0", "closed A0//"]
   })
 }

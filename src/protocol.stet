@@ -1,15 +1,30 @@
 // What a broker and the server say to each other: one JSON object on each line.
+import format { Flat }
 import json { Json }
+import ./batch { News, Report, Summary }
+import ./estimate { Estimate }
+import ./inquiry { Request }
+import ./search { Unsuitable }
+import ./units { Name }
 
 pub const max_line_size = 1 << 20
 
-pub type Command = cancel_ship(ShipChoice) | cancel_batch
+pub type Command = estimate(Request) | cancel_ship(ShipChoice) | cancel_batch
 pub Command is Json { tag = :member("type") }
 
-pub type Message = refused(Refusal)
+pub type Message =
+  | started(Started)
+  | estimated(About<Estimate>)
+  | unsuitable(About<Unsuitable>)
+  | canceled(ShipChoice)
+  | closed(Summary)
+  | refused(Refusal)
+
 pub Message is Json { tag = :member("type") }
 
-pub data ShipChoice { ship: Text }
+pub data Started { ships: Int }
+pub data About<T> { ship: Name, details: Flat<T> }
+pub data ShipChoice { ship: Name }
 pub data Refusal { reason: Text }
 
 // `not_json` suggests that the client speaks some other protocol. `invalid` is only a mistake.
@@ -22,5 +37,16 @@ pub fn parse_command(line: [u8]) -> Command fails BadLine {
 }
 
 pub fn refusal(reason: Str) -> Message { :refused(Refusal { reason }) }
+
+pub fn message_for(take news: News) -> Message {
+  match take news {
+    :report(Report { ship, outcome }) => match take outcome {
+      :estimated(estimate) => :estimated(About { ship, details: Flat(estimate) })
+      :unsuitable(why) => :unsuitable(About { ship, details: Flat(why) })
+      :canceled => :canceled(ShipChoice { ship })
+    }
+    :closed(summary) => :closed(summary)
+  }
+}
 
 pub fn Message.line(self) -> Text { "{json.encode(self)}\n" }
