@@ -10,7 +10,7 @@ import ./ship { Ship }
 const max_at_once = 8
 
 // One connection's running batch. Whoever changes it has to wake that batch's `changed`.
-pub shared port Running = Batch { settle, has_news, next_news }
+pub shared port Running = Batch { has_ship, is_waiting, settle, cancel_all, has_news, next_news }
 
 // The real estimator. It returns none if its task is canceled.
 pub fn on_helper_thread(inquiry: Inquiry, ship: Ship) -> Outcome? {
@@ -28,7 +28,14 @@ pub fn estimate_all(
 ) {
   tasks.each_index(inquiry.ships.size, max_tasks: max_at_once, i => {
     ship = inquiry.ships[i]
-    outcome = estimator(inquiry, ship) else return
+
+    // Canceling a ship stops her estimate, which makes way for the next one.
+    outcome = tasks.cancel_when(
+      () => estimator(inquiry, ship),
+      () => {
+        _ = changed.wait_until(forever, () => not Running.is_waiting(ship.name))
+      },
+    ) else return
     if Running.settle(ship.name, outcome) { changed.wake_all() }
   })
 }

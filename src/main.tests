@@ -1,7 +1,7 @@
 // These tests run the real main on a simulated network and clock.
 import json
 import server/scenarios { checkpoint, send_sigterm, wait, write_bytes }
-import ./protocol { Command, Message }
+import ./protocol { Command, Message, ShipChoice }
 import ./samples { aurora, soybeans }
 
 fn with_server(scenario: fn()) {
@@ -157,5 +157,103 @@ test "estimates arrive as they finish, and another batch can follow" with scenar
     expect heard_after("ann", 10s) == ["estimated C20"]
     expect heard_after("ann", 10s) == ["estimated A30", "closed A30,B10,C20//"]
     expect gist(send("ann", batch_of(["A0"]))) == ["started 1", "estimated A0", "closed A0//"]
+  })
+}
+
+fn cancel_ship(ship: Str) -> Text { json.encode(Command.cancel_ship(ShipChoice { ship })) }
+
+test "canceling one ship leaves the others running" with scenarios {
+  with_slow_server(() => {
+    _ = send("ann", batch_of(["A10", "B20", "C30"]))
+    expect gist(send("ann", cancel_ship("B20"))) == ["canceled B20"]
+    expect heard_after("ann", 40s) == ["estimated A10", "estimated C30", "closed A10,C30//B20"]
+  })
+}
+
+test "canceling the batch keeps what has finished, and closes it at once" with scenarios {
+  with_slow_server(() => {
+    _ = send("ann", batch_of(["A10", "B20", "C30"]))
+    expect heard_after("ann", 12s) == ["estimated A10"]
+    expect gist(send("ann", "{cancel_batch}\n{batch_of(["B0"])}")) == [
+      "canceled B20",
+      "canceled C30",
+      "closed A10//B20,C30",
+      "started 1",
+      "estimated B0",
+      "closed B0//",
+    ]
+    expect heard_after("ann", 60s) == []
+  })
+}
+
+test "a canceled ship makes way for one that's queued, and a queued one can be canceled"
+    with scenarios {
+  with_slow_server(() => {
+    _ = send("ann", batch_of(["A99", "B99", "C99", "D99", "E99", "F99", "G99", "H99", "I99", "J5"]))
+    expect heard_after("ann", 10s) == []
+    expect gist(send("ann", "{cancel_ship("I99")}\n{cancel_ship("A99")}"))
+      == ["canceled I99", "canceled A99"]
+    expect heard_after("ann", 10s) == ["estimated J5"]
+  })
+}
+
+test "a command that can't be obeyed is refused, and the batch goes on" with scenarios {
+  with_slow_server(() => {
+    expect gist(send("ann", batch_of(["A0", "B20"]))) == ["started 2", "estimated A0"]
+    expect gist(send("ann", cancel_ship("A0"))) == ["refused: A0 is already accounted for"]
+    expect gist(send("ann", cancel_ship("Z"))) == ["refused: Z isn't in the batch"]
+    expect gist(send("ann", batch_of(["C0"]))) == ["refused: a batch is already running"]
+    expect gist(send("ann", `{"type":"cancel_ship"}`)) == [`refused: "ship": is needed`]
+    expect heard_after("ann", 20s) == ["estimated B20", "closed A0,B20//"]
+  })
+}
+
+test "a broker can't cancel another's ships" with scenarios {
+  with_slow_server(() => {
+    _ = send("ann", batch_of(["A10"]))
+    expect send("bo", cancel_ship("A10")) == [no_batch]
+    _ = send("bo", batch_of(["A10"]))
+    expect gist(send("bo", cancel_batch)) == ["canceled A10", "closed //A10"]
+    expect heard_after("ann", 10s) == ["estimated A10", "closed A10//"]
+  })
+}
+
+test "a broker is idle only between batches" with scenarios {
+  with_slow_server(() => {
+    _ = send("ann", batch_of(["A3600"]))
+    expect heard_after("ann", 3600s) == ["estimated A3600", "closed A3600//"]
+    wait(9m)
+    expect send("ann", cancel_batch) == [no_batch]
+    wait(11m)
+    expect write_bytes("ann", "", 1s).is_closed()
+  })
+}
+
+// Every ship has one report, and the summary comes after them all and agrees with them.
+fn expect_accounted_for(names: [Str], heard: [Text]) {
+  news = heard.filter(line => not line.starts_with("refused"))
+  estimated = names.filter(name => news.has("estimated {name}"))
+  canceled = names.filter(name => news.has("canceled {name}"))
+  expect (estimated + canceled).sorted() == names
+  expect news.size == names.size + 2
+  expect news[news.size - 1] == "closed {estimated.join(",")}//{canceled.join(",")}"
+}
+
+test "cancels race with estimates, for several brokers at once" with scenarios {
+  with_slow_server(() => {
+    names = ["A0", "B0", "C0", "D1"]
+    cancels = [
+      "{cancel_ship("B0")}\n{cancel_ship("D1")}",
+      cancel_batch,
+      "{cancel_ship("A0")}\n{cancel_ship("A0")}",
+    ]
+    heard = simulate(only: [], () => tasks.map_index(3, i => {
+      gist(send("broker-{i}", "{batch_of(names)}\n{cancels[i]}")) + heard_after("broker-{i}", 5s)
+    }))
+
+    for lines in heard { expect_accounted_for(names, lines) }
+    expect heard[0].has("canceled D1") and heard[0].has("estimated A0")
+    expect heard[1].has("canceled D1")
+    expect heard[2].has("estimated D1") and heard[2].has("refused: A0 is already accounted for")
   })
 }

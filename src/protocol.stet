@@ -2,6 +2,7 @@
 import format { Flat }
 import json { Json }
 import ./batch { News, Report, Summary }
+import ./chart { Mistake }
 import ./estimate { Estimate }
 import ./inquiry { Request }
 import ./search { Unsuitable }
@@ -27,13 +28,13 @@ pub data About<T> { ship: Name, details: Flat<T> }
 pub data ShipChoice { ship: Name }
 pub data Refusal { reason: Text }
 
-// `not_json` suggests that the client speaks some other protocol. `invalid` is only a mistake.
-pub type BadLine = not_json | invalid(Text)
+// Worse than a Mistake, since the client may be speaking some other protocol.
+pub data NotJson {}
 
 // Unknown fields are refused, so that a misspelled one can't silently change an estimate.
-pub fn parse_command(line: [u8]) -> Command fails BadLine {
-  _ = json.parse(line) catch _ { fail BadLine.not_json }
-  json.decode_strict<Command>(line) catch e { fail BadLine.invalid(e.public_message()) }
+pub fn parse_command(line: [u8]) -> Command fails NotJson | Mistake {
+  _ = json.parse(line) catch _ { fail NotJson {} }
+  json.decode_strict<Command>(line) catch e { fail Mistake { reason: e.public_message() } }
 }
 
 pub fn refusal(reason: Str) -> Message { :refused(Refusal { reason }) }

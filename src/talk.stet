@@ -3,12 +3,17 @@ import net
 import tasks { Notify }
 import server/listener
 import ./batch { Batch, Outcome }
+import ./chart { Mistake }
 import ./estimating { estimate_all, Running }
 import ./inquiry { Inquiry }
-import ./protocol { max_line_size, message_for, refusal, Message, Started }
+import ./protocol {
+  max_line_size, message_for, refusal, Command, Message, NotJson, ShipChoice, Started,
+}
 import ./ship { Ship }
 
 pub const options: listener.Options = listener.Options {
+  idle_timeout: 10m,
+  read_timeout: 60s,
   shutdown_timeout: 4s,
   files_per_connection: 0,
   limits: tasks.Limits { cpu: :per_slice(10s), memory: 64 << 20 },
@@ -18,18 +23,19 @@ pub fn handle_connection(
   edit connection: listener.Connection,
   estimator: concurrent fn(Inquiry, Ship) -> Outcome?,
 ) {
+  take_commands(edit connection, estimator) catch NotJson {} {
+    connection.send(refusal("that line isn't JSON").line())
+  }
+}
+
+fn take_commands(
+  edit connection: listener.Connection,
+  estimator: concurrent fn(Inquiry, Ship) -> Outcome?,
+) {
   loop {
     connection.mark_idle()  // A shutdown doesn't wait for a connection that is between requests.
     line = connection.read_line(max_line_size)
-    command = protocol.parse_command(line) catch e {
-      match e {
-        :not_json => return connection.send(refusal("that line isn't JSON").line())
-        :invalid(reason) => connection.send(refusal(reason).line())
-      }
-
-      continue
-    }
-
+    command = understand(edit connection, line) else continue
     match take command {
       :estimate(request) => {
         inquiry = Inquiry.new(request) catch e {
@@ -44,6 +50,14 @@ pub fn handle_connection(
   }
 }
 
+// Refuses a mistaken command, and returns none for it.
+fn understand(edit connection: listener.Connection, line: [u8]) -> Command? {
+  protocol.parse_command(line) catch Mistake { reason } {
+    connection.send(refusal(reason).line())
+    return none
+  }
+}
+
 fn run_batch(
   edit connection: listener.Connection,
   inquiry: Inquiry,
@@ -51,18 +65,40 @@ fn run_batch(
 ) {
   connection.send(Message.started(Started { ships: inquiry.ships.size }).line())
   changed = Notify.new()
+  connection.idle_timeout = forever  // She has nothing to say while she waits.
   with Running = Batch.new(inquiry.ships.map(ship => ship.name)) {
     tasks.all(
       () => stream(edit connection, changed),
       () => estimate_all(inquiry, changed, estimator),
     )
   }
+
+  connection.idle_timeout = options.idle_timeout
 }
 
+// Sends the batch's news until it closes, and meanwhile takes the broker's cancels.
 fn stream(edit connection: listener.Connection, changed: Notify) {
   while send_news(edit connection) is :still_open {
-    _ = connection.wait_for(changed, forever, () => Running.has_news())
+    connection.mark_idle()
+    line = connection.read_line_or(max_line_size, changed, () => Running.has_news()) else continue
+    command = understand(edit connection, line) else continue
+    if obey(command) is some(reason) { connection.send(refusal(reason).line()) }
+    changed.wake_all()
   }
+}
+
+// Applies a command to the running batch, or says why it can't.
+fn obey(command: Command) -> Text? {
+  match command {
+    :estimate(_) => return "a batch is already running"
+    :cancel_batch => Running.cancel_all()
+    :cancel_ship(ShipChoice { ship }) => {
+      if not Running.has_ship(ship) { return "{ship} isn't in the batch" }
+      if not Running.settle(ship, :canceled) { return "{ship} is already accounted for" }
+    }
+  }
+
+  none
 }
 
 type Progress = still_open | closed
