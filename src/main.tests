@@ -1,6 +1,6 @@
 // These tests run the real main on a simulated network and clock.
 import json
-import server/scenarios { checkpoint, send_sigterm, wait, write_bytes }
+import server/scenarios { checkpoint, close, send_sigterm, wait, write_bytes }
 import ./protocol { Command, Message, ShipChoice }
 import ./samples { aurora, soybeans }
 
@@ -255,5 +255,43 @@ test "cancels race with estimates, for several brokers at once" with scenarios {
     expect heard[0].has("canceled D1") and heard[0].has("estimated A0")
     expect heard[1].has("canceled D1")
     expect heard[2].has("estimated D1") and heard[2].has("refused: A0 is already accounted for")
+  })
+}
+
+test "a shutdown cancels the ships that are left, and closes the batch" with scenarios {
+  with_slow_server(() => {
+    _ = send("ann", batch_of(["A0", "B60"]))
+    since = checkpoint()
+    send_sigterm()
+    expect since.exit_codes() == [0]
+    expect checkpoint().at - since.at < 1000
+    expect heard_after("ann", 0s) == ["canceled B60", "closed A0//B60"]
+  })
+}
+
+test "a line that ends the connection closes the batch first" with scenarios {
+  (line, reason) = each(
+    (Text("hello"), "that line isn't JSON"),
+    (" ".repeat(1 << 20) + cancel_batch, "a line can't be over 1048576 bytes"),
+  )
+  with_slow_server(() => {
+    _ = send("ann", batch_of(["A0", "B60"]))
+    expect gist(send("ann", line)) == ["canceled B60", "closed A0//B60", "refused: {reason}"]
+  })
+}
+
+test "a broker who hangs up holds up neither the others nor a shutdown" with scenarios {
+  with_slow_server(() => {
+    _ = send("ann", batch_of(["A5", "B6", "C600"]))
+    _ = send("bo", batch_of(["A10"]))
+    _ = send("cy", batch_of(["A600"]))
+    close("ann")
+    close("cy")
+    expect heard_after("bo", 10s) == ["estimated A10", "closed A10//"]
+
+    since = checkpoint()
+    send_sigterm()
+    expect since.exit_codes() == [0]
+    expect checkpoint().at - since.at < 1000
   })
 }

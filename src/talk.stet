@@ -68,7 +68,7 @@ fn run_batch(
   connection.idle_timeout = forever  // She has nothing to say while she waits.
   with Running = Batch.new(inquiry.ships.map(ship => ship.name)) {
     tasks.all(
-      () => stream(edit connection, changed),
+      () => see_through(edit connection, changed),
       () => estimate_all(inquiry, changed, estimator),
     )
   }
@@ -76,10 +76,37 @@ fn run_batch(
   connection.idle_timeout = options.idle_timeout
 }
 
+// Closes the batch however the conversation ends, as long as the broker can still be reached.
+fn see_through(edit connection: listener.Connection, changed: Notify) {
+  stream(edit connection, changed) catch e {
+    match e {
+      listener.EndReason(:closed) => stream_to_listener(edit connection, changed)
+      listener.EndReason(:aborted | :stopped(_)) => {}
+      listener.EndReason(:draining | :idle | :too_long | :full) | NotJson(_) =>
+        cut_short(edit connection)
+    }
+
+    fail e  // This also stops any estimates that are still running.
+  }
+}
+
+// For a broker who has closed her sending side, as `nc -N` does. If she has gone altogether, a
+// send fails. A shutdown doesn't end this kind of wait, so it looks for one between waits.
+fn stream_to_listener(edit connection: listener.Connection, changed: Notify) {
+  while send_news(edit connection) is :still_open {
+    if listener.is_draining() { return cut_short(edit connection) }
+    _ = connection.wait_for(changed, 250ms, () => Running.has_news())
+  }
+}
+
+fn cut_short(edit connection: listener.Connection) {
+  Running.cancel_all()
+  _ = as_cleanup(() => send_news(edit connection))  // A shutdown has already canceled this task.
+}
+
 // Sends the batch's news until it closes, and meanwhile takes the broker's cancels.
 fn stream(edit connection: listener.Connection, changed: Notify) {
   while send_news(edit connection) is :still_open {
-    connection.mark_idle()
     line = connection.read_line_or(max_line_size, changed, () => Running.has_news()) else continue
     command = understand(edit connection, line) else continue
     if obey(command) is some(reason) { connection.send(refusal(reason).line()) }
@@ -111,6 +138,7 @@ fn send_news(edit connection: listener.Connection) -> Progress {
   }
 
   connection.flush()
+  connection.mark_idle()
   progress
 }
 
