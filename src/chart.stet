@@ -21,16 +21,21 @@ pub data Distance { from: Name, to: Name, miles: Miles }
 // What's wrong with a request, in words for the broker.
 pub data Mistake { reason: Text }
 
-pub type Chart { ports: Map<Text, Port>, miles: Map<(Text, Text), Miles> }
+pub type Chart {
+  ports: Map<Text, Frozen<Port>>,
+  miles: Map<(Text, Text), Miles>,
+  pub readonly fuel_ports: List<Frozen<Port>>,  // where a ship may stop just for fuel
+}
 
 pub fn Chart.new(ports: [Port], distances: [Distance]) -> Chart fails Mistake {
-  var chart = Chart { ports: Map(), miles: Map() }
+  fuel_ports = ports.filter(port => port.fuel_stop_hours is not none).map(port => Frozen.of(port))
+  var chart = Chart { ports: Map(), miles: Map(), fuel_ports }
   for port in ports {
     if chart.ports.has(port.name) { fail Mistake { reason: "two ports are named {port.name}" } }
-    chart.ports[port.name] = port
+    chart.ports[port.name] = Frozen.of(port)
   }
 
-  if chart.fuel_ports().size > max_fuel_ports {
+  if chart.fuel_ports.size > max_fuel_ports {
     fail Mistake { reason: "at most {max_fuel_ports} ports can have fuel_stop_hours" }
   }
 
@@ -52,13 +57,8 @@ pub fn Chart.check_port(self, name: Str) fails Mistake {
   if not @ports.has(name) { fail Mistake { reason: "{name} isn't among the ports" } }
 }
 
-pub fn Chart.port(self, name: Str) -> read Port {
+pub fn Chart.port(self, name: Str) -> Frozen<Port> {
   @ports.get(name) else panic("an inquiry's port names were checked")
-}
-
-// The ports where a ship may stop just for fuel.
-pub fn Chart.fuel_ports(self) -> List<Port> {
-  @ports.values().filter(port => port.fuel_stop_hours is not none)
 }
 
 // None if the broker gave no distance, and then no ship sails straight between the two.

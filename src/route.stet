@@ -11,7 +11,8 @@ pub const max_fuel_stops = 3  // in one voyage
 pub type Purpose = open | fuel | load | discharge
 
 // A port on a route. `miles` and `is_laden` describe the leg that leads to it.
-pub data Stop { port: Port, purpose: Purpose, miles: Miles, is_laden: Bool, hours: Int }
+// A ship can have thousands of routes, so they share their ports.
+pub data Stop { port: Frozen<Port>, purpose: Purpose, miles: Miles, is_laden: Bool, hours: Int }
 
 pub type Route = List<Stop>
 
@@ -40,7 +41,7 @@ pub fn all_routes(inquiry: Inquiry, ship: Ship) -> List<Route> {
 }
 
 // Where a passage ends, and what the ship does there.
-data Passage { end: Port, purpose: Purpose, hours: Int }
+data Passage { end: Frozen<Port>, purpose: Purpose, hours: Int }
 
 // Every way to go on from `route` to the end of this passage.
 fn Passage.ways_from(self, chart: Chart, route: [Stop]) -> List<Route> {
@@ -56,7 +57,7 @@ fn Passage.ways_from(self, chart: Chart, route: [Stop]) -> List<Route> {
   // A passage never comes to the same port twice, though the other passage may call there too.
   began = route.find_last_where(stop => stop.purpose is not :fuel)
     else panic("a route begins with `open`")
-  for port in chart.fuel_ports() {
+  for port in chart.fuel_ports {
     if port.name == @end.name or route[began..].any(stop => stop.port.name == port.name) {
       continue
     }

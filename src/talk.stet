@@ -16,6 +16,7 @@ pub const options: listener.Options = listener.Options {
   read_timeout: 60s,
   shutdown_timeout: 4s,
   files_per_connection: 0,
+  memory_per_connection: 32 << 20,
   limits: tasks.Limits { cpu: :per_slice(10s), memory: 64 << 20 },
 }
 

@@ -1,9 +1,16 @@
 #!/usr/bin/env python3
-"""Tries the built server over real sockets. PROGRAM is its path, and PORT is a free port."""
+"""Tries the built server over real sockets. PROGRAM is its path, and PORT is a free port.
+
+The largest batch is cut down to a few ships unless LARGEST_SHIPS says how many to send.
+"""
+import itertools
 import json
 import os
+import random
 import socket
 import subprocess
+import time
+from decimal import Decimal
 
 PORT = int(os.environ["PORT"])
 
@@ -17,14 +24,153 @@ class Broker:
         self.socket.sendall(json.dumps(command).encode() + b"\n")
 
     def receive(self):
-        return json.loads(self.lines.readline())
+        return json.loads(self.lines.readline(), parse_float=Decimal)
+
+    def start(self, request):
+        self.send(request)
+        assert self.receive() == {"type": "started", "ships": len(request["ships"])}
+
+    def finish(self, request):
+        """Reads the rest of a batch, checks what arrived, and returns its summary."""
+        reports = []
+        while (message := self.receive())["type"] != "closed":
+            reports.append(message)
+        check_batch(request, reports, message)
+        return message
 
 
-def answers_many_brokers():
-    brokers = [Broker() for _ in range(100)]
+def check_batch(request, reports, summary):
+    ships = {ship["name"]: ship for ship in request["ships"]}
+    assert sorted(report["ship"] for report in reports) == sorted(ships)
+    for kind in ["unsuitable", "canceled"]:
+        assert summary[kind] == sorted(each["ship"] for each in reports if each["type"] == kind)
+
+    estimates = [report for report in reports if report["type"] == "estimated"]
+    earnings = sorted((-each["accounts"]["daily_earnings"], each["ship"]) for each in estimates)
+    assert [(-each["daily_earnings"], each["ship"]) for each in summary["ranking"]] == earnings
+    for estimate in estimates:
+        check_estimate(request, ships[estimate["ship"]], estimate)
+
+
+def check_estimate(request, ship, estimate):
+    accounts = estimate["accounts"]
+    assert sum(item["amount"] for item in accounts["items"]) == accounts["profit"]
+    fuel_paid_for = sum(item["tonnes"] for item in accounts["items"] if "fuel" in item["kind"])
+    assert fuel_paid_for == sum(call["sea_fuel"] + call["port_fuel"] for call in estimate["calls"])
+
+    window = request["cargo"]["loading_window"]
+    depths = {port["name"]: port["depth"] for port in request["ports"]}
+    for call in estimate["calls"]:
+        assert call["fuel_on_arrival"] - call["port_fuel"] >= ship["fuel_reserve"]
+        assert max(call["draft_on_arrival"], call["draft_on_departure"]) <= depths[call["port"]]
+        assert call["purpose"] != "load" or window["opens"] <= call["starts"] <= window["closes"]
+
+
+def inquiry(ships, speeds, fuel_ports, closes, min_tonnes, name_size=0):
+    """A batch in which every port has a distance to every other."""
+    dice = random.Random(1)
+    start, load, discharge = [name.ljust(name_size) for name in ["Open", "Load", "Discharge"]]
+    ports = [{"name": name, "depth": 13, "fuel_price": 480} for name in [start, load, discharge]]
+    ports += [
+        {"name": f"Fuel {i}".ljust(name_size), "depth": dice.randint(12, 20), "dues": dice.randint(2000, 9000),
+         "fuel_price": dice.randint(500, 700), "fuel_stop_hours": 12}
+        for i in range(fuel_ports)
+    ]
+    return {
+        "type": "estimate",
+        "cargo": {
+            "min_tonnes": min_tonnes, "max_tonnes": 90000, "freight_per_tonne": 31.75,
+            "commission_percent": 3.75, "load_port": load, "discharge_port": discharge,
+            "loading_window": {"opens": "2027-02-10T00:00:00Z", "closes": closes},
+            "load_hours": 96, "discharge_hours": 72,
+        },
+        "ports": ports,
+        "distances": [
+            {"from": a["name"], "to": b["name"], "miles": dice.randint(2000, 5000)}
+            for a, b in itertools.combinations(ports, 2)
+        ],
+        "ships": [
+            {
+                "name": f"Ship {i}", "open_port": start,
+                "open_at": f"2027-02-{dice.randint(1, 12):02}T06:00:00Z",
+                "deadweight": dice.randint(50000, 82000), "stores": 500, "summer_draft": 13.5,
+                "ballast_draft": 7, "tonnes_per_cm": 62.5, "fuel_capacity": 4000, "fuel_reserve": 150,
+                "fuel_aboard": dice.randint(200, 500), "fuel_aboard_price": 560.25, "port_fuel_per_day": 3,
+                "speeds": [
+                    {"knots": 10 + k / 2, "ballast_fuel_per_day": 14 + 2 * k, "laden_fuel_per_day": 17 + 2.5 * k}
+                    for k in range(speeds)
+                ],
+            }
+            for i in range(ships)
+        ],
+    }
+
+
+def forty_ships():
+    return inquiry(ships=40, speeds=5, fuel_ports=4, closes="2027-02-17T00:00:00Z", min_tonnes=55000)
+
+
+def hardest(ships):
+    """No plan is ruled out early, and cheap fuel at the load port competes with the cargo."""
+    request = inquiry(
+        ships, speeds=12, fuel_ports=12, closes="2028-01-01T00:00:00Z", min_tonnes=1, name_size=100
+    )
+
+    # With 200 ships, these bring the line close to its limit.
+    others = [str(i) for i in range(6000)]
+    request["ports"] += [{"name": name, "depth": 9} for name in others]
+    request["distances"] += [
+        {"from": others[i], "to": others[i - step], "miles": 9} for step in [1, 2] for i in range(6000)
+    ]
+    return request
+
+
+def many_brokers_rank_forty_ships():
+    request = forty_ships()
+    brokers = [Broker() for _ in range(20)]
     for broker in brokers:
-        broker.send({"type": "cancel_batch"})
-    assert all(broker.receive()["reason"] == "no batch is running" for broker in brokers)
+        broker.start(request)
+    summaries = [broker.finish(request) for broker in brokers]
+    assert summaries[0]["ranking"] and summaries[0]["unsuitable"] and not summaries[0]["canceled"]
+    assert all(summary == summaries[0] for summary in summaries)
+
+
+def a_broker_who_stops_sending_still_hears_everything():
+    request = forty_ships()
+    broker = Broker()
+    broker.start(request)
+    broker.socket.shutdown(socket.SHUT_WR)
+    assert not broker.finish(request)["canceled"]
+    assert broker.lines.read() == b""
+
+
+def the_largest_batch_finishes():
+    request = hardest(int(os.environ.get("LARGEST_SHIPS", 8)))
+    broker = Broker()
+    broker.start(request)
+    assert len(broker.finish(request)["ranking"]) == len(request["ships"])
+
+
+def the_largest_batch_can_be_canceled():
+    request = hardest(200)
+    broker = Broker()
+    broker.start(request)
+    time.sleep(0.2)
+    broker.send({"type": "cancel_ship", "ship": "Ship 199"})
+    broker.send({"type": "cancel_batch"})
+    assert "Ship 199" in broker.finish(request)["canceled"]
+
+
+def a_shutdown_closes_running_batches():
+    request = hardest(200)
+    talker, listener = Broker(), Broker()
+    talker.start(request)
+    listener.start(request)
+    listener.socket.shutdown(socket.SHUT_WR)
+    time.sleep(0.2)
+    server.terminate()
+    assert talker.finish(request)["canceled"] and listener.finish(request)["canceled"]
+    assert server.wait(10) == 0
 
 
 server = subprocess.Popen(
@@ -32,8 +178,15 @@ server = subprocess.Popen(
 )
 try:
     assert server.stdout.readline().startswith(b"listening on")
-    answers_many_brokers()
-    server.terminate()
-    assert server.wait(10) == 0
+    for check in [
+        many_brokers_rank_forty_ships,
+        a_broker_who_stops_sending_still_hears_everything,
+        the_largest_batch_finishes,
+        the_largest_batch_can_be_canceled,
+        a_shutdown_closes_running_batches,
+    ]:
+        began = time.monotonic()
+        check()
+        print(f"{check.__name__}: {time.monotonic() - began:.2f} s", flush=True)
 finally:
     server.kill()
