@@ -22,3 +22,30 @@ SPEC.md leaves these open. Each says what the program does until the owner decid
    canceled.
 6. A ship is shown at her best, and is called unsuitable only if no plan keeps rules 1 to 3.
 7. The ranking puts the highest daily earnings first.
+
+## Other rules that a broker would notice
+- Daily earnings count the time from when a ship is open until she has discharged. She sails at once.
+- She keeps one of her listed speeds in ballast and one laden. Speeds in between aren't tried.
+- Each leg and each stay rounds its time up to a minute and its fuel up to a tonne.
+- Loading and discharging take the hours given, whatever she carries. Only weight limits the cargo.
+- She takes fuel at the end of a stay, so the reserve has to hold until then. She can buy where she's
+  open and where she loads, but not where she discharges.
+- A ship that's open with less than her reserve is `short_of_fuel`, even if that port sells fuel.
+- Her draft falls in a straight line from `summer_draft`, by `tonnes_per_cm`, down to
+  `ballast_draft`. With the keel clearance it may equal a port's depth. Tides, water density and
+  load line zones aren't modeled.
+- She pays dues at every call except the one where she's open.
+- A passage doesn't call at a port twice. She may call at a fuel stop and buy nothing, if that's the
+  best or only way that the distances allow.
+- Commission is on the whole freight, and half a cent rounds up. Daily earnings round half to even.
+- Of equally good plans, the one with the fewest stops is chosen. Ships that tie are ranked by name.
+- An unsuitable ship's reason is what stopped the plan that got furthest, in README.md's order.
+- One mistake in a request, including an unknown field, refuses all of it. src/units.stet has each
+  quantity's range.
+- If a cancel and an estimate race, the first stands, and a cancel that loses is refused.
+- A batch works on 8 ships at a time, in the order given.
+- A line that isn't JSON or is too long ends the connection, and so does a shutdown. A running batch
+  is canceled and closed first.
+- A broker who closes only her sending side still gets her whole batch. If she has gone altogether,
+  it stops once a send fails.
+- A connection is closed after 10 minutes of silence between batches, or a minute's in mid-line.

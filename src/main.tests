@@ -66,6 +66,15 @@ test "a batch streams each ship's workings, and then the ranking" with scenarios
   })
 }
 
+test "the example in README.md ranks Aurora" with scenarios {
+  with_server(() => {
+    lines = send("ann", example_request.replace("\n", ""))
+    expect lines.has(aurora_estimate.lines().map(line => line.trim()).join(""))
+    expect gist(lines).last() == "closed Aurora/Borealis/"
+  })
+}
+
+const example_request: Str = embed "../examples/soybeans.json"
 const aurora_estimate: Str = embed "../examples/aurora_estimate.json"
 
 test "a mistaken inquiry is refused, and starts no batch" with scenarios {
