@@ -84,6 +84,10 @@ pub fn Batch.next_news(edit self) -> News? {
     }
   }
 
+  claim if result is some(:closed(summary)) {
+    summary.is_best_first() and every report in @reports { summary.lists(report) }
+  }
+
   if @told < @reports.size {
     @told += 1
     return :report(@reports[@told - 1])
@@ -107,14 +111,16 @@ spec fn Summary.lists(self, report: Report) -> Bool {
   }
 }
 
+spec fn Summary.is_best_first(self) -> Bool {
+  every i in 1..@ranking.size { @ranking[i - 1].daily_earnings >= @ranking[i].daily_earnings }
+}
+
 // Ties and the unranked go by name, so that the summary doesn't depend on which estimate was
 // faster.
 fn summarize(reports: [Report]) -> Summary {
   claim every name: Name { result.mentions(name) == reports_on(reports, name) }
   claim every report in reports { result.lists(report) }
-  claim every i in 1..result.ranking.size {
-    result.ranking[i - 1].daily_earnings >= result.ranking[i].daily_earnings
-  }
+  claim result.is_best_first()
 
   var summary = Summary { ranking: [], unsuitable: [], canceled: [] }
   for i, Report { ship, outcome } in reports {

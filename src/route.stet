@@ -44,6 +44,7 @@ pub fn all_routes(inquiry: Inquiry, ship: Ship) -> List<Route> {
 data Passage { end: Frozen<Port>, purpose: Purpose, hours: Int }
 
 // Every way to go on from `route` to the end of this passage.
+// allow(may-not-terminate): each level adds a fuel stop, and it returns at max_fuel_stops.
 fn Passage.ways_from(self, chart: Chart, route: [Stop]) -> List<Route> {
   here = route[route.size - 1].port.name
   is_laden = @purpose is :discharge

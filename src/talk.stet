@@ -17,7 +17,9 @@ pub const options: listener.Options = listener.Options {
   shutdown_timeout: 4s,
   files_per_connection: 0,
   memory_per_connection: 32 << 20,
-  limits: tasks.Limits { cpu: :per_slice(10s), memory: 64 << 20 },
+
+  // The hardest ship takes about a second to estimate, so this leaves room for a slow machine.
+  limits: tasks.Limits { cpu: :per_slice(30s), memory: 64 << 20 },
 }
 
 pub fn handle_connection(
