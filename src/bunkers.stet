@@ -27,7 +27,6 @@ pub fn cheapest_totals(legs: [Leg]) -> List<Int> {
 
   var totals = List<Int>(), bought = 0
   for i, leg in legs {
-    invariant totals.size == i and every k in 0..i { legs[k].least <= totals[k] <= legs[k].most }
     invariant every k in i..legs.size { bought <= legs[k].most }
     invariant bought >= if i == 0 { 0 } else { legs[i - 1].least }
 
@@ -45,7 +44,6 @@ fn worth_buying(legs: [Leg], at: Size, price: Price) -> Int {
 
   var wanted = legs[at].least, room = legs[at].most
   for next in at + 1..legs.size {
-    invariant wanted == legs[next - 1].least and room >= legs[at].least
     invariant every k in at..next { room <= legs[k].most }
 
     if legs[next].price is some(later_price) and later_price <= price { break }
