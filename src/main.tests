@@ -98,6 +98,19 @@ test "a mistaken inquiry is refused, and starts no batch" with scenarios {
         `"fuel_aboard":2001`,
         `"ships[0]": can't have more fuel_aboard than fuel_capacity`,
       ),
+      (`"stores":500`, `"stores":60501`, `"ships[0]": can't have more stores than deadweight`),
+      (
+        `"ballast_draft":7`,
+        `"ballast_draft":14`,
+        `"ships[0]": can't have a ballast_draft over her summer_draft`,
+      ),
+      (`"min_tonnes":50000`, `"min_tonnes":0`, `"cargo": needs min_tonnes from 1 to max_tonnes`),
+      (
+        `"discharge_port":"Qingdao"`,
+        `"discharge_port":"Santos"`,
+        `"cargo": can't be discharged where it's loaded`,
+      ),
+      (`"fuel_price":650.00,`, "", `"ports[3]": needs a fuel_price to be a fuel stop`),
       ("2027-02-15", "2027-02-09", `"cargo.loading_window": can't close before it opens`),
       (
         "2027-02-15",
