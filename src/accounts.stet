@@ -29,6 +29,12 @@ pub type Accounts {
     <= 2 * (@daily_earnings.units * @minutes - @profit.units * minutes_per_day)
     <= @minutes
 
+  // When they're a whole half cent away, they've been rounded to the even cent.
+  claim @daily_earnings.units % 2 == 0
+    or -@minutes
+      < 2 * (@daily_earnings.units * @minutes - @profit.units * minutes_per_day)
+      < @minutes
+
 pub Accounts is Json
 
 pub fn Accounts.new(take items: List<Item>, minutes: Int) -> Accounts {

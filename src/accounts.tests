@@ -32,3 +32,9 @@ test "a loss gives negative daily earnings" {
   expect Accounts.new([Item { kind: :port_dues, amount: -100 }], 3 * minutes_per_day).daily_earnings
     == -33.33
 }
+
+test "half a cent of daily earnings goes to the even cent" {
+  (amount, daily) = each((Usd(0.05), Usd(0.02)), (0.07, 0.04), (-0.05, -0.02), (-0.07, -0.04))
+  accounts = Accounts.new([Item { kind: :freight, amount }], 2 * minutes_per_day)
+  expect accounts.daily_earnings == daily
+}
