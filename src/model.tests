@@ -7,14 +7,17 @@ import ./ship { Ship, Speed }
 // The rules, each of which includes those before it.
 pub type Rules = route | window | fuel | weight | depth
 
-// The daily earnings of the best plan that keeps these rules, or the least loss if they all lose
-// money. It's in cents, and is none if there's no such plan.
-pub fn best_merit(request: Request, rules: Rules) -> Int? {
+// `cents` is a plan's daily earnings, or its whole loss if it loses money.
+pub data Score { cents: Int, stops: Int }
+
+// The score of the best plan that keeps these rules, or none if there's no such plan.
+pub fn best_score(request: Request, rules: Rules) -> Score? {
   ship = request.ships[0]
-  var merits = List<Int>()
+  var scores = List<Score>()
   for ballast_stops in stop_lists(request, ship.open_port, request.cargo.load_port) {
     for laden_stops in stop_lists(request, request.cargo.load_port, request.cargo.discharge_port) {
-      if ballast_stops.size + laden_stops.size > 3 { continue }
+      stops = ballast_stops.size + laden_stops.size
+      if stops > 3 { continue }
       names = [Text(ship.open_port)]
         + ballast_stops
         + [Text(request.cargo.load_port)]
@@ -24,14 +27,14 @@ pub fn best_merit(request: Request, rules: Rules) -> Int? {
         for laden in ship.speeds {
           for tonnes in request.cargo.min_tonnes..=request.cargo.max_tonnes {
             voyage = Voyage { names, load_at: ballast_stops.size + 1, ballast, laden, tonnes }
-            if merit(request, voyage, rules) is some(cents) { merits.push(cents) }
+            if merit(request, voyage, rules) is some(cents) { scores.push(Score { cents, stops }) }
           }
         }
       }
     }
   }
 
-  merits.max()
+  scores.max_by(score => (score.cents, -score.stops))
 }
 
 data Voyage { names: List<Text>, load_at: Int, ballast: Speed, laden: Speed, tonnes: Int }

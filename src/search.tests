@@ -1,9 +1,9 @@
 import ./inquiry { Cargo, Request }
-import ./model { Rules }
+import ./model { Rules, Score }
 import ./samples { change_port, february, soybeans }
 import ./ship { Speed }
-import ./units { Miles, Percent, Price, Time }
-import ./worlds { close_call, tiny_world }
+import ./units { Miles, Percent, Price, Time, Tonnes }
+import ./worlds { close_call, dead_heat, tiny_world }
 
 fn estimate_after(change: fn(edit Request)) -> Estimate {
   var request = soybeans()
@@ -62,6 +62,22 @@ test "when every plan loses money, she doesn't dawdle to spread the loss" {
   }) == slow_and_direct
 }
 
+// Every route is as long, so with these prices they all lose the same.
+test "of equally good plans, she takes the one with the fewest stops" {
+  (tanks, ports) = each((2_000, "Dakar Santos Qingdao"), (900, "Dakar Santos Singapore Qingdao"))
+  estimate = estimate_after(request => {
+    request.cargo.freight_per_tonne = 0
+    request.ships[0].port_fuel_per_day = 0
+    request.ships[0].fuel_capacity = Tonnes(tanks)
+    for edit port in request.ports {
+      port.dues = 0
+      port.fuel_price = 600
+    }
+  })
+
+  expect estimate.calls.map(call => call.port).join(" ") == ports
+}
+
 test "an unsuitable ship is told what stopped her best attempt" {
   expect estimate_after(request => request.distances = []) fails Unsuitable {
     reason: :no_route,
@@ -89,23 +105,29 @@ test "an unsuitable ship is told what stopped her best attempt" {
 
 // Compares the search with the model, and says what kind of answer they agreed on.
 fn agreed_answer(request: Request) -> Text {
-  expected = model.best_merit(request, :depth)
+  expected = model.best_score(request, :depth)
   inquiry = Inquiry.new(request)
   estimate = best_estimate(inquiry, request.ships[0]) catch e {
     expect expected is none
-    expect Rules.all.find_where(rules => model.best_merit(request, rules) is none) == Int(e.reason)
+    expect Rules.all.find_where(rules => model.best_score(request, rules) is none) == Int(e.reason)
     return e.reason.name
   }
 
   profit = estimate.accounts.profit
-  expect expected == if profit < 0 { profit.units } else { estimate.accounts.daily_earnings.units }
-  if profit < 0 { "loss" } else { "{estimate.calls.size - 3} stops" }
+  cents = if profit < 0 { profit.units } else { estimate.accounts.daily_earnings.units }
+  stops = estimate.calls.size - 3
+  expect expected == Score { cents, stops }
+  if profit < 0 { "loss" } else { "{stops} stops" }
 }
 
 test "the search agrees with the model" (seed: u64) { _ = agreed_answer(tiny_world(seed)) }
 
 test "the search agrees with the model where cargo and fuel compete" {
   for seed in 0..200 { _ = agreed_answer(close_call(u64(seed))) }
+}
+
+test "the search agrees with the model where plans tie" {
+  for seed in 0..100 { _ = agreed_answer(dead_heat(u64(seed))) }
 }
 
 test "the search agrees with the model on every kind of answer" {

@@ -3,7 +3,7 @@ import random
 import ./chart { Distance, Port }
 import ./inquiry { Cargo, Request, Window }
 import ./ship { Ship, Speed }
-import ./units { Hundredths, Time, Usd }
+import ./units { Hundredths, Price, Time, Usd }
 
 pub fn tiny_world(seed: u64) -> Request {
   var dice = Dice { rng: random.new(seed) }
@@ -101,6 +101,20 @@ pub fn close_call(seed: u64) -> Request {
   request.distances.retain(distance => distance.from != "Discharge" or distance.to != "Load")
   for edit port in request.ports {
     port.fuel_price = if port.name == "Load" { dice.cents(0, 100) } else { dice.cents(450, 650) }
+  }
+
+  request
+}
+
+// A world where only fuel costs anything, and it's the same everywhere, so that many plans tie.
+pub fn dead_heat(seed: u64) -> Request {
+  var request = tiny_world(seed)
+  request.cargo.freight_per_tonne = 0
+  price = Price.units(Int(seed % 2))
+  request.ships[0].fuel_aboard_price = price
+  for edit port in request.ports {
+    port.dues = 0
+    port.fuel_price = price
   }
 
   request
