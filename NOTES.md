@@ -43,6 +43,8 @@ SPEC.md leaves these open. Each says what the program does until the owner decid
 - One mistake in a request, including an unknown field, refuses all of it. src/units.stet has each
   quantity's range.
 - If a cancel and an estimate race, the first stands, and a cancel that loses is refused.
+- If a ship's estimate breaks down inside the server, she's reported as `canceled`, and the rest of
+  the batch goes on.
 - A batch works on 8 ships at a time, in the order given.
 - A line that isn't JSON or is too long ends the connection, and so does a shutdown. A running batch
   is canceled and closed first.

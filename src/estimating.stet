@@ -31,11 +31,25 @@ pub fn estimate_all(
 
     // Canceling a ship stops her estimate, which makes way for the next one.
     outcome = tasks.cancel_when(
-      () => estimator(inquiry, ship),
+      () => contained(inquiry, ship, estimator),
       () => {
         _ = changed.wait_until(forever, () => not Running.is_waiting(ship.name))
       },
-    ) else return
-    if Running.settle(ship.name, outcome) { changed.wake_all() }
+    )
+
+    // However her estimate ended, the batch mustn't be left waiting for her.
+    if Running.settle(ship.name, outcome else :canceled) { changed.wake_all() }
   })
+}
+
+// A panic or a limit ends just this ship's estimate, and not the connection.
+fn contained(
+  inquiry: Inquiry,
+  ship: Ship,
+  estimator: concurrent fn(Inquiry, Ship) -> Outcome?,
+) -> Outcome? {
+  tasks.isolated(() => estimator(inquiry, ship)) catch tasks.StopReport(report) {
+    if report.reason is :panic | :memory | :cpu { Log.line("an estimate was stopped: {report}") }
+    none
+  }
 }

@@ -1,5 +1,7 @@
 // These tests run the real main on a simulated network and clock.
+import cores
 import json
+import sim
 import server/scenarios { checkpoint, close, send_sigterm, wait, write_bytes }
 import ./protocol { Command, Message, ShipChoice }
 import ./samples { aurora, soybeans }
@@ -128,7 +130,8 @@ test "a mistaken inquiry is refused, and starts no batch" with scenarios {
   })
 }
 
-// In this server, a ship's name ends with the number of seconds that her estimate takes.
+// In this server, a ship's name ends with the number of seconds that her estimate takes. Then it
+// panics if her name begins with `!`, and gives up if it begins with `?`.
 fn with_slow_server(scenario: fn()) {
   scenarios.run(slow_main, settings: ["--listen", "127.0.0.1:8090"], scenario)
 }
@@ -141,8 +144,12 @@ fn slow_main() -> u8 {
 fn slow_estimator(inquiry: Inquiry, ship: Ship) -> Outcome? {
   seconds = ship.name[1..].to_int() else panic("the name ends with a number")
   if tasks.sleep(Duration.from_seconds(seconds)) is not :woke { return none }
+  if ship.name.starts_with("!") { return cores.compute(() => buggy_outcome()) }
+  if ship.name.starts_with("?") { return none }
   estimating.outcome_for(inquiry, ship)
 }
+
+fn buggy_outcome() -> Outcome { panic("a bug in the search") }
 
 // A batch of sister ships, which all earn the same.
 fn batch_of(names: [Str]) -> Text {
@@ -227,6 +234,24 @@ test "a command that can't be obeyed is refused, and the batch goes on" with sce
     expect gist(send("ann", batch_of(["C0"]))) == ["refused: a batch is already running"]
     expect gist(send("ann", `{"type":"cancel_ship"}`)) == [`refused: "ship": is needed`]
     expect heard_after("ann", 20s) == ["estimated B20", "closed A0,B20//"]
+  })
+}
+
+test "a ship whose estimate panics is canceled, and the batch goes on" with scenarios {
+  sim.allow_panics(1)
+  with_slow_server(() => {
+    since = checkpoint()
+    _ = send("ann", batch_of(["!5", "A10"]))
+    expect heard_after("ann", 12s) == ["canceled !5", "estimated A10", "closed A10//!5"]
+    expect since.was_logged("an estimate was stopped")
+    expect gist(send("ann", batch_of(["A0"]))) == ["started 1", "estimated A0", "closed A0//"]
+  })
+}
+
+test "a ship whose estimate gives up is canceled, and the batch goes on" with scenarios {
+  with_slow_server(() => {
+    _ = send("ann", batch_of(["?5", "A10"]))
+    expect heard_after("ann", 12s) == ["canceled ?5", "estimated A10", "closed A10//?5"]
   })
 }
 
