@@ -26,38 +26,89 @@ pub type Chart {
   miles: Map<(Text, Text), Miles>,
   pub readonly fuel_ports: List<Frozen<Port>>,  // where a ship may stop just for fuel
 }
+  claim every name, port in @ports { port.name == name }
+  claim every port in @fuel_ports { @ports.get(port.name) == port }
+  claim every port in @fuel_ports { port.fuel_stop_hours is not none }
 
-pub fn Chart.new(ports: [Port], distances: [Distance]) -> Chart fails Mistake {
-  fuel_ports = ports.filter(port => port.fuel_stop_hours is not none).map(port => Frozen.of(port))
-  var chart = Chart { ports: Map(), miles: Map(), fuel_ports }
-  for port in ports {
-    if chart.ports.has(port.name) { fail Mistake { reason: "two ports are named {port.name}" } }
-    chart.ports[port.name] = Frozen.of(port)
+// The port of that name, as the broker described it.
+pub spec fn Chart.described(self, name: Str) -> Port? { @ports.get(name)?.value }
+
+// It has each of the broker's ports and distances, and no others.
+pub spec fn Chart.is_drawn_from(self, ports: [Port], distances: [Distance]) -> Bool {
+  has_just_ports(@ports, ports) and has_just_distances(@miles, distances)
+}
+
+spec fn has_just_ports(named: Map<Text, Frozen<Port>>, ports: [Port]) -> Bool {
+  (every port in ports { named.get(port.name)?.value == port })
+    and (every name, port in named { port.name == name and ports.has(port.value) })
+}
+
+spec fn has_just_distances(between: Map<(Text, Text), Miles>, distances: [Distance]) -> Bool {
+  has_each = every each in distances {
+    between.get((each.from, each.to)) == each.miles
+      and between.get((each.to, each.from)) == each.miles
   }
 
+  has_each and every ends, miles in between {
+    any each in distances {
+      each.miles == miles and (ends == (each.from, each.to) or ends == (each.to, each.from))
+    }
+  }
+}
+
+pub fn Chart.new(ports: [Port], distances: [Distance]) -> Chart fails Mistake {
+  claim if succeeds { result.is_drawn_from(ports, distances) }
+
+  fuel_ports = ports.filter(port => port.fuel_stop_hours is not none).map(port => Frozen.of(port))
+  var chart = Chart { ports: by_name(ports), miles: Map(), fuel_ports }
   if chart.fuel_ports.size > max_fuel_ports {
     fail Mistake { reason: "at most {max_fuel_ports} ports can have fuel_stop_hours" }
   }
 
-  for Distance { from, to, miles } in distances {
-    chart.check_port(from)
-    chart.check_port(to)
-    if chart.miles_between(from, to) is some(known) and known != miles {
-      fail Mistake { reason: "{from} to {to} is given as both {known} and {miles} miles" }
-    }
+  for i, distance in distances {
+    invariant chart.is_drawn_from(ports, distances[..i])
 
-    chart.miles[(from, to)] = miles
-    chart.miles[(to, from)] = miles
+    chart.add_distance(distance)
   }
 
   chart
 }
 
+fn by_name(ports: [Port]) -> Map<Text, Frozen<Port>> fails Mistake {
+  claim if succeeds { has_just_ports(result, ports) }
+
+  var named = Map<Text, Frozen<Port>>()
+  for i, port in ports {
+    invariant has_just_ports(named, ports[..i])
+
+    if named.has(port.name) { fail Mistake { reason: "two ports are named {port.name}" } }
+    named[port.name] = Frozen.of(port)
+  }
+
+  named
+}
+
+fn Chart.add_distance(edit self, distance: Distance) fails Mistake {
+  Distance { from, to, miles } = distance
+  @check_port(from)
+  @check_port(to)
+  if @miles_between(from, to) is some(known) and known != miles {
+    fail Mistake { reason: "{from} to {to} is given as both {known} and {miles} miles" }
+  }
+
+  @miles[(from, to)] = miles
+  @miles[(to, from)] = miles
+}
+
 pub fn Chart.check_port(self, name: Str) fails Mistake {
+  claim fails == (@described(name) is none)
+
   if not @ports.has(name) { fail Mistake { reason: "{name} isn't among the ports" } }
 }
 
 pub fn Chart.port(self, name: Str) -> Frozen<Port> {
+  claim result.value == @described(name) and result.name == name
+
   @ports.get(name) else panic("an inquiry's port names were checked")
 }
 

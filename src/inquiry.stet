@@ -28,8 +28,22 @@ pub type Fleet = List<Ship> where 1 <= it.size <= max_ships, "must have 1 to 200
 pub data Request { cargo: Cargo, ports: List<Port>, distances: List<Distance>, ships: Fleet }
 
 pub type Inquiry { pub readonly cargo: Cargo, pub readonly chart: Chart, pub readonly ships: Fleet }
+  claim @chart.described(@cargo.load_port) is not none
+  claim @chart.described(@cargo.discharge_port) is not none
+  claim every ship in @ships { @chart.described(ship.open_port) is not none }
+
+  // A batch tells its ships apart by name.
+  claim every i, ship in @ships {
+    every earlier in @ships[..i] { earlier.name != ship.name }
+  }
 
 pub fn Inquiry.new(take request: Request) -> Inquiry fails Mistake {
+  claim if succeeds {
+    result.cargo == (old request).cargo
+      and result.ships == (old request).ships
+      and result.chart.is_drawn_from((old request).ports, (old request).distances)
+  }
+
   Request { cargo, ports, distances, ships } = take request
   chart = Chart.new(ports, distances)
   chart.check_port(cargo.load_port)
