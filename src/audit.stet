@@ -3,16 +3,23 @@
 import ./chart { Port }
 import ./estimate { Call, Estimate }
 import ./inquiry { Cargo, Inquiry }
+import ./rules
 import ./ship { Ship }
 import ./units { minutes_per_day, Metres, TonnesPerDay }
 
 pub fn is_sound(inquiry: Inquiry, ship: Ship, estimate: Estimate) -> Bool {
+  // It passes every estimate that keeps the rules, and no other.
+  claim result == rules.are_kept(inquiry, ship, estimate)
+
   cargo = inquiry.cargo
   calls = estimate.calls
   if not is_the_voyage(cargo, ship, estimate) { return false }
 
   var carried = 0
   for i, call in calls {
+    invariant i == calls.size
+      or carried == if rules.arrives_laden(calls, i) { estimate.cargo_tonnes } else { 0 }
+
     if i > 0 and not follows(inquiry, ship, calls[i - 1], call, is_laden: carried > 0) {
       return false
     }
@@ -35,15 +42,19 @@ pub fn is_sound(inquiry: Inquiry, ship: Ship, estimate: Estimate) -> Bool {
 
 // She starts as the broker described her, loads the cargo, and ends by discharging it.
 fn is_the_voyage(cargo: Cargo, ship: Ship, estimate: Estimate) -> Bool {
-  [first, .., last] = estimate.calls else return false
-  main_calls = estimate.calls.filter(call => call.purpose is not :fuel)
-  [_, load, _] = main_calls else return false
+  claim result == rules.is_the_voyage(cargo, ship, estimate)
+
+  calls = estimate.calls
+  [first, .., last] = calls else return false
+  load_at = calls.find_where(call => call.purpose is :load) else return false
 
   (first.purpose is :open and first.port == ship.open_port)
+    and (first.miles == 0 and first.sea_fuel == 0)
     and (first.arrives == ship.open_at and first.fuel_on_arrival == ship.fuel_aboard)
-    and (load.purpose is :load and load.port == cargo.load_port)
+    and calls[load_at].port == cargo.load_port
     and (last.purpose is :discharge and last.port == cargo.discharge_port)
     and cargo.min_tonnes <= estimate.cargo_tonnes <= cargo.max_tonnes
+    and every i in 1..calls.size - 1 { i == load_at or calls[i].purpose is :fuel }
 }
 
 // The leg between two calls allows enough time and fuel, at one of the ship's own speeds.

@@ -1,3 +1,4 @@
+import ./accounts { Accounts }
 import ./inquiry { Request }
 import ./samples { aurora, change_port, fast, february, soybeans }
 import ./search { best_estimate }
@@ -63,4 +64,29 @@ test "the audit catches an estimate for some other voyage" {
   expect not holds_if(request => request.ships[0].open_port = "Durban")
   expect not holds_if_doctored(estimate => estimate.calls = [])
   expect not holds_if_doctored(estimate => estimate.calls[1].purpose = :fuel)
+  expect not holds_if_doctored(estimate => estimate.calls[0].miles = 1)
+  expect not holds_if_doctored(estimate => estimate.calls[0].sea_fuel = 1)
+}
+
+// Each of these is wrong in just one way, so no other part of the audit would catch it.
+test "the audit catches figures that don't follow from the ones before" {
+  expect not holds_if_doctored(estimate => {
+    estimate.calls[2].fuel_on_arrival += 1
+    estimate.calls[2].fuel_on_departure += 1
+  })
+
+  expect not holds_if_doctored(estimate => {
+    // She starts loading a minute before she arrives, and stays a minute ahead.
+    for edit call in estimate.calls[1..] {
+      if call.purpose is not :load { call.arrives.minutes -= 1 }
+      call.starts.minutes -= 1
+      call.departs.minutes -= 1
+    }
+
+    estimate.accounts = Accounts.new(estimate.accounts.items, estimate.accounts.minutes - 1)
+  })
+
+  expect not holds_if(request => request.ports[4].fuel_stop_hours = 23)
+  expect not holds_if(request => request.ports[4].fuel_stop_hours = 25)
+  expect not holds_if(request => request.ports[4].fuel_stop_hours = none)
 }

@@ -1,0 +1,130 @@
+// What a broker is promised of an estimate. These rules read only what she supplied and what she's
+// shown, and share no arithmetic with the search or the audit.
+import ./chart { Port }
+import ./estimate { Call, Estimate }
+import ./inquiry { Cargo, Inquiry }
+import ./route { Purpose }
+import ./ship { Ship }
+import ./units { Metres, TonnesPerDay }
+
+pub spec fn are_kept(inquiry: Inquiry, ship: Ship, estimate: Estimate) -> Bool {
+  is_the_voyage(inquiry.cargo, ship, estimate)
+    and can_be_sailed(inquiry, ship, estimate.calls)
+    and keeps_window(inquiry.cargo, estimate.calls)
+    and keeps_reserve(ship, estimate.calls)
+    and stays_afloat(inquiry, ship, estimate)
+}
+
+// Whether she has the cargo aboard when she arrives for that call.
+pub spec fn arrives_laden(calls: [Call], at: Int) -> Bool {
+  any i, call in calls { i < at and call.purpose is :load }
+}
+
+// She starts as the broker described her, loads the cargo once, and ends by discharging it.
+pub spec fn is_the_voyage(cargo: Cargo, ship: Ship, estimate: Estimate) -> Bool {
+  calls = estimate.calls
+  [first, .., last] = calls else return false
+
+  (first.purpose is :open and first.miles == 0 and first.sea_fuel == 0)
+    and (first.arrives == ship.open_at and first.fuel_on_arrival == ship.fuel_aboard)
+    and last.purpose is :discharge
+    and cargo.min_tonnes <= estimate.cargo_tonnes <= cargo.max_tonnes
+    and every i, call in calls {
+      match call.purpose {
+        :open => call.port == ship.open_port and i == 0
+        :fuel => true
+        :load => call.port == cargo.load_port and not arrives_laden(calls, i)
+        :discharge =>
+          call.port == cargo.discharge_port and arrives_laden(calls, i) and i == calls.size - 1
+      }
+    }
+}
+
+// Each time and each amount of fuel follows from the one before it. Without this, an estimate
+// could keep the window and the reserve just by saying so.
+pub spec fn can_be_sailed(inquiry: Inquiry, ship: Ship, calls: [Call]) -> Bool {
+  (every call in calls { is_real_stay(inquiry, ship, call) }) and every i in 1..calls.size {
+    is_real_leg(inquiry, ship, calls[i - 1], calls[i], arrives_laden(calls, i))
+  }
+}
+
+pub spec fn is_real_leg(
+  inquiry: Inquiry,
+  ship: Ship,
+  from: Call,
+  to: Call,
+  is_laden: Bool,
+) -> Bool {
+  minutes = to.arrives.minutes - from.departs.minutes
+  inquiry.chart.miles_between(from.port, to.port) == to.miles
+    and minutes * to.knots.units >= to.miles * 60 * 100
+    and to.fuel_on_arrival == from.fuel_on_departure - to.sea_fuel
+    and any speed in ship.speeds {
+      per_day = if is_laden { speed.laden_fuel_per_day } else { speed.ballast_fuel_per_day }
+      speed.knots == to.knots and lasts(to.sea_fuel, per_day, minutes)
+    }
+}
+
+pub spec fn is_real_stay(inquiry: Inquiry, ship: Ship, call: Call) -> Bool {
+  port = inquiry.chart.described(call.port) else return false
+  hours = hours_for(call.purpose, inquiry.cargo, port) else return false
+
+  call.arrives.minutes <= call.starts.minutes
+    and call.departs.minutes == call.starts.minutes + hours * 60
+    and lasts(call.port_fuel, ship.port_fuel_per_day, call.departs.minutes - call.arrives.minutes)
+    and call.fuel_on_departure == call.fuel_on_arrival - call.port_fuel + call.fuel_bought
+    and call.fuel_on_departure <= ship.fuel_capacity
+    and (call.fuel_bought == 0 or port.fuel_price is not none)
+}
+
+// How long a call takes, or none if the port doesn't take calls just for fuel.
+pub spec fn hours_for(purpose: Purpose, cargo: Cargo, port: Port) -> Int? {
+  match purpose {
+    :open => 0
+    :fuel => port.fuel_stop_hours
+    :load => cargo.load_hours
+    :discharge => cargo.discharge_hours
+  }
+}
+
+spec fn lasts(tonnes: Int, per_day: TonnesPerDay, minutes: Int) -> Bool {
+  tonnes * 100 * 24 * 60 >= per_day.units * minutes
+}
+
+pub spec fn keeps_window(cargo: Cargo, calls: [Call]) -> Bool {
+  window = cargo.loading_window
+  every call in calls {
+    if call.purpose is :load {
+      call.arrives.minutes <= window.closes.minutes
+        and window.opens.minutes <= call.starts.minutes <= window.closes.minutes
+    }
+  }
+}
+
+// Her fuel is lowest at the end of a stay, just before she takes more.
+pub spec fn keeps_reserve(ship: Ship, calls: [Call]) -> Bool {
+  every call in calls { call.fuel_on_arrival - call.port_fuel >= ship.fuel_reserve }
+}
+
+// She's never too heavy, or too deep for a port, as she arrives or as she leaves.
+pub spec fn stays_afloat(inquiry: Inquiry, ship: Ship, estimate: Estimate) -> Bool {
+  every i, call in estimate.calls {
+    cargo_in = if arrives_laden(estimate.calls, i) { estimate.cargo_tonnes } else { 0 }
+    cargo_out = match call.purpose {
+      :load => estimate.cargo_tonnes
+      :discharge => 0
+      :open | :fuel => cargo_in
+    }
+
+    inquiry.chart.described(call.port) is some(port)
+      and floats(ship, port, cargo_in + call.fuel_on_arrival, call.draft_on_arrival)
+      and floats(ship, port, cargo_out + call.fuel_on_departure, call.draft_on_departure)
+  }
+}
+
+pub spec fn floats(ship: Ship, port: Port, load: Int, shown_draft: Metres) -> Bool {
+  load + ship.stores <= ship.deadweight
+    and ship.draws_at_most(load, shown_draft.units)
+    and not ship.draws_at_most(load, shown_draft.units - 1)
+    and shown_draft.units + port.keel_clearance.units <= port.depth.units
+}
