@@ -1,20 +1,32 @@
 // Checks a finished estimate against what the broker supplied. It trusts none of the search's
 // figures, and looks up each port, distance and speed for itself.
+import ./accounts { Item }
 import ./chart { Port }
 import ./estimate { Call, Estimate }
 import ./inquiry { Cargo, Inquiry }
 import ./rules
 import ./ship { Ship }
-import ./units { minutes_per_day, Metres, TonnesPerDay }
+import ./units { minutes_per_day, Metres, Tonnes, TonnesPerDay, Usd }
 
 pub fn is_sound(inquiry: Inquiry, ship: Ship, estimate: Estimate) -> Bool {
   // It passes every estimate that keeps the rules, and no other.
   claim result == rules.are_kept(inquiry, ship, estimate)
 
+  is_the_voyage(inquiry.cargo, ship, estimate)
+    and is_safe(inquiry, ship, estimate)
+    and is_charged_right(inquiry, ship, estimate)
+}
+
+fn is_safe(inquiry: Inquiry, ship: Ship, estimate: Estimate) -> Bool {
+  proved require rules.is_the_voyage(inquiry.cargo, ship, estimate)
+  claim result
+    == (rules.can_be_sailed(inquiry, ship, estimate.calls)
+      and rules.keeps_window(inquiry.cargo, estimate.calls)
+      and rules.keeps_reserve(ship, estimate.calls)
+      and rules.stays_afloat(inquiry, ship, estimate))
+
   cargo = inquiry.cargo
   calls = estimate.calls
-  if not is_the_voyage(cargo, ship, estimate) { return false }
-
   var carried = 0
   for i, call in calls {
     invariant i == calls.size
@@ -59,6 +71,8 @@ fn is_the_voyage(cargo: Cargo, ship: Ship, estimate: Estimate) -> Bool {
 
 // The leg between two calls allows enough time and fuel, at one of the ship's own speeds.
 fn follows(inquiry: Inquiry, ship: Ship, from: Call, to: Call, is_laden: Bool) -> Bool {
+  claim result == rules.is_real_leg(inquiry, ship, from, to, is_laden)
+
   minutes = to.arrives.minutes - from.departs.minutes
   inquiry.chart.miles_between(from.port, to.port) == to.miles
     and minutes * to.knots.units >= to.miles * 60 * 100
@@ -99,6 +113,7 @@ fn keeps_reserve(ship: Ship, port: Port, call: Call) -> Bool {
 }
 
 fn floats(ship: Ship, port: Port, load: Int, draft: Metres) -> Bool {
+  claim result == (load >= 0 and rules.floats(ship, port, load, draft))
   claim if result {
     load + ship.stores <= ship.deadweight
       and ship.draws_at_most(load, port.depth.units - port.keel_clearance.units)
@@ -107,4 +122,58 @@ fn floats(ship: Ship, port: Port, load: Int, draft: Metres) -> Bool {
   0 <= load <= ship.max_load()
     and draft == ship.draft(load)
     and draft + port.keel_clearance <= port.depth
+}
+
+// Works out the items again, from the calls that the broker is shown.
+fn is_charged_right(inquiry: Inquiry, ship: Ship, estimate: Estimate) -> Bool {
+  claim result == rules.charges_the_voyage(inquiry, ship, estimate)
+
+  last = estimate.calls.last() else return false
+  rate = inquiry.cargo.freight_per_tonne
+  freight: Usd = rate * estimate.cargo_tonnes
+  commission = (freight * inquiry.cargo.commission_percent.units).div(100 * 100, :half_up)
+  var items: List<Item> = [
+    Item { kind: :freight, tonnes: estimate.cargo_tonnes, price: rate, amount: freight },
+    Item { kind: :commission, amount: -commission },
+  ]
+
+  for i, call in estimate.calls {
+    invariant items
+      == rules.cargo_items(inquiry.cargo, estimate.cargo_tonnes)
+        + rules.call_items(inquiry, estimate.calls[..i])
+
+    items.append(charges_at(inquiry.chart.port(call.port), call))
+  }
+
+  tonnes = Tonnes.of(ship.fuel_aboard - last.fuel_on_departure) else return false
+  if tonnes > 0 {
+    price = ship.fuel_aboard_price
+    items.push(Item { kind: :fuel_from_tanks, tonnes, price, amount: -(price * tonnes) })
+  }
+
+  estimate.accounts.items == items
+    and estimate.accounts.minutes == last.departs.minutes - ship.open_at.minutes
+}
+
+fn charges_at(port: Port, call: Call) -> List<Item> {
+  claim result == rules.port_items(port, call.purpose, call.fuel_bought)
+
+  var items = List<Item>()
+  if call.purpose is not :open {
+    items.push(Item { kind: :port_dues, port: port.name, amount: -port.dues })
+  }
+
+  tonnes = call.fuel_bought
+  if tonnes > 0 {
+    price = port.fuel_price else panic("keeps_reserve has checked that she can buy fuel here")
+    items.push(Item {
+      kind: :fuel_bought,
+      port: port.name,
+      tonnes,
+      price,
+      amount: -(price * tonnes),
+    })
+  }
+
+  items
 }

@@ -90,3 +90,36 @@ test "the audit catches figures that don't follow from the ones before" {
   expect not holds_if(request => request.ports[4].fuel_stop_hours = 25)
   expect not holds_if(request => request.ports[4].fuel_stop_hours = none)
 }
+
+// The items are freight, commission, dues and fuel at Santos, dues and fuel at Singapore, dues at
+// Qingdao, and fuel from her tanks. However they're changed here, they still add up.
+fn holds_if_charged(change: fn(edit List<Item>)) -> Bool {
+  holds_if_doctored(estimate => {
+    var items = estimate.accounts.items
+    change(edit items)
+    estimate.accounts = Accounts.new(items, estimate.accounts.minutes)
+  })
+}
+
+test "the audit catches an item that's missing, repeated or a cent out" {
+  at = each(0..8)
+  expect holds_if_charged(_ => {})
+  expect not holds_if_charged(items => { items.remove(at) })
+  expect not holds_if_charged(items => items.insert(at, items[at]))
+  expect not holds_if_charged(items => items[at].amount += 0.01)
+  expect not holds_if_charged(items => items[at].tonnes = 1)
+  expect not holds_if_charged(items => items[at].port = "Durban")
+}
+
+test "the audit catches accounts that are for other prices, or some other plan" {
+  expect not holds_if(request => request.cargo.freight_per_tonne = 40.01)
+  expect not holds_if(request => request.cargo.commission_percent = 2.51)
+  expect not holds_if(request => request.ports[2].dues = 80_000.01)
+  expect not holds_if(request => request.ports[4].fuel_price = 500.01)
+  expect not holds_if(request => request.ships[0].fuel_aboard_price = 550.01)
+  expect holds_if(request => request.ports[0].dues = 1_000)  // She's open there.
+  expect not holds_if_doctored(estimate => estimate.cargo_tonnes -= 1)
+  expect not holds_if_doctored(estimate => {
+    estimate.accounts = Accounts.new(estimate.accounts.items, estimate.accounts.minutes - 1)
+  })
+}

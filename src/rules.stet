@@ -1,11 +1,12 @@
 // What a broker is promised of an estimate. These rules read only what she supplied and what she's
 // shown, and share no arithmetic with the search or the audit.
+import ./accounts { Item }
 import ./chart { Port }
 import ./estimate { Call, Estimate }
 import ./inquiry { Cargo, Inquiry }
 import ./route { Purpose }
 import ./ship { Ship }
-import ./units { Metres, TonnesPerDay }
+import ./units { Metres, Tonnes, TonnesPerDay, Usd }
 
 pub spec fn are_kept(inquiry: Inquiry, ship: Ship, estimate: Estimate) -> Bool {
   is_the_voyage(inquiry.cargo, ship, estimate)
@@ -13,6 +14,7 @@ pub spec fn are_kept(inquiry: Inquiry, ship: Ship, estimate: Estimate) -> Bool {
     and keeps_window(inquiry.cargo, estimate.calls)
     and keeps_reserve(ship, estimate.calls)
     and stays_afloat(inquiry, ship, estimate)
+    and charges_the_voyage(inquiry, ship, estimate)
 }
 
 // Whether she has the cargo aboard when she arrives for that call.
@@ -127,4 +129,48 @@ pub spec fn floats(ship: Ship, port: Port, load: Int, shown_draft: Metres) -> Bo
     and ship.draws_at_most(load, shown_draft.units)
     and not ship.draws_at_most(load, shown_draft.units - 1)
     and shown_draft.units + port.keel_clearance.units <= port.depth.units
+}
+
+// The accounts are for this voyage. They have each of its items, at the broker's prices and in the
+// order that she sails it, and no others, and they cover just the time that it takes.
+pub spec fn charges_the_voyage(inquiry: Inquiry, ship: Ship, estimate: Estimate) -> Bool {
+  last = estimate.calls.last() else return false
+  from_tanks = Tonnes.of(ship.fuel_aboard - last.fuel_on_departure) else return false
+  estimate.accounts.minutes == last.departs.minutes - ship.open_at.minutes
+    and estimate.accounts.items
+      == cargo_items(inquiry.cargo, estimate.cargo_tonnes)
+        + call_items(inquiry, estimate.calls)
+        + tank_items(ship, from_tanks)
+}
+
+// Half a cent of commission rounds up.
+pub spec fn cargo_items(cargo: Cargo, tonnes: Tonnes) -> [Item] {
+  price = cargo.freight_per_tonne
+  freight_cents = tonnes * price.units
+  commission_cents = (freight_cents * cargo.commission_percent.units + 5_000) / 10_000
+  [
+    Item { kind: :freight, tonnes, price, amount: Usd.units(freight_cents) },
+    Item { kind: :commission, amount: Usd.units(-commission_cents) },
+  ]
+}
+
+pub spec fn call_items(inquiry: Inquiry, calls: [Call]) -> [Item] {
+  calls.flat_map(
+    call => port_items(inquiry.chart.described(call.port), call.purpose, call.fuel_bought)
+  )
+}
+
+pub spec fn port_items(described: Port?, purpose: Purpose, bought: Tonnes) -> [Item] {
+  port = described else return []
+  price = port.fuel_price
+  dues = Item { kind: :port_dues, port: port.name, amount: -port.dues }
+  amount = Usd.units(-bought * (price?.units else 0))
+  fuel = Item { kind: :fuel_bought, port: port.name, tonnes: bought, price, amount }
+  (if purpose is :open { [] } else { [dues] }) + if bought == 0 { [] } else { [fuel] }
+}
+
+pub spec fn tank_items(ship: Ship, tonnes: Tonnes) -> [Item] {
+  if tonnes == 0 { return [] }
+  price = ship.fuel_aboard_price
+  [Item { kind: :fuel_from_tanks, tonnes, price, amount: Usd.units(-tonnes * price.units) }]
 }
