@@ -100,10 +100,10 @@ fn Chart.add_distance(edit self, distance: Distance) fails Mistake {
   @miles[(to, from)] = miles
 }
 
-pub fn Chart.check_port(self, name: Str) fails Mistake {
-  claim fails == (@described(name) is none)
+pub fn Chart.has_port(self, name: Str) -> Bool { @ports.has(name) }
 
-  if not @ports.has(name) { fail Mistake { reason: "{name} isn't among the ports" } }
+pub fn Chart.check_port(self, name: Str) fails Mistake {
+  if not @has_port(name) { fail Mistake { reason: "{name} isn't among the ports" } }
 }
 
 pub fn Chart.port(self, name: Str) -> Frozen<Port> {

@@ -28,9 +28,9 @@ pub type Fleet = List<Ship> where 1 <= it.size <= max_ships, "must have 1 to 200
 pub data Request { cargo: Cargo, ports: List<Port>, distances: List<Distance>, ships: Fleet }
 
 pub type Inquiry { pub readonly cargo: Cargo, pub readonly chart: Chart, pub readonly ships: Fleet }
-  claim @chart.described(@cargo.load_port) is not none
-  claim @chart.described(@cargo.discharge_port) is not none
-  claim every ship in @ships { @chart.described(ship.open_port) is not none }
+  claim @chart.has_port(@cargo.load_port)
+  claim @chart.has_port(@cargo.discharge_port)
+  claim every ship in @ships { @chart.has_port(ship.open_port) }
 
   // A batch tells its ships apart by name.
   claim every i, ship in @ships {

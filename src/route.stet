@@ -2,8 +2,9 @@
 // load port, and laden from there to the discharge port. Either may stop for fuel.
 import ./chart { Chart, Port }
 import ./inquiry { Inquiry }
+import ./rules
 import ./ship { Ship }
-import ./units { Miles }
+import ./units { Hours, Miles }
 
 pub const max_fuel_stops = 3  // in one voyage
 
@@ -18,6 +19,11 @@ pub type Route = List<Stop>
 
 // Every route that the distances allow, beginning with those that make the fewest stops.
 pub fn all_routes(inquiry: Inquiry, ship: Ship) -> List<Route> {
+  require inquiry.chart.has_port(ship.open_port)
+  claim every route in result { is_route_for(inquiry, ship, route) }
+  claim every i in 1..result.size { result[i - 1].size <= result[i].size }
+  claim never panics except ["deep recursion"]
+
   chart = inquiry.chart
   cargo = inquiry.cargo
   start = Stop {
@@ -35,8 +41,8 @@ pub fn all_routes(inquiry: Inquiry, ship: Ship) -> List<Route> {
     hours: cargo.discharge_hours,
   }
 
-  to_load.ways_from(chart, [start])
-    .flat_map(ballast => to_discharge.ways_from(chart, ballast))
+  to_load.ways_from(inquiry, [start])
+    .flat_map(ballast => to_discharge.ways_from(inquiry, ballast))
     .sorted_by(route => route.size)
 }
 
@@ -45,7 +51,11 @@ data Passage { end: Frozen<Port>, purpose: Purpose, hours: Int }
 
 // Every way to go on from `route` to the end of this passage.
 // allow(may-not-terminate): each level adds a fuel stop, and it returns at max_fuel_stops.
-fn Passage.ways_from(self, chart: Chart, route: [Stop]) -> List<Route> {
+fn Passage.ways_from(self, inquiry: Inquiry, route: [Stop]) -> List<Route> {
+  proved require is_under_way(inquiry, route) and @can_continue(inquiry, route[route.size - 1])
+  claim every way in result { is_under_way(inquiry, way) and @ends(route, way) }
+
+  chart = inquiry.chart
   here = route[route.size - 1].port.name
   is_laden = @purpose is :discharge
   var ways = List<Route>()
@@ -65,8 +75,78 @@ fn Passage.ways_from(self, chart: Chart, route: [Stop]) -> List<Route> {
 
     miles = chart.miles_between(here, port.name) else continue
     hours = port.fuel_stop_hours else panic("a fuel port has fuel_stop_hours")
-    ways.append(@ways_from(chart, route + [Stop { port, purpose: :fuel, miles, is_laden, hours }]))
+    ways.append(
+      @ways_from(inquiry, route + [Stop { port, purpose: :fuel, miles, is_laden, hours }])
+    )
   }
 
   ways
+}
+
+pub spec fn is_route_for(inquiry: Inquiry, ship: Ship, route: [Stop]) -> Bool {
+  is_whole(route) and is_charted(inquiry, route) and route[0].port.name == ship.open_port
+}
+
+// It's open, load and discharge in that order, with no more fuel stops between them than are
+// allowed.
+pub spec fn is_whole(route: [Stop]) -> Bool {
+  is_in_order(route)
+    and route[route.size - 1].purpose is :discharge
+    and 3 <= route.size <= 3 + max_fuel_stops
+}
+
+spec fn is_in_order(route: [Stop]) -> Bool {
+  first = route.first() else return false
+  (first.purpose is :open and first.miles == 0 and first.hours == 0 and not first.is_laden)
+    and every i in 1..route.size { may_follow(route[i - 1], route[i]) }
+}
+
+spec fn may_follow(before: Stop, stop: Stop) -> Bool {
+  before.purpose is not :discharge
+    and stop.is_laden == before.leaves_laden()
+    and Hours.of(stop.hours) is not none
+    and match stop.purpose {
+      :open => false
+      :fuel => true
+      :load => not stop.is_laden
+      :discharge => stop.is_laden
+    }
+}
+
+pub spec fn Stop.leaves_laden(self) -> Bool {
+  @purpose is :load or (@purpose is :fuel and @is_laden)
+}
+
+// Its ports, distances and stays are the ones that the broker gave.
+pub spec fn is_charted(inquiry: Inquiry, route: [Stop]) -> Bool {
+  (every stop in route { is_call(inquiry, stop.port.value, stop.purpose, stop.hours) })
+    and every i in 1..route.size {
+      inquiry.chart.miles_between(route[i - 1].port.name, route[i].port.name) == route[i].miles
+    }
+}
+
+spec fn is_call(inquiry: Inquiry, port: Port, purpose: Purpose, hours: Int) -> Bool {
+  inquiry.chart.described(port.name) == port
+    and rules.hours_for(purpose, inquiry.cargo, port) == hours
+    and (purpose is not :load or port.name == inquiry.cargo.load_port)
+    and (purpose is not :discharge or port.name == inquiry.cargo.discharge_port)
+}
+
+spec fn fuel_stops(route: [Stop]) -> Int { route.count(stop => stop.purpose is :fuel) }
+
+spec fn is_under_way(inquiry: Inquiry, route: [Stop]) -> Bool {
+  is_in_order(route) and is_charted(inquiry, route) and fuel_stops(route) <= max_fuel_stops
+}
+
+spec fn Passage.can_continue(self, inquiry: Inquiry, from: Stop) -> Bool {
+  is_call(inquiry, @end.value, @purpose, @hours)
+    and from.purpose is not :discharge
+    and @purpose == if from.leaves_laden() { :discharge } else { :load }
+}
+
+// `way` has one more stop than `route` that isn't for fuel, which is this passage's end.
+spec fn Passage.ends(self, route: [Stop], way: [Stop]) -> Bool {
+  way.first() == route.first()
+    and way.last()?.purpose == @purpose
+    and way.size - fuel_stops(way) == route.size - fuel_stops(route) + 1
 }
