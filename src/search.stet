@@ -3,7 +3,7 @@ import ./accounts { Accounts }
 import ./audit
 import ./estimate { Estimate, Plan }
 import ./inquiry { Inquiry }
-import ./route { all_routes, Stop }
+import ./route { all_routes, is_whole, Stop }
 import ./ship { Ship }
 import ./timetable { timetable, Pace }
 import ./units { Name, Usd }
@@ -15,6 +15,7 @@ pub type Obstacle = no_route | misses_window | short_of_fuel | too_heavy | too_d
 pub data Unsuitable { reason: Obstacle, port: Name? = none }
 
 pub fn best_estimate(inquiry: Inquiry, ship: Ship) -> Estimate fails Unsuitable {
+  require inquiry.chart.has_port(ship.open_port)
   claim if succeeds { audit.is_sound(inquiry, ship, result) }
 
   var best: Estimate? = none, furthest = Unsuitable { reason: :no_route }
@@ -43,6 +44,8 @@ fn merit(accounts: Accounts) -> Usd {
 }
 
 fn plan_voyage(inquiry: Inquiry, ship: Ship, route: [Stop], pace: Pace) -> Plan fails Unsuitable {
+  proved require is_whole(route)
+
   visits = timetable(ship, route, pace, inquiry.cargo.loading_window)
     else fail Unsuitable { reason: :misses_window }
 

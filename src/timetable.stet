@@ -1,20 +1,23 @@
 // When a ship reaches each port of a route, and what she burns. Time is rounded up to a whole
 // minute and fuel to a whole tonne, so rounding never hides a late arrival or an empty tank.
 import ./inquiry { Window }
-import ./route { Stop }
+import ./route { is_whole, Stop }
 import ./ship { Ship, Speed }
-import ./units { minutes_per_day, Knots, Miles, Time, TonnesPerDay }
+import ./units { minutes_per_day, start_of_year_3000, Knots, Miles, Time, TonnesPerDay }
 
 // A ship keeps one speed for the whole of each passage.
 pub data Pace { ballast: Speed, laden: Speed }
 
+// Tonnes of fuel, whether or not she could carry them. Waiting a thousand years burns less.
+pub type Burn = Int where 0 <= it <= 1_000_000_000
+
 pub data Visit {
-  knots: Knots,   // on the leg that leads here
-  sea_fuel: Int,  // burned on that leg
+  knots: Knots,    // on the leg that leads here
+  sea_fuel: Burn,  // burned on that leg
   arrives: Time,
   starts: Time,  // later than `arrives` if she has to wait for the loading window
   departs: Time,
-  port_fuel: Int,  // burned from `arrives` to `departs`
+  port_fuel: Burn,  // burned from `arrives` to `departs`
 }
 
 pub fn sailing_minutes(miles: Miles, knots: Knots) -> Int {
@@ -35,6 +38,9 @@ pub fn fuel_burned(per_day: TonnesPerDay, minutes: Int) -> Int {
 
 // A visit for each stop, or none if she'd arrive after the loading window has closed.
 pub fn timetable(ship: Ship, route: [Stop], pace: Pace, window: Window) -> List<Visit>? {
+  proved require is_whole(route)
+  claim never panics
+  claim if result is some(visits) { is_timetable(ship, route, pace, visits) }
   claim if result is some(visits) {
     visits.size == route.size and every i, stop in route {
       if stop.purpose is :load { keeps_window(visits[i], window) }
@@ -42,7 +48,13 @@ pub fn timetable(ship: Ship, route: [Stop], pace: Pace, window: Window) -> List<
   }
 
   var visits = List<Visit>(), now: Time = ship.open_at
-  for stop in route {
+  for i, stop in route {
+    invariant is_timetable(ship, route[..i], pace, visits)
+    invariant now == if i == 0 { ship.open_at } else { visits[i - 1].departs }
+
+    // No leg and stay take as long as four million minutes, so the time can't overflow.
+    invariant 0 <= now.minutes <= start_of_year_3000 + i * 4_000_000
+
     speed = if stop.is_laden { pace.laden } else { pace.ballast }
     per_day = if stop.is_laden { speed.laden_fuel_per_day } else { speed.ballast_fuel_per_day }
     at_sea = sailing_minutes(stop.miles, speed.knots)
@@ -62,7 +74,38 @@ pub fn timetable(ship: Ship, route: [Stop], pace: Pace, window: Window) -> List<
   visits
 }
 
-spec fn keeps_window(visit: Visit, window: Window) -> Bool {
+// She sails as soon as she's open, and as soon as each stay ends.
+pub spec fn is_timetable(ship: Ship, route: [Stop], pace: Pace, visits: [Visit]) -> Bool {
+  visits.size == route.size and every i, visit in visits {
+    sailed: Time = if i == 0 { ship.open_at } else { visits[i - 1].departs }
+    is_visit(ship, route[i], pace, sailed, visit)
+  }
+}
+
+spec fn is_visit(ship: Ship, stop: Stop, pace: Pace, sailed: Time, visit: Visit) -> Bool {
+  speed = if stop.is_laden { pace.laden } else { pace.ballast }
+  per_day = if stop.is_laden { speed.laden_fuel_per_day } else { speed.ballast_fuel_per_day }
+  at_sea = visit.arrives.minutes - sailed.minutes
+  waits = visit.starts.minutes - visit.arrives.minutes
+  in_port = visit.departs.minutes - visit.arrives.minutes
+
+  visit.knots == speed.knots
+    and is_rounded_up(at_sea, stop.miles * 60 * 100, speed.knots.units)
+    and is_rounded_up(visit.sea_fuel, per_day.units * at_sea, 100 * minutes_per_day)
+    and (waits == 0 or (waits > 0 and stop.purpose is :load))
+    and in_port == waits + stop.hours * 60
+    and is_rounded_up(
+      visit.port_fuel,
+      ship.port_fuel_per_day.units * in_port,
+      100 * minutes_per_day,
+    )
+}
+
+spec fn is_rounded_up(quotient: Int, dividend: Int, divisor: Int) -> Bool {
+  quotient >= 0 and (quotient - 1) * divisor < dividend <= quotient * divisor
+}
+
+pub spec fn keeps_window(visit: Visit, window: Window) -> Bool {
   visit.arrives.minutes <= visit.starts.minutes
     and window.opens.minutes <= visit.starts.minutes <= window.closes.minutes
 }

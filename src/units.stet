@@ -23,7 +23,7 @@ pub const minutes_per_day = 24 * 60
 // A time in whole minutes since 1970 began in UTC. It's written as RFC 3339.
 pub data Time { minutes: Int }
 
-const start_of_year_3000 = 541_728_000
+pub const start_of_year_3000 = 541_728_000
 
 // The times that a broker may give, which leave room for any voyage before the year 9999.
 pub type GivenTime = Time
