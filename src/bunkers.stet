@@ -9,7 +9,7 @@ pub data Leg {
 }
 
 // Whether buying just the least for each leg would work.
-fn can_be_fueled(legs: [Leg]) -> Bool {
+pub fn can_be_fueled(legs: [Leg]) -> Bool {
   every i, leg in legs {
     before = if i == 0 { 0 } else { legs[i - 1].least }
     before <= leg.least <= leg.most
@@ -24,11 +24,19 @@ pub fn cheapest_totals(legs: [Leg]) -> List<Int> {
   require can_be_fueled(legs)
   claim result.size == legs.size
   claim every i, leg in legs { leg.least <= result[i] <= leg.most }
+  claim never panics
+
+  // She never sells fuel, buys it only where it's sold, and buys none for the next voyage.
+  claim every i, leg in legs { is_purchase(leg, bought_for(result, i)) }
+  claim every total in result { total <= legs[legs.size - 1].least }
 
   var totals = List<Int>(), bought = 0
   for i, leg in legs {
     invariant every k in i..legs.size { bought <= legs[k].most }
     invariant bought >= if i == 0 { 0 } else { legs[i - 1].least }
+    invariant bought == if i == 0 { 0 } else { totals[i - 1] }
+    invariant every k in 0..i { is_purchase(legs[k], bought_for(totals, k)) }
+    invariant every total in totals { total <= legs[legs.size - 1].least }
 
     if leg.price is some(price) { bought = max(bought, worth_buying(legs, i, price)) }
     totals.push(bought)
@@ -37,9 +45,17 @@ pub fn cheapest_totals(legs: [Leg]) -> List<Int> {
   totals
 }
 
+pub spec fn bought_for(totals: [Int], leg: Int) -> Int {
+  (totals.get(leg) else 0) - (totals.get(leg - 1) else 0)
+}
+
+spec fn is_purchase(leg: Leg, tonnes: Int) -> Bool {
+  tonnes == 0 or (tonnes > 0 and leg.price is not none)
+}
+
 fn worth_buying(legs: [Leg], at: Size, price: Price) -> Int {
   require can_be_fueled(legs), at < legs.size
-  claim result >= legs[at].least
+  claim legs[at].least <= result <= legs[legs.size - 1].least
   claim every k in at..legs.size { result <= legs[k].most }
 
   var wanted = legs[at].least, room = legs[at].most
@@ -56,6 +72,10 @@ fn worth_buying(legs: [Leg], at: Size, price: Price) -> Int {
 
 // The tonnes bought at the start of each leg.
 pub fn purchases(totals: [Int]) -> List<Int> {
+  claim result.size == totals.size
+  claim every i, tonnes in result { tonnes == bought_for(totals, i) }
+  claim every i, total in totals { result[..i + 1].sum() == total }
+
   List.filled_by(totals.size, i => if i == 0 { totals[0] } else { totals[i] - totals[i - 1] })
 }
 
