@@ -2,6 +2,11 @@
 // start of the voyage until the ship sails on a leg.
 import ./units { Price, Usd }
 
+// No voyage comes near these, which only serve to prove that the sums can't overflow.
+pub const max_legs = 10
+pub const max_total = 20_000_000_000
+const max_leg_cents = max_total * 10_000_000
+
 pub data Leg {
   price: Price?,  // in the port where the leg begins, if that sells fuel
   least: Int,     // With less, she'd be below her reserve before she could buy more.
@@ -28,7 +33,7 @@ pub fn cheapest_totals(legs: [Leg]) -> List<Int> {
 
   // She never sells fuel, buys it only where it's sold, and buys none for the next voyage.
   claim every i, leg in legs { is_purchase(leg, bought_for(result, i)) }
-  claim every total in result { total <= legs[legs.size - 1].least }
+  claim every total in result { 0 <= total <= legs[legs.size - 1].least }
 
   var totals = List<Int>(), bought = 0
   for i, leg in legs {
@@ -72,16 +77,24 @@ fn worth_buying(legs: [Leg], at: Size, price: Price) -> Int {
 
 // The tonnes bought at the start of each leg.
 pub fn purchases(totals: [Int]) -> List<Int> {
+  proved require every total in totals { total >= 0 }
   claim result.size == totals.size
   claim every i, tonnes in result { tonnes == bought_for(totals, i) }
   claim every i, total in totals { result[..i + 1].sum() == total }
 
-  List.filled_by(totals.size, i => if i == 0 { totals[0] } else { totals[i] - totals[i - 1] })
+  List.filled_by(totals.size, i => if i == 0 { totals[i] } else { totals[i] - totals[i - 1] })
 }
 
 pub fn least_cost(legs: [Leg]) -> Usd {
+  proved require can_be_fueled(legs) and legs.size <= max_legs
+  proved require every leg in legs { leg.least <= max_total }
+  claim 0 <= result.units <= max_leg_cents * max_legs
+  claim never panics
+
   var cost = Usd(0)
   for i, tonnes in purchases(cheapest_totals(legs)) {
+    invariant 0 <= cost.units <= max_leg_cents * i
+
     if tonnes > 0 {
       cost += (legs[i].price else panic("fuel is bought only where it's sold")) * tonnes
     }

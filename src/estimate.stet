@@ -2,7 +2,7 @@
 import ./accounts { itemize, Accounts }
 import ./inquiry { Cargo }
 import ./loading { best_loading, Loading, Misfit }
-import ./route { Purpose, Stop }
+import ./route { is_whole, Purpose, Stop }
 import ./ship { Ship }
 import ./timetable { Visit }
 import ./units { Knots, Metres, Miles, Name, Time, Tonnes }
@@ -12,6 +12,10 @@ pub data Plan { visits: List<Visit>, loading: Loading, accounts: Accounts }
 // The most profitable plan that follows this timetable.
 pub fn Plan.new(cargo: Cargo, ship: Ship, route: [Stop], take visits: List<Visit>) -> Plan
     fails Misfit {
+  proved require is_whole(route)
+    and visits.size == route.size
+    and visits[0].sea_fuel + visits[0].port_fuel == 0
+
   loading = best_loading(cargo, ship, route, visits)
   burned = visits.sum(visit => visit.sea_fuel + visit.port_fuel)
   items = itemize(cargo, ship, route, loading, Tonnes(burned - loading.bought.sum()))

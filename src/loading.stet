@@ -1,10 +1,12 @@
 // Divides a ship's carrying capacity between cargo and fuel, for one route at one pace.
-import ./bunkers { Leg }
+import ./bunkers { max_legs, max_total, Leg }
 import ./inquiry { Cargo }
-import ./route { Stop }
+import ./route { is_whole, Stop }
 import ./ship { Ship }
 import ./timetable { Visit }
 import ./units { Name, Price, Tonnes, Usd }
+
+part proofs/loading
 
 // `bought` has the fuel that she takes at each stop, just before she sails from it.
 pub data Loading { cargo: Tonnes, bought: List<Tonnes> }
@@ -15,6 +17,10 @@ pub type Misfit = short_of_fuel | too_heavy | too_deep(port: Name)
 // The loading that makes the most profit. The voyage takes as long whatever she carries.
 pub fn best_loading(cargo: Cargo, ship: Ship, route: [Stop], visits: [Visit]) -> Loading
     fails Misfit {
+  proved require is_whole(route) and visits.size == route.size and burned(visits[..1]) == 0
+  claim if succeeds { result.is_safe(cargo, ship, route, visits) }
+  claim never panics
+
   limits = leg_limits(ship, route, visits)
   if ship.fuel_aboard < ship.fuel_reserve or limits.any(leg => leg.least > leg.tank_room) {
     fail Misfit.short_of_fuel
@@ -29,8 +35,83 @@ pub fn best_loading(cargo: Cargo, ship: Ship, route: [Stop], visits: [Visit]) ->
   }
 
   tonnes = best_cargo(cargo, limits)
-  bought = bunkers.purchases(bunkers.cheapest_totals(legs_carrying(tonnes, limits)))
-  Loading { cargo: Tonnes(tonnes), bought: bought.map(each => Tonnes(each)) + [0] }
+  totals = bunkers.cheapest_totals(legs_carrying(tonnes, limits))
+  bought = bunkers.purchases(totals)
+  prove every i, leg in limits { leg.allows(tonnes, totals[i]) }
+  prove every i, total in totals {
+    ship.fuel_reserve <= own_fuel_after(ship, visits, i + 2) + total
+      and own_fuel_after(ship, visits, i + 1) + total <= ship.fuel_capacity
+  }
+
+  prove every each in bought { 0 <= each <= ship.fuel_capacity }
+  prove every i, each in bought { each == 0 or route[i].port.fuel_price is not none }
+  loading = Loading { cargo: Tonnes(tonnes), bought: bought.map(each => Tonnes(each)) + [0] }
+  prove every i, total in totals { loading.bought[..i + 1].sum() == total }
+  prove loading.bought[..route.size].sum() == totals[totals.size - 1]
+  prove every i, stop in route {
+    loading.is_safe_at(
+      ship,
+      stop,
+      visits[i],
+      loading.bought[i],
+      loading.fuel_after(ship, visits, i + 1),
+    )
+  } by {
+    safe_between_legs(ship, route, visits, limits, loading, i)
+  }
+
+  loading
+}
+
+pub spec fn burned(visits: [Visit]) -> Int { visits.sum(visit => visit.sea_fuel + visit.port_fuel) }
+
+// The fuel that she'd have after that many stops if she bought none, which may be negative.
+spec fn own_fuel_after(ship: Ship, visits: [Visit], stops: Int) -> Int {
+  require 0 <= stops <= visits.size
+
+  ship.fuel_aboard - burned(visits[..stops])
+}
+
+pub spec fn Loading.fuel_after(self, ship: Ship, visits: [Visit], stops: Int) -> Int {
+  require 0 <= stops <= visits.size, stops <= @bought.size
+
+  own_fuel_after(ship, visits, stops) + @bought[..stops].sum()
+}
+
+pub spec fn Loading.is_safe(
+  self,
+  cargo: Cargo,
+  ship: Ship,
+  route: [Stop],
+  visits: [Visit],
+) -> Bool {
+  @bought.size == route.size
+    and visits.size == route.size
+    and cargo.min_tonnes <= @cargo <= cargo.max_tonnes
+    and @bought.last() == 0
+    and @fuel_after(ship, visits, route.size)
+      == max(ship.fuel_reserve, own_fuel_after(ship, visits, route.size))
+    and every i, stop in route {
+      @is_safe_at(ship, stop, visits[i], @bought[i], @fuel_after(ship, visits, i + 1))
+    }
+}
+
+pub spec fn Loading.is_safe_at(
+  self,
+  ship: Ship,
+  stop: Stop,
+  visit: Visit,
+  bought: Int,
+  leaving: Int,
+) -> Bool {
+  arriving = leaving - bought + visit.port_fuel
+  max_load = ship.max_load_at(stop.port.max_draft_cm())
+
+  leaving - bought >= ship.fuel_reserve
+    and leaving <= ship.fuel_capacity
+    and (bought == 0 or stop.port.fuel_price is not none)
+    and arriving + (if stop.is_laden { @cargo } else { 0 }) <= max_load
+    and leaving + (if stop.leaves_laden() { @cargo } else { 0 }) <= max_load
 }
 
 // What limits one leg. As in bunkers.stet, fuel is counted as the total that has been bought so
@@ -49,15 +130,31 @@ fn LegLimits.cargo_aboard(self, cargo: Int) -> Int {
   if @is_laden { cargo } else { 0 }
 }
 
-fn LegLimits.fits(self, cargo: Int, room: Int) -> Bool { @least + @cargo_aboard(cargo) <= room }
+inline fn LegLimits.fits(self, cargo: Int, room: Int) -> Bool {
+  @least + @cargo_aboard(cargo) <= room
+}
 
 // A port's limit is never above the deadweight's, so these two cover that as well.
 fn LegLimits.shared_room(self) -> Int { min(@room_leaving, @room_arriving) }
 
 fn leg_limits(ship: Ship, route: [Stop], visits: [Visit]) -> List<LegLimits> {
+  proved require is_whole(route) and visits.size == route.size and burned(visits[..1]) == 0
+  claim result.size == route.size - 1 and are_in_step(result)
+  claim every i, leg in result { leg.is_for(ship, route, visits, i) }
+  claim every i, leg in result { leg.least >= shortfall(ship, visits, i + 2) }
+  claim every leg in result { leg.least <= shortfall(ship, visits, route.size) }
+
   // `left` is the fuel that she'd have if she bought none, so it may be negative.
   var limits = List<LegLimits>(), left: Int = ship.fuel_aboard, has_met_seller = false
   for i in 1..route.size {
+    invariant limits.size == i - 1 and left == own_fuel_after(ship, visits, i)
+    invariant -2_000_000_000 * i <= left <= ship.fuel_aboard
+    invariant i > 1 or not has_met_seller
+    invariant every k, leg in limits { leg.is_for(ship, route, visits, k) }
+    invariant every k, leg in limits { leg.least == shortfall(ship, visits, k + 2) }
+    invariant every leg in limits { leg.least <= shortfall(ship, visits, i) }
+    invariant never_falls(limits)
+
     from = route[i - 1].port
     on_arrival = left - visits[i].sea_fuel
     after_stay = on_arrival - visits[i].port_fuel
@@ -77,6 +174,15 @@ fn leg_limits(ship: Ship, route: [Stop], visits: [Visit]) -> List<LegLimits> {
 
   // The fuel for a leg from a port that sells none has to be aboard for the leg before it.
   for i in reverse 1..limits.size {
+    invariant limits.size == route.size - 1
+    invariant every k, leg in limits { leg.is_for(ship, route, visits, k) }
+    invariant every k, leg in limits { leg.least >= shortfall(ship, visits, k + 2) }
+    invariant every leg in limits { leg.least <= shortfall(ship, visits, route.size) }
+    invariant never_falls(limits)
+    invariant every k in i..limits.size {
+      limits[k].price is not none or limits[k - 1].least == limits[k].least
+    }
+
     if limits[i].price is none { limits[i - 1].least = limits[i].least }
   }
 
@@ -84,6 +190,9 @@ fn leg_limits(ship: Ship, route: [Stop], visits: [Visit]) -> List<LegLimits> {
 }
 
 fn legs_carrying(cargo: Int, limits: [LegLimits]) -> List<Leg> {
+  proved require can_carry(cargo, limits)
+  claim bunkers.can_be_fueled(result)
+
   limits.map(leg => Leg {
     price: leg.price,
     least: leg.least,
@@ -94,6 +203,10 @@ fn legs_carrying(cargo: Int, limits: [LegLimits]) -> List<Leg> {
 // Each extra tonne of cargo earns the same, but may push a tonne of fuel to a dearer port. The
 // cheap swaps are used up first, so the tonnes that pay all come before those that don't.
 fn best_cargo(cargo: Cargo, limits: [LegLimits]) -> Int {
+  proved require can_carry(cargo.min_tonnes, limits)
+  claim cargo.min_tonnes <= result <= cargo.max_tonnes and can_carry(result, limits)
+  claim never panics
+
   var low: Int = cargo.min_tonnes, high: Int = cargo.max_tonnes
   for leg in limits {
     if leg.is_laden { high = min(high, leg.shared_room() - leg.least) }
@@ -110,10 +223,13 @@ fn best_cargo(cargo: Cargo, limits: [LegLimits]) -> Int {
 }
 
 fn last_tonne_pays(cargo: Cargo, tonnes: Int, limits: [LegLimits]) -> Bool {
+  proved require tonnes >= 1 and can_carry(tonnes, limits)
+  claim never panics
+
   extra_cost: Usd = bunkers.least_cost(legs_carrying(tonnes, limits))
     - bunkers.least_cost(legs_carrying(tonnes - 1, limits))
 
-  // Percentages are in hundredths, and the commission isn't rounded until it's on the whole
-  // freight.
-  cargo.freight_per_tonne * (10_000 - cargo.commission_percent.units) >= extra_cost * 10_000
+  // Percentages are in hundredths. The cost is in whole cents, so a part of one can't tip this.
+  (cargo.freight_per_tonne * (10_000 - cargo.commission_percent.units)).div(10_000, :down)
+    >= extra_cost
 }

@@ -1,0 +1,98 @@
+// Why a loading that keeps each leg's limits is safe in each port.
+part of loading
+
+// What she has to buy to have her reserve after that many stops.
+spec fn shortfall(ship: Ship, visits: [Visit], stops: Int) -> Int {
+  require 0 <= stops <= visits.size
+
+  max(ship.fuel_reserve - own_fuel_after(ship, visits, stops), 0)
+}
+
+spec fn LegLimits.is_for(self, ship: Ship, route: [Stop], visits: [Visit], from: Int) -> Bool {
+  require 0 <= from < route.size - 1, visits.size == route.size
+
+  left = own_fuel_after(ship, visits, from + 1)
+  on_arrival = left - visits[from + 1].sea_fuel
+
+  @price == route[from].port.fuel_price
+    and @is_laden == route[from + 1].is_laden
+    and @tank_room <= ship.fuel_capacity - left
+    and (from > 0 or @price is not none or @tank_room == 0)
+    and @room_leaving == ship.max_load_at(route[from].port.max_draft_cm()) - left
+    and @room_arriving == ship.max_load_at(route[from + 1].port.max_draft_cm()) - on_arrival
+    and @is_in_range()
+}
+
+spec fn LegLimits.is_in_range(self) -> Bool {
+  0 <= @least <= max_total
+    and -max_total <= @room_leaving <= max_total
+    and -max_total <= @room_arriving <= max_total
+}
+
+spec fn never_falls(limits: [LegLimits]) -> Bool {
+  every i, leg in limits {
+    every k in i..limits.size { leg.least <= limits[k].least }
+  }
+}
+
+// The least that she has to have bought rises only in the ports that sell fuel.
+spec fn are_in_step(limits: [LegLimits]) -> Bool {
+  never_falls(limits) and every i in 1..limits.size {
+    limits[i].price is not none or limits[i - 1].least == limits[i].least
+  }
+}
+
+// With this much cargo, she has room on every leg for the least fuel.
+spec fn can_carry(cargo: Int, limits: [LegLimits]) -> Bool {
+  1 <= limits.size <= max_legs
+    and 0 <= cargo <= 1_000_000
+    and are_in_step(limits)
+    and (limits[0].price is not none or limits[0].least == 0)
+    and every leg in limits {
+      leg.is_in_range()
+        and leg.least <= leg.tank_room
+        and leg.least + (if leg.is_laden { cargo } else { 0 }) <= leg.shared_room()
+    }
+}
+
+spec fn LegLimits.allows(self, cargo: Int, total: Int) -> Bool {
+  @least <= total <= @tank_room and total + (if @is_laden { cargo } else { 0 }) <= @shared_room()
+}
+
+// The leg that leads to a stop covers her arrival, and the one that leaves it covers her departure.
+proof fn safe_between_legs(
+  ship: Ship,
+  route: [Stop],
+  visits: [Visit],
+  limits: [LegLimits],
+  loading: Loading,
+  at: Int,
+) {
+  require is_whole(route), visits.size == route.size, burned(visits[..1]) == 0
+  require limits.size == route.size - 1, loading.bought.size == route.size, 0 <= at < route.size
+  require ship.fuel_aboard >= ship.fuel_reserve, loading.bought.last() == 0
+  require loading.bought[at] == 0 or route[at].port.fuel_price is not none
+  require every i, leg in limits {
+    leg.is_for(ship, route, visits, i)
+      and leg.least >= shortfall(ship, visits, i + 2)
+      and leg.allows(loading.cargo, loading.bought[..i + 1].sum())
+  }
+
+  claim loading.is_safe_at(
+    ship,
+    route[at],
+    visits[at],
+    loading.bought[at],
+    loading.fuel_after(ship, visits, at + 1),
+  )
+
+  prove loading.bought[..at + 1].sum() == loading.bought[..at].sum() + loading.bought[at]
+  prove burned(visits[..at + 1])
+    == burned(visits[..at]) + visits[at].sea_fuel + visits[at].port_fuel
+
+  if at > 0 { prove limits[at - 1].is_for(ship, route, visits, at - 1) }
+  if at < limits.size {
+    prove route[at + 1].is_laden == route[at].leaves_laden()
+      and limits[at].is_for(ship, route, visits, at)
+  }
+}
