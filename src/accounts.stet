@@ -3,6 +3,7 @@ import json { Json }
 import ./inquiry { Cargo }
 import ./loading { Loading }
 import ./route { Stop }
+import ./rules
 import ./ship { Ship }
 import ./units { minutes_per_day, Name, Price, Tonnes, Usd }
 
@@ -54,7 +55,12 @@ pub fn itemize(
   loading: Loading,
   from_tanks: Tonnes,
 ) -> List<Item> {
+  proved require loading.bought.size == route.size
   claim every item in result { is_worked_right(item) }
+  claim result
+    == rules.cargo_items(cargo, loading.cargo)
+      + stop_items(route, loading.bought, route.size)
+      + rules.tank_items(ship, from_tanks)
 
   freight = cargo.freight_per_tonne * loading.cargo
   commission = (freight * cargo.commission_percent.units).div(100 * 100, :half_up)
@@ -64,6 +70,10 @@ pub fn itemize(
   ]
 
   for i, stop in route {
+    invariant items
+      == rules.cargo_items(cargo, loading.cargo) + stop_items(route, loading.bought, i)
+    invariant every item in items { is_worked_right(item) }
+
     port = stop.port
 
     // Her last voyage paid for the call at the port where she's open.
@@ -82,6 +92,14 @@ pub fn itemize(
   }
 
   items
+}
+
+// What's paid at the first `stops` stops.
+pub spec fn stop_items(route: [Stop], bought: [Tonnes], stops: Int) -> [Item] {
+  if not (1 <= stops <= min(route.size, bought.size)) { return [] }
+  last = route[stops - 1]
+  stop_items(route, bought, stops - 1)
+    + rules.port_items(last.port.value, last.purpose, bought[stops - 1])
 }
 
 fn fuel_item(kind: ItemKind, take port: Name?, tonnes: Tonnes, price: Price) -> Item {

@@ -1,8 +1,9 @@
 // One way to make the voyage, and the workings that the broker is shown for it.
-import ./accounts { itemize, Accounts }
+import ./accounts { itemize, stop_items, Accounts }
 import ./inquiry { Cargo }
 import ./loading { best_loading, Loading, Misfit }
 import ./route { is_whole, Purpose, Stop }
+import ./rules
 import ./ship { Ship }
 import ./timetable { Visit }
 import ./units { Knots, Metres, Miles, Name, Time, Tonnes }
@@ -12,15 +13,31 @@ pub data Plan { visits: List<Visit>, loading: Loading, accounts: Accounts }
 // The most profitable plan that follows this timetable.
 pub fn Plan.new(cargo: Cargo, ship: Ship, route: [Stop], take visits: List<Visit>) -> Plan
     fails Misfit {
-  proved require is_whole(route)
-    and visits.size == route.size
-    and visits[0].sea_fuel + visits[0].port_fuel == 0
+  proved require is_whole(route) and visits.size == route.size
+  proved require visits[0].sea_fuel + visits[0].port_fuel == 0
+  claim if succeeds {
+    result.visits == old visits and result.is_right(cargo, ship, route)
+  }
 
   loading = best_loading(cargo, ship, route, visits)
   burned = visits.sum(visit => visit.sea_fuel + visit.port_fuel)
   items = itemize(cargo, ship, route, loading, Tonnes(burned - loading.bought.sum()))
   minutes = visits[visits.size - 1].departs.minutes - ship.open_at.minutes
   Plan { visits, loading, accounts: Accounts.new(items, minutes) }
+}
+
+// Its loading is safe, and its accounts are for that loading and its timetable.
+pub spec fn Plan.is_right(self, cargo: Cargo, ship: Ship, route: [Stop]) -> Bool {
+  if not @loading.is_safe(cargo, ship, route, @visits) { return false }
+  last = @visits.last() else return false
+  from_tanks =
+    Tonnes.of(ship.fuel_aboard - @loading.fuel_after(ship, @visits, route.size)) else return false
+
+  @accounts.minutes == last.departs.minutes - ship.open_at.minutes
+    and @accounts.items
+      == rules.cargo_items(cargo, @loading.cargo)
+        + stop_items(route, @loading.bought, route.size)
+        + rules.tank_items(ship, from_tanks)
 }
 
 pub data Estimate { cargo_tonnes: Tonnes, accounts: Accounts, calls: List<Call> }
