@@ -1,7 +1,7 @@
 // One way to make the voyage, and the workings that the broker is shown for it.
 import ./accounts { itemize, stop_items, Accounts }
 import ./inquiry { Cargo }
-import ./loading { best_loading, Loading, Misfit }
+import ./loading { best_loading, fuel_step, Loading, Misfit }
 import ./route { is_whole, Purpose, Stop }
 import ./rules
 import ./ship { Ship }
@@ -28,12 +28,13 @@ pub fn Plan.new(cargo: Cargo, ship: Ship, route: [Stop], take visits: List<Visit
 
 // Its loading is safe, and its accounts are for that loading and its timetable.
 pub spec fn Plan.is_right(self, cargo: Cargo, ship: Ship, route: [Stop]) -> Bool {
-  if not @loading.is_safe(cargo, ship, route, @visits) { return false }
+  if not @loading.is_safe(ship, route, @visits) { return false }
   last = @visits.last() else return false
   from_tanks =
     Tonnes.of(ship.fuel_aboard - @loading.fuel_after(ship, @visits, route.size)) else return false
 
-  @accounts.minutes == last.departs.minutes - ship.open_at.minutes
+  cargo.min_tonnes <= @loading.cargo <= cargo.max_tonnes
+    and @accounts.minutes == last.departs.minutes - ship.open_at.minutes
     and @accounts.items
       == rules.cargo_items(cargo, @loading.cargo)
         + stop_items(route, @loading.bought, route.size)
@@ -61,8 +62,17 @@ pub data Call {
 }
 
 pub fn Plan.write_up(self, ship: Ship, route: [Stop]) -> Estimate {
+  proved require is_whole(route) and @loading.is_safe(ship, route, @visits)
+  claim @is_shown_by(ship, route, result)
+  claim never panics
+
   var calls = List<Call>(), fuel = ship.fuel_aboard, cargo: Tonnes = 0
   for i, stop in route {
+    invariant calls.size == i and fuel == @loading.fuel_after(ship, @visits, i)
+    invariant i == route.size or cargo == @loading.cargo_if(route[i].is_laden)
+    invariant every k, call in calls { @is_shown_at(ship, route, k, call) }
+
+    proof fuel_step(ship, @visits, @loading, i)
     visit = @visits[i]
     fuel_on_arrival = Tonnes(fuel - visit.sea_fuel)
     draft_on_arrival = ship.draft(cargo + fuel_on_arrival)
@@ -92,4 +102,29 @@ pub fn Plan.write_up(self, ship: Ship, route: [Stop]) -> Estimate {
   }
 
   Estimate { cargo_tonnes: @loading.cargo, accounts: @accounts, calls }
+}
+
+pub spec fn Plan.is_shown_by(self, ship: Ship, route: [Stop], estimate: Estimate) -> Bool {
+  estimate.cargo_tonnes == @loading.cargo
+    and estimate.accounts == @accounts
+    and estimate.calls.size == route.size
+    and every i, call in estimate.calls { @is_shown_at(ship, route, i, call) }
+}
+
+pub spec fn Plan.is_shown_at(self, ship: Ship, route: [Stop], at: Int, call: Call) -> Bool {
+  stop = route.get(at) else return false
+  visit = @visits.get(at) else return false
+  bought = @loading.bought.get(at) else return false
+  load_in = @loading.cargo_if(stop.is_laden) + call.fuel_on_arrival
+  load_out = @loading.cargo_if(stop.leaves_laden()) + call.fuel_on_departure
+
+  (call.port == stop.port.name and call.purpose == stop.purpose and call.miles == stop.miles)
+    and (call.arrives == visit.arrives and call.starts == visit.starts)
+    and (call.departs == visit.departs and call.knots == visit.knots)
+    and (call.sea_fuel == visit.sea_fuel and call.port_fuel == visit.port_fuel)
+    and call.fuel_bought == bought
+    and call.fuel_on_arrival == @loading.fuel_after(ship, @visits, at) - visit.sea_fuel
+    and call.fuel_on_departure == @loading.fuel_after(ship, @visits, at + 1)
+    and rules.floats(ship, stop.port.value, load_in, call.draft_on_arrival)
+    and rules.floats(ship, stop.port.value, load_out, call.draft_on_departure)
 }

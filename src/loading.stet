@@ -18,7 +18,8 @@ pub type Misfit = short_of_fuel | too_heavy | too_deep(port: Name)
 pub fn best_loading(cargo: Cargo, ship: Ship, route: [Stop], visits: [Visit]) -> Loading
     fails Misfit {
   proved require is_whole(route) and visits.size == route.size and burned(visits[..1]) == 0
-  claim if succeeds { result.is_safe(cargo, ship, route, visits) }
+  claim if succeeds { result.is_safe(ship, route, visits) }
+  claim if succeeds { cargo.min_tonnes <= result.cargo <= cargo.max_tonnes }
   claim never panics
 
   limits = leg_limits(ship, route, visits)
@@ -78,16 +79,14 @@ pub spec fn Loading.fuel_after(self, ship: Ship, visits: [Visit], stops: Int) ->
   own_fuel_after(ship, visits, stops) + @bought[..stops].sum()
 }
 
-pub spec fn Loading.is_safe(
-  self,
-  cargo: Cargo,
-  ship: Ship,
-  route: [Stop],
-  visits: [Visit],
-) -> Bool {
+pub spec fn Loading.cargo_if(self, is_laden: Bool) -> Int {
+  if is_laden { @cargo } else { 0 }
+}
+
+// She's safe at every stop, and buys no more fuel than it takes to end with her reserve.
+pub spec fn Loading.is_safe(self, ship: Ship, route: [Stop], visits: [Visit]) -> Bool {
   @bought.size == route.size
     and visits.size == route.size
-    and cargo.min_tonnes <= @cargo <= cargo.max_tonnes
     and @bought.last() == 0
     and @fuel_after(ship, visits, route.size)
       == max(ship.fuel_reserve, own_fuel_after(ship, visits, route.size))
@@ -110,8 +109,8 @@ pub spec fn Loading.is_safe_at(
   leaving - bought >= ship.fuel_reserve
     and leaving <= ship.fuel_capacity
     and (bought == 0 or stop.port.fuel_price is not none)
-    and arriving + (if stop.is_laden { @cargo } else { 0 }) <= max_load
-    and leaving + (if stop.leaves_laden() { @cargo } else { 0 }) <= max_load
+    and arriving + @cargo_if(stop.is_laden) <= max_load
+    and leaving + @cargo_if(stop.leaves_laden()) <= max_load
 }
 
 // What limits one leg. As in bunkers.stet, fuel is counted as the total that has been bought so

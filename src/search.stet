@@ -1,12 +1,16 @@
 // Finds a ship's best plan, by trying every route at every pace.
-import ./accounts { Accounts }
+import ./accounts { stop_items, Accounts }
 import ./audit
-import ./estimate { Estimate, Plan }
+import ./estimate { Call, Estimate, Plan }
 import ./inquiry { Inquiry }
-import ./route { all_routes, is_whole, Stop }
+import ./loading { fuel_step }
+import ./route { all_routes, is_route_for, is_whole, Stop }
+import ./rules
 import ./ship { Ship }
-import ./timetable { timetable, Pace }
-import ./units { Name, Usd }
+import ./timetable { is_timetable, keeps_window, timetable, Pace }
+import ./units { Name, Tonnes, Usd }
+
+part proofs/search
 
 // What stops a plan, in the order that they're met.
 pub type Obstacle = no_route | misses_window | short_of_fuel | too_heavy | too_deep
@@ -17,11 +21,26 @@ pub data Unsuitable { reason: Obstacle, port: Name? = none }
 pub fn best_estimate(inquiry: Inquiry, ship: Ship) -> Estimate fails Unsuitable {
   require inquiry.chart.has_port(ship.open_port)
   claim if succeeds { audit.is_sound(inquiry, ship, result) }
+  claim if succeeds { rules.are_kept(inquiry, ship, result) }
+
+  chosen = try_every_plan(inquiry, ship)
+
+  if not audit.is_sound(inquiry, ship, chosen) { panic("the search chose an unsound plan") }
+  chosen
+}
+
+fn try_every_plan(inquiry: Inquiry, ship: Ship) -> Estimate fails Unsuitable {
+  proved require inquiry.chart.has_port(ship.open_port)
+  claim if succeeds { rules.are_kept(inquiry, ship, result) }
 
   var best: Estimate? = none, furthest = Unsuitable { reason: :no_route }
   paces = ship.speeds.flat_map(ballast => ship.speeds.map(laden => Pace { ballast, laden }))
   for route in all_routes(inquiry, ship) {
+    invariant if best is some(so_far) { rules.are_kept(inquiry, ship, so_far) }
+
     for pace in paces {
+      invariant if best is some(so_far) { rules.are_kept(inquiry, ship, so_far) }
+
       plan = plan_voyage(inquiry, ship, route, pace) catch e {
         if Int(e.reason) > Int(furthest.reason) { furthest = e }
         continue
@@ -29,13 +48,13 @@ pub fn best_estimate(inquiry: Inquiry, ship: Ship) -> Estimate fails Unsuitable 
 
       // Of equal plans the first is kept, which has the fewest stops.
       if best is some(so_far) and merit(plan.accounts) <= merit(so_far.accounts) { continue }
-      best = plan.write_up(ship, route)
+      estimate = plan.write_up(ship, route)
+      proof keeps_the_rules(inquiry, ship, route, pace, plan, estimate)
+      best = estimate
     }
   }
 
-  chosen = best else fail furthest
-  if not audit.is_sound(inquiry, ship, chosen) { panic("the search chose an unsound plan") }
-  chosen
+  best else fail furthest
 }
 
 // A loss is judged as a whole, since a slower or longer voyage would make it look smaller per day.
@@ -45,6 +64,7 @@ fn merit(accounts: Accounts) -> Usd {
 
 fn plan_voyage(inquiry: Inquiry, ship: Ship, route: [Stop], pace: Pace) -> Plan fails Unsuitable {
   proved require is_whole(route)
+  claim if succeeds { is_plan_for(inquiry, ship, route, pace, result) }
 
   visits = timetable(ship, route, pace, inquiry.cargo.loading_window)
     else fail Unsuitable { reason: :misses_window }

@@ -96,3 +96,11 @@ proof fn safe_between_legs(
       and limits[at].is_for(ship, route, visits, at)
   }
 }
+
+pub proof fn fuel_step(ship: Ship, visits: [Visit], loading: Loading, at: Int) {
+  require 0 <= at < visits.size, loading.bought.size == visits.size
+  claim loading.fuel_after(ship, visits, at + 1)
+    == loading.fuel_after(ship, visits, at)
+      - (visits[at].sea_fuel + visits[at].port_fuel)
+      + loading.bought[at]
+}

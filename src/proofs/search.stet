@@ -1,0 +1,69 @@
+// Why a plan's estimate keeps the rules, given what's claimed of each step that made it.
+part of search
+
+spec fn is_plan_for(inquiry: Inquiry, ship: Ship, route: [Stop], pace: Pace, plan: Plan) -> Bool {
+  is_timetable(ship, route, pace, plan.visits)
+    and plan.is_right(inquiry.cargo, ship, route)
+    and every i, stop in route {
+      if stop.purpose is :load { keeps_window(plan.visits[i], inquiry.cargo.loading_window) }
+    }
+}
+
+proof fn keeps_the_rules(
+  inquiry: Inquiry,
+  ship: Ship,
+  route: [Stop],
+  pace: Pace,
+  plan: Plan,
+  estimate: Estimate,
+) {
+  require is_route_for(inquiry, ship, route),
+    ship.speeds.has(pace.ballast),
+    ship.speeds.has(pace.laden)
+  require is_plan_for(inquiry, ship, route, pace, plan), plan.is_shown_by(ship, route, estimate)
+  claim rules.are_kept(inquiry, ship, estimate)
+
+  calls = estimate.calls
+  prove every i, stop in route { rules.arrives_laden(calls, i) == stop.is_laden } by {
+    laden_after_loading(route, calls, i)
+  }
+
+  prove rules.is_the_voyage(inquiry.cargo, ship, estimate)
+  prove every i, call in calls {
+    rules.is_real_stay(inquiry, ship, call)
+      and call.fuel_on_arrival - call.port_fuel >= ship.fuel_reserve
+  } by {
+    fuel_step(ship, plan.visits, plan.loading, i)
+  }
+
+  prove every i in 1..calls.size {
+    rules.is_real_leg(inquiry, ship, calls[i - 1], calls[i], route[i].is_laden)
+  }
+
+  prove rules.keeps_window(inquiry.cargo, calls)
+  prove rules.stays_afloat(inquiry, ship, estimate)
+  prove rules.charges_the_voyage(inquiry, ship, estimate) by {
+    same_items(inquiry, route, plan.loading.bought, calls, calls.size)
+  }
+}
+
+proof fn laden_after_loading(route: [Stop], calls: [Call], at: Int) {
+  require is_whole(route), calls.size == route.size, 0 <= at < route.size
+  require every i, call in calls { call.purpose == route[i].purpose }
+  claim rules.arrives_laden(calls, at) == route[at].is_laden
+
+  if at > 0 { laden_after_loading(route, calls, at - 1) }
+}
+
+proof fn same_items(inquiry: Inquiry, route: [Stop], bought: [Tonnes], calls: [Call], stops: Int) {
+  require calls.size == route.size, bought.size == route.size, 0 <= stops <= route.size
+  require every i, call in calls {
+    inquiry.chart.described(call.port) == route[i].port.value
+      and call.purpose == route[i].purpose
+      and call.fuel_bought == bought[i]
+  }
+
+  claim rules.call_items(inquiry, calls[..stops]) == stop_items(route, bought, stops)
+
+  if stops > 0 { same_items(inquiry, route, bought, calls, stops - 1) }
+}
