@@ -2,7 +2,7 @@
 import json { Json }
 import ./inquiry { Cargo }
 import ./loading { Loading }
-import ./route { Stop }
+import ./route { is_whole, Stop }
 import ./rules
 import ./ship { Ship }
 import ./units { minutes_per_day, Name, Price, Tonnes, Usd }
@@ -40,7 +40,9 @@ pub Accounts is Json
 
 pub fn Accounts.new(take items: List<Item>, minutes: Int) -> Accounts {
   require minutes >= 1
+  proved require can_be_summed(items)
   claim result.items == items and result.minutes == minutes
+  claim never panics
 
   profit = items.sum(item => item.amount)
   daily_earnings = (profit * minutes_per_day).div(minutes, :half_even)
@@ -55,12 +57,18 @@ pub fn itemize(
   loading: Loading,
   from_tanks: Tonnes,
 ) -> List<Item> {
-  proved require loading.bought.size == route.size
+  proved require is_whole(route) and loading.bought.size == route.size
+  proved require every i, stop in route {
+    loading.bought[i] == 0 or stop.port.fuel_price is not none
+  }
+
   claim every item in result { is_worked_right(item) }
   claim result
     == rules.cargo_items(cargo, loading.cargo)
       + stop_items(route, loading.bought, route.size)
       + rules.tank_items(ship, from_tanks)
+  claim can_be_summed(result)
+  claim never panics
 
   freight = cargo.freight_per_tonne * loading.cargo
   commission = (freight * cargo.commission_percent.units).div(100 * 100, :half_up)
@@ -72,7 +80,8 @@ pub fn itemize(
   for i, stop in route {
     invariant items
       == rules.cargo_items(cargo, loading.cargo) + stop_items(route, loading.bought, i)
-    invariant every item in items { is_worked_right(item) }
+    invariant every item in items { is_worked_right(item) and item.is_in_range() }
+    invariant items.size <= 2 + 2 * i
 
     port = stop.port
 
@@ -114,3 +123,12 @@ spec fn is_worked_right(item: Item) -> Bool {
       size == tonnes * price.units
     }
 }
+
+// These are few and small enough that the profit and the daily earnings can't overflow.
+spec fn can_be_summed(items: [Item]) -> Bool {
+  items.size <= 100 and every item in items { item.is_in_range() }
+}
+
+spec fn Item.is_in_range(self) -> Bool { -max_amount <= @amount <= max_amount }
+
+const max_amount: Usd = 100_000_000_000  // the most tonnes at the highest price

@@ -5,7 +5,7 @@ import ./loading { best_loading, fuel_step, Loading, Misfit }
 import ./route { is_whole, Purpose, Stop }
 import ./rules
 import ./ship { Ship }
-import ./timetable { Visit }
+import ./timetable { has_length, Visit }
 import ./units { Knots, Metres, Miles, Name, Time, Tonnes }
 
 pub data Plan { visits: List<Visit>, loading: Loading, accounts: Accounts }
@@ -14,10 +14,12 @@ pub data Plan { visits: List<Visit>, loading: Loading, accounts: Accounts }
 pub fn Plan.new(cargo: Cargo, ship: Ship, route: [Stop], take visits: List<Visit>) -> Plan
     fails Misfit {
   proved require is_whole(route) and visits.size == route.size
-  proved require visits[0].sea_fuel + visits[0].port_fuel == 0
+  proved require visits[0].sea_fuel + visits[0].port_fuel == 0 and has_length(ship, visits)
   claim if succeeds {
     result.visits == old visits and result.is_right(cargo, ship, route)
   }
+
+  claim never panics
 
   loading = best_loading(cargo, ship, route, visits)
   burned = visits.sum(visit => visit.sea_fuel + visit.port_fuel)

@@ -32,6 +32,7 @@ pub fn best_estimate(inquiry: Inquiry, ship: Ship) -> Estimate fails Unsuitable 
 fn try_every_plan(inquiry: Inquiry, ship: Ship) -> Estimate fails Unsuitable {
   proved require inquiry.chart.has_port(ship.open_port)
   claim if succeeds { rules.are_kept(inquiry, ship, result) }
+  claim never panics except ["deep recursion"]  // Listing the routes recurses once for each stop.
 
   var best: Estimate? = none, furthest = Unsuitable { reason: :no_route }
   paces = ship.speeds.flat_map(ballast => ship.speeds.map(laden => Pace { ballast, laden }))
@@ -65,6 +66,7 @@ fn merit(accounts: Accounts) -> Usd {
 fn plan_voyage(inquiry: Inquiry, ship: Ship, route: [Stop], pace: Pace) -> Plan fails Unsuitable {
   proved require is_whole(route)
   claim if succeeds { is_plan_for(inquiry, ship, route, pace, result) }
+  claim never panics
 
   visits = timetable(ship, route, pace, inquiry.cargo.loading_window)
     else fail Unsuitable { reason: :misses_window }

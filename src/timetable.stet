@@ -40,7 +40,10 @@ pub fn fuel_burned(per_day: TonnesPerDay, minutes: Int) -> Int {
 pub fn timetable(ship: Ship, route: [Stop], pace: Pace, window: Window) -> List<Visit>? {
   proved require is_whole(route)
   claim never panics
-  claim if result is some(visits) { is_timetable(ship, route, pace, visits) }
+  claim if result is some(visits) {
+    is_timetable(ship, route, pace, visits) and has_length(ship, visits)
+  }
+
   claim if result is some(visits) {
     visits.size == route.size and every i, stop in route {
       if stop.purpose is :load { keeps_window(visits[i], window) }
@@ -53,7 +56,7 @@ pub fn timetable(ship: Ship, route: [Stop], pace: Pace, window: Window) -> List<
     invariant now == if i == 0 { ship.open_at } else { visits[i - 1].departs }
 
     // No leg and stay take as long as four million minutes, so the time can't overflow.
-    invariant 0 <= now.minutes <= start_of_year_3000 + i * 4_000_000
+    invariant ship.open_at.minutes <= now.minutes <= start_of_year_3000 + i * 4_000_000
 
     speed = if stop.is_laden { pace.laden } else { pace.ballast }
     per_day = if stop.is_laden { speed.laden_fuel_per_day } else { speed.ballast_fuel_per_day }
@@ -80,6 +83,11 @@ pub spec fn is_timetable(ship: Ship, route: [Stop], pace: Pace, visits: [Visit])
     sailed: Time = if i == 0 { ship.open_at } else { visits[i - 1].departs }
     is_visit(ship, route[i], pace, sailed, visit)
   }
+}
+
+// Daily earnings divide by the voyage's time, so that can't be nothing.
+pub spec fn has_length(ship: Ship, visits: [Visit]) -> Bool {
+  visits.last() is some(last) and last.departs.minutes > ship.open_at.minutes
 }
 
 spec fn is_visit(ship: Ship, stop: Stop, pace: Pace, sailed: Time, visit: Visit) -> Bool {
