@@ -174,3 +174,50 @@ pub spec fn tank_items(ship: Ship, tonnes: Tonnes) -> [Item] {
   price = ship.fuel_aboard_price
   [Item { kind: :fuel_from_tanks, tonnes, price, amount: Usd.units(-tonnes * price.units) }]
 }
+
+// The rest are harms that those rules have to prevent, so they fail if a rule is ever loosened.
+
+// Counting from the day she's open, what she burns never eats into her reserve before she can buy
+// more. This doesn't rely on the running totals that the estimate shows.
+pub proof fn never_runs_short(inquiry: Inquiry, ship: Ship, estimate: Estimate, at: Int) {
+  require are_kept(inquiry, ship, estimate), 0 <= at < estimate.calls.size
+  claim ship.fuel_aboard + bought_in(estimate.calls[..at]) - burned_in(estimate.calls[..at + 1])
+    >= ship.fuel_reserve
+
+  fuel_adds_up(inquiry, ship, estimate, at)
+}
+
+// No fuel is free, and none is charged twice.
+pub proof fn pays_for_what_she_burns(inquiry: Inquiry, ship: Ship, estimate: Estimate) {
+  require are_kept(inquiry, ship, estimate)
+  claim fuel_charged(estimate.accounts.items) == burned_in(estimate.calls)
+
+  fuel_adds_up(inquiry, ship, estimate, estimate.calls.size - 1)
+  purchases_are_charged(inquiry, estimate.calls)
+}
+
+spec fn bought_in(calls: [Call]) -> Int { calls.sum(call => call.fuel_bought) }
+spec fn burned_in(calls: [Call]) -> Int { calls.sum(call => call.sea_fuel + call.port_fuel) }
+
+spec fn fuel_charged(items: [Item]) -> Int {
+  items.sum(item => if item.kind is :fuel_bought | :fuel_from_tanks {
+    item.tonnes else 0
+  } else {
+    0
+  })
+}
+
+proof fn fuel_adds_up(inquiry: Inquiry, ship: Ship, estimate: Estimate, at: Int) {
+  require are_kept(inquiry, ship, estimate), 0 <= at < estimate.calls.size
+  claim estimate.calls[at].fuel_on_departure
+    == ship.fuel_aboard + bought_in(estimate.calls[..at + 1]) - burned_in(estimate.calls[..at + 1])
+
+  if at > 0 { fuel_adds_up(inquiry, ship, estimate, at - 1) }
+}
+
+proof fn purchases_are_charged(inquiry: Inquiry, calls: [Call]) {
+  require every call in calls { inquiry.chart.described(call.port) is not none }
+  claim fuel_charged(call_items(inquiry, calls)) == bought_in(calls)
+
+  if calls.size > 0 { purchases_are_charged(inquiry, calls[..calls.size - 1]) }
+}
