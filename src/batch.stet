@@ -85,7 +85,9 @@ pub fn Batch.next_news(edit self) -> News? {
   }
 
   claim if result is some(:closed(summary)) {
-    summary.is_best_first() and every report in @reports { summary.lists(report) }
+    summary.is_best_first()
+      and summary.is_otherwise_by_name()
+      and every report in @reports { summary.lists(report) }
   }
 
   if @told < @reports.size {
@@ -115,12 +117,19 @@ spec fn Summary.is_best_first(self) -> Bool {
   every i in 1..@ranking.size { @ranking[i - 1].daily_earnings >= @ranking[i].daily_earnings }
 }
 
+spec fn Summary.is_otherwise_by_name(self) -> Bool {
+  @unsuitable.is_sorted() and @canceled.is_sorted() and every i in 1..@ranking.size {
+    @ranking[i - 1].daily_earnings != @ranking[i].daily_earnings
+      or @ranking[i - 1].ship <= @ranking[i].ship
+  }
+}
+
 // Ties and the unranked go by name, so that the summary doesn't depend on which estimate was
 // faster.
 fn summarize(reports: [Report]) -> Summary {
   claim every name: Name { result.mentions(name) == reports_on(reports, name) }
   claim every report in reports { result.lists(report) }
-  claim result.is_best_first()
+  claim result.is_best_first() and result.is_otherwise_by_name()
 
   var summary = Summary { ranking: [], unsuitable: [], canceled: [] }
   for i, Report { ship, outcome } in reports {

@@ -40,6 +40,8 @@ pub fn parse_command(line: [u8]) -> Command fails NotJson | Mistake {
 pub fn refusal(reason: Str) -> Message { :refused(Refusal { reason }) }
 
 pub fn message_for(take news: News) -> Message {
+  claim result.as_news() == old news
+
   match take news {
     :report(Report { ship, outcome }) => match take outcome {
       :estimated(estimate) => :estimated(About { ship, details: Flat(estimate) })
@@ -47,6 +49,19 @@ pub fn message_for(take news: News) -> Message {
       :canceled => :canceled(ShipChoice { ship })
     }
     :closed(summary) => :closed(summary)
+  }
+}
+
+// What a broker learns of her batch from this message.
+spec fn Message.as_news(self) -> News? {
+  match self {
+    :estimated(about) =>
+      :report(Report { ship: about.ship, outcome: :estimated(about.details.value) })
+    :unsuitable(about) =>
+      :report(Report { ship: about.ship, outcome: :unsuitable(about.details.value) })
+    :canceled(choice) => :report(Report { ship: choice.ship, outcome: :canceled })
+    :closed(summary) => :closed(summary)
+    :started(_) | :refused(_) => none
   }
 }
 
