@@ -146,6 +146,7 @@ fn slow_estimator(inquiry: Inquiry, ship: Ship) -> Outcome? {
   if tasks.sleep(Duration.from_seconds(seconds)) is not :woke { return none }
   if ship.name.starts_with("!") { return cores.compute(() => buggy_outcome()) }
   if ship.name.starts_with("?") { return none }
+  Log.line("worked for {seconds} s")
   estimating.outcome_for(inquiry, ship)
 }
 
@@ -340,5 +341,108 @@ test "a broker who hangs up holds up neither the others nor a shutdown" with sce
     send_sigterm()
     expect since.exit_codes() == [0]
     expect checkpoint().at - since.at < 1000
+  })
+}
+
+test "a broker who stalls in mid-line for a minute has her batch closed" with scenarios {
+  with_slow_server(() => {
+    _ = send("ann", batch_of(["A0", "B600"]))
+    _ = write_bytes("ann", `{"type":`, 1s)
+    expect heard_after("ann", 55s) == []
+    expect heard_after("ann", 10s) == ["canceled B600", "closed A0//B600"]
+  })
+}
+
+test "a connection is closed after ten minutes of silence" with scenarios {
+  with_server(() => {
+    expect send("ann", cancel_batch) == [no_batch]
+    wait(595s)
+    expect not write_bytes("ann", "", 1s).is_closed()
+    wait(10s)
+    expect write_bytes("ann", "", 1s).is_closed()
+  })
+}
+
+test "a batch stops once its broker is found to have gone" with scenarios {
+  with_slow_server(() => {
+    since = checkpoint()
+    _ = send("ann", batch_of(["A5", "B6", "C7", "D60"]))
+    close("ann")
+    wait(90s)
+    expect since.was_logged("worked for 5 s") and not since.was_logged("worked for 60 s")
+  })
+}
+
+test "a batch works on eight ships at a time" with scenarios {
+  with_slow_server(() => {
+    _ = send("ann", batch_of(["A99", "B99", "C99", "D99", "E99", "F99", "G99", "H10", "I5"]))
+    expect heard_after("ann", 12s) == ["estimated H10"]
+    expect heard_after("ann", 5s) == ["estimated I5"]
+  })
+}
+
+// Ships in order of name, with how each one's estimate ends. That's halfway through a 10 s pause.
+table Hull | ship: Str | seconds: Int | verdict: Str {
+  broken   | "?15"     | 15           | "canceled"
+  quick    | "A5"      | 5            | "estimated"
+  slow     | "B35"     | 35           | "estimated"
+  deep     | "D25"     | 25           | "unsuitable"
+}
+
+type Move = start | pause | cancel(Hull) | cancel_all
+type Moves = List<Move> where it.size <= 12
+
+// What a broker should hear, worked out from README.md.
+data PlainBatch { waiting: List<Hull> = [], seconds: Int = 0, told: List<Text> = [] }
+
+fn PlainBatch.answer(edit self, move: Move) -> List<Text> {
+  if @waiting.is_empty() {
+    if move is :pause { return [] }
+    if move is not :start { return ["refused: no batch is running"] }
+    self = PlainBatch { waiting: copy Hull.all[..] }
+    return ["started 4"]
+  }
+
+  if move is :pause { @seconds += 10 }
+  ended = match move {
+    :start => return ["refused: a batch is already running"]
+    :pause => @waiting.filter(hull => hull.seconds < @seconds)
+    :cancel(hull) if @waiting.has(hull) => @waiting.filter(each => each == hull)
+    :cancel(hull) => return ["refused: {hull.ship} is already accounted for"]
+    :cancel_all => copy @waiting
+  }
+
+  news = ended.map(hull => "{if move is :pause { hull.verdict } else { "canceled" }} {hull.ship}")
+  @told += news
+  @waiting.retain(hull => not ended.has(hull))
+  if not @waiting.is_empty() { return news }
+  news + ["closed {@listed("estimated")}/{@listed("unsuitable")}/{@listed("canceled")}"]
+}
+
+fn PlainBatch.listed(self, verdict: Str) -> Text {
+  Hull.all.map(hull => hull.ship).filter(ship => @told.has("{verdict} {ship}")).join(",")
+}
+
+test "whenever a broker starts or cancels, she hears what a plain model does" (moves: Moves)
+    with scenarios {
+  var request = soybeans()
+  request.ships = Hull.all.map(hull => Ship {
+    ..aurora(),
+    name: hull.ship,
+    summer_draft: if hull is :deep { 18 } else { 13 },
+  })
+
+  with_slow_server(() => {
+    var model = PlainBatch {}
+    for move in [Move.start] + moves + List.filled(4, Move.pause) {
+      heard = match move {
+        :start => gist(send("ann", json.encode(Command.estimate(request))))
+        :pause => heard_after("ann", 10s)
+        :cancel(hull) => gist(send("ann", cancel_ship(hull.ship)))
+        :cancel_all => gist(send("ann", cancel_batch))
+      }
+
+      expect heard == model.answer(move)
+    }
   })
 }
