@@ -31,6 +31,17 @@ test "cheap fuel displaces cargo only if it saves more than the cargo earns" {
     == Loading { cargo: 60_000 - 1_112, bought: [0, 774, 0, 0] }
 }
 
+// Now a tonne of cargo earns $39.00975.
+test "a part of a cent decides between cargo and fuel" {
+  (price, cargo) = each((Price(461), 60_000 - 903), (460.99, 60_000 - 1_112))
+  loading = by_singapore(request => {
+    request.cargo.freight_per_tonne = 40.01
+    sell_fuel_at(edit request, "Santos", price)
+  })
+
+  expect loading.cargo == cargo
+}
+
 test "cheap fuel never displaces the cargo's minimum" {
   loading = by_singapore(request => {
     sell_fuel_at(edit request, "Santos", 100)

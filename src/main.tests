@@ -43,6 +43,12 @@ test "a line that's too long closes the connection" with scenarios {
   })
 }
 
+test "the longest line is read" with scenarios {
+  with_server(() => {
+    expect send("ann", cancel_batch.pad_start(1 << 20)) == [no_batch]
+  })
+}
+
 test "a shutdown doesn't wait for an idle client" with scenarios {
   with_server(() => {
     expect send("ann", cancel_batch) == [no_batch]
