@@ -80,8 +80,6 @@ pub fn itemize(
   for i, stop in route {
     invariant items
       == rules.cargo_items(cargo, loading.cargo) + stop_items(route, loading.bought, i)
-    invariant every item in items { is_worked_right(item) and item.is_in_range() }
-    invariant items.size <= 2 + 2 * i
 
     port = stop.port
 

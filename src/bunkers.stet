@@ -38,10 +38,8 @@ pub fn cheapest_totals(legs: [Leg]) -> List<Int> {
   var totals = List<Int>(), bought = 0
   for i, leg in legs {
     invariant every k in i..legs.size { bought <= legs[k].most }
-    invariant bought >= if i == 0 { 0 } else { legs[i - 1].least }
     invariant bought == if i == 0 { 0 } else { totals[i - 1] }
     invariant every k in 0..i { is_purchase(legs[k], bought_for(totals, k)) }
-    invariant every total in totals { total <= legs[legs.size - 1].least }
 
     if leg.price is some(price) { bought = max(bought, worth_buying(legs, i, price)) }
     totals.push(bought)

@@ -78,9 +78,7 @@ fn by_name(ports: [Port]) -> Map<Text, Frozen<Port>> fails Mistake {
   claim if succeeds { has_just_ports(result, ports) }
 
   var named = Map<Text, Frozen<Port>>()
-  for i, port in ports {
-    invariant has_just_ports(named, ports[..i])
-
+  for port in ports {
     if named.has(port.name) { fail Mistake { reason: "two ports are named {port.name}" } }
     named[port.name] = Frozen.of(port)
   }

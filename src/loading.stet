@@ -151,8 +151,6 @@ fn leg_limits(ship: Ship, route: [Stop], visits: [Visit]) -> List<LegLimits> {
     invariant i > 1 or not has_met_seller
     invariant every k, leg in limits { leg.is_for(ship, route, visits, k) }
     invariant every k, leg in limits { leg.least == shortfall(ship, visits, k + 2) }
-    invariant every leg in limits { leg.least <= shortfall(ship, visits, i) }
-    invariant never_falls(limits)
 
     from = route[i - 1].port
     on_arrival = left - visits[i].sea_fuel
@@ -173,10 +171,6 @@ fn leg_limits(ship: Ship, route: [Stop], visits: [Visit]) -> List<LegLimits> {
 
   // The fuel for a leg from a port that sells none has to be aboard for the leg before it.
   for i in reverse 1..limits.size {
-    invariant limits.size == route.size - 1
-    invariant every k, leg in limits { leg.is_for(ship, route, visits, k) }
-    invariant every k, leg in limits { leg.least >= shortfall(ship, visits, k + 2) }
-    invariant every leg in limits { leg.least <= shortfall(ship, visits, route.size) }
     invariant never_falls(limits)
     invariant every k in i..limits.size {
       limits[k].price is not none or limits[k - 1].least == limits[k].least

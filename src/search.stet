@@ -37,11 +37,7 @@ fn try_every_plan(inquiry: Inquiry, ship: Ship) -> Estimate fails Unsuitable {
   var best: Estimate? = none, furthest = Unsuitable { reason: :no_route }
   paces = ship.speeds.flat_map(ballast => ship.speeds.map(laden => Pace { ballast, laden }))
   for route in all_routes(inquiry, ship) {
-    invariant if best is some(so_far) { rules.are_kept(inquiry, ship, so_far) }
-
     for pace in paces {
-      invariant if best is some(so_far) { rules.are_kept(inquiry, ship, so_far) }
-
       plan = plan_voyage(inquiry, ship, route, pace) catch e {
         if Int(e.reason) > Int(furthest.reason) { furthest = e }
         continue

@@ -85,16 +85,6 @@ proof fn safe_between_legs(
     loading.bought[at],
     loading.fuel_after(ship, visits, at + 1),
   )
-
-  prove loading.bought[..at + 1].sum() == loading.bought[..at].sum() + loading.bought[at]
-  prove burned(visits[..at + 1])
-    == burned(visits[..at]) + visits[at].sea_fuel + visits[at].port_fuel
-
-  if at > 0 { prove limits[at - 1].is_for(ship, route, visits, at - 1) }
-  if at < limits.size {
-    prove route[at + 1].is_laden == route[at].leaves_laden()
-      and limits[at].is_for(ship, route, visits, at)
-  }
 }
 
 pub proof fn fuel_step(ship: Ship, visits: [Visit], loading: Loading, at: Int) {

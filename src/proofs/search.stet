@@ -40,8 +40,8 @@ proof fn keeps_the_rules(
     rules.is_real_leg(inquiry, ship, calls[i - 1], calls[i], route[i].is_laden)
   }
 
-  prove rules.keeps_window(inquiry.cargo, calls)
-  prove rules.stays_afloat(inquiry, ship, estimate)
+  // The window comes straight from the timetable's claim, and the drafts from the write-up's.
+  prove rules.keeps_window(inquiry.cargo, calls) and rules.stays_afloat(inquiry, ship, estimate)
   prove rules.charges_the_voyage(inquiry, ship, estimate) by {
     same_items(inquiry, route, plan.loading.bought, calls, calls.size)
   }
