@@ -114,3 +114,16 @@ pub fn Chart.port(self, name: Str) -> Frozen<Port> {
 pub fn Chart.miles_between(self, from: Str, to: Str) -> Miles? {
   if from == to { 0 } else { @miles.get((Text(from), Text(to))) }
 }
+
+// The search, the audit and the rules all look distances up here, so it has a claim of its own.
+pub proof fn finds_just_the_given_distances(
+  chart: Chart,
+  ports: [Port],
+  distances: [Distance],
+  asked: Distance,
+) {
+  require chart.is_drawn_from(ports, distances)
+  claim (chart.miles_between(asked.from, asked.to) == asked.miles)
+    == (distances.has(asked)
+      or distances.has(Distance { from: asked.to, to: asked.from, miles: asked.miles }))
+}
