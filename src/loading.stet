@@ -38,29 +38,9 @@ pub fn best_loading(cargo: Cargo, ship: Ship, route: [Stop], visits: [Visit]) ->
   tonnes = best_cargo(cargo, limits)
   totals = bunkers.cheapest_totals(legs_carrying(tonnes, limits))
   bought = bunkers.purchases(totals)
-  prove every i, leg in limits { leg.allows(tonnes, totals[i]) }
-  prove every i, total in totals {
-    ship.fuel_reserve <= own_fuel_after(ship, visits, i + 2) + total
-      and own_fuel_after(ship, visits, i + 1) + total <= ship.fuel_capacity
-  }
-
-  prove every each in bought { 0 <= each <= ship.fuel_capacity }
-  prove every i, each in bought { each == 0 or route[i].port.fuel_price is not none }
+  proof purchases_fit_the_tanks(ship, route, visits, limits, tonnes, totals)
   loading = Loading { cargo: Tonnes(tonnes), bought: bought.map(each => Tonnes(each)) + [0] }
-  prove every i, total in totals { loading.bought[..i + 1].sum() == total }
-  prove loading.bought[..route.size].sum() == totals[totals.size - 1]
-  prove every i, stop in route {
-    loading.is_safe_at(
-      ship,
-      stop,
-      visits[i],
-      loading.bought[i],
-      loading.fuel_after(ship, visits, i + 1),
-    )
-  } by {
-    safe_between_legs(ship, route, visits, limits, loading, i)
-  }
-
+  proof safe_within_limits(ship, route, visits, limits, loading, totals)
   loading
 }
 

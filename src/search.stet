@@ -23,8 +23,8 @@ pub fn best_estimate(inquiry: Inquiry, ship: Ship) -> Estimate fails Unsuitable 
   claim if succeeds { audit.is_sound(inquiry, ship, result) }
   claim if succeeds { rules.are_kept(inquiry, ship, result) }
 
+  // The audit is proved not to refuse this. It stays to guard a change that isn't proved yet.
   chosen = try_every_plan(inquiry, ship)
-
   if not audit.is_sound(inquiry, ship, chosen) { panic("the search chose an unsound plan") }
   chosen
 }

@@ -59,6 +59,61 @@ spec fn LegLimits.allows(self, cargo: Int, total: Int) -> Bool {
   @least <= total <= @tank_room and total + (if @is_laden { cargo } else { 0 }) <= @shared_room()
 }
 
+// These are the route's limits, and this cargo and these running totals of fuel keep them.
+spec fn are_within(
+  ship: Ship,
+  route: [Stop],
+  visits: [Visit],
+  limits: [LegLimits],
+  cargo: Int,
+  totals: [Int],
+) -> Bool {
+  (is_whole(route) and visits.size == route.size and burned(visits[..1]) == 0)
+    and (limits.size == route.size - 1 and totals.size == limits.size)
+    and every i, leg in limits {
+      leg.is_for(ship, route, visits, i)
+        and leg.least >= shortfall(ship, visits, i + 2)
+        and leg.allows(cargo, totals[i])
+    }
+}
+
+proof fn purchases_fit_the_tanks(
+  ship: Ship,
+  route: [Stop],
+  visits: [Visit],
+  limits: [LegLimits],
+  cargo: Int,
+  totals: [Int],
+) {
+  require are_within(ship, route, visits, limits, cargo, totals)
+  claim every i in 0..totals.size { bunkers.bought_for(totals, i) <= ship.fuel_capacity }
+}
+
+proof fn safe_within_limits(
+  ship: Ship,
+  route: [Stop],
+  visits: [Visit],
+  limits: [LegLimits],
+  loading: Loading,
+  totals: [Int],
+) {
+  require are_within(ship, route, visits, limits, loading.cargo, totals)
+  require ship.fuel_aboard >= ship.fuel_reserve
+  require loading.bought.size == route.size, loading.bought.last() == 0
+  require every i, total in totals { loading.bought[..i + 1].sum() == total }
+  require every i, leg in limits { loading.bought[i] == 0 or leg.price is not none }
+  require totals[totals.size - 1] <= shortfall(ship, visits, route.size)
+  claim loading.is_safe(ship, route, visits)
+
+  prove loading.bought[..route.size].sum() == totals[totals.size - 1]
+  prove every i, stop in route {
+    leaving = loading.fuel_after(ship, visits, i + 1)
+    loading.is_safe_at(ship, stop, visits[i], loading.bought[i], leaving)
+  } by {
+    safe_between_legs(ship, route, visits, limits, loading, i)
+  }
+}
+
 // The leg that leads to a stop covers her arrival, and the one that leaves it covers her departure.
 proof fn safe_between_legs(
   ship: Ship,
