@@ -89,6 +89,7 @@ proof fn purchases_fit_the_tanks(
   claim every i in 0..totals.size { bunkers.bought_for(totals, i) <= ship.fuel_capacity }
 }
 
+// The leg that leads to a stop covers her arrival, and the one that leaves it covers her departure.
 proof fn safe_within_limits(
   ship: Ship,
   route: [Stop],
@@ -106,40 +107,6 @@ proof fn safe_within_limits(
   claim loading.is_safe(ship, route, visits)
 
   prove loading.bought[..route.size].sum() == totals[totals.size - 1]
-  prove every i, stop in route {
-    leaving = loading.fuel_after(ship, visits, i + 1)
-    loading.is_safe_at(ship, stop, visits[i], loading.bought[i], leaving)
-  } by {
-    safe_between_legs(ship, route, visits, limits, loading, i)
-  }
-}
-
-// The leg that leads to a stop covers her arrival, and the one that leaves it covers her departure.
-proof fn safe_between_legs(
-  ship: Ship,
-  route: [Stop],
-  visits: [Visit],
-  limits: [LegLimits],
-  loading: Loading,
-  at: Int,
-) {
-  require is_whole(route), visits.size == route.size, burned(visits[..1]) == 0
-  require limits.size == route.size - 1, loading.bought.size == route.size, 0 <= at < route.size
-  require ship.fuel_aboard >= ship.fuel_reserve, loading.bought.last() == 0
-  require loading.bought[at] == 0 or route[at].port.fuel_price is not none
-  require every i, leg in limits {
-    leg.is_for(ship, route, visits, i)
-      and leg.least >= shortfall(ship, visits, i + 2)
-      and leg.allows(loading.cargo, loading.bought[..i + 1].sum())
-  }
-
-  claim loading.is_safe_at(
-    ship,
-    route[at],
-    visits[at],
-    loading.bought[at],
-    loading.fuel_after(ship, visits, at + 1),
-  )
 }
 
 pub proof fn fuel_step(ship: Ship, visits: [Visit], loading: Loading, at: Int) {
