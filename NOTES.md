@@ -10,6 +10,8 @@ SPEC.md leaves these open. Each says what the program does until the owner decid
   next voyage.
 - **Does a ship have to finish loading within the window?** No. She has to arrive by the time it
   closes, and waits if she arrives before it opens.
+- **How is a ship reported if her estimate breaks down inside the server?** As `canceled`, since she
+  may not be unsuitable. The rest of the batch goes on.
 - **Who may connect?** Anyone who can reach the port. Nothing is saved, and a connection sees only
   its own batch.
 
@@ -17,7 +19,7 @@ SPEC.md leaves these open. Each says what the program does until the owner decid
 1. No estimate misses the loading window.
 2. No estimate runs below the ship's fuel reserve, at sea or in port.
 3. No estimate sits too deep for a port, or carries more cargo and fuel than the ship can.
-4. The itemized amounts add up to the profit, to the cent.
+4. The itemized amounts are for the voyage that's shown, and add up to the profit, to the cent.
 5. A batch closes only after I've been told of every ship, once, as estimated, unsuitable or
    canceled.
 6. A ship is shown at her best, and is called unsuitable only if no plan keeps rules 1 to 3.
@@ -43,8 +45,6 @@ SPEC.md leaves these open. Each says what the program does until the owner decid
 - One mistake in a request, including an unknown field, refuses all of it. src/units.stet has each
   quantity's range.
 - If a cancel and an estimate race, the first stands, and a cancel that loses is refused.
-- If a ship's estimate breaks down inside the server, she's reported as `canceled`, and the rest of
-  the batch goes on.
 - A batch works on 8 ships at a time, in the order given.
 - A line that isn't JSON or is too long ends the connection, and so does a shutdown. A running batch
   is canceled and closed first.
