@@ -244,6 +244,24 @@ test "a command that can't be obeyed is refused, and the batch goes on" with sce
   })
 }
 
+test "JSON that can't be read as a command is refused, and the batch goes on" with scenarios {
+  (line, reason) = each(
+    (Text(`{"type":"cancel_ship","ship":"A20","ship":"A20"}`), `"ship": appears twice`),
+    (Text(`{"type":"cancel_ship","type":"cancel_batch"}`), `"type": appears twice`),
+    (
+      batch_of(["B0"]).replace(`"stores":`, `"stores":1,"stores":`),
+      `"ships[0].stores": appears twice`,
+    ),
+    (Text(`{"type":"cancel_ship","ship":"\ud800"}`), `"ship": has half of a surrogate pair`),
+    ("[".repeat(20_000) + "]".repeat(20_000), "must be an object"),
+  )
+  with_slow_server(() => {
+    _ = send("ann", batch_of(["A20"]))
+    expect gist(send("ann", line)) == ["refused: {reason}"]
+    expect heard_after("ann", 20s) == ["estimated A20", "closed A20//"]
+  })
+}
+
 test "a ship whose estimate panics is canceled, and the batch goes on" with scenarios {
   sim.allow_panics(1)
   with_slow_server(() => {
