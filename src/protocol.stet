@@ -33,7 +33,9 @@ pub data NotJson {}
 
 // Unknown fields are refused, so that a misspelled one can't silently change an estimate.
 pub fn parse_command(line: [u8]) -> Command fails NotJson | Mistake {
-  _ = json.parse(line) catch _ { fail NotJson {} }
+  // A field that's given twice is still JSON, so it's left for the decoding to refuse.
+  any_json = json.Options { allow_duplicates: true, keep_deeper_raw: true }
+  _ = json.parse_with(line, any_json) catch _ { fail NotJson {} }
   json.decode_strict<Command>(line) catch e { fail Mistake { reason: e.public_message() } }
 }
 
