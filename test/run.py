@@ -161,6 +161,25 @@ def the_largest_batch_can_be_canceled():
     assert "Ship 199" in broker.finish(request)["canceled"]
 
 
+def expect_forty_ships_to_overtake(large_batches):
+    """All forty are far less work than one ship of those batches, so they should finish first."""
+    rivals = [Broker() for _ in large_batches]
+    broker, request = Broker(), forty_ships()
+    for rival, batch in zip(rivals, large_batches):
+        rival.start(batch)
+    broker.start(request)
+    assert not broker.finish(request)["canceled"]
+
+    for rival in rivals:
+        rival.send({"type": "cancel_batch"})
+    finished = [len(rival.finish(batch)["ranking"]) for rival, batch in zip(rivals, large_batches)]
+    assert not any(finished), f"she waited while the others got {finished} ships estimated"
+
+
+def forty_ships_overtake_the_largest_batches():
+    expect_forty_ships_to_overtake([hardest(200)] * 4)
+
+
 def a_shutdown_closes_running_batches():
     request = hardest(200)
     talker, listener = Broker(), Broker()
@@ -183,6 +202,7 @@ try:
         a_broker_who_stops_sending_still_hears_everything,
         the_largest_batch_finishes,
         the_largest_batch_can_be_canceled,
+        forty_ships_overtake_the_largest_batches,
         a_shutdown_closes_running_batches,
     ]:
         began = time.monotonic()
