@@ -180,6 +180,18 @@ def forty_ships_overtake_the_largest_batches():
     expect_forty_ships_to_overtake([hardest(200)] * 4)
 
 
+def forty_ships_overtake_any_crowd_of_large_batches():
+    dice = random.Random(2)
+    for crowd in [6, 10, 20]:
+        expect_forty_ships_to_overtake([
+            inquiry(
+                ships=dice.randint(8, 200), speeds=dice.randint(10, 12), fuel_ports=dice.randint(11, 12),
+                closes="2028-01-01T00:00:00Z", min_tonnes=dice.randint(1, 40000),
+            )
+            for _ in range(crowd)
+        ])
+
+
 def a_shutdown_closes_running_batches():
     request = hardest(200)
     talker, listener = Broker(), Broker()
@@ -203,6 +215,7 @@ try:
         the_largest_batch_finishes,
         the_largest_batch_can_be_canceled,
         forty_ships_overtake_the_largest_batches,
+        forty_ships_overtake_any_crowd_of_large_batches,
         a_shutdown_closes_running_batches,
     ]:
         began = time.monotonic()
