@@ -45,7 +45,8 @@ SPEC.md leaves these open. Each says what the program does until the owner decid
 - One mistake in a request, including an unknown field, refuses all of it. src/units.stet has each
   quantity's range.
 - If a cancel and an estimate race, the first stands, and a cancel that loses is refused.
-- A batch works on 8 ships at a time, in the order given.
+- A batch works on 8 ships at a time, in the order given. Ships take turns of a few milliseconds, so
+  a small batch doesn't wait for other brokers' large ones to finish.
 - A line that isn't JSON or is too long ends the connection, and so does a shutdown. A running batch
   is canceled and closed first.
 - A broker who closes only her sending side still gets her whole batch. If she has gone altogether,

@@ -1,5 +1,5 @@
 #!/bin/sh
-# Runs test/run.py with the largest batch that the server accepts, which takes about a minute on
+# Runs test/run.py with the largest batch that the server accepts, which takes a minute or two on
 # four cores. Build the server first.
 set -e
 cd "$(dirname "$0")/.."

@@ -5,7 +5,9 @@ import ./search { best_estimate }
 
 // Aurora arrives in Santos on the 11th, leaves it with 903 tonnes of fuel and a draft of 13 metres,
 // and is down to her reserve in Singapore, where she arrives drawing 12.87 and leaves at 12.91.
-fn sample_estimate() -> Estimate { best_estimate(Inquiry.new(soybeans()), aurora()) }
+fn sample_estimate() -> Estimate {
+  best_estimate(Frozen.of(Inquiry.new(soybeans())), aurora()) else panic("nothing cancels it")
+}
 
 // Whether that estimate would still be sound if the broker had supplied something else.
 fn holds_if(change: fn(edit Request)) -> Bool {

@@ -1,30 +1,26 @@
 // Runs a batch's estimates, one for each ship, and settles each ship as hers finishes.
-import cores
 import tasks { Notify }
 import ./batch { Batch, Outcome }
 import ./inquiry { Inquiry }
 import ./search { best_estimate }
 import ./ship { Ship }
 
-// More would only queue for the cores, ahead of other brokers' ships.
+// More would only hold more routes in memory, and take more turns from other brokers' ships.
 const max_at_once = 8
 
 // One connection's running batch. Whoever changes it has to wake that batch's `changed`.
 pub shared port Running = Batch { has_ship, is_waiting, settle, cancel_all, has_news, next_news }
 
 // The real estimator. It returns none if its task is canceled.
-pub fn on_helper_thread(inquiry: Inquiry, ship: Ship) -> Outcome? {
-  cores.compute(() => outcome_for(inquiry, ship))
-}
-
-pub fn outcome_for(inquiry: Inquiry, ship: Ship) -> Outcome {
-  :estimated(best_estimate(inquiry, ship) catch e { return :unsuitable(e) })
+pub fn outcome_for(inquiry: Frozen<Inquiry>, ship: Ship) -> Outcome? {
+  estimate = best_estimate(inquiry, ship) catch e { return :unsuitable(e) }
+  :estimated(try estimate)
 }
 
 pub fn estimate_all(
-  inquiry: Inquiry,
+  inquiry: Frozen<Inquiry>,
   changed: Notify,
-  estimator: concurrent fn(Inquiry, Ship) -> Outcome?,
+  estimator: concurrent fn(Frozen<Inquiry>, Ship) -> Outcome?,
 ) {
   tasks.each_index(inquiry.ships.size, max_tasks: max_at_once, i => {
     ship = inquiry.ships[i]
@@ -44,9 +40,9 @@ pub fn estimate_all(
 
 // A panic or a limit ends just this ship's estimate, and not the connection.
 fn contained(
-  inquiry: Inquiry,
+  inquiry: Frozen<Inquiry>,
   ship: Ship,
-  estimator: concurrent fn(Inquiry, Ship) -> Outcome?,
+  estimator: concurrent fn(Frozen<Inquiry>, Ship) -> Outcome?,
 ) -> Outcome? {
   tasks.isolated(() => estimator(inquiry, ship)) catch tasks.StopReport(report) {
     if report.reason is :panic | :memory | :cpu { Log.line("an estimate was stopped: {report}") }

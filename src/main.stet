@@ -17,10 +17,10 @@ data Options is cli.Cli {
 }
 
 // The exit code is 2 for a bad option, and 1 for any other failure.
-fn main() { serve(estimating.on_helper_thread) }
+fn main() { serve(estimating.outcome_for) }
 
 // Tests pass an estimator that takes simulated time, so that they can act while it works.
-fn serve(estimator: concurrent fn(Inquiry, Ship) -> Outcome?) {
+fn serve(estimator: concurrent fn(Frozen<Inquiry>, Ship) -> Outcome?) {
   Options { listen: address } = cli.read<Options>("ships")
   has_listened = listener.serve(
     address.host,

@@ -147,7 +147,7 @@ fn slow_main() -> u8 {
   0
 }
 
-fn slow_estimator(inquiry: Inquiry, ship: Ship) -> Outcome? {
+fn slow_estimator(inquiry: Frozen<Inquiry>, ship: Ship) -> Outcome? {
   seconds = ship.name[1..].to_int() else panic("the name ends with a number")
   if tasks.sleep(Duration.from_seconds(seconds)) is not :woke { return none }
   if ship.name.starts_with("!") { return cores.compute(() => buggy_outcome()) }

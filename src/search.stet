@@ -1,10 +1,11 @@
 // Finds a ship's best plan, by trying every route at every pace.
+import cores
 import ./accounts { stop_items, Accounts }
 import ./audit
 import ./estimate { Call, Estimate, Plan }
 import ./inquiry { Inquiry }
 import ./loading { fuel_step }
-import ./route { all_routes, is_route_for, is_whole, Stop }
+import ./route { all_routes, is_route_for, is_whole, Route, Stop }
 import ./rules
 import ./ship { Ship }
 import ./timetable { is_timetable, keeps_window, timetable, Pace }
@@ -18,25 +19,67 @@ pub type Obstacle = no_route | misses_window | short_of_fuel | too_heavy | too_d
 // `reason` is what stopped the plan that got furthest. `port` is where she'd be too deep.
 pub data Unsuitable { reason: Obstacle, port: Name? = none }
 
-pub fn best_estimate(inquiry: Inquiry, ship: Ship) -> Estimate fails Unsuitable {
+// Searches on the helper threads, and returns none if its task is canceled. They take one address's
+// jobs in the order that they come, so each job is a turn of a few milliseconds. If it were a whole
+// ship, a small batch would wait for every large one ahead of it.
+pub fn best_estimate(
+  inquiry: Frozen<Inquiry>,
+  ship: Ship,
+  plans_per_turn: Plans = 5_000,
+) -> Estimate? fails Unsuitable {
   require inquiry.chart.has_port(ship.open_port)
-  claim if succeeds { audit.is_sound(inquiry, ship, result) }
-  claim if succeeds { rules.are_kept(inquiry, ship, result) }
+  claim if succeeds and result is some(chosen) { audit.is_sound(inquiry.value, ship, chosen) }
+  claim if succeeds and result is some(chosen) { rules.are_kept(inquiry.value, ship, chosen) }
+
+  var search = try cores.compute(() => Search.new(inquiry, ship))
+  while not search.is_done() {
+    search = try cores.compute(() => search.after_turn(plans_per_turn))
+  }
 
   // The audit is proved not to refuse this. It stays to guard a change that isn't proved yet.
-  chosen = try_every_plan(inquiry, ship)
-  if not audit.is_sound(inquiry, ship, chosen) { panic("the search chose an unsound plan") }
+  chosen = search.winner()
+  if not audit.is_sound(inquiry.value, ship, chosen) { panic("the search chose an unsound plan") }
   chosen
 }
 
-fn try_every_plan(inquiry: Inquiry, ship: Ship) -> Estimate fails Unsuitable {
-  proved require inquiry.chart.has_port(ship.open_port)
-  claim if succeeds { rules.are_kept(inquiry, ship, result) }
+pub type Plans = Size where it >= 1
+
+// A search between turns. It holds its own inquiry and ship so that its claims can speak of them,
+// since a proof can't follow anything else from one thread to the next.
+type Search {
+  inquiry: Frozen<Inquiry>,
+  ship: Ship,
+  routes: Frozen<List<Route>>,
+  tried: Size = 0,  // how many of the routes have been tried at every pace
+  best: Estimate? = none,
+  furthest: Unsuitable = Unsuitable { reason: :no_route },
+}
+  claim @tried <= @routes.size
+  claim every route in @routes.value { is_route_for(@inquiry.value, @ship, route) }
+  claim if @best is some(best) { rules.are_kept(@inquiry.value, @ship, best) }
+
+fn Search.new(inquiry: Frozen<Inquiry>, ship: Ship) -> Search {
+  require inquiry.chart.has_port(ship.open_port)
+  claim result.inquiry == inquiry and result.ship == ship and result.tried == 0
   claim never panics except ["deep recursion"]  // Listing the routes recurses once for each stop.
 
-  var best: Estimate? = none, furthest = Unsuitable { reason: :no_route }
+  Search { inquiry, ship, routes: Frozen.of(all_routes(inquiry.value, ship)) }
+}
+
+fn Search.is_done(self) -> Bool { @tried == @routes.size }
+
+// Tries about that many more plans, and always finishes a route that it has begun.
+fn Search.after_turn(self, plans: Plans) -> Search {
+  claim result.inquiry == @inquiry and result.ship == @ship and result.routes == @routes
+  claim result.tried > @tried or result.is_done()
+  claim never panics
+
+  inquiry = @inquiry.value
+  ship = @ship
   paces = ship.speeds.flat_map(ballast => ship.speeds.map(laden => Pace { ballast, laden }))
-  for route in all_routes(inquiry, ship) {
+  tried = min(@tried + plans.ceil_div(ship.speeds.size * ship.speeds.size), @routes.size)
+  var best = @best, furthest = @furthest
+  for route in @routes[@tried..tried] {
     for pace in paces {
       plan = plan_voyage(inquiry, ship, route, pace) catch e {
         if Int(e.reason) > Int(furthest.reason) { furthest = e }
@@ -51,7 +94,15 @@ fn try_every_plan(inquiry: Inquiry, ship: Ship) -> Estimate fails Unsuitable {
     }
   }
 
-  best else fail furthest
+  Search { ..self, tried, best, furthest }
+}
+
+fn Search.winner(self) -> Estimate fails Unsuitable {
+  proved require @is_done()
+  claim if succeeds { rules.are_kept(@inquiry.value, @ship, result) }
+  claim never panics
+
+  @best else fail @furthest
 }
 
 // A loss is judged as a whole, since a slower or longer voyage would make it look smaller per day.

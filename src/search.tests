@@ -8,7 +8,12 @@ import ./worlds { close_call, dead_heat, tiny_world }
 fn estimate_after(change: fn(edit Request)) -> Estimate {
   var request = soybeans()
   change(edit request)
-  best_estimate(Inquiry.new(request), request.ships[0])
+  estimate_for(request)
+}
+
+fn estimate_for(request: Request, plans_per_turn: Plans = 5_000) -> Estimate {
+  best_estimate(Frozen.of(Inquiry.new(request)), request.ships[0], plans_per_turn)
+    else panic("nothing cancels it")
 }
 
 // The ports after the first, each with the speed that leads there and the fuel that's bought there.
@@ -104,10 +109,9 @@ test "an unsuitable ship is told what stopped her best attempt" {
 }
 
 // Compares the search with the model, and says what kind of answer they agreed on.
-fn agreed_answer(request: Request) -> Text {
+fn agreed_answer(request: Request, plans_per_turn: Plans = 5_000) -> Text {
   expected = model.best_score(request, :depth)
-  inquiry = Inquiry.new(request)
-  estimate = best_estimate(inquiry, request.ships[0]) catch e {
+  estimate = estimate_for(request, plans_per_turn) catch Unsuitable(e) {
     expect expected is none
     expect Rules.all.find_where(rules => model.best_score(request, rules) is none) == Int(e.reason)
     return e.reason.name
@@ -121,6 +125,14 @@ fn agreed_answer(request: Request) -> Text {
 }
 
 test "the search agrees with the model" (seed: u64) { _ = agreed_answer(tiny_world(seed)) }
+
+test "the search agrees with the model however short its turns are" {
+  for seed in 0..100 {
+    plans_per_turn = Plans(1 + seed % 12)
+    _ = agreed_answer(tiny_world(u64(seed)), plans_per_turn)
+    _ = agreed_answer(dead_heat(u64(seed)), plans_per_turn)
+  }
+}
 
 test "the search agrees with the model where cargo and fuel compete" {
   for seed in 0..200 { _ = agreed_answer(close_call(u64(seed))) }

@@ -24,7 +24,7 @@ pub const options: listener.Options = listener.Options {
 
 pub fn handle_connection(
   edit connection: listener.Connection,
-  estimator: concurrent fn(Inquiry, Ship) -> Outcome?,
+  estimator: concurrent fn(Frozen<Inquiry>, Ship) -> Outcome?,
 ) {
   take_commands(edit connection, estimator) catch NotJson {} {
     connection.send(refusal("that line isn't JSON").line())
@@ -33,7 +33,7 @@ pub fn handle_connection(
 
 fn take_commands(
   edit connection: listener.Connection,
-  estimator: concurrent fn(Inquiry, Ship) -> Outcome?,
+  estimator: concurrent fn(Frozen<Inquiry>, Ship) -> Outcome?,
 ) {
   loop {
     connection.mark_idle()  // A shutdown doesn't wait for a connection that is between requests.
@@ -46,7 +46,7 @@ fn take_commands(
           continue
         }
 
-        run_batch(edit connection, inquiry, estimator)
+        run_batch(edit connection, Frozen.of(inquiry), estimator)
       }
       :cancel_ship(_) | :cancel_batch => connection.send(refusal("no batch is running").line())
     }
@@ -63,8 +63,8 @@ fn understand(edit connection: listener.Connection, line: [u8]) -> Command? {
 
 fn run_batch(
   edit connection: listener.Connection,
-  inquiry: Inquiry,
-  estimator: concurrent fn(Inquiry, Ship) -> Outcome?,
+  inquiry: Frozen<Inquiry>,
+  estimator: concurrent fn(Frozen<Inquiry>, Ship) -> Outcome?,
 ) {
   connection.send(Message.started(Started { ships: inquiry.ships.size }).line())
   changed = Notify.new()
