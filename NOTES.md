@@ -12,6 +12,10 @@ SPEC.md leaves these open. Each says what the program does until the owner decid
   closes, and waits if she arrives before it opens.
 - **How is a ship reported if her estimate breaks down inside the server?** As `canceled`, since she
   may not be unsuitable. The rest of the batch goes on.
+- **Which port is named when a ship is too deep for several?** The first that stops her on the route
+  with the fewest stops, and among those routes it goes by the order of `ports`. So she may be told
+  of a fuel stop that she could avoid, when she's too deep for the discharge port as well. The
+  alternatives are to name the port furthest along the voyage, or to list them all.
 - **Who may connect?** Anyone who can reach the port. Nothing is saved, and a connection sees only
   its own batch.
 
@@ -36,9 +40,11 @@ SPEC.md leaves these open. Each says what the program does until the owner decid
 - Her draft falls in a straight line from `summer_draft`, by `tonnes_per_cm`, down to
   `ballast_draft`. With the keel clearance it may equal a port's depth. Tides, water density and
   load line zones aren't modeled.
-- She pays dues at every call except the one where she's open.
-- A passage doesn't call at a port twice. She may call at a fuel stop and buy nothing, if that's the
-  best or only way that the distances allow.
+- She pays dues at every call except the one where she's open. If she's open at the load port,
+  loading counts as another call, so she pays its dues.
+- A passage doesn't arrive at a port twice, or stop for fuel where it began. A ship that's open at
+  the load port may still fetch fuel and come back. She may call at a fuel stop and buy nothing, if
+  that's the best or only way that the distances allow.
 - Commission is on the whole freight, and half a cent rounds up. Daily earnings round half to even.
 - Of equally good plans, the one with the fewest stops is chosen. Ships that tie are ranked by name.
 - An unsuitable ship's reason is what stopped the plan that got furthest, in README.md's order.

@@ -108,6 +108,39 @@ test "an unsuitable ship is told what stopped her best attempt" {
   }
 }
 
+fn why_unsuitable_after(change: fn(edit Request)) -> Unsuitable? {
+  _ = estimate_after(change) catch Unsuitable(e) { return e }
+  none
+}
+
+// She's too deep for both Singapore and Qingdao, and with small tanks she can't sail direct.
+test "if plans are too deep at different ports, the one with the fewest stops names the port" {
+  (tanks, port) = each((2_000, "Qingdao"), (1_000, "Singapore"))
+  why = why_unsuitable_after(request => {
+    request.ships[0].fuel_capacity = Tonnes(tanks)
+    change_port(edit request, "Singapore", each => each.depth = 11)
+    change_port(edit request, "Qingdao", each => each.depth = 11)
+  })
+
+  expect why == Unsuitable { reason: :too_deep, port }
+}
+
+test "a ship that's open where she loads may fetch fuel, and pays dues when she's back" {
+  estimate = estimate_after(request => {
+    request.ships[0].open_port = "Santos"
+    request.distances[0].miles = 240
+    change_port(edit request, "Santos", port => port.fuel_price = none)
+    change_port(edit request, "Dakar", port => {
+      port.fuel_price = 400
+      port.fuel_stop_hours = 12
+    })
+  })
+
+  expect estimate.calls.map(call => call.port) == ["Santos", "Dakar", "Santos", "Qingdao"]
+  expect estimate.accounts.items.count(item => item.kind is :port_dues and item.port == "Santos")
+    == 1
+}
+
 // Compares the search with the model, and says what kind of answer they agreed on.
 fn agreed_answer(request: Request, plans_per_turn: Plans = 5_000) -> Text {
   expected = model.best_score(request, :depth)
