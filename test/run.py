@@ -8,6 +8,7 @@ import json
 import os
 import random
 import socket
+import struct
 import subprocess
 import time
 from decimal import Decimal
@@ -161,6 +162,27 @@ def the_largest_batch_can_be_canceled():
     assert "Ship 199" in broker.finish(request)["canceled"]
 
 
+def cpu_seconds():
+    with open(f"/proc/{server.pid}/stat") as stat:
+        user, system = stat.read().rpartition(")")[2].split()[11:13]
+    return (int(user) + int(system)) / os.sysconf("SC_CLK_TCK")
+
+
+def a_reset_connection_stops_its_batch():
+    if not os.path.isdir("/proc"):
+        return print("skipped: a process's CPU time is read from /proc")
+
+    broker = Broker()
+    broker.start(hardest(200))
+    broker.socket.setsockopt(socket.SOL_SOCKET, socket.SO_LINGER, struct.pack("ii", 1, 0))
+    broker.lines.close()
+    broker.socket.close()
+    time.sleep(0.5)
+    before = cpu_seconds()
+    time.sleep(1)
+    assert cpu_seconds() - before < 0.2
+
+
 def expect_forty_ships_to_overtake(large_batches):
     """All forty are far less work than one ship of those batches, so they should finish first."""
     rivals = [Broker() for _ in large_batches]
@@ -214,6 +236,7 @@ try:
         a_broker_who_stops_sending_still_hears_everything,
         the_largest_batch_finishes,
         the_largest_batch_can_be_canceled,
+        a_reset_connection_stops_its_batch,
         forty_ships_overtake_the_largest_batches,
         forty_ships_overtake_any_crowd_of_large_batches,
         a_shutdown_closes_running_batches,
