@@ -58,3 +58,4 @@ SPEC.md leaves these open. Each says what the program does until the owner decid
 - A broker who closes only her sending side still gets her whole batch. If she has gone altogether,
   it stops once a send fails.
 - A connection is closed after 10 minutes of silence between batches, or a minute's in mid-line.
+- The server takes one connection for each 64 MB that it may use, and tells the next that it's full.

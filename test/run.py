@@ -17,8 +17,8 @@ PORT = int(os.environ["PORT"])
 
 
 class Broker:
-    def __init__(self):
-        self.socket = socket.create_connection(("127.0.0.1", PORT), timeout=120)
+    def __init__(self, port=PORT):
+        self.socket = socket.create_connection(("127.0.0.1", port), timeout=120)
         self.lines = self.socket.makefile("rb")
 
     def send(self, command):
@@ -214,6 +214,19 @@ def forty_ships_overtake_any_crowd_of_large_batches():
         ])
 
 
+def a_full_server_says_so():
+    """256 MB is room for four connections."""
+    small = start_server(PORT + 1, STET_MEMORY="256M")
+    try:
+        request, brokers = forty_ships(), [Broker(PORT + 1) for _ in range(4)]
+        for broker in brokers:
+            broker.start(request)
+        assert Broker(PORT + 1).receive() == {"type": "refused", "reason": "the server is full"}
+        assert not any(broker.finish(request)["canceled"] for broker in brokers)
+    finally:
+        small.kill()
+
+
 def a_shutdown_closes_running_batches():
     request = hardest(200)
     talker, listener = Broker(), Broker()
@@ -226,11 +239,15 @@ def a_shutdown_closes_running_batches():
     assert server.wait(10) == 0
 
 
-server = subprocess.Popen(
-    [os.environ["PROGRAM"], "--listen", f"127.0.0.1:{PORT}"], stdout=subprocess.PIPE
-)
+def start_server(port, **settings):
+    command = [os.environ["PROGRAM"], "--listen", f"127.0.0.1:{port}"]
+    process = subprocess.Popen(command, stdout=subprocess.PIPE, env={**os.environ, **settings})
+    assert process.stdout.readline().startswith(b"listening on")
+    return process
+
+
+server = start_server(PORT)
 try:
-    assert server.stdout.readline().startswith(b"listening on")
     for check in [
         many_brokers_rank_forty_ships,
         a_broker_who_stops_sending_still_hears_everything,
@@ -239,6 +256,7 @@ try:
         a_reset_connection_stops_its_batch,
         forty_ships_overtake_the_largest_batches,
         forty_ships_overtake_any_crowd_of_large_batches,
+        a_full_server_says_so,
         a_shutdown_closes_running_batches,
     ]:
         began = time.monotonic()
