@@ -4,7 +4,11 @@
 SPEC.md leaves these open. Each says what the program does until the owner decides.
 
 - **Which plan is best when every plan loses money?** The one that loses least in all. Loss per day
-  would reward a ship for dawdling. Ships are still ranked by daily earnings.
+  would reward a ship for dawdling. Ships are still ranked by daily earnings, so one that idles for
+  two months and loses $860,000 ranks above her sister who loses $750,000. The alternative is to
+  rank losing ships by their whole loss.
+- **Are 3 fuel stops enough?** A ship that needs a fourth is called `short_of_fuel`, or `no_route` if
+  the distances allow no other way. A fourth would make the largest request over ten times slower.
 - **How is the fuel already aboard paid for?** What the voyage burns of it is charged at a price
   that the broker gives for each ship, so full tanks don't flatter a ship. No fuel is bought for the
   next voyage.
@@ -16,8 +20,11 @@ SPEC.md leaves these open. Each says what the program does until the owner decid
   with the fewest stops, and among those routes it goes by the order of `ports`. So she may be told
   of a fuel stop that she could avoid, when she's too deep for the discharge port as well. The
   alternatives are to name the port furthest along the voyage, or to list them all.
+- **Should a blank line, or a last line with no newline, be forgiven?** A blank line isn't JSON, so
+  it ends the connection and its batch. A last line with no newline gets no reply. The alternative is
+  to skip the first and obey the second.
 - **Who may connect?** Anyone who can reach the port. Nothing is saved, and a connection sees only
-  its own batch.
+  its own batch. There's no quota, so one caller on a private network can take every connection.
 
 ## Rules that must always hold
 1. No estimate misses the loading window.
@@ -26,7 +33,8 @@ SPEC.md leaves these open. Each says what the program does until the owner decid
 4. The itemized amounts are for the voyage that's shown, and add up to the profit, to the cent.
 5. A batch closes only after I've been told of every ship, once, as estimated, unsuitable or
    canceled.
-6. A ship is shown at her best, and is called unsuitable only if no plan keeps rules 1 to 3.
+6. A ship is shown at her best, and is called unsuitable only if no plan keeps rules 1 to 3. A
+   plan has at most 3 fuel stops.
 7. The ranking puts the highest daily earnings first.
 
 ## Other rules that a broker would notice
