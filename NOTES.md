@@ -3,17 +3,9 @@
 ## Open questions
 SPEC.md leaves these open. Each says what the program does until the owner decides.
 
-- **Which plan is best when every plan loses money?** The one that loses least in all. Loss per day
-  would reward a ship for dawdling. Ships are still ranked by daily earnings, so one that idles for
-  two months and loses $860,000 ranks above her sister who loses $750,000. The alternative is to
-  rank losing ships by their whole loss.
-- **Are 3 fuel stops enough?** A ship that needs a fourth is called `short_of_fuel`, or `no_route` if
-  the distances allow no other way. A fourth would make the largest request over ten times slower.
-- **How is the fuel already aboard paid for?** What the voyage burns of it is charged at a price
-  that the broker gives for each ship, so full tanks don't flatter a ship. No fuel is bought for the
-  next voyage.
-- **Does a ship have to finish loading within the window?** No. She has to arrive by the time it
-  closes, and waits if she arrives before it opens.
+- **How are ships that lose money ranked?** By daily earnings, so one that idles for two months and
+  loses $860,000 ranks above her sister who loses $750,000. The alternative is to rank losing ships
+  by their whole loss.
 - **How is a ship reported if her estimate breaks down inside the server?** As `canceled`, since she
   may not be unsuitable. The rest of the batch goes on.
 - **Which port is named when a ship is too deep for several?** The first that stops her on the route
@@ -23,8 +15,6 @@ SPEC.md leaves these open. Each says what the program does until the owner decid
 - **Should a blank line, or a last line with no newline, be forgiven?** A blank line isn't JSON, so
   it ends the connection and its batch. A last line with no newline gets no reply. The alternative is
   to skip the first and obey the second.
-- **Who may connect?** Anyone who can reach the port. Nothing is saved, and a connection sees only
-  its own batch. There's no quota, so one caller on a private network can take every connection.
 
 ## Rules that must always hold
 1. No estimate misses the loading window.
@@ -33,12 +23,19 @@ SPEC.md leaves these open. Each says what the program does until the owner decid
 4. The itemized amounts are for the voyage that's shown, and add up to the profit, to the cent.
 5. A batch closes only after I've been told of every ship, once, as estimated, unsuitable or
    canceled.
-6. A ship is shown at her best, and is called unsuitable only if no plan keeps rules 1 to 3. A
-   plan has at most 3 fuel stops.
+6. A ship is shown at her best, however many speeds and fuel stops I give, and is called unsuitable
+   only if no plan keeps rules 1 to 3. A plan has at most 3 fuel stops.
 7. The ranking puts the highest daily earnings first.
 
 ## Other rules that a broker would notice
 - Daily earnings count the time from when a ship is open until she has discharged. She sails at once.
+- Her best plan has the highest daily earnings. When every plan loses, the least whole loss wins,
+  since loss per day would reward a ship for dawdling.
+- A ship that needs a fourth fuel stop is `short_of_fuel`, or `no_route` if the distances allow no
+  other way.
+- What the voyage burns of the fuel already aboard is charged at the broker's price for that ship.
+  No fuel is bought for the next voyage.
+- The window bounds her arrival, and not the end of loading. If she's early, she waits for it.
 - She keeps one of her listed speeds in ballast and one laden. Speeds in between aren't tried.
 - Each leg and each stay rounds its time up to a minute and its fuel up to a tonne.
 - Loading and discharging take the hours given, whatever she carries. Only weight limits the cargo.
@@ -67,3 +64,5 @@ SPEC.md leaves these open. Each says what the program does until the owner decid
   it stops once a send fails.
 - A connection is closed after 10 minutes of silence between batches, or a minute's in mid-line.
 - The server takes one connection for each 64 MB that it may use, and tells the next that it's full.
+- There's no sign-in or quota, so one caller on a private network can take every connection. Nothing
+  is saved, and a connection sees only its own batch.
