@@ -85,6 +85,26 @@ test "the example in README.md ranks Aurora" with scenarios {
 const example_request: Str = embed "../examples/soybeans.json"
 const aurora_estimate: Str = embed "../examples/aurora_estimate.json"
 
+test "blank lines around a request get no reply" with scenarios {
+  with_server(() => {
+    request = example_request.replace("\n", "")
+    lines = send("ann", "\n \t\r\n{request}\n")
+    expect_example_batch(lines)
+    expect_example_batch(send("ann", request))
+  })
+}
+
+// The ships may finish in either order.
+fn expect_example_batch(lines: [Text]) {
+  expect lines.size == 4
+  expect lines[0] == `{"type":"started","ships":2}`
+  expect lines.has(aurora_estimate.lines().map(line => line.trim()).join(""))
+  expect lines.has(`{"type":"unsuitable","ship":"Borealis","reason":"misses_window"}`)
+  expect lines[3]
+    == `{"type":"closed","ranking":[{"ship":"Aurora","daily_earnings":22018.87}],`
+      + `"unsuitable":["Borealis"],"canceled":[]}`
+}
+
 test "a mistaken inquiry is refused, and starts no batch" with scenarios {
   with_server(() => {
     line = json.encode(Command.estimate(soybeans()))
@@ -241,6 +261,14 @@ test "a command that can't be obeyed is refused, and the batch goes on" with sce
     expect gist(send("ann", batch_of(["C0"]))) == ["refused: a batch is already running"]
     expect gist(send("ann", `{"type":"cancel_ship"}`)) == [`refused: "ship": is needed`]
     expect heard_after("ann", 20s) == ["estimated B20", "closed A0,B20//"]
+  })
+}
+
+test "a stray Enter leaves the batch running" with scenarios {
+  with_slow_server(() => {
+    _ = send("ann", batch_of(["A10", "B20"]))
+    expect send("ann", "") == []
+    expect heard_after("ann", 20s) == ["estimated A10", "estimated B20", "closed A10,B20//"]
   })
 }
 
