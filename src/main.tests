@@ -10,13 +10,14 @@ fn with_server(scenario: fn()) {
   scenarios.run(main, settings: ["--listen", "127.0.0.1:8090"], scenario)
 }
 
-// Sends a line on the named connection, and returns the lines that arrive within a second.
-fn send(connection: Str, line: Str) -> List<Text> {
-  write_bytes(connection, "{line}\n", 1s).bytes().utf8_lossy().lines().map(each => Text(each))
+// Sends a line on the named connection, and returns the lines that arrive in time.
+fn send(connection: Str, line: Str, timeout: Duration = 1s) -> List<Text> {
+  write_bytes(connection, "{line}\n", timeout).bytes().utf8_lossy().lines().map(each => Text(each))
 }
 
 const cancel_batch = `{"type":"cancel_batch"}`
 const no_batch = `{"type":"refused","reason":"no batch is running"}`
+const not_json = `{"type":"refused","reason":"that line isn't JSON"}`
 
 test "a mistaken command is refused, and the connection stays open" with scenarios {
   with_server(() => {
@@ -29,9 +30,20 @@ test "a mistaken command is refused, and the connection stays open" with scenari
 test "a line that isn't JSON closes the connection" with scenarios {
   with_server(() => {
     reply = write_bytes("ann", "hello\n{cancel_batch}\n", 1s)
-    expect reply.bytes().utf8_lossy().lines()
-      == [`{"type":"refused","reason":"that line isn't JSON"}`]
+    expect reply.bytes().utf8_lossy().lines() == [not_json]
     expect reply.is_closed()
+  })
+}
+
+test "only spaces, tabs and carriage returns make a line blank" with scenarios {
+  with_server(() => {
+    for byte in 0..256 {
+      reply = write_bytes("ann", concat([" ", [u8(byte)], "\t\n"]), 1s)
+      is_blank = " \t\r\n".bytes.has(u8(byte))
+      expect reply.bytes().utf8_lossy().lines() == if is_blank { [] } else { [not_json] }
+      expect reply.is_closed() == not is_blank
+      close("ann")
+    }
   })
 }
 
@@ -441,7 +453,13 @@ table Hull | ship: Str | seconds: Int | verdict: Str {
   deep     | "D25"     | 25           | "unsuitable"
 }
 
-type Move = start | pause | cancel(Hull) | cancel_all
+table Blank | text: Str {
+  space     | " "
+  tab       | "\t"
+  carriage  | "\r"
+}
+
+type Move = start | pause | cancel(Hull) | cancel_all | blank_line(List<Blank>)
 type Moves = List<Move> where it.size <= 12
 
 // What a broker should hear, worked out from README.md.
@@ -449,7 +467,7 @@ data PlainBatch { waiting: List<Hull> = [], seconds: Int = 0, told: List<Text> =
 
 fn PlainBatch.answer(edit self, move: Move) -> List<Text> {
   if @waiting.is_empty() {
-    if move is :pause { return [] }
+    if move is :pause | :blank_line(_) { return [] }
     if move is not :start { return ["refused: no batch is running"] }
     self = PlainBatch { waiting: copy Hull.all[..] }
     return ["started 4"]
@@ -462,6 +480,7 @@ fn PlainBatch.answer(edit self, move: Move) -> List<Text> {
     :cancel(hull) if @waiting.has(hull) => @waiting.filter(each => each == hull)
     :cancel(hull) => return ["refused: {hull.ship} is already accounted for"]
     :cancel_all => copy @waiting
+    :blank_line(_) => return []
   }
 
   news = ended.map(hull => "{if move is :pause { hull.verdict } else { "canceled" }} {hull.ship}")
@@ -492,6 +511,8 @@ test "whenever a broker starts or cancels, she hears what a plain model does" (m
         :pause => heard_after("ann", 10s)
         :cancel(hull) => gist(send("ann", cancel_ship(hull.ship)))
         :cancel_all => gist(send("ann", cancel_batch))
+        :blank_line(blanks) =>
+          gist(send("ann", blanks.map(blank => blank.text).join(""), timeout: 100ms))
       }
 
       expect heard == model.answer(move)
