@@ -12,9 +12,7 @@ SPEC.md leaves these open. Each says what the program does until the owner decid
   with the fewest stops, and among those routes it goes by the order of `ports`. So she may be told
   of a fuel stop that she could avoid, when she's too deep for the discharge port as well. The
   alternatives are to name the port furthest along the voyage, or to list them all.
-- **Should a blank line, or a last line with no newline, be forgiven?** A blank line isn't JSON, so
-  it ends the connection and its batch. A last line with no newline gets no reply. The alternative is
-  to skip the first and obey the second.
+- **Should a last line with no newline be forgiven?** It gets no reply. The alternative is to obey it.
 
 ## Rules that must always hold
 1. No estimate misses the loading window.
@@ -22,7 +20,7 @@ SPEC.md leaves these open. Each says what the program does until the owner decid
 3. No estimate sits too deep for a port, or carries more cargo and fuel than the ship can.
 4. The itemized amounts are for the voyage that's shown, and add up to the profit, to the cent.
 5. A batch closes only after I've been told of every ship, once, as estimated, unsuitable or
-   canceled.
+   canceled. A blank line changes nothing.
 6. A ship is shown at her best, however many speeds and fuel stops I give, and is called unsuitable
    only if no plan keeps rules 1 to 3. A plan has at most 3 fuel stops.
 7. The ranking puts the highest daily earnings first.
@@ -58,11 +56,12 @@ SPEC.md leaves these open. Each says what the program does until the owner decid
 - If a cancel and an estimate race, the first stands, and a cancel that loses is refused.
 - A batch works on 8 ships at a time, in the order given. Ships take turns of a few milliseconds, so
   a small batch doesn't wait for other brokers' large ones to finish.
-- A line that isn't JSON or is too long ends the connection, and so does a shutdown. A running batch
-  is canceled and closed first.
+- A line that's neither blank nor JSON ends the connection. So does one that's too long, even if it's
+  blank, and so does a shutdown. A running batch is canceled and closed first.
 - A broker who closes only her sending side still gets her whole batch. If she has gone altogether,
   it stops once a send fails.
 - A connection is closed after 10 minutes of silence between batches, or a minute's in mid-line.
+  A blank line isn't silence.
 - The server takes one connection for each 64 MB that it may use, and tells the next that it's full.
 - There's no sign-in or quota, so one caller on a private network can take every connection. Nothing
   is saved, and a connection sees only its own batch.

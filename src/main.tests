@@ -38,7 +38,8 @@ test "a line that isn't JSON closes the connection" with scenarios {
 test "only spaces, tabs and carriage returns make a line blank" with scenarios {
   with_server(() => {
     for byte in 0..256 {
-      reply = write_bytes("ann", concat([" ", [u8(byte)], "\t\n"]), 1s)
+      // It's sent twice, since a digit by itself is JSON.
+      reply = write_bytes("ann", concat([" ", [u8(byte), '\t', u8(byte)], "\n"]), 1s)
       is_blank = " \t\r\n".bytes.has(u8(byte))
       expect reply.bytes().utf8_lossy().lines() == if is_blank { [] } else { [not_json] }
       expect reply.is_closed() == not is_blank

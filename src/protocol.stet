@@ -31,6 +31,8 @@ pub data Refusal { reason: Text }
 // Worse than a Mistake, since the client may be speaking some other protocol.
 pub data NotJson {}
 
+pub fn is_blank(line: [u8]) -> Bool { line.all(byte => byte is ' ' | '\t' | '\r') }
+
 // Unknown fields are refused, so that a misspelled one can't silently change an estimate.
 pub fn parse_command(line: [u8]) -> Command fails NotJson | Mistake {
   // A field that's given twice is still JSON, so it's left for the decoding to refuse.

@@ -53,8 +53,9 @@ fn take_commands(
   }
 }
 
-// Refuses a mistaken command, and returns none for it.
+// Returns none for a blank line, and for a mistaken command, which it refuses.
 fn understand(edit connection: listener.Connection, line: [u8]) -> Command? {
+  if protocol.is_blank(line) { return none }
   protocol.parse_command(line) catch Mistake { reason } {
     connection.send(refusal(reason).line())
     return none
