@@ -107,6 +107,26 @@ test "blank lines around a request get no reply" with scenarios {
   })
 }
 
+// Sends the text on a new connection, closes the sending side, and returns every line of the reply.
+fn send_and_close(text: [u8]) -> List<Text> {
+  :ok(socket) = Net.connect("127.0.0.1", 8090) else panic("the server is listening")
+  expect Net.write(socket, text) is :sent
+  Net.shutdown(socket)
+  var reply = List<u8>()
+  while Net.read(socket, edit reply, 1 << 16) is :ok(_) {}
+  reply.utf8_lossy().lines().map(each => Text(each))
+}
+
+test "a last line needs no newline" with scenarios {
+  with_server(() => {
+    request = example_request.replace("\n", "")
+    expect_example_batch(send_and_close(request + "\n"))
+    expect_example_batch(send_and_close(request))
+    expect send_and_close(request[..50]) == [not_json]
+    expect send_and_close("  ") == []
+  })
+}
+
 // The ships may finish in either order.
 fn expect_example_batch(lines: [Text]) {
   expect lines.size == 4
