@@ -413,6 +413,47 @@ test "a line that ends the connection closes the batch first" with scenarios {
   })
 }
 
+test "a broker hears the same whether or not her last line has its newline" with scenarios {
+  before = each(Text(""), "{cancel_batch}\n", "{batch_of(["A10", "B20"])}\n")
+  last = each(
+    batch_of(["C5"]),
+    cancel_ship("B20"),
+    cancel_batch,
+    "{cancel_batch}\r",
+    `{"type":"cancel"}`,
+    `{"type":`,
+    " \t\r",
+    cancel_batch.pad_start(1 << 20),
+    cancel_batch.pad_start(1 << 20) + "\r",
+    cancel_batch.pad_start(1 << 20) + "\r\r",
+    cancel_batch.pad_start((1 << 20) + 1),
+  )
+  with_slow_server(() => {
+    expect gist(send_and_close(before + last)) == gist(send_and_close("{before}{last}\n"))
+  })
+}
+
+// The listener reports these as closed, with their bytes still unread.
+test "what a browser sends isn't taken for a last line" with scenarios {
+  opening = each(
+    concat(["POST / HTTP/1.1\r\nHost: a\r\n\r\n", cancel_batch]),
+    concat([[0x16, 3, 1, 0, 200, 1, 0, 0, 196, 3, 3], List.filled(194, u8(7))]),
+    concat([[0, 1, 0, 0, 0x21, 0x12, 0xa4, 0x42], List.filled(12, u8(7))]),
+  )
+  with_server(() => {
+    reply = write_bytes("ann", opening, 1s)
+    expect reply.bytes().is_empty() and reply.is_closed()
+  })
+}
+
+test "a line that's cut off by a timeout or a shutdown isn't obeyed" with scenarios {
+  with_slow_server(() => {
+    _ = write_bytes("ann", batch_of(["A0"]), 1s)
+    if each(true, false) { send_sigterm() }
+    expect heard_after("ann", 70s) == []
+  })
+}
+
 test "a broker who hangs up holds up neither the others nor a shutdown" with scenarios {
   with_slow_server(() => {
     _ = send("ann", batch_of(["A5", "B6", "C600"]))
