@@ -12,7 +12,6 @@ SPEC.md leaves these open. Each says what the program does until the owner decid
   with the fewest stops, and among those routes it goes by the order of `ports`. So she may be told
   of a fuel stop that she could avoid, when she's too deep for the discharge port as well. The
   alternatives are to name the port furthest along the voyage, or to list them all.
-- **Should a last line with no newline be forgiven?** It gets no reply. The alternative is to obey it.
 
 ## Rules that must always hold
 1. No estimate misses the loading window.
@@ -60,6 +59,7 @@ SPEC.md leaves these open. Each says what the program does until the owner decid
   blank, and so does a shutdown. A running batch is canceled and closed first.
 - A broker who closes only her sending side still gets her whole batch. If she has gone altogether,
   it stops once a send fails.
+- A line that's cut off by a timeout, a reset or a shutdown isn't obeyed.
 - A connection is closed after 10 minutes of silence between batches, or a minute's in mid-line.
   A blank line isn't silence.
 - The server takes one connection for each 64 MB that it may use, and tells the next that it's full.

@@ -114,6 +114,7 @@ fn send_and_close(text: [u8]) -> List<Text> {
   Net.shutdown(socket)
   var reply = List<u8>()
   while Net.read(socket, edit reply, 1 << 16) is :ok(_) {}
+  expect Net.read(socket, edit reply, 1) is :closed  // A reset could have lost some of the reply.
   reply.utf8_lossy().lines().map(each => Text(each))
 }
 

@@ -37,7 +37,7 @@ fn take_commands(
 ) {
   loop {
     connection.mark_idle()  // A shutdown doesn't wait for a connection that is between requests.
-    line = connection.read_line(max_line_size)
+    line = connection.read_line(max_line_size) catch :closed { last_line(edit connection) }
     command = understand(edit connection, line) else continue
     match take command {
       :estimate(request) => {
@@ -51,6 +51,15 @@ fn take_commands(
       :cancel_ship(_) | :cancel_batch => connection.send(refusal("no batch is running").line())
     }
   }
+}
+
+// What's left after a broker has closed her sending side, read as if its newline had come.
+// If nothing is left, or the peer is a browser, `read_some` fails with `:closed` again.
+fn last_line(edit connection: listener.Connection) -> List<u8> {
+  var line = connection.read_some(max_line_size + "\r\n".size)
+  if line.ends_with("\r") { _ = line.pop() }
+  if line.size > max_line_size { fail listener.EndReason.too_long }
+  line
 }
 
 // Returns none for a blank line, and for a mistaken command, which it refuses.
@@ -111,8 +120,11 @@ fn cut_short(edit connection: listener.Connection) {
 // Sends the batch's news until it closes, and meanwhile takes the broker's cancels.
 fn stream(edit connection: listener.Connection, changed: Notify) {
   while send_news(edit connection) is :still_open {
-    line = connection.read_line_or(max_line_size, changed, () => Running.has_news()) else continue
-    command = understand(edit connection, line) else continue
+    line = connection.read_line_or(max_line_size, changed, () => Running.has_news()) catch :closed {
+      last_line(edit connection)
+    }
+
+    command = understand(edit connection, line else continue) else continue
     if obey(command) is some(reason) { connection.send(refusal(reason).line()) }
     changed.wake_all()
   }

@@ -145,6 +145,24 @@ def a_broker_who_stops_sending_still_hears_everything():
     assert broker.lines.read() == b""
 
 
+def a_last_line_needs_no_newline():
+    def broker_who_ends_with(text):
+        broker = Broker()
+        broker.socket.sendall(text.encode())
+        broker.socket.shutdown(socket.SHUT_WR)
+        return broker
+
+    request = forty_ships()
+    broker = broker_who_ends_with(json.dumps(request).rjust(1 << 20))
+    assert broker.receive() == {"type": "started", "ships": 40}
+    assert not broker.finish(request)["canceled"]
+    assert broker.lines.read() == b""
+
+    refusal = b'{"type":"refused","reason":"that line isn\'t JSON"}\n'
+    assert broker_who_ends_with(json.dumps(request)[:50]).lines.read() == refusal
+    assert broker_who_ends_with("  ").lines.read() == b""
+
+
 def the_largest_batch_finishes():
     request = hardest(int(os.environ.get("LARGEST_SHIPS", 8)))
     broker = Broker()
@@ -251,6 +269,7 @@ try:
     for check in [
         many_brokers_rank_forty_ships,
         a_broker_who_stops_sending_still_hears_everything,
+        a_last_line_needs_no_newline,
         the_largest_batch_finishes,
         the_largest_batch_can_be_canceled,
         a_reset_connection_stops_its_batch,
