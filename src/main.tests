@@ -4,7 +4,8 @@ import json
 import sim
 import server/scenarios { checkpoint, close, send_sigterm, wait, write_bytes }
 import ./protocol { Command, Message, ShipChoice }
-import ./samples { aurora, soybeans }
+import ./samples { aurora, example, example_request, soybeans }
+import ./units { Price, Time }
 
 fn with_server(scenario: fn()) {
   scenarios.run(main, settings: ["--listen", "127.0.0.1:8090"], scenario)
@@ -95,7 +96,6 @@ test "the example in README.md ranks Aurora" with scenarios {
   })
 }
 
-const example_request: Str = embed "../examples/soybeans.json"
 const aurora_estimate: Str = embed "../examples/aurora_estimate.json"
 
 test "blank lines around a request get no reply" with scenarios {
@@ -137,6 +137,29 @@ fn expect_example_batch(lines: [Text]) {
   expect lines[3]
     == `{"type":"closed","ranking":[{"ship":"Aurora","daily_earnings":22018.87}],`
       + `"unsuitable":["Borealis"],"canceled":[]}`
+}
+
+test "a ship that idles and loses more ranks below her sister" with scenarios {
+  (freight, ranking) = each(
+    (
+      Price(1),
+      `[{"ship":"Aurora","daily_earnings":-11027.65,"profit":-749880.43},`
+        + `{"ship":"Calypso","daily_earnings":-6664.19,"profit":-859680.43}]`,
+    ),
+    (
+      Price(15),
+      `[{"ship":"Aurora","daily_earnings":835.20,"profit":56793.62},`
+        + `{"ship":"Calypso","daily_earnings":-410.90,"profit":-53006.38}]`,
+    ),
+  )
+  var request = example()
+  request.cargo.freight_per_tonne = freight
+  open_at = Time.read("2026-12-01T00:00:00Z") else panic("that's a time")
+  request.ships.push(Ship { ..request.ships[0], name: "Calypso", open_at })
+  with_server(() => {
+    expect send("ann", json.encode(Command.estimate(request))).last()
+      == `{"type":"closed","ranking":` + ranking + `,"unsuitable":[],"canceled":[]}`
+  })
 }
 
 test "a mistaken inquiry is refused, and starts no batch" with scenarios {

@@ -1,6 +1,8 @@
 // Round-numbered inputs that the tests share, and vary.
+import json
 import ./chart { Distance, Port }
 import ./inquiry { Cargo, Request, Window }
+import ./protocol { Command }
 import ./ship { Ship, Speed }
 import ./units { GivenTime, Time }
 
@@ -65,6 +67,14 @@ pub fn soybeans() -> Request {
     ships: [aurora()],
   }
 }
+
+// examples/soybeans.json without Borealis.
+pub fn example() -> Request {
+  :estimate(request) = json.decode<Command>(example_request) else panic("it's a request")
+  Request { ..request, ships: [request.ships[0]] }
+}
+
+pub const example_request: Str = embed "../examples/soybeans.json"
 
 pub fn change_port(edit request: Request, name: Str, change: fn(edit Port)) {
   for edit port in request.ports {
