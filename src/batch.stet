@@ -8,7 +8,7 @@ import ./units { Name, Usd }
 pub type Outcome = estimated(Estimate) | unsuitable(Unsuitable) | canceled
 pub data Report { ship: Name, outcome: Outcome }
 
-pub data Ranked { ship: Name, daily_earnings: Usd }
+pub data Ranked { ship: Name, daily_earnings: Usd, profit: Usd }
 pub data Summary { ranking: List<Ranked>, unsuitable: List<Name>, canceled: List<Name> }
 
 pub type News = report(Report) | closed(Summary)
@@ -86,6 +86,7 @@ pub fn Batch.next_news(edit self) -> News? {
 
   claim if result is some(:closed(summary)) {
     summary.is_best_first()
+      and summary.never_favors_a_loss()
       and summary.is_otherwise_by_name()
       and every report in @reports { summary.lists(report) }
   }
@@ -106,8 +107,11 @@ spec fn Summary.mentions(self, name: Name) -> Int {
 
 spec fn Summary.lists(self, report: Report) -> Bool {
   match report.outcome {
-    :estimated(estimate) =>
-      @ranking.has(Ranked { ship: report.ship, daily_earnings: estimate.accounts.daily_earnings })
+    :estimated(estimate) => @ranking.has(Ranked {
+      ship: report.ship,
+      daily_earnings: estimate.accounts.daily_earnings,
+      profit: estimate.accounts.profit,
+    })
     :unsuitable(_) => @unsuitable.has(report.ship)
     :canceled => @canceled.has(report.ship)
   }
@@ -115,6 +119,13 @@ spec fn Summary.lists(self, report: Report) -> Bool {
 
 spec fn Summary.is_best_first(self) -> Bool {
   every i in 1..@ranking.size { @ranking[i - 1].daily_earnings >= @ranking[i].daily_earnings }
+}
+
+// A ship that loses money is never above one that loses less, or that loses nothing.
+spec fn Summary.never_favors_a_loss(self) -> Bool {
+  every i, ranked in @ranking {
+    every above in @ranking[..i] { above.profit >= 0 or above.profit >= ranked.profit }
+  }
 }
 
 spec fn Summary.is_otherwise_by_name(self) -> Bool {
@@ -130,6 +141,7 @@ fn summarize(reports: [Report]) -> Summary {
   claim every name: Name { result.mentions(name) == reports_on(reports, name) }
   claim every report in reports { result.lists(report) }
   claim result.is_best_first() and result.is_otherwise_by_name()
+  claim result.never_favors_a_loss()
 
   var summary = Summary { ranking: [], unsuitable: [], canceled: [] }
   for i, Report { ship, outcome } in reports {
@@ -137,8 +149,11 @@ fn summarize(reports: [Report]) -> Summary {
     invariant every report in reports[..i] { summary.lists(report) }
 
     match outcome {
-      :estimated(estimate) =>
-        summary.ranking.push(Ranked { ship, daily_earnings: estimate.accounts.daily_earnings })
+      :estimated(Estimate { accounts, .. }) => summary.ranking.push(Ranked {
+        ship,
+        daily_earnings: accounts.daily_earnings,
+        profit: accounts.profit,
+      })
       :unsuitable(_) => summary.unsuitable.push(ship)
       :canceled => summary.canceled.push(ship)
     }

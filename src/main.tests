@@ -83,7 +83,7 @@ test "a batch streams each ship's workings, and then the ranking" with scenarios
     expect lines.has(`{"type":"unsuitable","ship":"Deep","reason":"too_deep","port":"Santos"}`)
     expect lines.has(aurora_estimate.lines().map(line => line.trim()).join(""))
     expect lines[3]
-      == `{"type":"closed","ranking":[{"ship":"Aurora","daily_earnings":22018.87}],`
+      == `{"type":"closed","ranking":[{"ship":"Aurora","daily_earnings":22018.87,"profit":1497283.00}],`
         + `"unsuitable":["Deep"],"canceled":[]}`
   })
 }
@@ -135,7 +135,7 @@ fn expect_example_batch(lines: [Text]) {
   expect lines.has(aurora_estimate.lines().map(line => line.trim()).join(""))
   expect lines.has(`{"type":"unsuitable","ship":"Borealis","reason":"misses_window"}`)
   expect lines[3]
-    == `{"type":"closed","ranking":[{"ship":"Aurora","daily_earnings":22018.87}],`
+    == `{"type":"closed","ranking":[{"ship":"Aurora","daily_earnings":22018.87,"profit":1497283.00}],`
       + `"unsuitable":["Borealis"],"canceled":[]}`
 }
 
