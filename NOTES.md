@@ -3,9 +3,6 @@
 ## Open questions
 SPEC.md leaves these open. Each says what the program does until the owner decides.
 
-- **How are ships that lose money ranked?** By daily earnings, so one that idles for two months and
-  loses $860,000 ranks above her sister who loses $750,000. The alternative is to rank losing ships
-  by their whole loss.
 - **How is a ship reported if her estimate breaks down inside the server?** As `canceled`, since she
   may not be unsuitable. The rest of the batch goes on.
 - **Which port is named when a ship is too deep for several?** The first that stops her on the route
@@ -22,7 +19,8 @@ SPEC.md leaves these open. Each says what the program does until the owner decid
    canceled. A blank line changes nothing.
 6. A ship is shown at her best, however many speeds and fuel stops I give, and is called unsuitable
    only if no plan keeps rules 1 to 3. A plan has at most 3 fuel stops.
-7. The ranking puts the highest daily earnings first.
+7. The ranking puts the highest daily earnings first among ships that lose nothing. A ship that loses
+   money never ranks above one that loses less, or that loses nothing.
 
 ## Other rules that a broker would notice
 - Daily earnings count the time from when a ship is open until she has discharged. She sails at once.
@@ -48,7 +46,7 @@ SPEC.md leaves these open. Each says what the program does until the owner decid
   the load port may still fetch fuel and come back. She may call at a fuel stop and buy nothing, if
   that's the best or only way that the distances allow.
 - Commission is on the whole freight, and half a cent rounds up. Daily earnings round half to even.
-- Of equally good plans, the one with the fewest stops is chosen. Ships that tie are ranked by name.
+- Of equally good plans, the one with the fewest stops is chosen.
 - An unsuitable ship's reason is what stopped the plan that got furthest, in README.md's order.
 - One mistake in a request, including an unknown field, refuses all of it. src/units.stet has each
   quantity's range.

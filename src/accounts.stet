@@ -24,6 +24,7 @@ pub type Accounts {
   pub readonly daily_earnings: Usd,
 }
   claim @profit == @items.sum(item => item.amount)
+  claim @minutes >= 1
 
   // The daily earnings are within half a cent of the profit divided by the days.
   claim -@minutes
@@ -48,6 +49,14 @@ pub fn Accounts.new(take items: List<Item>, minutes: Int) -> Accounts {
   daily_earnings = (profit * minutes_per_day).div(minutes, :half_even)
   Accounts { items, profit, minutes, daily_earnings }
 }
+
+// What both a ship's plans and a batch's ships are compared by. A loss is judged as a whole, since
+// a slower or longer voyage would make it look smaller per day.
+pub fn merit(profit: Usd, daily_earnings: Usd) -> Usd {
+  if profit >= 0 { daily_earnings } else { profit }
+}
+
+pub fn Accounts.merit(self) -> Usd { merit(@profit, @daily_earnings) }
 
 // `from_tanks` is how much the voyage uses of the fuel that was aboard when the ship was open.
 pub fn itemize(

@@ -1,6 +1,7 @@
 // Keeps count of a batch's ships, from when it starts until the broker has been told of them all.
 // Several tasks share a batch, and a panic while one of them changed it would end the server.
 
+import ./accounts { merit }
 import ./estimate { Estimate }
 import ./search { Unsuitable }
 import ./units { Name, Usd }
@@ -117,8 +118,17 @@ spec fn Summary.lists(self, report: Report) -> Bool {
   }
 }
 
+// Ships that lose nothing go by daily earnings. Those that lose money follow, by their whole loss.
+spec fn Ranked.outranks(self, other: Ranked) -> Bool {
+  if @profit >= 0 and other.profit >= 0 {
+    @daily_earnings > other.daily_earnings
+  } else {
+    @profit > other.profit
+  }
+}
+
 spec fn Summary.is_best_first(self) -> Bool {
-  every i in 1..@ranking.size { @ranking[i - 1].daily_earnings >= @ranking[i].daily_earnings }
+  every i in 1..@ranking.size { not @ranking[i].outranks(@ranking[i - 1]) }
 }
 
 // A ship that loses money is never above one that loses less, or that loses nothing.
@@ -130,8 +140,7 @@ spec fn Summary.never_favors_a_loss(self) -> Bool {
 
 spec fn Summary.is_otherwise_by_name(self) -> Bool {
   @unsuitable.is_sorted() and @canceled.is_sorted() and every i in 1..@ranking.size {
-    @ranking[i - 1].daily_earnings != @ranking[i].daily_earnings
-      or @ranking[i - 1].ship <= @ranking[i].ship
+    @ranking[i - 1].outranks(@ranking[i]) or @ranking[i - 1].ship <= @ranking[i].ship
   }
 }
 
@@ -147,6 +156,7 @@ fn summarize(reports: [Report]) -> Summary {
   for i, Report { ship, outcome } in reports {
     invariant every name: Name { summary.mentions(name) == reports_on(reports[..i], name) }
     invariant every report in reports[..i] { summary.lists(report) }
+    invariant every ranked in summary.ranking { ranked.profit < 0 or ranked.daily_earnings >= 0 }
 
     match outcome {
       :estimated(Estimate { accounts, .. }) => summary.ranking.push(Ranked {
@@ -159,7 +169,9 @@ fn summarize(reports: [Report]) -> Summary {
     }
   }
 
-  summary.ranking.sort_by(ranked => (-i128(ranked.daily_earnings.units), ranked.ship[..]))
+  summary.ranking.sort_by(
+    ranked => (-i128(merit(ranked.profit, ranked.daily_earnings).units), ranked.ship[..])
+  )
   summary.unsuitable.sort()
   summary.canceled.sort()
   summary

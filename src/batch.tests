@@ -1,7 +1,7 @@
 import ./accounts { Accounts, Item }
 
-fn earning(daily: Usd) -> Outcome {
-  accounts = Accounts.new([Item { kind: :freight, amount: daily }], 24 * 60)
+fn earning(profit: Usd, days: Int = 1) -> Outcome {
+  accounts = Accounts.new([Item { kind: :freight, amount: profit }], days * 24 * 60)
   :estimated(Estimate { cargo_tonnes: 1, accounts, calls: [] })
 }
 
@@ -38,4 +38,19 @@ test "the ranking goes by daily earnings, and then by name" {
 
   expect summarize(batch.reports).ranking.map(ranked => "{ranked.ship} {ranked.daily_earnings}")
     == ["C 7.01", "B 7.00", "D 7.00", "A -3.00"]
+}
+
+test "ships that lose money come last, by their whole loss and then by name" {
+  ships: List<(Str, Usd, Int)> = [
+    ("A", -20, 100),
+    ("C", -10, 100),
+    ("B", -10, 1),
+    ("D", -0.01, 100),
+    ("E", 0, 1),
+    ("F", 0.01, 100),
+    ("G", 50, 100),
+    ("H", 1, 1),
+  ]
+  reports = ships.map(((ship, profit, days)) => Report { ship, outcome: earning(profit, days) })
+  expect summarize(reports).ranking.map(ranked => ranked.ship).join("") == "HGEFDBCA"
 }

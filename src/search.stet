@@ -1,6 +1,6 @@
 // Finds a ship's best plan, by trying every route at every pace.
 import cores
-import ./accounts { stop_items, Accounts }
+import ./accounts { stop_items }
 import ./audit
 import ./estimate { Call, Estimate, Plan }
 import ./inquiry { Inquiry }
@@ -9,7 +9,7 @@ import ./route { all_routes, is_route_for, is_whole, Route, Stop }
 import ./rules
 import ./ship { Ship }
 import ./timetable { is_timetable, keeps_window, timetable, Pace }
-import ./units { Name, Tonnes, Usd }
+import ./units { Name, Tonnes }
 
 part proofs/search
 
@@ -87,7 +87,7 @@ fn Search.after_turn(self, plans: Plans) -> Search {
       }
 
       // Of equal plans the first is kept, which has the fewest stops.
-      if best is some(so_far) and merit(plan.accounts) <= merit(so_far.accounts) { continue }
+      if best is some(so_far) and plan.accounts.merit() <= so_far.accounts.merit() { continue }
       estimate = plan.write_up(ship, route)
       proof keeps_the_rules(inquiry, ship, route, pace, plan, estimate)
       best = estimate
@@ -103,11 +103,6 @@ fn Search.winner(self) -> Estimate fails Unsuitable {
   claim never panics
 
   @best else fail @furthest
-}
-
-// A loss is judged as a whole, since a slower or longer voyage would make it look smaller per day.
-fn merit(accounts: Accounts) -> Usd {
-  if accounts.profit >= 0 { accounts.daily_earnings } else { accounts.profit }
 }
 
 fn plan_voyage(inquiry: Inquiry, ship: Ship, route: [Stop], pace: Pace) -> Plan fails Unsuitable {

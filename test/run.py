@@ -47,10 +47,18 @@ def check_batch(request, reports, summary):
         assert summary[kind] == sorted(each["ship"] for each in reports if each["type"] == kind)
 
     estimates = [report for report in reports if report["type"] == "estimated"]
-    earnings = sorted((-each["accounts"]["daily_earnings"], each["ship"]) for each in estimates)
-    assert [(-each["daily_earnings"], each["ship"]) for each in summary["ranking"]] == earnings
+    assert summary["ranking"] == [
+        {"ship": each["ship"], **{key: each["accounts"][key] for key in ["daily_earnings", "profit"]}}
+        for each in sorted(estimates, key=rank)
+    ]
     for estimate in estimates:
         check_estimate(request, ships[estimate["ship"]], estimate)
+
+
+def rank(estimate):
+    accounts = estimate["accounts"]
+    loses = accounts["profit"] < 0
+    return loses, -accounts["profit" if loses else "daily_earnings"], estimate["ship"]
 
 
 def check_estimate(request, ship, estimate):
