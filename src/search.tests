@@ -1,8 +1,8 @@
 import ./inquiry { Cargo, Request }
 import ./model { Rules, Score }
-import ./samples { change_port, february, soybeans }
+import ./samples { change_port, example, february, soybeans }
 import ./ship { Speed }
-import ./units { Miles, Percent, Price, Time, Tonnes }
+import ./units { Metres, Miles, Percent, Price, Time, Tonnes }
 import ./worlds { close_call, dead_heat, tiny_world }
 
 fn estimate_after(change: fn(edit Request)) -> Estimate {
@@ -123,6 +123,30 @@ test "if plans are too deep at different ports, the one with the fewest stops na
   })
 
   expect why == Unsuitable { reason: :too_deep, port }
+}
+
+fn why_unsuitable(request: Request) -> Unsuitable? {
+  _ = estimate_for(request) catch Unsuitable(e) { return e }
+  none
+}
+
+// With the cargo's minimum and her reserve, she draws 11.35 m.
+test "a discharge port that she could never enter is named before a fuel stop" {
+  (depth, port) = each((Metres(11.34), "Qingdao"), (11.35, "Singapore"))
+  var request = example()
+  request.ships[0].fuel_capacity = 1_000
+  change_port(edit request, "Singapore", each => each.depth = 11)
+  change_port(edit request, "Qingdao", each => each.depth = depth)
+  expect why_unsuitable(request) == Unsuitable { reason: :too_deep, port }
+}
+
+// Santos has a metre of keel clearance.
+test "the load port is named before the discharge port only if she could never leave it" {
+  (depth, port) = each((Metres(12.40), "Qingdao"), (12.35, "Qingdao"), (12.34, "Santos"))
+  var request = example()
+  change_port(edit request, "Qingdao", each => each.depth = 11)
+  change_port(edit request, "Santos", each => each.depth = depth)
+  expect why_unsuitable(request) == Unsuitable { reason: :too_deep, port }
 }
 
 test "a ship that's open where she loads may fetch fuel, and pays dues when she's back" {
