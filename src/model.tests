@@ -37,6 +37,16 @@ pub fn best_score(request: Request, rules: Rules) -> Score? {
   scores.max_by(score => (score.cents, -score.stops))
 }
 
+// The load and discharge ports, in that order, that the least cargo and her reserve alone rule out.
+pub fn closed_ports(request: Request) -> List<Text> {
+  ship = request.ships[0]
+  cargo = request.cargo
+  [cargo.load_port, cargo.discharge_port]
+    .flat_map(name => request.ports.filter(port => port.name == name))
+    .filter(port => not fits(ship, port, cargo.min_tonnes + ship.fuel_reserve, :depth))
+    .map(port => Text(port.name))
+}
+
 data Voyage { names: List<Text>, load_at: Int, ballast: Speed, laden: Speed, tonnes: Int }
 
 fn stop_lists(request: Request, from: Str, to: Str) -> List<List<Text>> {

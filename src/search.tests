@@ -3,7 +3,7 @@ import ./model { Rules, Score }
 import ./samples { change_port, example, february, soybeans }
 import ./ship { Speed }
 import ./units { Metres, Miles, Percent, Price, Time, Tonnes }
-import ./worlds { close_call, dead_heat, tiny_world }
+import ./worlds { close_call, dead_heat, shallows, tiny_world }
 
 fn estimate_after(change: fn(edit Request)) -> Estimate {
   var request = soybeans()
@@ -171,6 +171,11 @@ fn agreed_answer(request: Request, plans_per_turn: Plans = 5_000) -> Text {
   estimate = estimate_for(request, plans_per_turn) catch Unsuitable(e) {
     expect expected is none
     expect Rules.all.find_where(rules => model.best_score(request, rules) is none) == Int(e.reason)
+    expect (e.port is not none) == (e.reason is :too_deep)
+    if e.port is some(port) and model.closed_ports(request).first() is some(closed) {
+      expect port == closed
+    }
+
     return e.reason.name
   }
 
@@ -197,6 +202,16 @@ test "the search agrees with the model where cargo and fuel compete" {
 
 test "the search agrees with the model where plans tie" {
   for seed in 0..100 { _ = agreed_answer(dead_heat(u64(seed))) }
+}
+
+test "the search agrees with the model on which port is too shallow" {
+  var seen = Set<Text>()
+  for seed in 0..300 {
+    request = shallows(u64(seed))
+    if agreed_answer(request) == "too_deep" { seen.add(model.closed_ports(request).join(" ")) }
+  }
+
+  expect seen.keys().sorted() == ["", "Discharge", "Load", "Load Discharge"]
 }
 
 test "the search agrees with the model on every kind of answer" {

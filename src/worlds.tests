@@ -119,3 +119,10 @@ pub fn dead_heat(seed: u64) -> Request {
 
   request
 }
+
+// A world where any port may be too shallow for her, or only just deep enough.
+pub fn shallows(seed: u64) -> Request {
+  var request = tiny_world(seed), dice = Dice { rng: random.new(seed +% 1) }
+  for edit port in request.ports { port.depth = dice.hundredths(86, 100) }
+  request
+}
