@@ -5,10 +5,6 @@ SPEC.md leaves these open. Each says what the program does until the owner decid
 
 - **How is a ship reported if her estimate breaks down inside the server?** As `canceled`, since she
   may not be unsuitable. The rest of the batch goes on.
-- **Which port is named when a ship is too deep for several?** The first that stops her on the route
-  with the fewest stops, and among those routes it goes by the order of `ports`. So she may be told
-  of a fuel stop that she could avoid, when she's too deep for the discharge port as well. The
-  alternatives are to name the port furthest along the voyage, or to list them all.
 
 ## Rules that must always hold
 1. No estimate misses the loading window.
@@ -48,6 +44,9 @@ SPEC.md leaves these open. Each says what the program does until the owner decid
 - Commission is on the whole freight, and half a cent rounds up. Daily earnings round half to even.
 - Of equally good plans, the one with the fewest stops is chosen.
 - An unsuitable ship's reason is what stopped the plan that got furthest, in README.md's order.
+- `too_deep` names the load port if the cargo's `min_tonnes` and her reserve alone are too much for
+  it, or else the discharge port if they are for that. Otherwise it names the first port that stops
+  her on the route with the fewest stops, and among those routes it goes by the order of `ports`.
 - One mistake in a request, including an unknown field, refuses all of it. src/units.stet has each
   quantity's range.
 - If a cancel and an estimate race, the first stands, and a cancel that loses is refused.

@@ -102,7 +102,20 @@ fn Search.winner(self) -> Estimate fails Unsuitable {
   claim if succeeds { rules.are_kept(@inquiry.value, @ship, result) }
   claim never panics
 
-  @best else fail @furthest
+  if @best is some(best) { return best }
+  if @furthest.reason is not :too_deep { fail @furthest }
+  fail Unsuitable { ..@furthest, port: closed_port(@inquiry.value, @ship) else @furthest.port }
+}
+
+// The load port, or else the discharge port, if no choice of route or speed could get her in.
+fn closed_port(inquiry: Inquiry, ship: Ship) -> Name? {
+  cargo = inquiry.cargo
+  least_load = cargo.min_tonnes + ship.fuel_reserve
+  for name in [cargo.load_port, cargo.discharge_port] {
+    if least_load > ship.max_load_at(inquiry.chart.port(name).max_draft_cm()) { return name }
+  }
+
+  none
 }
 
 fn plan_voyage(inquiry: Inquiry, ship: Ship, route: [Stop], pace: Pace) -> Plan fails Unsuitable {

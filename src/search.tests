@@ -108,26 +108,20 @@ test "an unsuitable ship is told what stopped her best attempt" {
   }
 }
 
-fn why_unsuitable_after(change: fn(edit Request)) -> Unsuitable? {
-  _ = estimate_after(change) catch Unsuitable(e) { return e }
-  none
-}
-
-// She's too deep for both Singapore and Qingdao, and with small tanks she can't sail direct.
-test "if plans are too deep at different ports, the one with the fewest stops names the port" {
-  (tanks, port) = each((2_000, "Qingdao"), (1_000, "Singapore"))
-  why = why_unsuitable_after(request => {
-    request.ships[0].fuel_capacity = Tonnes(tanks)
-    change_port(edit request, "Singapore", each => each.depth = 11)
-    change_port(edit request, "Qingdao", each => each.depth = 11)
-  })
-
-  expect why == Unsuitable { reason: :too_deep, port }
-}
-
 fn why_unsuitable(request: Request) -> Unsuitable? {
   _ = estimate_for(request) catch Unsuitable(e) { return e }
   none
+}
+
+// Every plan is too deep for Singapore or Qingdao, though her least load alone could enter Qingdao.
+// With small tanks she can't sail direct.
+test "if plans are too deep at different ports, the one with the fewest stops names the port" {
+  (tanks, port) = each((2_000, "Qingdao"), (1_000, "Singapore"))
+  var request = soybeans()
+  request.ships[0].fuel_capacity = Tonnes(tanks)
+  change_port(edit request, "Singapore", each => each.depth = 11)
+  change_port(edit request, "Qingdao", each => each.depth = 11.35)
+  expect why_unsuitable(request) == Unsuitable { reason: :too_deep, port }
 }
 
 // With the cargo's minimum and her reserve, she draws 11.35 m.
