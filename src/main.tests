@@ -365,6 +365,21 @@ test "a ship whose estimate gives up is canceled, and the batch goes on" with sc
   })
 }
 
+test "a breakdown can be told from the broker's own cancel" with scenarios {
+  sim.allow_panics(1)
+  with_slow_server(() => {
+    expect send_and_close("{batch_of(["!5", "A20", "B10"])}\n{cancel_ship("A20")}\n")
+        .filter(line => not line.starts_with(`{"type":"estimated","ship":"B10"`))
+      == [
+        `{"type":"started","ships":3}`,
+        `{"type":"canceled","ship":"A20"}`,
+        `{"type":"canceled","ship":"!5","reason":"estimate_failed"}`,
+        `{"type":"closed","ranking":[{"ship":"B10","daily_earnings":22018.87,"profit":1497283.00}],`
+          + `"unsuitable":[],"canceled":["!5","A20"]}`,
+      ]
+  })
+}
+
 test "a broker can't cancel another's ships" with scenarios {
   with_slow_server(() => {
     _ = send("ann", batch_of(["A10"]))
