@@ -248,7 +248,10 @@ fn gist(lines: [Text]) -> List<Text> {
     :started(started) => "started {started.ships}"
     :estimated(about) => "estimated {about.ship}"
     :unsuitable(about) => "unsuitable {about.ship}"
-    :canceled(choice) => "canceled {choice.ship}"
+    :canceled(choice) => match json.parse(line).at("reason").opt_text() {
+      some(reason) => "canceled {choice.ship}: {reason}"
+      none => "canceled {choice.ship}"
+    }
     :closed(summary) => {
       ranked = summary.ranking.map(each => each.ship)
       "closed {ranked.join(",")}/{summary.unsuitable.join(",")}/{summary.canceled.join(",")}"
@@ -352,7 +355,8 @@ test "a ship whose estimate panics is canceled, and the batch goes on" with scen
   with_slow_server(() => {
     since = checkpoint()
     _ = send("ann", batch_of(["!5", "A10"]))
-    expect heard_after("ann", 12s) == ["canceled !5", "estimated A10", "closed A10//!5"]
+    expect heard_after("ann", 12s)
+      == ["canceled !5: estimate_failed", "estimated A10", "closed A10//!5"]
     expect since.was_logged("an estimate was stopped")
     expect gist(send("ann", batch_of(["A0"]))) == ["started 1", "estimated A0", "closed A0//"]
   })
@@ -361,7 +365,8 @@ test "a ship whose estimate panics is canceled, and the batch goes on" with scen
 test "a ship whose estimate gives up is canceled, and the batch goes on" with scenarios {
   with_slow_server(() => {
     _ = send("ann", batch_of(["?5", "A10"]))
-    expect heard_after("ann", 12s) == ["canceled ?5", "estimated A10", "closed A10//?5"]
+    expect heard_after("ann", 12s)
+      == ["canceled ?5: estimate_failed", "estimated A10", "closed A10//?5"]
   })
 }
 
@@ -438,6 +443,29 @@ test "a shutdown cancels the ships that are left, and closes the batch" with sce
     expect since.exit_codes() == [0]
     expect checkpoint().at - since.at < 1000
     expect heard_after("ann", 0s) == ["canceled B60", "closed A0//B60"]
+  })
+}
+
+// A shutdown stops the estimates themselves, and may do so before it cancels their ships.
+test "no ship that a shutdown stops, running or queued, is said to have broken down"
+    with scenarios {
+  names = ["A60", "B60", "C60", "D60", "E60", "F60", "G60", "H60", "I60"]
+  is_still_sending = each(true, false)
+  with_slow_server(() => {
+    (heard, _) = tasks.all(
+      () => if is_still_sending {
+        gist(send("ann", batch_of(names))) + heard_after("ann", 10s)
+      } else {
+        gist(send_and_close(batch_of(names)))
+      },
+      () => {
+        wait(5s)
+        send_sigterm()
+      },
+    )
+
+    expect_accounted_for(names, heard)
+    expect heard.last() == "closed //{names.join(",")}"
   })
 }
 
@@ -587,8 +615,14 @@ fn PlainBatch.answer(edit self, move: Move) -> List<Text> {
   news = ended.map(hull => "{if move is :pause { hull.verdict } else { "canceled" }} {hull.ship}")
   @told += news
   @waiting.retain(hull => not ended.has(hull))
-  if not @waiting.is_empty() { return news }
-  news + ["closed {@listed("estimated")}/{@listed("unsuitable")}/{@listed("canceled")}"]
+  said = news.map(line => if move is :pause and line == "canceled {Hull.broken.ship}" {
+    "{line}: estimate_failed"
+  } else {
+    line
+  })
+
+  if not @waiting.is_empty() { return said }
+  said + ["closed {@listed("estimated")}/{@listed("unsuitable")}/{@listed("canceled")}"]
 }
 
 fn PlainBatch.listed(self, verdict: Str) -> Text {

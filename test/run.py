@@ -45,6 +45,7 @@ def check_batch(request, reports, summary):
     assert sorted(report["ship"] for report in reports) == sorted(ships)
     for kind in ["unsuitable", "canceled"]:
         assert summary[kind] == sorted(each["ship"] for each in reports if each["type"] == kind)
+    assert not any("reason" in each for each in reports if each["type"] == "canceled")
 
     estimates = [report for report in reports if report["type"] == "estimated"]
     assert summary["ranking"] == [
