@@ -1,10 +1,7 @@
 # Notes
 
 ## Open questions
-SPEC.md leaves these open. Each says what the program does until the owner decides.
-
-- **How is a ship reported if her estimate breaks down inside the server?** As `canceled`, since she
-  may not be unsuitable. The rest of the batch goes on.
+None.
 
 ## Rules that must always hold
 1. No estimate misses the loading window.

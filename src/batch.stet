@@ -6,7 +6,7 @@ import ./estimate { Estimate }
 import ./search { Unsuitable }
 import ./units { Name, Usd }
 
-pub type Outcome = estimated(Estimate) | unsuitable(Unsuitable) | canceled
+pub type Outcome = estimated(Estimate) | unsuitable(Unsuitable) | canceled | broke_down
 pub data Report { ship: Name, outcome: Outcome }
 
 pub data Ranked { ship: Name, daily_earnings: Usd, profit: Usd }
@@ -114,7 +114,7 @@ spec fn Summary.lists(self, report: Report) -> Bool {
       profit: estimate.accounts.profit,
     })
     :unsuitable(_) => @unsuitable.has(report.ship)
-    :canceled => @canceled.has(report.ship)
+    :canceled | :broke_down => @canceled.has(report.ship)
   }
 }
 
@@ -165,7 +165,7 @@ fn summarize(reports: [Report]) -> Summary {
         profit: accounts.profit,
       })
       :unsuitable(_) => summary.unsuitable.push(ship)
-      :canceled => summary.canceled.push(ship)
+      :canceled | :broke_down => summary.canceled.push(ship)
     }
   }
 

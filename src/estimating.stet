@@ -34,7 +34,7 @@ pub fn estimate_all(
     )
 
     // However her estimate ended, the batch mustn't be left waiting for her.
-    if Running.settle(ship.name, outcome else :canceled) { changed.wake_all() }
+    if Running.settle(ship.name, outcome) { changed.wake_all() }
   })
 }
 
@@ -43,9 +43,18 @@ fn contained(
   inquiry: Frozen<Inquiry>,
   ship: Ship,
   estimator: concurrent fn(Frozen<Inquiry>, Ship) -> Outcome?,
-) -> Outcome? {
-  tasks.isolated(() => estimator(inquiry, ship)) catch tasks.StopReport(report) {
-    if report.reason is :panic | :memory | :cpu { Log.line("an estimate was stopped: {report}") }
-    none
+) -> Outcome {
+  outcome = tasks.isolated(() => estimator(inquiry, ship)) catch tasks.StopReport(report) {
+    match report.reason {
+      :panic | :memory | :cpu => {
+        Log.line("an estimate was stopped: {report}")
+        return :broke_down
+      }
+      :shutdown => return :canceled
+      :canceled => none
+    }
   }
+
+  // A shutdown cancels this task before it cancels her, and that's no breakdown.
+  outcome else if tasks.is_canceled() { :canceled } else { :broke_down }
 }

@@ -3,7 +3,7 @@ import cores
 import json
 import sim
 import server/scenarios { checkpoint, close, send_sigterm, wait, write_bytes }
-import ./protocol { Command, Message, ShipChoice }
+import ./protocol { Cancellation, Command, Message, ShipChoice }
 import ./samples { aurora, example, example_request, soybeans }
 import ./units { Price, Time }
 
@@ -248,10 +248,8 @@ fn gist(lines: [Text]) -> List<Text> {
     :started(started) => "started {started.ships}"
     :estimated(about) => "estimated {about.ship}"
     :unsuitable(about) => "unsuitable {about.ship}"
-    :canceled(choice) => match json.parse(line).at("reason").opt_text() {
-      some(reason) => "canceled {choice.ship}: {reason}"
-      none => "canceled {choice.ship}"
-    }
+    :canceled(Cancellation { ship, reason: some(reason) }) => "canceled {ship}: {reason.name}"
+    :canceled(Cancellation { ship, .. }) => "canceled {ship}"
     :closed(summary) => {
       ranked = summary.ranking.map(each => each.ship)
       "closed {ranked.join(",")}/{summary.unsuitable.join(",")}/{summary.canceled.join(",")}"

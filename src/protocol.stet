@@ -17,7 +17,7 @@ pub type Message =
   | started(Started)
   | estimated(About<Estimate>)
   | unsuitable(About<Unsuitable>)
-  | canceled(ShipChoice)
+  | canceled(Cancellation)
   | closed(Summary)
   | refused(Refusal)
 
@@ -26,6 +26,8 @@ pub Message is Json { tag = :member("type") }
 pub data Started { ships: Int }
 pub data About<T> { ship: Name, details: Flat<T> }
 pub data ShipChoice { ship: Name }
+pub data Cancellation { ship: Name, reason: CancelReason? = none }
+pub type CancelReason = | estimate_failed
 pub data Refusal { reason: Text }
 
 // Worse than a Mistake, since the client may be speaking some other protocol.
@@ -50,7 +52,8 @@ pub fn message_for(take news: News) -> Message {
     :report(Report { ship, outcome }) => match take outcome {
       :estimated(estimate) => :estimated(About { ship, details: Flat(estimate) })
       :unsuitable(why) => :unsuitable(About { ship, details: Flat(why) })
-      :canceled => :canceled(ShipChoice { ship })
+      :canceled => :canceled(Cancellation { ship })
+      :broke_down => :canceled(Cancellation { ship, reason: :estimate_failed })
     }
     :closed(summary) => :closed(summary)
   }
@@ -63,7 +66,8 @@ spec fn Message.as_news(self) -> News? {
       :report(Report { ship: about.ship, outcome: :estimated(about.details.value) })
     :unsuitable(about) =>
       :report(Report { ship: about.ship, outcome: :unsuitable(about.details.value) })
-    :canceled(choice) => :report(Report { ship: choice.ship, outcome: :canceled })
+    :canceled(Cancellation { ship, reason }) =>
+      :report(Report { ship, outcome: if reason is none { :canceled } else { :broke_down } })
     :closed(summary) => :closed(summary)
     :started(_) | :refused(_) => none
   }
