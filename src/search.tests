@@ -1,8 +1,9 @@
+import ./chart { Distance, Port }
 import ./inquiry { Cargo, Request }
 import ./model { Rules, Score }
 import ./samples { change_port, example, february, soybeans }
 import ./ship { Speed }
-import ./units { Metres, Miles, Percent, Price, Time, Tonnes }
+import ./units { Knots, Metres, Miles, Percent, Price, Time, Tonnes }
 import ./worlds { close_call, dead_heat, shallows, tiny_world }
 
 fn estimate_after(change: fn(edit Request)) -> Estimate {
@@ -157,6 +158,40 @@ test "a ship that's open where she loads may fetch fuel, and pays dues when she'
   expect estimate.calls.map(call => call.port) == ["Santos", "Dakar", "Santos", "Qingdao"]
   expect estimate.accounts.items.count(item => item.kind is :port_dues and item.port == "Santos")
     == 1
+}
+
+test "her best speeds may be the last of twelve" {
+  var request = example()
+  crawls = List.filled_by(10, i => Speed {
+    knots: Knots.units(100 + 50 * i),
+    ballast_fuel_per_day: 50,
+    laden_fuel_per_day: 50,
+  })
+
+  request.ships[0].speeds = crawls + request.ships[0].speeds
+  estimate = estimate_for(request)
+  expect estimate == estimate_for(example())
+  expect estimate.cargo_tonnes == 59_097 and estimate.accounts.daily_earnings == 22_018.87
+}
+
+test "her best route may be by the last three of twelve fuel stops" {
+  var request = example()
+  singapore = request.ports.remove(3)
+  request.ports.append(List.filled_by(12, i => Port { ..singapore, name: "F{i + 1}" }))
+  request.distances.truncate(1)
+  short_way = "Santos F12 F11 F10 Qingdao"
+  names = request.ports[1..].map(port => port.name)
+  for i, from in names {
+    for to in names[..i] {
+      is_short = ["{from} {to}", "{to} {from}"].any(leg => "{short_way} ".contains("{leg} "))
+      request.distances.push(Distance { from, to, miles: if is_short { 2_400 } else { 12_000 } })
+    }
+  }
+
+  estimate = estimate_for(request)
+  expect estimate.calls.map(call => call.port).join(" ") == "Dakar {short_way}"
+  expect estimate.cargo_tonnes == 59_662
+  expect estimate.accounts.profit == 1_664_818 and estimate.accounts.daily_earnings == 27_746.97
 }
 
 // Compares the search with the model, and says what kind of answer they agreed on.
