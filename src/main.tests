@@ -3,6 +3,7 @@ import cores
 import json
 import sim
 import server/scenarios { checkpoint, close, send_sigterm, wait, write_bytes }
+import ./haystacks { last_needle }
 import ./protocol { Cancellation, Command, Message, ShipChoice }
 import ./samples { aurora, example, example_request, soybeans }
 import ./units { Price, Time }
@@ -159,6 +160,17 @@ test "a ship that idles and loses more ranks below her sister" with scenarios {
   with_server(() => {
     expect send("ann", json.encode(Command.estimate(request))).last()
       == `{"type":"closed","ranking":` + ranking + `,"unsuitable":[],"canceled":[]}`
+  })
+}
+
+test "a broker is shown the best plan of the largest ship on the largest chart" with scenarios {
+  set_time_limit(120s)
+  whole = last_needle.in_haystack()
+  alone = last_needle.without_other_routes(last_needle.without_other_speeds(whole))
+  with_server(() => {
+    lines = send_and_close(json.encode(Command.estimate(whole)))
+    expect gist(lines) == ["started 1", "estimated Aurora", "closed Aurora//"]
+    expect lines == send_and_close(json.encode(Command.estimate(alone)))
   })
 }
 

@@ -1,4 +1,5 @@
 import ./chart { Distance }
+import ./haystacks { draw_needle }
 import ./inquiry { Request }
 import ./samples { soybeans }
 
@@ -46,4 +47,12 @@ test "a ship with no distance to the load port has no route" {
   var request = soybeans()
   request.distances.remove(0)
   expect routes_of(request) == []
+}
+
+// A passage can make 0 to 3 stops in 1, 12, 132 and 1,320 ways, and the two share three stops.
+test "the largest chart has every route, once" {
+  routes = routes_of(draw_needle(0, 0).in_haystack())
+  expect Set.of(routes).size == routes.size
+  expect routes.size == (1 + 12 + 132 + 1_320) + 12 * (1 + 12 + 132) + 132 * (1 + 12) + 1_320
+  expect routes.last() == "Dakar F11 F10 F9 Santos Qingdao"
 }

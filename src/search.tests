@@ -1,8 +1,9 @@
 import ./chart { Distance, Port }
+import ./haystacks { draw_needle, last_needle, Needle }
 import ./inquiry { Cargo, Request }
 import ./model { Rules, Score }
 import ./samples { change_port, example, february, soybeans }
-import ./ship { Speed }
+import ./ship { max_speeds, Speed }
 import ./units { Knots, Metres, Miles, Percent, Price, Time, Tonnes }
 import ./worlds { close_call, dead_heat, shallows, tiny_world }
 
@@ -250,6 +251,45 @@ test "the search agrees with the model on every kind of answer" {
     "0 stops", "1 stops", "2 stops", "3 stops", "loss", "misses_window", "no_route",
     "short_of_fuel", "too_deep", "too_heavy",
   ]
+}
+
+// Her estimate is the one that she gets with only the needle's route and speeds to choose from.
+fn expect_to_find(needle: Needle, request: Request) {
+  estimate = estimate_for(request)
+  calls = estimate.calls
+  speeds = needle.in_haystack().ships[0].speeds
+  expect calls.map(call => call.port) == needle.ports()
+  expect calls[1].knots == speeds[needle.ballast].knots
+  expect calls[calls.size - 1].knots == speeds[needle.laden].knots
+  expect estimate
+    == estimate_for(needle.without_other_routes(needle.without_other_speeds(needle.in_haystack())))
+}
+
+test "any two of twelve speeds may be her best" {
+  needle = Needle { ..draw_needle(0, 1), ballast: each(0..max_speeds), laden: each(0..max_speeds) }
+  expect_to_find(needle, needle.without_other_routes(needle.in_haystack()))
+}
+
+test "any route among twelve fuel stops may be her best" {
+  set_time_limit(120s)
+
+  // Most routes have three stops.
+  for seed in 0..200 {
+    needle = draw_needle(u64(seed), min(seed % 8, 3))
+    expect_to_find(needle, needle.without_other_speeds(needle.in_haystack()))
+  }
+}
+
+test "the largest ship finds her best plan on the largest chart" {
+  set_time_limit(120s)
+  needle = each(
+    Needle { ballast: 0, laden: 0, ballast_stops: [], laden_stops: [] },
+    last_needle,
+    draw_needle(1, 2),
+    draw_needle(2, 3),
+    draw_needle(3, 3),
+  )
+  expect_to_find(needle, needle.in_haystack())
 }
 
 // Generated ships and cargoes are rarely suitable, so this one is built from the ends of the
