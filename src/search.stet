@@ -1,6 +1,6 @@
 // Finds a ship's best plan, by trying every route at every pace.
 import cores
-import ./accounts { stop_items }
+import ./accounts { stop_items, Accounts }
 import ./audit
 import ./estimate { Call, Estimate, Plan }
 import ./inquiry { Inquiry }
@@ -57,6 +57,7 @@ type Search {
   claim @tried <= @routes.size
   claim every route in @routes.value { is_route_for(@inquiry.value, @ship, route) }
   claim if @best is some(best) { rules.are_kept(@inquiry.value, @ship, best) }
+  claim are_unbeaten(@inquiry.value, @ship, @routes[..@tried], @best)
 
 fn Search.new(inquiry: Frozen<Inquiry>, ship: Ship) -> Search {
   require inquiry.chart.has_port(ship.open_port)
@@ -77,10 +78,16 @@ fn Search.after_turn(self, plans: Plans) -> Search {
   inquiry = @inquiry.value
   ship = @ship
   paces = ship.speeds.flat_map(ballast => ship.speeds.map(laden => Pace { ballast, laden }))
+  prove are_her_paces(ship, paces)
   tried = min(@tried + plans.ceil_div(ship.speeds.size * ship.speeds.size), @routes.size)
   var best = @best, furthest = @furthest
-  for route in @routes[@tried..tried] {
-    for pace in paces {
+  for i, route in @routes[@tried..tried] {
+    invariant are_unbeaten(inquiry, ship, @routes[..@tried + i], best)
+
+    for k, pace in paces {
+      invariant are_unbeaten(inquiry, ship, @routes[..@tried + i], best)
+      invariant every done in paces[..k] { is_unbeaten_by(inquiry, ship, route, done, best) }
+
       plan = plan_voyage(inquiry, ship, route, pace) catch e {
         if Int(e.reason) > Int(furthest.reason) { furthest = e }
         continue
@@ -90,8 +97,15 @@ fn Search.after_turn(self, plans: Plans) -> Search {
       if best is some(so_far) and plan.accounts.merit() <= so_far.accounts.merit() { continue }
       estimate = plan.write_up(ship, route)
       proof keeps_the_rules(inquiry, ship, route, pace, plan, estimate)
+      proof stay_unbeaten(inquiry, ship, @routes[..@tried + i], best, estimate)
+      prove every done in paces[..k] { is_unbeaten_by(inquiry, ship, route, done, estimate) } by {
+        stays_unbeaten(inquiry, ship, route, done, best, estimate)
+      }
+
       best = estimate
     }
+
+    proof route_is_done(inquiry, ship, @routes.value, @tried + i, paces, best)
   }
 
   Search { ..self, tried, best, furthest }
@@ -100,6 +114,8 @@ fn Search.after_turn(self, plans: Plans) -> Search {
 fn Search.winner(self) -> Estimate fails Unsuitable {
   proved require @is_done()
   claim if succeeds { rules.are_kept(@inquiry.value, @ship, result) }
+  claim if succeeds { are_unbeaten(@inquiry.value, @ship, @routes.value, result) }
+  claim if fails { are_unbeaten(@inquiry.value, @ship, @routes.value, none) }
   claim never panics
 
   if @best is some(best) { return best }
@@ -132,5 +148,43 @@ fn plan_voyage(inquiry: Inquiry, ship: Ship, route: [Stop], pace: Pace) -> Plan 
       :too_heavy => Unsuitable { reason: :too_heavy }
       :too_deep(port) => Unsuitable { reason: :too_deep, port }
     }
+  }
+}
+
+spec fn are_unbeaten(inquiry: Inquiry, ship: Ship, routes: [Route], best: Estimate?) -> Bool {
+  opaque
+  every route in routes { is_unbeaten_on(inquiry, ship, route, best) }
+}
+
+// No two of her speeds give a plan on this route that's better than `best`. If that's none, they
+// give no plan at all.
+spec fn is_unbeaten_on(inquiry: Inquiry, ship: Ship, route: [Stop], best: Estimate?) -> Bool {
+  opaque
+  every ballast in ship.speeds {
+    every laden in ship.speeds {
+      is_unbeaten_by(inquiry, ship, route, Pace { ballast, laden }, best)
+    }
+  }
+}
+
+spec fn is_unbeaten_by(
+  inquiry: Inquiry,
+  ship: Ship,
+  route: [Stop],
+  pace: Pace,
+  best: Estimate?,
+) -> Bool {
+  opaque
+  if is_whole(route) and plan_voyage(inquiry, ship, route, pace) returns plan {
+    best is some(estimate) and not is_better(plan.accounts, estimate.accounts)
+  }
+}
+
+// It earns more per day, or if either loses money, it has the greater profit.
+spec fn is_better(one: Accounts, other: Accounts) -> Bool {
+  if one.profit >= 0 and other.profit >= 0 {
+    one.daily_earnings > other.daily_earnings
+  } else {
+    one.profit > other.profit
   }
 }

@@ -67,3 +67,63 @@ proof fn same_items(inquiry: Inquiry, route: [Stop], bought: [Tonnes], calls: [C
 
   if stops > 0 { same_items(inquiry, route, bought, calls, stops - 1) }
 }
+
+// The rest is why no plan that has been tried beats the best so far.
+
+spec fn are_her_paces(ship: Ship, paces: [Pace]) -> Bool {
+  (every pace in paces {
+    ship.speeds.has(pace.ballast) and ship.speeds.has(pace.laden)
+  })
+    and every ballast in ship.speeds {
+      every laden in ship.speeds { paces.has(Pace { ballast, laden }) }
+    }
+}
+
+proof fn stays_unbeaten(
+  inquiry: Inquiry,
+  ship: Ship,
+  route: [Stop],
+  pace: Pace,
+  best: Estimate?,
+  better: Estimate,
+) {
+  require is_unbeaten_by(inquiry, ship, route, pace, best)
+  require if best is some(so_far) { is_better(better.accounts, so_far.accounts) }
+  claim is_unbeaten_by(inquiry, ship, route, pace, better)
+}
+
+proof fn stay_unbeaten(
+  inquiry: Inquiry,
+  ship: Ship,
+  routes: [Route],
+  best: Estimate?,
+  better: Estimate,
+) {
+  require are_unbeaten(inquiry, ship, routes, best)
+  require if best is some(so_far) { is_better(better.accounts, so_far.accounts) }
+  claim are_unbeaten(inquiry, ship, routes, better)
+
+  prove every route in routes { is_unbeaten_on(inquiry, ship, route, better) } by {
+    prove every ballast in ship.speeds {
+      every laden in ship.speeds {
+        is_unbeaten_by(inquiry, ship, route, Pace { ballast, laden }, better)
+      }
+    } by {
+      stays_unbeaten(inquiry, ship, route, Pace { ballast, laden }, best, better)
+    }
+  }
+}
+
+proof fn route_is_done(
+  inquiry: Inquiry,
+  ship: Ship,
+  routes: [Route],
+  at: Int,
+  paces: [Pace],
+  best: Estimate?,
+) {
+  require 0 <= at < routes.size, are_her_paces(ship, paces)
+  require are_unbeaten(inquiry, ship, routes[..at], best)
+  require every pace in paces { is_unbeaten_by(inquiry, ship, routes[at], pace, best) }
+  claim are_unbeaten(inquiry, ship, routes[..at + 1], best)
+}
