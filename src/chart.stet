@@ -29,6 +29,7 @@ pub type Chart {
   claim every name, port in @ports { port.name == name }
   claim every port in @fuel_ports { @ports.get(port.name) == port }
   claim every port in @fuel_ports { port.fuel_stop_hours is not none }
+  claim every _, port in @ports { port.fuel_stop_hours is none or @fuel_ports.has(port) }
 
 // The port of that name, as the broker described it.
 pub spec fn Chart.described(self, name: Str) -> Port? { @ports.get(name)?.value }

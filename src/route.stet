@@ -6,6 +6,8 @@ import ./rules
 import ./ship { Ship }
 import ./units { Hours, Miles }
 
+part proofs/route
+
 pub const max_fuel_stops = 3  // in one voyage
 
 // Why a ship is in a port. Every voyage begins with `open`.
@@ -21,6 +23,10 @@ pub type Route = List<Stop>
 pub fn all_routes(inquiry: Inquiry, ship: Ship) -> List<Route> {
   require inquiry.chart.has_port(ship.open_port)
   claim every route in result { is_route_for(inquiry, ship, route) }
+  claim every route: Route {
+    if is_allowed(inquiry, ship, route) { result.has(route) }
+  }
+
   claim every i in 1..result.size { result[i - 1].size <= result[i].size }
   claim never panics except ["deep recursion"]
 
@@ -41,9 +47,31 @@ pub fn all_routes(inquiry: Inquiry, ship: Ship) -> List<Route> {
     hours: cargo.discharge_hours,
   }
 
-  to_load.ways_from(inquiry, [start])
-    .flat_map(ballast => to_discharge.ways_from(inquiry, ballast))
-    .sorted_by(route => route.size)
+  spec opening = [start]
+  in_ballast = to_load.ways_from(inquiry, [start])
+  prove every route: Route {
+    if is_allowed(inquiry, ship, route) {
+      in_ballast.has(until_loaded(route))
+        and to_discharge.is_way(inquiry, until_loaded(route), route)
+    }
+  } by {
+    is_two_passages(inquiry, ship, route)
+    prove to_load.is_way(inquiry, opening, until_loaded(route))
+  }
+
+  var routes = List<Route>()
+  for i, ballast in in_ballast {
+    invariant every route in routes { is_route_for(inquiry, ship, route) }
+    invariant every route: Route {
+      if is_allowed(inquiry, ship, route) and in_ballast[..i].has(until_loaded(route)) {
+        routes.has(route)
+      }
+    }
+
+    routes.append(to_discharge.ways_from(inquiry, ballast))
+  }
+
+  routes.sorted_by(route => route.size)
 }
 
 // Where a passage ends, and what the ship does there.
@@ -54,6 +82,9 @@ data Passage { end: Frozen<Port>, purpose: Purpose, hours: Int }
 fn Passage.ways_from(self, inquiry: Inquiry, route: [Stop]) -> List<Route> {
   proved require is_under_way(inquiry, route) and @can_continue(inquiry, route[route.size - 1])
   claim every way in result { is_under_way(inquiry, way) and @ends(route, way) }
+  claim every way: Route {
+    if @is_way(inquiry, route, way) { result.has(way) }
+  }
 
   chart = inquiry.chart
   here = route[route.size - 1].port.name
@@ -68,7 +99,14 @@ fn Passage.ways_from(self, inquiry: Inquiry, route: [Stop]) -> List<Route> {
   // A passage never comes to the same port twice, though the other passage may call there too.
   began = route.find_last_where(stop => stop.purpose is not :fuel)
     else panic("a route begins with `open`")
-  for port in chart.fuel_ports {
+  for i, port in chart.fuel_ports {
+    invariant every way: Route {
+      if @is_way(inquiry, route, way)
+          and (way.size == route.size + 1 or chart.fuel_ports[..i].has(way[route.size].port)) {
+        ways.has(way)
+      }
+    }
+
     if port.name == @end.name or route[began..].any(stop => stop.port.name == port.name) {
       continue
     }
@@ -81,6 +119,24 @@ fn Passage.ways_from(self, inquiry: Inquiry, route: [Stop]) -> List<Route> {
   }
 
   ways
+}
+
+// A route that she may take.
+pub spec fn is_allowed(inquiry: Inquiry, ship: Ship, route: [Stop]) -> Bool {
+  opaque
+  is_route_for(inquiry, ship, route) and never_doubles_back(inquiry, route)
+}
+
+// No passage stops for fuel at the port where it ends, or at one where it has already been.
+spec fn never_doubles_back(inquiry: Inquiry, route: [Stop]) -> Bool {
+  every i, stop in route {
+    end = if stop.is_laden { inquiry.cargo.discharge_port } else { inquiry.cargo.load_port }
+    if stop.purpose is :fuel {
+      stop.port.name != end and every before in route[..i] {
+        before.leaves_laden() != stop.is_laden or before.port.name != stop.port.name
+      }
+    }
+  }
 }
 
 pub spec fn is_route_for(inquiry: Inquiry, ship: Ship, route: [Stop]) -> Bool {
@@ -149,4 +205,13 @@ spec fn Passage.ends(self, route: [Stop], way: [Stop]) -> Bool {
   way.first() == route.first()
     and way.last()?.purpose == @purpose
     and way.size - fuel_stops(way) == route.size - fuel_stops(route) + 1
+}
+
+// `way` goes on from `route` to this passage's end, stopping only for fuel.
+spec fn Passage.is_way(self, inquiry: Inquiry, route: [Stop], way: [Stop]) -> Bool {
+  opaque
+  (way.size > route.size and way[..route.size] == route)
+    and (is_under_way(inquiry, way) and never_doubles_back(inquiry, way))
+    and way[way.size - 1].purpose == @purpose
+    and every i in route.size..way.size - 1 { way[i].purpose is :fuel }
 }

@@ -5,7 +5,7 @@ import ./audit
 import ./estimate { Call, Estimate, Plan }
 import ./inquiry { Inquiry }
 import ./loading { fuel_step }
-import ./route { all_routes, is_route_for, is_whole, Route, Stop }
+import ./route { all_routes, is_allowed, is_route_for, is_whole, Route, Stop }
 import ./rules
 import ./ship { Ship }
 import ./timetable { is_timetable, keeps_window, timetable, Pace }
@@ -56,6 +56,9 @@ type Search {
 }
   claim @tried <= @routes.size
   claim every route in @routes.value { is_route_for(@inquiry.value, @ship, route) }
+  claim every route: Route {
+    if is_allowed(@inquiry.value, @ship, route) { @routes.has(route) }
+  }
   claim if @best is some(best) { rules.are_kept(@inquiry.value, @ship, best) }
   claim are_unbeaten(@inquiry.value, @ship, @routes[..@tried], @best)
 
@@ -114,8 +117,18 @@ fn Search.after_turn(self, plans: Plans) -> Search {
 fn Search.winner(self) -> Estimate fails Unsuitable {
   proved require @is_done()
   claim if succeeds { rules.are_kept(@inquiry.value, @ship, result) }
-  claim if succeeds { are_unbeaten(@inquiry.value, @ship, @routes.value, result) }
-  claim if fails { are_unbeaten(@inquiry.value, @ship, @routes.value, none) }
+
+  // She's shown at her best, and is unsuitable only if no route gives a plan.
+  claim every route: Route {
+    if is_allowed(@inquiry.value, @ship, route) {
+      if succeeds {
+        is_unbeaten_on(@inquiry.value, @ship, route, result)
+      } else {
+        is_unbeaten_on(@inquiry.value, @ship, route, none)
+      }
+    }
+  }
+
   claim never panics
 
   if @best is some(best) { return best }
