@@ -88,7 +88,6 @@ fn Search.after_turn(self, plans: Plans) -> Search {
     invariant are_unbeaten(inquiry, ship, @routes[..@tried + i], best)
 
     for k, pace in paces {
-      invariant are_unbeaten(inquiry, ship, @routes[..@tried + i], best)
       invariant every done in paces[..k] { is_unbeaten_by(inquiry, ship, route, done, best) }
 
       plan = plan_voyage(inquiry, ship, route, pace) catch e {
