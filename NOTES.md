@@ -1,7 +1,10 @@
 # Notes
 
 ## Open questions
-None.
+Each says what the program does until the owner decides.
+
+- **Do the connection's limits apply to a blank line?** Yes, as to any line. One of over 1 MiB ends
+  the connection, and any other starts the 10 minutes of silence again.
 
 ## Rules that must always hold
 1. No estimate misses the loading window.
@@ -12,8 +15,8 @@ None.
    canceled. A blank line changes nothing.
 6. A ship is shown at her best, however many speeds and fuel stops I give, and is called unsuitable
    only if no plan keeps rules 1 to 3. A plan has at most 3 fuel stops.
-7. The ranking puts the highest daily earnings first among ships that lose nothing. A ship that loses
-   money never ranks above one that loses less, or that loses nothing.
+7. The ranking puts the highest daily earnings first among ships that lose nothing. A ship that
+   loses money never ranks above one that loses less, or that loses nothing.
 
 ## Other rules that a broker would notice
 - Daily earnings count the time from when a ship is open until she has discharged. She sails at once.
@@ -49,13 +52,12 @@ None.
 - If a cancel and an estimate race, the first stands, and a cancel that loses is refused.
 - A batch works on 8 ships at a time, in the order given. Ships take turns of a few milliseconds, so
   a small batch doesn't wait for other brokers' large ones to finish.
-- A line that's neither blank nor JSON ends the connection. So does one that's too long, even if it's
-  blank, and so does a shutdown. A running batch is canceled and closed first.
+- A line that's too long, or neither blank nor JSON, ends the connection, and so does a shutdown. A
+  running batch is canceled and closed first.
 - A broker who closes only her sending side still gets her whole batch. If she has gone altogether,
   it stops once a send fails.
 - A line that's cut off by a timeout, a reset or a shutdown isn't obeyed.
 - A connection is closed after 10 minutes of silence between batches, or a minute's in mid-line.
-  A blank line isn't silence.
 - The server takes one connection for each 64 MB that it may use, and tells the next that it's full.
 - There's no sign-in or quota, so one caller on a private network can take every connection. Nothing
   is saved, and a connection sees only its own batch.

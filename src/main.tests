@@ -483,6 +483,7 @@ test "a line that ends the connection closes the batch first" with scenarios {
   (line, reason) = each(
     (Text("hello"), "that line isn't JSON"),
     (" ".repeat(1 << 20) + cancel_batch, "a line can't be over 1048576 bytes"),
+    (" ".repeat((1 << 20) + 1), "a line can't be over 1048576 bytes"),
   )
   with_slow_server(() => {
     _ = send("ann", batch_of(["A0", "B60"]))
@@ -562,6 +563,18 @@ test "a connection is closed after ten minutes of silence" with scenarios {
     wait(595s)
     expect not write_bytes("ann", "", 1s).is_closed()
     wait(10s)
+    expect write_bytes("ann", "", 1s).is_closed()
+  })
+}
+
+test "a blank line isn't silence" with scenarios {
+  with_server(() => {
+    expect send("ann", cancel_batch) == [no_batch]
+    wait(9m)
+    expect send("ann", "") == []
+    wait(9m)
+    expect not write_bytes("ann", "", 1s).is_closed()
+    wait(2m)
     expect write_bytes("ann", "", 1s).is_closed()
   })
 }
