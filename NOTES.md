@@ -1,20 +1,20 @@
 # Notes
 
 ## Open questions
-Each says what the program does until the owner decides.
-
-- **Do the connection's limits apply to a blank line?** Yes, as to any line. One of over 1 MiB ends
-  the connection, and any other starts the 10 minutes of silence again.
+None.
 
 ## Rules that must always hold
 1. No estimate misses the loading window.
 2. No estimate runs below the ship's fuel reserve, at sea or in port.
-3. No estimate sits too deep for a port, or carries more cargo and fuel than the ship can.
-4. The itemized amounts are for the voyage that's shown, and add up to the profit, to the cent.
+3. No estimate sits too deep for a port, carries more cargo and fuel than the ship can, or loads
+   more than her holds take.
+4. The itemized amounts are for the voyage that's shown, and add up to the profit, to the cent. Each
+   stay's hours, fuel and handling cost are for the cargo that's shown.
 5. A batch closes only after I've been told of every ship, once, as estimated, unsuitable or
    canceled. A blank line changes nothing.
-6. A ship is shown at her best, however many speeds and fuel stops I give, and is called unsuitable
-   only if no plan keeps rules 1 to 3. A plan has at most 3 fuel stops.
+6. A ship is shown at her best over every cargo that she could load, however many speeds and fuel
+   stops I give, and is called unsuitable only if no plan keeps rules 1 to 3. A plan has at most 3
+   fuel stops.
 7. The ranking puts the highest daily earnings first among ships that lose nothing. A ship that
    loses money never ranks above one that loses less, or that loses nothing.
 
@@ -29,7 +29,11 @@ Each says what the program does until the owner decides.
 - The window bounds her arrival, and not the end of loading. If she's early, she waits for it.
 - She keeps one of her listed speeds in ballast and one laden. Speeds in between aren't tried.
 - Each leg and each stay rounds its time up to a minute and its fuel up to a tonne.
-- Loading and discharging take the hours given, whatever she carries. Only weight limits the cargo.
+- Cargo may fill her holds exactly, and fuel takes no hold space.
+- With a rate, a stay is her own cargo at that rate, rounded up to a whole hour, plus the hours
+  given. Without one, it's the hours given, whatever she carries.
+- She may load less than she could, if that earns more per day or a shorter stay saves her reserve.
+  She may also fit only with more than `min_tonnes`, if the longer stay burns off enough fuel.
 - She takes fuel at the end of a stay, so the reserve has to hold until then. She can buy where she's
   open and where she loads, but not where she discharges.
 - A ship that's open with less than her reserve is `short_of_fuel`, even if that port sells fuel.
@@ -41,17 +45,24 @@ Each says what the program does until the owner decides.
 - A passage doesn't arrive at a port twice, or stop for fuel where it began. A ship that's open at
   the load port may still fetch fuel and come back. She may call at a fuel stop and buy nothing, if
   that's the best or only way that the distances allow.
-- Commission is on the whole freight, and half a cent rounds up. Daily earnings round half to even.
-- Of equally good plans, the one with the fewest stops is chosen.
-- An unsuitable ship's reason is what stopped the plan that got furthest, in README.md's order.
+- Commission is on the whole freight, before any handling cost, and half a cent rounds up. Daily
+  earnings round half to even.
+- Of equally good plans, the one with the fewest stops is chosen. Of those on one route at the same
+  speeds, it's the one with the shortest stays.
+- A ship whose holds can't take `min_tonnes` is `too_bulky`, whatever else would stop her. Any other
+  reason is what stopped the plan that got furthest, in README.md's order, at any cargo that her
+  holds take.
 - `too_deep` names the load port if the cargo's `min_tonnes` and her reserve alone are too much for
   it, or else the discharge port if they are for that. Otherwise it names the first port that stops
-  her on the route with the fewest stops, and among those routes it goes by the order of `ports`.
+  her on the route with the fewest stops, with the least cargo that gets that far, and among those
+  routes it goes by the order of `ports`.
 - One mistake in a request, including an unknown field, refuses all of it. src/units.stet has each
   quantity's range.
 - If a cancel and an estimate race, the first stands, and a cancel that loses is refused.
-- A batch works on 8 ships at a time, in the order given. Ships take turns of a few milliseconds, so
-  a small batch doesn't wait for other brokers' large ones to finish.
+- A batch works on 8 ships at a time, in the order given. Ships take turns of a few milliseconds,
+  whatever the cargo's terms, so a small batch doesn't wait for other brokers' large ones to finish.
+- A blank line has the limits of any line. One of over 1 MiB ends the connection, and any other
+  starts the 10 minutes of silence again.
 - A line that's too long, or neither blank nor JSON, ends the connection, and so does a shutdown. A
   running batch is canceled and closed first.
 - A broker who closes only her sending side still gets her whole batch. If she has gone altogether,
