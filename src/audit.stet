@@ -13,6 +13,7 @@ pub fn is_sound(inquiry: Inquiry, ship: Ship, estimate: Estimate) -> Bool {
   claim result == rules.are_kept(inquiry, ship, estimate)
 
   is_the_voyage(inquiry.cargo, ship, estimate)
+    and fits_her_holds(inquiry.cargo, ship, estimate)
     and is_safe(inquiry, ship, estimate)
     and is_charged_right(inquiry, ship, estimate)
 }
@@ -67,6 +68,15 @@ fn is_the_voyage(cargo: Cargo, ship: Ship, estimate: Estimate) -> Bool {
     and (last.purpose is :discharge and last.port == cargo.discharge_port)
     and cargo.min_tonnes <= estimate.cargo_tonnes <= cargo.max_tonnes
     and every i in 1..calls.size - 1 { i == load_at or calls[i].purpose is :fuel }
+}
+
+fn fits_her_holds(cargo: Cargo, ship: Ship, estimate: Estimate) -> Bool {
+  claim result == rules.fits_her_holds(cargo, ship, estimate)
+
+  factor = cargo.stowage_factor else return estimate.hold_tonnes is none
+  capacity = ship.hold_capacity else return estimate.hold_tonnes is none
+  most = capacity * 100 / factor.units
+  estimate.hold_tonnes == most and estimate.cargo_tonnes <= most
 }
 
 // The leg between two calls allows enough time and fuel, at one of the ship's own speeds.

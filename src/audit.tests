@@ -2,6 +2,7 @@ import ./accounts { Accounts }
 import ./inquiry { Request }
 import ./samples { aurora, change_port, fast, february, soybeans }
 import ./search { best_estimate }
+import ./units { CubicMetres }
 
 // Aurora arrives in Santos on the 11th, leaves it with 903 tonnes of fuel and a draft of 13 metres,
 // and is down to her reserve in Singapore, where she arrives drawing 12.87 and leaves at 12.91.
@@ -56,6 +57,23 @@ test "the audit catches a ship that's too deep or too heavy" {
   expect not holds_if(request => request.ports[1].keel_clearance = 2.01)
   expect not holds_if(request => request.ships[0].stores = 501)
   expect not holds_if_doctored(estimate => estimate.calls[1].draft_on_departure = 12)
+}
+
+// At 2 cubic metres a tonne, her 59,097 tonnes fill 118,194.
+test "the audit catches a cargo that overfills her holds, or holds that are misstated" {
+  (capacity, hold_tonnes, is_right) = each<(CubicMetres, Int?, Bool)>(
+    (118_194, 59_097, true),
+    (118_193, 59_096, false),
+    (118_193, 59_097, false),
+    (118_196, 59_097, false),
+    (118_194, none, false),
+  )
+  var request = soybeans()
+  request.cargo.stowage_factor = 2
+  request.ships[0].hold_capacity = capacity
+  estimate = Estimate { ..sample_estimate(), hold_tonnes }
+  expect is_sound(Inquiry.new(request), request.ships[0], estimate) == is_right
+  expect not holds_if_doctored(doctored => doctored.hold_tonnes = 59_097)
 }
 
 test "the audit catches an estimate for some other voyage" {

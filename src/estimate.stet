@@ -15,6 +15,7 @@ pub fn Plan.new(cargo: Cargo, ship: Ship, route: [Stop], take visits: List<Visit
     fails Misfit {
   proved require is_whole(route) and visits.size == route.size
   proved require visits[0].sea_fuel + visits[0].port_fuel == 0 and has_length(ship, visits)
+  proved require cargo.min_tonnes <= cargo.most_for(ship)
   claim if succeeds {
     result.visits == old visits and result.is_right(cargo, ship, route)
   }
@@ -35,7 +36,7 @@ pub spec fn Plan.is_right(self, cargo: Cargo, ship: Ship, route: [Stop]) -> Bool
   from_tanks =
     Tonnes.of(ship.fuel_aboard - @loading.fuel_after(ship, @visits, route.size)) else return false
 
-  cargo.min_tonnes <= @loading.cargo <= cargo.max_tonnes
+  cargo.min_tonnes <= @loading.cargo <= cargo.most_for(ship)
     and @accounts.minutes == last.departs.minutes - ship.open_at.minutes
     and @accounts.items
       == rules.cargo_items(cargo, @loading.cargo)
@@ -43,7 +44,12 @@ pub spec fn Plan.is_right(self, cargo: Cargo, ship: Ship, route: [Stop]) -> Bool
         + rules.tank_items(ship, from_tanks)
 }
 
-pub data Estimate { cargo_tonnes: Tonnes, accounts: Accounts, calls: List<Call> }
+pub data Estimate {
+  cargo_tonnes: Tonnes,
+  hold_tonnes: Int? = none,  // only for a cargo with a stowage factor
+  accounts: Accounts,
+  calls: List<Call>,
+}
 
 // A port of the voyage, and the leg that leads to it.
 pub data Call {
@@ -63,9 +69,9 @@ pub data Call {
   draft_on_departure: Metres,
 }
 
-pub fn Plan.write_up(self, ship: Ship, route: [Stop]) -> Estimate {
+pub fn Plan.write_up(self, ship: Ship, route: [Stop], hold_tonnes: Int?) -> Estimate {
   proved require is_whole(route) and @loading.is_safe(ship, route, @visits)
-  claim @is_shown_by(ship, route, result)
+  claim @is_shown_by(ship, route, result) and result.hold_tonnes == hold_tonnes
   claim never panics
 
   var calls = List<Call>(), fuel = ship.fuel_aboard, cargo: Tonnes = 0
@@ -103,7 +109,7 @@ pub fn Plan.write_up(self, ship: Ship, route: [Stop]) -> Estimate {
     })
   }
 
-  Estimate { cargo_tonnes: @loading.cargo, accounts: @accounts, calls }
+  Estimate { cargo_tonnes: @loading.cargo, hold_tonnes, accounts: @accounts, calls }
 }
 
 pub spec fn Plan.is_shown_by(self, ship: Ship, route: [Stop], estimate: Estimate) -> Bool {

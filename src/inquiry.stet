@@ -1,7 +1,7 @@
 // A broker's question: which of these ships suits this cargo?
 import ./chart { Chart, Distance, Mistake, Port }
 import ./ship { Ship }
-import ./units { GivenTime, Hours, Name, Percent, Price, Tonnes }
+import ./units { GivenTime, Hours, Name, Percent, Price, StowageFactor, Tonnes }
 
 pub const max_ships = 200
 
@@ -11,6 +11,7 @@ pub data Window { opens: GivenTime, closes: GivenTime }
 pub data Cargo {
   min_tonnes: Tonnes,
   max_tonnes: Tonnes,
+  stowage_factor: StowageFactor? = none,  // none if only weight limits it
   freight_per_tonne: Price,
   commission_percent: Percent = 0,
   load_port: Name,
@@ -22,6 +23,16 @@ pub data Cargo {
   where 1 <= min_tonnes <= max_tonnes, "needs min_tonnes from 1 to max_tonnes",
     load_port != discharge_port, "can't be discharged where it's loaded"
 
+// The most whole tonnes that her holds take, or none if only weight limits the cargo.
+pub fn Cargo.hold_tonnes(self, ship: Ship) -> Int? {
+  (try ship.hold_capacity) * 100 / (try @stowage_factor).units
+}
+
+// The most that both the charter and her holds allow.
+pub fn Cargo.most_for(self, ship: Ship) -> Tonnes {
+  if @hold_tonnes(ship) is some(tonnes) { min(tonnes, @max_tonnes) } else { @max_tonnes }
+}
+
 pub type Fleet = List<Ship> where 1 <= it.size <= max_ships, "must have 1 to 200 ships"
 
 // An inquiry as it's sent, before its names have been checked against each other.
@@ -31,6 +42,9 @@ pub type Inquiry { pub readonly cargo: Cargo, pub readonly chart: Chart, pub rea
   claim @chart.has_port(@cargo.load_port)
   claim @chart.has_port(@cargo.discharge_port)
   claim every ship in @ships { @chart.has_port(ship.open_port) }
+  claim every ship in @ships {
+    @cargo.stowage_factor is none or ship.hold_capacity is not none
+  }
 
   // A batch tells its ships apart by name.
   claim every i, ship in @ships {
@@ -53,6 +67,11 @@ pub fn Inquiry.new(take request: Request) -> Inquiry fails Mistake {
   for ship in ships {
     chart.check_port(ship.open_port)
     if not names.add(ship.name) { fail Mistake { reason: "two ships are named {ship.name}" } }
+    if cargo.stowage_factor is not none and ship.hold_capacity is none {
+      fail Mistake {
+        reason: "{ship.name} needs a hold_capacity, as the cargo has a stowage_factor",
+      }
+    }
   }
 
   Inquiry { cargo, chart, ships }

@@ -31,6 +31,16 @@ test "names can't be shared" {
   expect mistake_after(request => request.ports[1].name = "Dakar") == "two ports are named Dakar"
 }
 
+test "a stowage factor needs every ship's holds, and the first ship without them is named" {
+  reason = mistake_after(request => {
+    request.cargo.stowage_factor = 1.36
+    request.ships[0].hold_capacity = 76_160
+    request.ships += ["Borealis", "Calypso"].map(name => Ship { ..aurora(), name })
+  })
+
+  expect reason == "Borealis needs a hold_capacity, as the cargo has a stowage_factor"
+}
+
 test "a distance may be repeated, but not contradicted" {
   back = Distance { from: "Santos", to: "Dakar", miles: 2_400 }
   expect mistake_after(request => request.distances.push(back)) is none

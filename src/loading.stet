@@ -18,8 +18,9 @@ pub type Misfit = short_of_fuel | too_heavy | too_deep(port: Name)
 pub fn best_loading(cargo: Cargo, ship: Ship, route: [Stop], visits: [Visit]) -> Loading
     fails Misfit {
   proved require is_whole(route) and visits.size == route.size and burned(visits[..1]) == 0
+  proved require cargo.min_tonnes <= cargo.most_for(ship)
   claim if succeeds { result.is_safe(ship, route, visits) }
-  claim if succeeds { cargo.min_tonnes <= result.cargo <= cargo.max_tonnes }
+  claim if succeeds { cargo.min_tonnes <= result.cargo <= cargo.most_for(ship) }
   claim never panics
 
   limits = leg_limits(ship, route, visits)
@@ -35,7 +36,7 @@ pub fn best_loading(cargo: Cargo, ship: Ship, route: [Stop], visits: [Visit]) ->
     }
   }
 
-  tonnes = best_cargo(cargo, limits)
+  tonnes = best_cargo(cargo, cargo.most_for(ship), limits)
   totals = bunkers.cheapest_totals(legs_carrying(tonnes, limits))
   bought = bunkers.purchases(totals)
   proof purchases_fit_the_tanks(ship, route, visits, limits, tonnes, totals)
@@ -175,12 +176,12 @@ fn legs_carrying(cargo: Int, limits: [LegLimits]) -> List<Leg> {
 
 // Each extra tonne of cargo earns the same, but may push a tonne of fuel to a dearer port. The
 // cheap swaps are used up first, so the tonnes that pay all come before those that don't.
-fn best_cargo(cargo: Cargo, limits: [LegLimits]) -> Int {
-  proved require can_carry(cargo.min_tonnes, limits)
-  claim cargo.min_tonnes <= result <= cargo.max_tonnes and can_carry(result, limits)
+fn best_cargo(cargo: Cargo, most: Tonnes, limits: [LegLimits]) -> Int {
+  proved require cargo.min_tonnes <= most and can_carry(cargo.min_tonnes, limits)
+  claim cargo.min_tonnes <= result <= most and can_carry(result, limits)
   claim never panics
 
-  var low: Int = cargo.min_tonnes, high: Int = cargo.max_tonnes
+  var low: Int = cargo.min_tonnes, high: Int = most
   for leg in limits {
     if leg.is_laden { high = min(high, leg.shared_room() - leg.least) }
   }

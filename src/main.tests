@@ -140,6 +140,59 @@ fn expect_example_batch(lines: [Text]) {
       + `"unsuitable":["Borealis"],"canceled":[]}`
 }
 
+// The example on one line, with these fields in place of the cargo's hours, and these for each
+// ship.
+fn example_with(terms: Str, for_aurora: Str = "", for_borealis: Str = "") -> Text {
+  example_request
+    .replace("\n", "")
+    .replace(`"load_hours": 96,`, "")
+    .replace(`"discharge_hours": 72`, terms)
+    .replace(`"Aurora",`, `"Aurora",` + for_aurora)
+    .replace(`"Borealis",`, `"Borealis",` + for_borealis)
+}
+
+const fixed_hours = `"load_hours":96,"discharge_hours":72`
+
+fn holds(capacity: Int) -> Text { "\"hold_capacity\":{capacity}," }
+
+test "a broker is told what each ship's holds take" with scenarios {
+  with_server(() => {
+    terms = fixed_hours + `,"stowage_factor":1.36`
+    lines = send("ann", example_with(terms, holds(68_000), holds(67_999)))
+    estimated = `{"type":"estimated","ship":"Aurora","cargo_tonnes":50000,"hold_tonnes":50000,"acc`
+    expect lines.any(line => line.starts_with(estimated))
+    expect lines.has(
+      `{"type":"unsuitable","ship":"Borealis","reason":"too_bulky","hold_tonnes":49999}`
+    )
+    expect lines.last()
+      == `{"type":"closed","ranking":[{"ship":"Aurora","daily_earnings":16826.87,"profit":1127400.00}],`
+        + `"unsuitable":["Borealis"],"canceled":[]}`
+    expect_example_batch(send("ann", example_with(fixed_hours, holds(1), holds(1))))
+  })
+}
+
+test "mistaken terms are refused, and the connection goes on" with scenarios {
+  (line, reason) = each(
+    (
+      example_with(fixed_hours + `,"stowage_factor":1.36`, holds(76_160)),
+      "Borealis needs a hold_capacity, as the cargo has a stowage_factor",
+    ),
+    (
+      example_with(fixed_hours + `,"stowage_factor":0.09`, holds(1), holds(1)),
+      `"cargo.stowage_factor": must be 0.1 to 10`,
+    ),
+    (
+      example_with(fixed_hours + `,"stowage_factor":10.01`, holds(1), holds(1)),
+      `"cargo.stowage_factor": must be 0.1 to 10`,
+    ),
+    (example_with(fixed_hours, holds(0)), `"ships[0].hold_capacity": must be 1 to 1000000`),
+  )
+  with_server(() => {
+    expect gist(send("ann", line)) == ["refused: {reason}"]
+    expect_example_batch(send("ann", example_with(fixed_hours)))
+  })
+}
+
 test "a ship that idles and loses more ranks below her sister" with scenarios {
   (freight, ranking) = each(
     (

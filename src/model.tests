@@ -3,9 +3,10 @@
 import ./chart { Port }
 import ./inquiry { Request }
 import ./ship { Ship, Speed }
+import ./units { Hundredths }
 
 // The rules, each of which includes those before it.
-pub type Rules = route | window | fuel | weight | depth
+pub type Rules = holds | route | window | fuel | weight | depth
 
 // `cents` is a plan's daily earnings, or its whole loss if it loses money.
 pub data Score { cents: Int, stops: Int }
@@ -13,6 +14,11 @@ pub data Score { cents: Int, stops: Int }
 // The score of the best plan that keeps these rules, or none if there's no such plan.
 pub fn best_score(request: Request, rules: Rules) -> Score? {
   ship = request.ships[0]
+  cargoes = stowable_cargoes(request)
+  if rules is :holds {
+    return cargoes.first().map(_ => Score { cents: 0, stops: 0 })
+  }
+
   var scores = List<Score>()
   for ballast_stops in stop_lists(request, ship.open_port, request.cargo.load_port) {
     for laden_stops in stop_lists(request, request.cargo.load_port, request.cargo.discharge_port) {
@@ -25,7 +31,7 @@ pub fn best_score(request: Request, rules: Rules) -> Score? {
         + [Text(request.cargo.discharge_port)]
       for ballast in ship.speeds {
         for laden in ship.speeds {
-          for tonnes in request.cargo.min_tonnes..=request.cargo.max_tonnes {
+          for tonnes in cargoes {
             voyage = Voyage { names, load_at: ballast_stops.size + 1, ballast, laden, tonnes }
             if merit(request, voyage, rules) is some(cents) { scores.push(Score { cents, stops }) }
           }
@@ -45,6 +51,14 @@ pub fn closed_ports(request: Request) -> List<Text> {
     .flat_map(name => request.ports.filter(port => port.name == name))
     .filter(port => not fits(ship, port, cargo.min_tonnes + ship.fuel_reserve, :depth))
     .map(port => Text(port.name))
+}
+
+fn stowable_cargoes(request: Request) -> List<Int> {
+  cargo = request.cargo
+  tonnages = List.filled_by(cargo.max_tonnes - cargo.min_tonnes + 1, i => cargo.min_tonnes + i)
+  factor = cargo.stowage_factor else return tonnages
+  capacity = request.ships[0].hold_capacity else panic("a stowage factor needs holds")
+  tonnages.filter(tonnes => factor * tonnes <= Hundredths.units(capacity * 100))
 }
 
 data Voyage { names: List<Text>, load_at: Int, ballast: Speed, laden: Speed, tonnes: Int }

@@ -10,6 +10,7 @@ import ./units { Metres, Tonnes, TonnesPerDay, Usd }
 
 pub spec fn are_kept(inquiry: Inquiry, ship: Ship, estimate: Estimate) -> Bool {
   is_the_voyage(inquiry.cargo, ship, estimate)
+    and fits_her_holds(inquiry.cargo, ship, estimate)
     and can_be_sailed(inquiry, ship, estimate.calls)
     and keeps_window(inquiry.cargo, estimate.calls)
     and keeps_reserve(ship, estimate.calls)
@@ -40,6 +41,16 @@ pub spec fn is_the_voyage(cargo: Cargo, ship: Ship, estimate: Estimate) -> Bool 
           call.port == cargo.discharge_port and arrives_laden(calls, i) and i == calls.size - 1
       }
     }
+}
+
+// The cargo fits, and `hold_tonnes` is the most that would. An inquiry with a stowage factor has a
+// capacity for every ship.
+pub spec fn fits_her_holds(cargo: Cargo, ship: Ship, estimate: Estimate) -> Bool {
+  factor = cargo.stowage_factor else return estimate.hold_tonnes is none
+  capacity = ship.hold_capacity else return estimate.hold_tonnes is none
+  most = estimate.hold_tonnes else return false
+  estimate.cargo_tonnes * factor.units <= capacity * 100
+    and most * factor.units <= capacity * 100 < (most + 1) * factor.units
 }
 
 // Each time and each amount of fuel follows from the one before it. Without this, an estimate

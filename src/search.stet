@@ -14,10 +14,11 @@ import ./units { Name, Tonnes }
 part proofs/search
 
 // What stops a plan, in the order that they're met.
-pub type Obstacle = no_route | misses_window | short_of_fuel | too_heavy | too_deep
+pub type Obstacle = too_bulky | no_route | misses_window | short_of_fuel | too_heavy | too_deep
 
-// `reason` is what stopped the plan that got furthest. `port` is where she'd be too deep.
-pub data Unsuitable { reason: Obstacle, port: Name? = none }
+// `reason` is what stopped the plan that got furthest. `port` is where she'd be too deep, and
+// `hold_tonnes` is all that her holds take of a cargo that's too bulky.
+pub data Unsuitable { reason: Obstacle, port: Name? = none, hold_tonnes: Int? = none }
 
 // Searches on the helper threads, and returns none if its task is canceled. They take one address's
 // jobs in the order that they come, so each job is a turn of a few milliseconds. If it were a whole
@@ -30,6 +31,11 @@ pub fn best_estimate(
   require inquiry.chart.has_port(ship.open_port)
   claim if succeeds and result is some(chosen) { audit.is_sound(inquiry.value, ship, chosen) }
   claim if succeeds and result is some(chosen) { rules.are_kept(inquiry.value, ship, chosen) }
+
+  cargo = inquiry.cargo
+  if cargo.most_for(ship) < cargo.min_tonnes {
+    fail Unsuitable { reason: :too_bulky, hold_tonnes: cargo.hold_tonnes(ship) }
+  }
 
   var search = try cores.compute(() => Search.new(inquiry, ship))
   while not search.is_done() {
@@ -97,7 +103,7 @@ fn Search.after_turn(self, plans: Plans) -> Search {
 
       // Of equal plans the first is kept, which has the fewest stops.
       if best is some(so_far) and plan.accounts.merit() <= so_far.accounts.merit() { continue }
-      estimate = plan.write_up(ship, route)
+      estimate = plan.write_up(ship, route, inquiry.cargo.hold_tonnes(ship))
       proof keeps_the_rules(inquiry, ship, route, pace, plan, estimate)
       proof stay_unbeaten(inquiry, ship, @routes[..@tried + i], best, estimate)
       prove every done in paces[..k] { is_unbeaten_by(inquiry, ship, route, done, estimate) } by {

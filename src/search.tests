@@ -4,8 +4,8 @@ import ./inquiry { Cargo, Request }
 import ./model { Rules, Score }
 import ./samples { change_port, example, february, soybeans }
 import ./ship { max_speeds, Speed }
-import ./units { Knots, Metres, Miles, Percent, Price, Time, Tonnes }
-import ./worlds { close_call, dead_heat, shallows, tiny_world }
+import ./units { CubicMetres, Knots, Metres, Miles, Percent, Price, Time, Tonnes }
+import ./worlds { close_call, dead_heat, shallows, tiny_world, with_terms }
 
 fn estimate_after(change: fn(edit Request)) -> Estimate {
   var request = soybeans()
@@ -107,6 +107,7 @@ test "an unsuitable ship is told what stopped her best attempt" {
   expect estimate_after(request => request.ports[2].depth = 11) fails Unsuitable {
     reason: :too_deep,
     port: "Qingdao",
+    hold_tonnes: none,
   }
 }
 
@@ -195,6 +196,50 @@ test "her best route may be by the last three of twelve fuel stops" {
   expect estimate.accounts.profit == 1_664_818 and estimate.accounts.daily_earnings == 27_746.97
 }
 
+// Her cargo, the ports where she stops for fuel, her profit and her daily earnings.
+fn gist(estimate: Estimate) -> Text {
+  stops = estimate.calls.filter(call => call.purpose is :fuel).map(call => call.port)
+  accounts = estimate.accounts
+  "{estimate.cargo_tonnes} t by [{stops.join(" ")}]: {accounts.profit}, {accounts.daily_earnings}"
+}
+
+fn example_with_holds(capacity: CubicMetres) -> Request {
+  var request = example()
+  request.cargo.stowage_factor = 1.36
+  request.ships[0].hold_capacity = capacity
+  request
+}
+
+test "a cargo may fill her holds exactly, and no more" {
+  (capacity, tonnes, expected) = each(
+    (CubicMetres(76_160), 56_000, "56000 t by []: 1361400.00, 20319.40"),
+    (76_159, 55_999, "55999 t by []: 1361361.00, 20318.82"),
+    (68_000, 50_000, "50000 t by []: 1127400.00, 16826.87"),
+  )
+  estimate = estimate_for(example_with_holds(capacity))
+  expect gist(estimate) == expected and estimate.hold_tonnes == tonnes
+}
+
+test "weight still limits her, and her holds are shown however large they are" {
+  var request = example_with_holds(1_000_000)
+  request.cargo.stowage_factor = 0.1
+  expect estimate_for(request) == Estimate { ..estimate_for(example()), hold_tonnes: 10_000_000 }
+}
+
+test "without a stowage factor, her holds have no effect" {
+  var request = example_with_holds(1)
+  request.cargo.stowage_factor = none
+  expect estimate_for(request) == estimate_for(example())
+  expect estimate_for(request).hold_tonnes is none
+}
+
+test "a cargo that's too bulky is the reason, whatever else would stop her" {
+  (capacity, hold_tonnes) = each((CubicMetres(67_999), 49_999), (1, 0))
+  var request = example_with_holds(capacity)
+  if each(true, false) { request.distances = [] }
+  expect why_unsuitable(request) == Unsuitable { reason: :too_bulky, hold_tonnes }
+}
+
 // Compares the search with the model, and says what kind of answer they agreed on.
 fn agreed_answer(request: Request, plans_per_turn: Plans = 5_000) -> Text {
   expected = model.best_score(request, :depth)
@@ -202,6 +247,7 @@ fn agreed_answer(request: Request, plans_per_turn: Plans = 5_000) -> Text {
     expect expected is none
     expect Rules.all.find_where(rules => model.best_score(request, rules) is none) == Int(e.reason)
     expect (e.port is not none) == (e.reason is :too_deep)
+    expect (e.hold_tonnes is not none) == (e.reason is :too_bulky)
     if e.port is some(port) and model.closed_ports(request).first() is some(closed) {
       expect port == closed
     }
@@ -250,6 +296,22 @@ test "the search agrees with the model on every kind of answer" {
   expect answers.keys().sorted() == [
     "0 stops", "1 stops", "2 stops", "3 stops", "loss", "misses_window", "no_route",
     "short_of_fuel", "too_deep", "too_heavy",
+  ]
+}
+
+test "the search agrees with the model on any mix of terms" (seed: u64) {
+  _ = agreed_answer(with_terms(tiny_world(seed), seed))
+}
+
+test "the search agrees with the model on every kind of answer, with terms" {
+  set_time_limit(120s)
+  answers = Set.of(List.filled_by(1_500, seed => {
+    agreed_answer(with_terms(tiny_world(u64(seed)), u64(seed)))
+  }))
+
+  expect answers.keys().sorted() == [
+    "0 stops", "1 stops", "2 stops", "3 stops", "loss", "misses_window", "no_route",
+    "short_of_fuel", "too_bulky", "too_deep", "too_heavy",
   ]
 }
 
@@ -330,6 +392,11 @@ test "any ship and cargo that can be sent get a verdict" (ship: Ship, cargo: Car
     request.ships = [Ship { ..ship, open_port: "Dakar" }]
     request.cargo = Cargo { ..cargo, load_port: "Santos", discharge_port: "Qingdao" }
     request.distances[0].miles = miles
+
+    // A stowage factor can't be sent without her holds.
+    if cargo.stowage_factor is not none and ship.hold_capacity is none {
+      request.ships[0].hold_capacity = 1_000_000
+    }
   }) catch Unsuitable(e) {
     expect e.reason is not :no_route
     return

@@ -1,5 +1,7 @@
 // A ship's particulars, and how deep she sits. Her "load" is her cargo and fuel together.
-import ./units { GivenTime, Knots, Metres, Name, Price, Tonnes, TonnesPerCm, TonnesPerDay }
+import ./units {
+  CubicMetres, GivenTime, Knots, Metres, Name, Price, Tonnes, TonnesPerCm, TonnesPerDay,
+}
 
 pub const max_speeds = 12
 
@@ -20,6 +22,7 @@ pub data Ship {
   summer_draft: Metres,
   ballast_draft: Metres,  // the least that she sails at, with water for ballast
   tonnes_per_cm: TonnesPerCm,
+  hold_capacity: CubicMetres? = none,
   fuel_capacity: Tonnes,
   fuel_reserve: Tonnes,
   fuel_aboard: Tonnes,

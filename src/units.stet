@@ -6,12 +6,14 @@ pub type Name = Text where 1 <= it.size <= 100
 pub type Tonnes = Int where 0 <= it <= 1_000_000
 pub type Miles = Int where 0 <= it <= 50_000  // nautical miles
 pub type Hours = Int where 1 <= it <= 10_000
+pub type CubicMetres = Int where 1 <= it <= 1_000_000
 
 pub type Hundredths = Decimal(2)
 pub type Metres = Hundredths where 0 <= it <= 1_000  // `units` counts centimetres.
 pub type Knots = Hundredths where 1 <= it <= 100
 pub type TonnesPerDay = Hundredths where 0 <= it <= 1_000
 pub type TonnesPerCm = Hundredths where 1 <= it <= 1_000
+pub type StowageFactor = Hundredths where 0.1 <= it <= 10  // cubic metres per tonne
 pub type Percent = Hundredths where 0 <= it <= 100
 
 pub type Usd = Decimal(2)

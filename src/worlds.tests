@@ -126,3 +126,11 @@ pub fn shallows(seed: u64) -> Request {
   for edit port in request.ports { port.depth = dice.hundredths(86, 100) }
   request
 }
+
+// The same world, where the cargo has any mix of the charter's terms.
+pub fn with_terms(take request: Request, seed: u64) -> Request {
+  var dice = Dice { rng: random.new(seed +% 2) }
+  request.ships[0].hold_capacity = dice.roll(12, 40)
+  if dice.one_in(2) { request.cargo.stowage_factor = dice.hundredths(100, 170) }
+  request
+}

@@ -21,6 +21,7 @@ proof fn keeps_the_rules(
     ship.speeds.has(pace.ballast),
     ship.speeds.has(pace.laden)
   require is_plan_for(inquiry, ship, route, pace, plan), plan.is_shown_by(ship, route, estimate)
+  require estimate.hold_tonnes == inquiry.cargo.hold_tonnes(ship)
   claim rules.are_kept(inquiry, ship, estimate)
 
   calls = estimate.calls
