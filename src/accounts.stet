@@ -7,7 +7,13 @@ import ./rules
 import ./ship { Ship }
 import ./units { minutes_per_day, Name, Price, Tonnes, Usd }
 
-pub type ItemKind = freight | commission | port_dues | fuel_bought | fuel_from_tanks
+pub type ItemKind =
+  | freight
+  | commission
+  | port_dues
+  | cargo_handling
+  | fuel_bought
+  | fuel_from_tanks
 
 pub data Item {
   kind: ItemKind,
@@ -74,7 +80,7 @@ pub fn itemize(
   claim every item in result { is_worked_right(item) }
   claim result
     == rules.cargo_items(cargo, loading.cargo)
-      + stop_items(route, loading.bought, route.size)
+      + stop_items(cargo, route, loading, route.size)
       + rules.tank_items(ship, from_tanks)
   claim can_be_summed(result)
   claim never panics
@@ -88,7 +94,7 @@ pub fn itemize(
 
   for i, stop in route {
     invariant items
-      == rules.cargo_items(cargo, loading.cargo) + stop_items(route, loading.bought, i)
+      == rules.cargo_items(cargo, loading.cargo) + stop_items(cargo, route, loading, i)
 
     port = stop.port
 
@@ -97,28 +103,43 @@ pub fn itemize(
       items.push(Item { kind: :port_dues, port: port.name, amount: -port.dues })
     }
 
+    handling: Price = match stop.purpose {
+      :load => cargo.load_cost_per_tonne
+      :discharge => cargo.discharge_cost_per_tonne
+      :open | :fuel => 0
+    }
+
+    if handling > 0 {
+      items.push(cost_item(:cargo_handling, port.name, loading.cargo, handling))
+    }
+
     if loading.bought[i] > 0 {
       price = port.fuel_price else panic("fuel is bought only where it's sold")
-      items.push(fuel_item(:fuel_bought, port.name, loading.bought[i], price))
+      items.push(cost_item(:fuel_bought, port.name, loading.bought[i], price))
     }
   }
 
   if from_tanks > 0 {
-    items.push(fuel_item(:fuel_from_tanks, none, from_tanks, ship.fuel_aboard_price))
+    items.push(cost_item(:fuel_from_tanks, none, from_tanks, ship.fuel_aboard_price))
   }
 
   items
 }
 
 // What's paid at the first `stops` stops.
-pub spec fn stop_items(route: [Stop], bought: [Tonnes], stops: Int) -> [Item] {
-  if not (1 <= stops <= min(route.size, bought.size)) { return [] }
+pub spec fn stop_items(cargo: Cargo, route: [Stop], loading: Loading, stops: Int) -> [Item] {
+  if not (1 <= stops <= min(route.size, loading.bought.size)) { return [] }
   last = route[stops - 1]
-  stop_items(route, bought, stops - 1)
-    + rules.port_items(last.port.value, last.purpose, bought[stops - 1])
+  stop_items(cargo, route, loading, stops - 1) + rules.port_items(
+    cargo,
+    loading.cargo,
+    last.port.value,
+    last.purpose,
+    loading.bought[stops - 1],
+  )
 }
 
-fn fuel_item(kind: ItemKind, take port: Name?, tonnes: Tonnes, price: Price) -> Item {
+fn cost_item(kind: ItemKind, take port: Name?, tonnes: Tonnes, price: Price) -> Item {
   Item { kind, port, tonnes, price, amount: -(price * tonnes) }
 }
 

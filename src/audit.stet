@@ -150,9 +150,11 @@ fn is_charged_right(inquiry: Inquiry, ship: Ship, estimate: Estimate) -> Bool {
   for i, call in estimate.calls {
     invariant items
       == rules.cargo_items(inquiry.cargo, estimate.cargo_tonnes)
-        + rules.call_items(inquiry, estimate.calls[..i])
+        + rules.call_items(inquiry, estimate.cargo_tonnes, estimate.calls[..i])
 
-    items.append(charges_at(inquiry.chart.port(call.port), call))
+    items.append(
+      charges_at(inquiry.cargo, estimate.cargo_tonnes, inquiry.chart.port(call.port), call)
+    )
   }
 
   tonnes = Tonnes.of(ship.fuel_aboard - last.fuel_on_departure) else return false
@@ -165,12 +167,28 @@ fn is_charged_right(inquiry: Inquiry, ship: Ship, estimate: Estimate) -> Bool {
     and estimate.accounts.minutes == last.departs.minutes - ship.open_at.minutes
 }
 
-fn charges_at(port: Port, call: Call) -> List<Item> {
-  claim result == rules.port_items(port, call.purpose, call.fuel_bought)
+fn charges_at(cargo: Cargo, carried: Tonnes, port: Port, call: Call) -> List<Item> {
+  claim result == rules.port_items(cargo, carried, port, call.purpose, call.fuel_bought)
 
   var items = List<Item>()
   if call.purpose is not :open {
     items.push(Item { kind: :port_dues, port: port.name, amount: -port.dues })
+  }
+
+  price_to_handle = if call.purpose is :load {
+    cargo.load_cost_per_tonne
+  } else {
+    cargo.discharge_cost_per_tonne
+  }
+
+  if call.purpose is :load | :discharge and price_to_handle > 0 {
+    items.push(Item {
+      kind: :cargo_handling,
+      port: port.name,
+      tonnes: carried,
+      price: price_to_handle,
+      amount: -(price_to_handle * carried),
+    })
   }
 
   tonnes = call.fuel_bought

@@ -134,6 +134,8 @@ test "the audit catches an item that's missing, repeated or a cent out" {
 test "the audit catches accounts that are for other prices, or some other plan" {
   expect not holds_if(request => request.cargo.freight_per_tonne = 40.01)
   expect not holds_if(request => request.cargo.commission_percent = 2.51)
+  expect not holds_if(request => request.cargo.load_cost_per_tonne = 0.01)
+  expect not holds_if(request => request.cargo.discharge_cost_per_tonne = 0.01)
   expect not holds_if(request => request.ports[2].dues = 80_000.01)
   expect not holds_if(request => request.ports[4].fuel_price = 500.01)
   expect not holds_if(request => request.ships[0].fuel_aboard_price = 550.01)

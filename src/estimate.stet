@@ -40,7 +40,7 @@ pub spec fn Plan.is_right(self, cargo: Cargo, ship: Ship, route: [Stop]) -> Bool
     and @accounts.minutes == last.departs.minutes - ship.open_at.minutes
     and @accounts.items
       == rules.cargo_items(cargo, @loading.cargo)
-        + stop_items(route, @loading.bought, route.size)
+        + stop_items(cargo, route, @loading, route.size)
         + rules.tank_items(ship, from_tanks)
 }
 

@@ -17,8 +17,10 @@ pub data Cargo {
   load_port: Name,
   loading_window: Window,
   load_hours: Hours,
+  load_cost_per_tonne: Price = 0,
   discharge_port: Name,
   discharge_hours: Hours,
+  discharge_cost_per_tonne: Price = 0,
 }
   where 1 <= min_tonnes <= max_tonnes, "needs min_tonnes from 1 to max_tonnes",
     load_port != discharge_port, "can't be discharged where it's loaded"

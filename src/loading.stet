@@ -202,6 +202,8 @@ fn last_tonne_pays(cargo: Cargo, tonnes: Int, limits: [LegLimits]) -> Bool {
 
   extra_cost: Usd = bunkers.least_cost(legs_carrying(tonnes, limits))
     - bunkers.least_cost(legs_carrying(tonnes - 1, limits))
+    + cargo.load_cost_per_tonne
+    + cargo.discharge_cost_per_tonne
 
   // Percentages are in hundredths. The cost is in whole cents, so a part of one can't tip this.
   (cargo.freight_per_tonne * (10_000 - cargo.commission_percent.units)).div(10_000, :down)

@@ -42,6 +42,18 @@ test "a part of a cent decides between cargo and fuel" {
   expect loading.cargo == cargo
 }
 
+// Now a tonne of cargo earns $36 after handling.
+test "handling at both ports counts against the cargo when it competes with fuel" {
+  (price, cargo) = each((Price(464), 60_000 - 903), (463.99, 60_000 - 1_112))
+  loading = by_singapore(request => {
+    request.cargo.load_cost_per_tonne = 1
+    request.cargo.discharge_cost_per_tonne = 2
+    sell_fuel_at(edit request, "Santos", price)
+  })
+
+  expect loading.cargo == cargo
+}
+
 test "cheap fuel never displaces the cargo's minimum" {
   loading = by_singapore(request => {
     sell_fuel_at(edit request, "Santos", 100)

@@ -171,6 +171,16 @@ test "a broker is told what each ship's holds take" with scenarios {
   })
 }
 
+test "a broker is shown the cost of handling" with scenarios {
+  with_server(() => {
+    terms = fixed_hours + `,"load_cost_per_tonne":1.25,"discharge_cost_per_tonne":2`
+    items = `{"kind":"port_dues","port":"Santos","amount":-60000.00},`
+      + `{"kind":"cargo_handling","port":"Santos","tonnes":59097,"price":1.25,"amount":-73871.25},`
+      + `{"kind":"fuel_bought","port":"Santos"`
+    expect send("ann", example_with(terms)).any(line => line.contains(items))
+  })
+}
+
 test "mistaken terms are refused, and the connection goes on" with scenarios {
   (line, reason) = each(
     (
@@ -186,6 +196,10 @@ test "mistaken terms are refused, and the connection goes on" with scenarios {
       `"cargo.stowage_factor": must be 0.1 to 10`,
     ),
     (example_with(fixed_hours, holds(0)), `"ships[0].hold_capacity": must be 1 to 1000000`),
+    (
+      example_with(fixed_hours + `,"load_cost_per_tonne":-0.01`),
+      `"cargo.load_cost_per_tonne": must be 0 to 100000`,
+    ),
   )
   with_server(() => {
     expect gist(send("ann", line)) == ["refused: {reason}"]

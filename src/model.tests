@@ -135,7 +135,9 @@ fn merit(request: Request, voyage: Voyage, rules: Rules) -> Int? {
   freight = voyage.tonnes * cargo.freight_per_tonne.units
   commission = (freight * cargo.commission_percent.units + 5_000) / 10_000
   own_fuel = min(burned, ship.fuel_aboard - ship.fuel_reserve) * ship.fuel_aboard_price.units
-  profit = freight - commission - dues - own_fuel - (try spent.values().min())
+  handling =
+    voyage.tonnes * (cargo.load_cost_per_tonne.units + cargo.discharge_cost_per_tonne.units)
+  profit = freight - commission - handling - dues - own_fuel - (try spent.values().min())
   if profit < 0 {
     profit
   } else {

@@ -150,7 +150,7 @@ pub spec fn charges_the_voyage(inquiry: Inquiry, ship: Ship, estimate: Estimate)
   estimate.accounts.minutes == last.departs.minutes - ship.open_at.minutes
     and estimate.accounts.items
       == cargo_items(inquiry.cargo, estimate.cargo_tonnes)
-        + call_items(inquiry, estimate.calls)
+        + call_items(inquiry, estimate.cargo_tonnes, estimate.calls)
         + tank_items(ship, from_tanks)
 }
 
@@ -165,19 +165,42 @@ pub spec fn cargo_items(cargo: Cargo, tonnes: Tonnes) -> [Item] {
   ]
 }
 
-pub spec fn call_items(inquiry: Inquiry, calls: [Call]) -> [Item] {
+pub spec fn call_items(inquiry: Inquiry, tonnes: Tonnes, calls: [Call]) -> [Item] {
   calls.flat_map(
-    call => port_items(inquiry.chart.described(call.port), call.purpose, call.fuel_bought)
+    call => port_items(
+      inquiry.cargo,
+      tonnes,
+      inquiry.chart.described(call.port),
+      call.purpose,
+      call.fuel_bought,
+    )
   )
 }
 
-pub spec fn port_items(described: Port?, purpose: Purpose, bought: Tonnes) -> [Item] {
+// Her dues, the handling of that many tonnes of cargo, and the fuel that she has bought.
+pub spec fn port_items(
+  cargo: Cargo,
+  tonnes: Tonnes,
+  described: Port?,
+  purpose: Purpose,
+  bought: Tonnes,
+) -> [Item] {
   port = described else return []
   price = port.fuel_price
   dues = Item { kind: :port_dues, port: port.name, amount: -port.dues }
   amount = Usd.units(-bought * (price?.units else 0))
   fuel = Item { kind: :fuel_bought, port: port.name, tonnes: bought, price, amount }
-  (if purpose is :open { [] } else { [dues] }) + if bought == 0 { [] } else { [fuel] }
+  (if purpose is :open { [] } else { [dues] })
+    + handling_items(cargo, tonnes, port, purpose)
+    + if bought == 0 { [] } else { [fuel] }
+}
+
+spec fn handling_items(cargo: Cargo, tonnes: Tonnes, port: Port, purpose: Purpose) -> [Item] {
+  if purpose is :open | :fuel { return [] }
+  price = if purpose is :load { cargo.load_cost_per_tonne } else { cargo.discharge_cost_per_tonne }
+  if price == 0 { return [] }
+  amount = Usd.units(-tonnes * price.units)
+  [Item { kind: :cargo_handling, port: port.name, tonnes, price, amount }]
 }
 
 pub spec fn tank_items(ship: Ship, tonnes: Tonnes) -> [Item] {
@@ -204,7 +227,7 @@ pub proof fn pays_for_what_she_burns(inquiry: Inquiry, ship: Ship, estimate: Est
   claim fuel_charged(estimate.accounts.items) == burned_in(estimate.calls)
 
   fuel_adds_up(inquiry, ship, estimate, estimate.calls.size - 1)
-  purchases_are_charged(inquiry, estimate.calls)
+  purchases_are_charged(inquiry, estimate.cargo_tonnes, estimate.calls)
 }
 
 spec fn bought_in(calls: [Call]) -> Int { calls.sum(call => call.fuel_bought) }
@@ -226,9 +249,11 @@ proof fn fuel_adds_up(inquiry: Inquiry, ship: Ship, estimate: Estimate, at: Int)
   if at > 0 { fuel_adds_up(inquiry, ship, estimate, at - 1) }
 }
 
-proof fn purchases_are_charged(inquiry: Inquiry, calls: [Call]) {
+proof fn purchases_are_charged(inquiry: Inquiry, tonnes: Tonnes, calls: [Call]) {
   require every call in calls { inquiry.chart.described(call.port) is not none }
-  claim fuel_charged(call_items(inquiry, calls)) == bought_in(calls)
+  claim fuel_charged(call_items(inquiry, tonnes, calls)) == bought_in(calls)
 
-  if calls.size > 0 { purchases_are_charged(inquiry, calls[..calls.size - 1]) }
+  if calls.size > 0 {
+    purchases_are_charged(inquiry, tonnes, calls[..calls.size - 1])
+  }
 }

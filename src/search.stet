@@ -4,12 +4,12 @@ import ./accounts { stop_items, Accounts }
 import ./audit
 import ./estimate { Call, Estimate, Plan }
 import ./inquiry { Inquiry }
-import ./loading { fuel_step }
+import ./loading { fuel_step, Loading }
 import ./route { all_routes, is_allowed, is_route_for, is_whole, Route, Stop }
 import ./rules
 import ./ship { Ship }
 import ./timetable { is_timetable, keeps_window, timetable, Pace }
-import ./units { Name, Tonnes }
+import ./units { Name }
 
 part proofs/search
 

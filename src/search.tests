@@ -240,6 +240,35 @@ test "a cargo that's too bulky is the reason, whatever else would stop her" {
   expect why_unsuitable(request) == Unsuitable { reason: :too_bulky, hold_tonnes }
 }
 
+test "handling is charged on her cargo after each call's dues, and commission on the whole freight" {
+  var request = example()
+  request.cargo.load_cost_per_tonne = 1.25
+  request.cargo.discharge_cost_per_tonne = 2
+  estimate = estimate_for(request)
+  expect estimate.calls == estimate_for(example()).calls
+  expect gist(estimate) == "59097 t by [Singapore]: 1305217.75, 19194.38"
+  expect estimate.accounts.items.map(item => "{item.kind} {item.amount}") == [
+    "freight 2363880.00",
+    "commission -59097.00",
+    "port_dues -60000.00",
+    "cargo_handling -73871.25",
+    "fuel_bought -339000.00",
+    "port_dues -4000.00",
+    "fuel_bought -104500.00",
+    "port_dues -80000.00",
+    "cargo_handling -118194.00",
+    "fuel_from_tanks -220000.00",
+  ]
+}
+
+test "she loads the least if handling costs more than a tonne earns" {
+  var request = example()
+  request.cargo.load_cost_per_tonne = 39.01
+  estimate = estimate_for(request)
+  expect estimate.cargo_tonnes == 50_000 and estimate.accounts.profit == -808_000
+  expect estimate.accounts.items.count(item => item.kind is :cargo_handling) == 1
+}
+
 // Compares the search with the model, and says what kind of answer they agreed on.
 fn agreed_answer(request: Request, plans_per_turn: Plans = 5_000) -> Text {
   expected = model.best_score(request, :depth)
@@ -301,6 +330,12 @@ test "the search agrees with the model on every kind of answer" {
 
 test "the search agrees with the model on any mix of terms" (seed: u64) {
   _ = agreed_answer(with_terms(tiny_world(seed), seed))
+}
+
+test "the search agrees with the model where cargo and fuel compete, with terms" {
+  for seed in 0..200 {
+    _ = agreed_answer(with_terms(close_call(u64(seed)), u64(seed)))
+  }
 }
 
 test "the search agrees with the model on every kind of answer, with terms" {

@@ -132,5 +132,7 @@ pub fn with_terms(take request: Request, seed: u64) -> Request {
   var dice = Dice { rng: random.new(seed +% 2) }
   request.ships[0].hold_capacity = dice.roll(12, 40)
   if dice.one_in(2) { request.cargo.stowage_factor = dice.hundredths(100, 170) }
+  if dice.one_in(2) { request.cargo.load_cost_per_tonne = dice.cents(0, 200) }
+  if dice.one_in(2) { request.cargo.discharge_cost_per_tonne = dice.cents(0, 200) }
   request
 }

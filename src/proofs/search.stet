@@ -44,7 +44,7 @@ proof fn keeps_the_rules(
   // The window comes straight from the timetable's claim, and the drafts from the write-up's.
   prove rules.keeps_window(inquiry.cargo, calls) and rules.stays_afloat(inquiry, ship, estimate)
   prove rules.charges_the_voyage(inquiry, ship, estimate) by {
-    same_items(inquiry, route, plan.loading.bought, calls, calls.size)
+    same_items(inquiry, route, plan.loading, calls, calls.size)
   }
 }
 
@@ -56,17 +56,18 @@ proof fn laden_after_loading(route: [Stop], calls: [Call], at: Int) {
   if at > 0 { laden_after_loading(route, calls, at - 1) }
 }
 
-proof fn same_items(inquiry: Inquiry, route: [Stop], bought: [Tonnes], calls: [Call], stops: Int) {
-  require calls.size == route.size, bought.size == route.size, 0 <= stops <= route.size
+proof fn same_items(inquiry: Inquiry, route: [Stop], loading: Loading, calls: [Call], stops: Int) {
+  require calls.size == route.size, loading.bought.size == route.size, 0 <= stops <= route.size
   require every i, call in calls {
     inquiry.chart.described(call.port) == route[i].port.value
       and call.purpose == route[i].purpose
-      and call.fuel_bought == bought[i]
+      and call.fuel_bought == loading.bought[i]
   }
 
-  claim rules.call_items(inquiry, calls[..stops]) == stop_items(route, bought, stops)
+  claim rules.call_items(inquiry, loading.cargo, calls[..stops])
+    == stop_items(inquiry.cargo, route, loading, stops)
 
-  if stops > 0 { same_items(inquiry, route, bought, calls, stops - 1) }
+  if stops > 0 { same_items(inquiry, route, loading, calls, stops - 1) }
 }
 
 // The rest is why no plan that has been tried beats the best so far.
