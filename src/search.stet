@@ -56,67 +56,90 @@ type Search {
   inquiry: Frozen<Inquiry>,
   ship: Ship,
   routes: Frozen<List<Route>>,
-  tried: Size = 0,  // how many of the routes have been tried at every pace
+  paces: Frozen<List<Pace>>,
+  next: Place = Place {},
   best: Estimate? = none,
   furthest: Unsuitable = Unsuitable { reason: :no_route },
 }
-  claim @tried <= @routes.size
+  claim @next.route <= @routes.size and @next.pace < @paces.size
   claim every route in @routes.value { is_route_for(@inquiry.value, @ship, route) }
   claim every route: Route {
     if is_allowed(@inquiry.value, @ship, route) { @routes.has(route) }
   }
+  claim are_her_paces(@ship, @paces.value)
   claim if @best is some(best) { rules.are_kept(@inquiry.value, @ship, best) }
-  claim are_unbeaten(@inquiry.value, @ship, @routes[..@tried], @best)
+  claim are_unbeaten(@inquiry.value, @ship, @routes.value, @paces.value, @next, @best)
+
+// How far a search has got, by positions in its lists. It tries every pace on one route before it
+// starts the next.
+data Place { route: Size = 0, pace: Size = 0 }
+
+spec fn Place.is_past(self, other: Place) -> Bool {
+  @route > other.route or (@route == other.route and @pace > other.pace)
+}
 
 fn Search.new(inquiry: Frozen<Inquiry>, ship: Ship) -> Search {
   require inquiry.chart.has_port(ship.open_port)
-  claim result.inquiry == inquiry and result.ship == ship and result.tried == 0
+  claim result.inquiry == inquiry and result.ship == ship and result.next == Place {}
   claim never panics except ["deep recursion"]  // Listing the routes recurses once for each stop.
 
-  Search { inquiry, ship, routes: Frozen.of(all_routes(inquiry.value, ship)) }
+  routes = Frozen.of(all_routes(inquiry.value, ship))
+  paces = ship.speeds.flat_map(ballast => ship.speeds.map(laden => Pace { ballast, laden }))
+  Search { inquiry, ship, routes, paces: Frozen.of(paces) }
 }
 
-fn Search.is_done(self) -> Bool { @tried == @routes.size }
+fn Search.is_done(self) -> Bool { @next.route == @routes.size }
 
-// Tries about that many more plans, and always finishes a route that it has begun.
+// Tries that many more plans, if that many are left.
 fn Search.after_turn(self, plans: Plans) -> Search {
   claim result.inquiry == @inquiry and result.ship == @ship and result.routes == @routes
-  claim result.tried > @tried or result.is_done()
+  claim result.next.is_past(@next) or result.is_done()
   claim never panics
 
-  inquiry = @inquiry.value
-  ship = @ship
-  paces = ship.speeds.flat_map(ballast => ship.speeds.map(laden => Pace { ballast, laden }))
-  prove are_her_paces(ship, paces)
-  tried = min(@tried + plans.ceil_div(ship.speeds.size * ship.speeds.size), @routes.size)
-  var best = @best, furthest = @furthest
-  for i, route in @routes[@tried..tried] {
-    invariant are_unbeaten(inquiry, ship, @routes[..@tried + i], best)
-
-    for k, pace in paces {
-      invariant every done in paces[..k] { is_unbeaten_by(inquiry, ship, route, done, best) }
-
-      plan = plan_voyage(inquiry, ship, route, pace) catch e {
-        if Int(e.reason) > Int(furthest.reason) { furthest = e }
-        continue
-      }
-
-      // Of equal plans the first is kept, which has the fewest stops.
-      if best is some(so_far) and plan.accounts.merit() <= so_far.accounts.merit() { continue }
-      estimate = plan.write_up(ship, route, inquiry.cargo.hold_tonnes(ship))
-      proof keeps_the_rules(inquiry, ship, route, pace, plan, estimate)
-      proof stay_unbeaten(inquiry, ship, @routes[..@tried + i], best, estimate)
-      prove every done in paces[..k] { is_unbeaten_by(inquiry, ship, route, done, estimate) } by {
-        stays_unbeaten(inquiry, ship, route, done, best, estimate)
-      }
-
-      best = estimate
-    }
-
-    proof route_is_done(inquiry, ship, @routes.value, @tried + i, paces, best)
+  var search = self
+  for _ in 0..plans {
+    if search.is_done() { break }
+    search.try_next()
+    search.move_on()
   }
 
-  Search { ..self, tried, best, furthest }
+  search
+}
+
+fn Search.try_next(edit self) {
+  proved require not @is_done()
+
+  inquiry = @inquiry.value
+  route = @routes[@next.route]
+  pace = @paces[@next.pace]
+  plan = plan_voyage(inquiry, @ship, route, pace) catch e {
+    if Int(e.reason) > Int(@furthest.reason) { @furthest = e }
+    return
+  }
+
+  // Of equal plans the first is kept, which has the fewest stops.
+  if @best is some(so_far) and plan.accounts.merit() <= so_far.accounts.merit() { return }
+  estimate = plan.write_up(@ship, route, inquiry.cargo.hold_tonnes(@ship))
+  proof keeps_the_rules(inquiry, @ship, route, pace, plan, estimate)
+  proof stay_unbeaten(inquiry, @ship, @routes.value, @paces.value, @next, @best, estimate)
+  @best = estimate
+}
+
+fn Search.move_on(edit self) {
+  proved require not @is_done()
+  proved require is_unbeaten_by(
+    @inquiry.value,
+    @ship,
+    @routes[@next.route],
+    @paces[@next.pace],
+    @best,
+  )
+
+  @next = if @next.pace + 1 < @paces.size {
+    Place { route: @next.route, pace: @next.pace + 1 }
+  } else {
+    Place { route: @next.route + 1 }
+  }
 }
 
 fn Search.winner(self) -> Estimate fails Unsuitable {
@@ -169,9 +192,22 @@ fn plan_voyage(inquiry: Inquiry, ship: Ship, route: [Stop], pace: Pace) -> Plan 
   }
 }
 
-spec fn are_unbeaten(inquiry: Inquiry, ship: Ship, routes: [Route], best: Estimate?) -> Bool {
-  opaque
-  every route in routes { is_unbeaten_on(inquiry, ship, route, best) }
+// Nothing that comes before `next` is better than `best`.
+spec fn are_unbeaten(
+  inquiry: Inquiry,
+  ship: Ship,
+  routes: [Route],
+  paces: [Pace],
+  next: Place,
+  best: Estimate?,
+) -> Bool {
+  every i, route in routes {
+    every k, pace in paces {
+      if i < next.route or (i == next.route and k < next.pace) {
+        is_unbeaten_by(inquiry, ship, route, pace, best)
+      }
+    }
+  }
 }
 
 // No two of her speeds give a plan on this route that's better than `best`. If that's none, they

@@ -301,6 +301,13 @@ test "the search agrees with the model however short its turns are" {
   }
 }
 
+test "a turn ends when its plans are used up, even partway through a route" {
+  request = soybeans()
+  search = Search.new(Frozen.of(Inquiry.new(request)), request.ships[0])
+  expect search.after_turn(7).next == Place { route: 1, pace: 3 }
+  expect not search.after_turn(11).is_done() and search.after_turn(12).is_done()
+}
+
 test "the search agrees with the model where cargo and fuel compete" {
   for seed in 0..200 { _ = agreed_answer(close_call(u64(seed))) }
 }

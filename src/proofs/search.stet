@@ -98,34 +98,22 @@ proof fn stay_unbeaten(
   inquiry: Inquiry,
   ship: Ship,
   routes: [Route],
+  paces: [Pace],
+  next: Place,
   best: Estimate?,
   better: Estimate,
 ) {
-  require are_unbeaten(inquiry, ship, routes, best)
+  require are_unbeaten(inquiry, ship, routes, paces, next, best)
   require if best is some(so_far) { is_better(better.accounts, so_far.accounts) }
-  claim are_unbeaten(inquiry, ship, routes, better)
+  claim are_unbeaten(inquiry, ship, routes, paces, next, better)
 
-  prove every route in routes { is_unbeaten_on(inquiry, ship, route, better) } by {
-    prove every ballast in ship.speeds {
-      every laden in ship.speeds {
-        is_unbeaten_by(inquiry, ship, route, Pace { ballast, laden }, better)
+  prove every route in routes {
+    every pace in paces {
+      if is_unbeaten_by(inquiry, ship, route, pace, best) {
+        is_unbeaten_by(inquiry, ship, route, pace, better)
       }
-    } by {
-      stays_unbeaten(inquiry, ship, route, Pace { ballast, laden }, best, better)
     }
+  } by {
+    stays_unbeaten(inquiry, ship, route, pace, best, better)
   }
-}
-
-proof fn route_is_done(
-  inquiry: Inquiry,
-  ship: Ship,
-  routes: [Route],
-  at: Int,
-  paces: [Pace],
-  best: Estimate?,
-) {
-  require 0 <= at < routes.size, are_her_paces(ship, paces)
-  require are_unbeaten(inquiry, ship, routes[..at], best)
-  require every pace in paces { is_unbeaten_by(inquiry, ship, routes[at], pace, best) }
-  claim are_unbeaten(inquiry, ship, routes[..at + 1], best)
 }
