@@ -6,7 +6,7 @@ import ./estimate { Call, Estimate }
 import ./inquiry { Cargo, Inquiry }
 import ./rules
 import ./ship { Ship }
-import ./units { minutes_per_day, Metres, Tonnes, TonnesPerDay, Usd }
+import ./units { minutes_per_day, Metres, Tonnes, TonnesPerDay, Usd, WorkRate }
 
 pub fn is_sound(inquiry: Inquiry, ship: Ship, estimate: Estimate) -> Bool {
   // It passes every estimate that keeps the rules, and no other.
@@ -21,7 +21,7 @@ pub fn is_sound(inquiry: Inquiry, ship: Ship, estimate: Estimate) -> Bool {
 fn is_safe(inquiry: Inquiry, ship: Ship, estimate: Estimate) -> Bool {
   proved require rules.is_the_voyage(inquiry.cargo, ship, estimate)
   claim result
-    == (rules.can_be_sailed(inquiry, ship, estimate.calls)
+    == (rules.can_be_sailed(inquiry, ship, estimate)
       and rules.keeps_window(inquiry.cargo, estimate.calls)
       and rules.keeps_reserve(ship, estimate.calls)
       and rules.stays_afloat(inquiry, ship, estimate))
@@ -38,7 +38,11 @@ fn is_safe(inquiry: Inquiry, ship: Ship, estimate: Estimate) -> Bool {
     }
 
     port = inquiry.chart.port(call.port)
-    if not keeps_time(cargo, port, call) or not keeps_reserve(ship, port, call) { return false }
+    if not keeps_time(cargo, estimate.cargo_tonnes, port, call)
+        or not keeps_reserve(ship, port, call) {
+      return false
+    }
+
     if not floats(ship, port, carried + call.fuel_on_arrival, call.draft_on_arrival) {
       return false
     }
@@ -97,19 +101,25 @@ fn lasts(tonnes: Int, per_day: TonnesPerDay, minutes: Int) -> Bool {
   tonnes * 100 * minutes_per_day >= per_day.units * minutes
 }
 
-fn keeps_time(cargo: Cargo, port: Port, call: Call) -> Bool {
+fn keeps_time(cargo: Cargo, tonnes: Tonnes, port: Port, call: Call) -> Bool {
   window = cargo.loading_window
   hours: Int = match call.purpose {
     :open => 0
     :fuel => port.fuel_stop_hours else return false
-    :load => cargo.load_hours
-    :discharge => cargo.discharge_hours
+    :load => cargo.load_hours + hours_at(cargo.load_tonnes_per_day, tonnes)
+    :discharge => cargo.discharge_hours + hours_at(cargo.discharge_tonnes_per_day, tonnes)
   }
 
   call.arrives.minutes <= call.starts.minutes
     and call.departs == call.starts.plus(hours * 60)
     and (call.purpose is not :load
       or window.opens.minutes <= call.starts.minutes <= window.closes.minutes)
+}
+
+fn hours_at(per_day: WorkRate?, tonnes: Tonnes) -> Int {
+  claim result == rules.working_hours(tonnes, per_day)
+
+  (tonnes * 24).ceil_div(per_day else return 0)
 }
 
 // Her fuel is lowest at the end of a stay, just before she takes more.

@@ -34,6 +34,26 @@ test "the audit catches a missed window" {
   expect not holds_if_doctored(estimate => estimate.calls[1].arrives = february("10T23:59"))
 }
 
+// Her 59,097 tonnes take 96 hours at 14,775 a day, and 72 at 19,699.
+test "the audit catches a stay that isn't for her cargo at the charter's rate" {
+  (load_rate, discharge_rate, is_right) = each<(WorkRate, WorkRate, Bool)>(
+    (14_775, 19_699, true),
+    (14_774, 19_699, false),
+    (14_930, 19_699, false),
+    (14_775, 19_698, false),
+    (14_775, 19_977, false),
+  )
+  holds = holds_if(request => request.cargo = Cargo {
+    ..request.cargo,
+    load_tonnes_per_day: load_rate,
+    load_hours: 0,
+    discharge_tonnes_per_day: discharge_rate,
+    discharge_hours: 0,
+  })
+
+  expect holds == is_right
+}
+
 test "the audit catches a shortage of fuel" {
   expect not holds_if(request => request.ships[0].fuel_reserve = 101)
   expect not holds_if(request => request.ships[0].fuel_aboard = 499)

@@ -1,5 +1,6 @@
 // One way to make the voyage, and the workings that the broker is shown for it.
 import ./accounts { itemize, stop_items, Accounts }
+import ./bands { Band }
 import ./inquiry { Cargo }
 import ./loading { best_loading, fuel_step, Loading, Misfit }
 import ./route { is_whole, Purpose, Stop }
@@ -10,19 +11,23 @@ import ./units { Knots, Metres, Miles, Name, Time, Tonnes }
 
 pub data Plan { visits: List<Visit>, loading: Loading, accounts: Accounts }
 
-// The most profitable plan that follows this timetable.
-pub fn Plan.new(cargo: Cargo, ship: Ship, route: [Stop], take visits: List<Visit>) -> Plan
-    fails Misfit {
+// The most profitable plan that follows this timetable, which is for this band.
+pub fn Plan.new(
+  cargo: Cargo,
+  band: Band,
+  ship: Ship,
+  route: [Stop],
+  take visits: List<Visit>,
+) -> Plan fails Misfit {
   proved require is_whole(route) and visits.size == route.size
   proved require visits[0].sea_fuel + visits[0].port_fuel == 0 and has_length(ship, visits)
-  proved require cargo.min_tonnes <= cargo.most_for(ship)
   claim if succeeds {
-    result.visits == old visits and result.is_right(cargo, ship, route)
+    result.visits == old visits and result.is_right(cargo, band, ship, route)
   }
 
   claim never panics
 
-  loading = best_loading(cargo, ship, route, visits)
+  loading = best_loading(cargo, band, ship, route, visits)
   burned = visits.sum(visit => visit.sea_fuel + visit.port_fuel)
   items = itemize(cargo, ship, route, loading, Tonnes(burned - loading.bought.sum()))
   minutes = visits[visits.size - 1].departs.minutes - ship.open_at.minutes
@@ -30,13 +35,13 @@ pub fn Plan.new(cargo: Cargo, ship: Ship, route: [Stop], take visits: List<Visit
 }
 
 // Its loading is safe, and its accounts are for that loading and its timetable.
-pub spec fn Plan.is_right(self, cargo: Cargo, ship: Ship, route: [Stop]) -> Bool {
+pub spec fn Plan.is_right(self, cargo: Cargo, band: Band, ship: Ship, route: [Stop]) -> Bool {
   if not @loading.is_safe(ship, route, @visits) { return false }
   last = @visits.last() else return false
   from_tanks =
     Tonnes.of(ship.fuel_aboard - @loading.fuel_after(ship, @visits, route.size)) else return false
 
-  cargo.min_tonnes <= @loading.cargo <= cargo.most_for(ship)
+  band.least <= @loading.cargo <= band.most
     and @accounts.minutes == last.departs.minutes - ship.open_at.minutes
     and @accounts.items
       == rules.cargo_items(cargo, @loading.cargo)

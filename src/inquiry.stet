@@ -1,7 +1,9 @@
 // A broker's question: which of these ships suits this cargo?
 import ./chart { Chart, Distance, Mistake, Port }
 import ./ship { Ship }
-import ./units { GivenTime, Hours, Name, Percent, Price, StowageFactor, Tonnes }
+import ./units {
+  max_hours, GivenTime, HoursOrZero, Name, Percent, Price, StowageFactor, Tonnes, WorkRate,
+}
 
 pub const max_ships = 200
 
@@ -16,14 +18,33 @@ pub data Cargo {
   commission_percent: Percent = 0,
   load_port: Name,
   loading_window: Window,
-  load_hours: Hours,
+  load_tonnes_per_day: WorkRate? = none,
+  load_hours: HoursOrZero = 0,
   load_cost_per_tonne: Price = 0,
   discharge_port: Name,
-  discharge_hours: Hours,
+  discharge_tonnes_per_day: WorkRate? = none,
+  discharge_hours: HoursOrZero = 0,
   discharge_cost_per_tonne: Price = 0,
 }
   where 1 <= min_tonnes <= max_tonnes, "needs min_tonnes from 1 to max_tonnes",
-    load_port != discharge_port, "can't be discharged where it's loaded"
+    load_port != discharge_port, "can't be discharged where it's loaded",
+    load_hours >= 1 or load_tonnes_per_day is not none,
+    "needs load_hours from 1, or a load_tonnes_per_day",
+    discharge_hours >= 1 or discharge_tonnes_per_day is not none,
+    "needs discharge_hours from 1, or a discharge_tonnes_per_day",
+    stay_hours(max_tonnes, load_tonnes_per_day, load_hours) <= max_hours,
+    "can't take over 10000 hours to load",
+    stay_hours(max_tonnes, discharge_tonnes_per_day, discharge_hours) <= max_hours,
+    "can't take over 10000 hours to discharge"
+
+// How long it takes to load or discharge that many tonnes. Work at a rate is rounded up to an hour.
+pub fn stay_hours(tonnes: Tonnes, per_day: WorkRate?, hours: HoursOrZero) -> Int {
+  if per_day is some(rate) { (tonnes * 24).ceil_div(rate) + hours } else { hours }
+}
+
+pub spec fn Cargo.has_a_rate(self) -> Bool {
+  @load_tonnes_per_day is not none or @discharge_tonnes_per_day is not none
+}
 
 // The most whole tonnes that her holds take, or none if only weight limits the cargo.
 pub fn Cargo.hold_tonnes(self, ship: Ship) -> Int? {

@@ -1,4 +1,5 @@
 // Divides a ship's carrying capacity between cargo and fuel, for one route at one pace.
+import ./bands { Band }
 import ./bunkers { max_legs, max_total, Leg }
 import ./inquiry { Cargo }
 import ./route { is_whole, Stop }
@@ -14,13 +15,12 @@ pub data Loading { cargo: Tonnes, bought: List<Tonnes> }
 // Why even the least cargo and fuel won't do. These are tried in order.
 pub type Misfit = short_of_fuel | too_heavy | too_deep(port: Name)
 
-// The loading that makes the most profit. The voyage takes as long whatever she carries.
-pub fn best_loading(cargo: Cargo, ship: Ship, route: [Stop], visits: [Visit]) -> Loading
+// The loading that makes the most profit. The voyage takes as long with any of the band.
+pub fn best_loading(cargo: Cargo, band: Band, ship: Ship, route: [Stop], visits: [Visit]) -> Loading
     fails Misfit {
   proved require is_whole(route) and visits.size == route.size and burned(visits[..1]) == 0
-  proved require cargo.min_tonnes <= cargo.most_for(ship)
   claim if succeeds { result.is_safe(ship, route, visits) }
-  claim if succeeds { cargo.min_tonnes <= result.cargo <= cargo.most_for(ship) }
+  claim if succeeds { band.least <= result.cargo <= band.most }
   claim never panics
 
   limits = leg_limits(ship, route, visits)
@@ -28,15 +28,13 @@ pub fn best_loading(cargo: Cargo, ship: Ship, route: [Stop], visits: [Visit]) ->
     fail Misfit.short_of_fuel
   }
 
-  if limits.any(leg => not leg.fits(cargo.min_tonnes, leg.weight_room)) { fail Misfit.too_heavy }
+  if limits.any(leg => not leg.fits(band.least, leg.weight_room)) { fail Misfit.too_heavy }
   for i, leg in limits {
-    if not leg.fits(cargo.min_tonnes, leg.room_leaving) { fail Misfit.too_deep(route[i].port.name) }
-    if not leg.fits(cargo.min_tonnes, leg.room_arriving) {
-      fail Misfit.too_deep(route[i + 1].port.name)
-    }
+    if not leg.fits(band.least, leg.room_leaving) { fail Misfit.too_deep(route[i].port.name) }
+    if not leg.fits(band.least, leg.room_arriving) { fail Misfit.too_deep(route[i + 1].port.name) }
   }
 
-  tonnes = best_cargo(cargo, cargo.most_for(ship), limits)
+  tonnes = best_cargo(cargo, band.least, band.most, limits)
   totals = bunkers.cheapest_totals(legs_carrying(tonnes, limits))
   bought = bunkers.purchases(totals)
   proof purchases_fit_the_tanks(ship, route, visits, limits, tonnes, totals)
@@ -176,12 +174,12 @@ fn legs_carrying(cargo: Int, limits: [LegLimits]) -> List<Leg> {
 
 // Each extra tonne of cargo earns the same, but may push a tonne of fuel to a dearer port. The
 // cheap swaps are used up first, so the tonnes that pay all come before those that don't.
-fn best_cargo(cargo: Cargo, most: Tonnes, limits: [LegLimits]) -> Int {
-  proved require cargo.min_tonnes <= most and can_carry(cargo.min_tonnes, limits)
-  claim cargo.min_tonnes <= result <= most and can_carry(result, limits)
+fn best_cargo(cargo: Cargo, least: Tonnes, most: Tonnes, limits: [LegLimits]) -> Int {
+  proved require 1 <= least <= most and can_carry(least, limits)
+  claim least <= result <= most and can_carry(result, limits)
   claim never panics
 
-  var low: Int = cargo.min_tonnes, high: Int = most
+  var low: Int = least, high: Int = most
   for leg in limits {
     if leg.is_laden { high = min(high, leg.shared_room() - leg.least) }
   }

@@ -1,3 +1,4 @@
+import ./bands { all_bands }
 import ./inquiry { Inquiry, Request }
 import ./route { all_routes }
 import ./samples { change_port, slow, soybeans }
@@ -10,9 +11,11 @@ fn by_singapore(change: fn(edit Request)) -> Loading {
   change(edit request)
   ship = request.ships[0]
   route = all_routes(Inquiry.new(request), ship)[1]
-  visits = timetable(ship, route, Pace { ballast: slow, laden: slow }, request.cargo.loading_window)
-    else panic("she's in time")
-  best_loading(request.cargo, ship, route, visits)
+  band = all_bands(request.cargo, ship)[0]
+  pace = Pace { ballast: slow, laden: slow }
+  visits =
+    timetable(ship, route, pace, band, request.cargo.loading_window) else panic("she's in time")
+  best_loading(request.cargo, band, ship, route, visits)
 }
 
 fn sell_fuel_at(edit request: Request, name: Str, price: Price?) {

@@ -181,6 +181,52 @@ test "a broker is shown the cost of handling" with scenarios {
   })
 }
 
+const the_rates = `"load_tonnes_per_day":8000,"load_hours":12,"discharge_tonnes_per_day":10000`
+
+// Each ship's cargo, ports, profit and daily earnings, in the order of the ranking.
+fn ranked_voyages(lines: [Text]) -> List<Text> {
+  messages = lines.map(line => json.decode<Message>(line))
+  some(:closed(summary)) = messages.last() else panic("the batch has closed")
+  summary.ranking.flat_map(ranked => messages.filter_map(message => {
+    :estimated(about) = message else return none
+    if about.ship != ranked.ship { return none }
+    estimate = about.details.value
+    ports = estimate.calls[2..].map(call => call.port).join(" ")
+    "{ranked.ship} {estimate.cargo_tonnes} {ports} {ranked.profit} {ranked.daily_earnings}"
+  }))
+}
+
+test "the terms work together, and holds can change which ship is first" with scenarios {
+  terms = the_rates + `,"discharge_cost_per_tonne":2`
+  (by_weight, by_bulk) = (terms, terms + `,"stowage_factor":1.36`)
+  with_server(() => {
+    rankings = [by_weight, by_bulk].map(cargo => {
+      line = example_with(cargo, holds(79_000), holds(72_000)).replace("02-09T", "02-03T")
+      ranked_voyages(send("ann", line))
+    })
+
+    expect rankings[0] == [
+      "Borealis 65000 Qingdao 1419900.00 23171.01",
+      "Aurora 59097 Singapore Qingdao 1367389.00 18272.46",
+    ]
+    expect rankings[1] == [
+      "Aurora 58088 Qingdao 1314056.00 17847.96",
+      "Borealis 52941 Singapore Qingdao 998717.00 16753.48",
+    ]
+  })
+}
+
+test "a stay may take 10,000 hours" with scenarios {
+  terms = each(
+    `"load_tonnes_per_day":156,"load_hours":0,"discharge_hours":72`,
+    `"load_hours":96,"discharge_tonnes_per_day":156`,
+  )
+  with_server(() => {
+    heard = gist(send_and_close(example_with(terms)))
+    expect heard[0] == "started 2" and heard[3].starts_with("closed")
+  })
+}
+
 test "mistaken terms are refused, and the connection goes on" with scenarios {
   (line, reason) = each(
     (
@@ -199,6 +245,30 @@ test "mistaken terms are refused, and the connection goes on" with scenarios {
     (
       example_with(fixed_hours + `,"load_cost_per_tonne":-0.01`),
       `"cargo.load_cost_per_tonne": must be 0 to 100000`,
+    ),
+    (
+      example_with(fixed_hours + `,"load_tonnes_per_day":0`),
+      `"cargo.load_tonnes_per_day": must be 1 to 1000000`,
+    ),
+    (
+      example_with(`"load_hours":0,"discharge_tonnes_per_day":10000`),
+      `"cargo": needs load_hours from 1, or a load_tonnes_per_day`,
+    ),
+    (
+      example_with(`"discharge_tonnes_per_day":10000`),
+      `"cargo": needs load_hours from 1, or a load_tonnes_per_day`,
+    ),
+    (
+      example_with(`"load_tonnes_per_day":8000`),
+      `"cargo": needs discharge_hours from 1, or a discharge_tonnes_per_day`,
+    ),
+    (
+      example_with(`"load_tonnes_per_day":156,"load_hours":1,"discharge_hours":72`),
+      `"cargo": can't take over 10000 hours to load`,
+    ),
+    (
+      example_with(`"load_hours":96,"discharge_tonnes_per_day":156,"discharge_hours":1`),
+      `"cargo": can't take over 10000 hours to discharge`,
     ),
   )
   with_server(() => {

@@ -3,7 +3,7 @@
 import ./chart { Port }
 import ./inquiry { Request }
 import ./ship { Ship, Speed }
-import ./units { Hundredths }
+import ./units { Hundredths, WorkRate }
 
 // The rules, each of which includes those before it.
 pub type Rules = holds | route | window | fuel | weight | depth
@@ -99,9 +99,11 @@ fn merit(request: Request, voyage: Voyage, rules: Rules) -> Int? {
       arrived = now + sailing
       if i == voyage.load_at {
         if rules is not :route and arrived > cargo.loading_window.closes.minutes { return none }
-        now = max(arrived, cargo.loading_window.opens.minutes) + cargo.load_hours * 60
+        stay = cargo.load_hours + hours_to_work(voyage.tonnes, cargo.load_tonnes_per_day)
+        now = max(arrived, cargo.loading_window.opens.minutes) + stay * 60
       } else if i == last {
-        now = arrived + cargo.discharge_hours * 60
+        stay = cargo.discharge_hours + hours_to_work(voyage.tonnes, cargo.discharge_tonnes_per_day)
+        now = arrived + stay * 60
       } else {
         now = arrived + (try port.fuel_stop_hours) * 60
       }
@@ -143,6 +145,12 @@ fn merit(request: Request, voyage: Voyage, rules: Rules) -> Int? {
   } else {
     profit.mul_div(1_440, now - ship.open_at.minutes, :half_even)
   }
+}
+
+fn hours_to_work(tonnes: Int, per_day: WorkRate?) -> Int {
+  var hours = 0
+  while per_day is some(rate) and hours * rate < tonnes * 24 { hours += 1 }
+  hours
 }
 
 fn miles_between(request: Request, a: Str, b: Str) -> Int? {

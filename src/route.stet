@@ -2,9 +2,8 @@
 // load port, and laden from there to the discharge port. Either may stop for fuel.
 import ./chart { Chart, Port }
 import ./inquiry { Inquiry }
-import ./rules
 import ./ship { Ship }
-import ./units { Hours, Miles }
+import ./units { Miles }
 
 part proofs/route
 
@@ -15,7 +14,7 @@ pub type Purpose = open | fuel | load | discharge
 
 // A port on a route. `miles` and `is_laden` describe the leg that leads to it.
 // A ship can have thousands of routes, so they share their ports.
-pub data Stop { port: Frozen<Port>, purpose: Purpose, miles: Miles, is_laden: Bool, hours: Int }
+pub data Stop { port: Frozen<Port>, purpose: Purpose, miles: Miles, is_laden: Bool }
 
 pub type Route = List<Stop>
 
@@ -32,20 +31,9 @@ pub fn all_routes(inquiry: Inquiry, ship: Ship) -> List<Route> {
 
   chart = inquiry.chart
   cargo = inquiry.cargo
-  start = Stop {
-    port: chart.port(ship.open_port),
-    purpose: :open,
-    miles: 0,
-    is_laden: false,
-    hours: 0,
-  }
-
-  to_load = Passage { end: chart.port(cargo.load_port), purpose: :load, hours: cargo.load_hours }
-  to_discharge = Passage {
-    end: chart.port(cargo.discharge_port),
-    purpose: :discharge,
-    hours: cargo.discharge_hours,
-  }
+  start = Stop { port: chart.port(ship.open_port), purpose: :open, miles: 0, is_laden: false }
+  to_load = Passage { end: chart.port(cargo.load_port), purpose: :load }
+  to_discharge = Passage { end: chart.port(cargo.discharge_port), purpose: :discharge }
 
   spec opening = [start]
   in_ballast = to_load.ways_from(inquiry, [start])
@@ -75,7 +63,7 @@ pub fn all_routes(inquiry: Inquiry, ship: Ship) -> List<Route> {
 }
 
 // Where a passage ends, and what the ship does there.
-data Passage { end: Frozen<Port>, purpose: Purpose, hours: Int }
+data Passage { end: Frozen<Port>, purpose: Purpose }
 
 // Every way to go on from `route` to the end of this passage.
 // allow(may-not-terminate): each level adds a fuel stop, and it returns at max_fuel_stops.
@@ -91,7 +79,7 @@ fn Passage.ways_from(self, inquiry: Inquiry, route: [Stop]) -> List<Route> {
   is_laden = @purpose is :discharge
   var ways = List<Route>()
   if chart.miles_between(here, @end.name) is some(miles) {
-    ways.push(route + [Stop { port: @end, purpose: @purpose, miles, is_laden, hours: @hours }])
+    ways.push(route + [Stop { port: @end, purpose: @purpose, miles, is_laden }])
   }
 
   if route.count(stop => stop.purpose is :fuel) == max_fuel_stops { return ways }
@@ -112,10 +100,7 @@ fn Passage.ways_from(self, inquiry: Inquiry, route: [Stop]) -> List<Route> {
     }
 
     miles = chart.miles_between(here, port.name) else continue
-    hours = port.fuel_stop_hours else panic("a fuel port has fuel_stop_hours")
-    ways.append(
-      @ways_from(inquiry, route + [Stop { port, purpose: :fuel, miles, is_laden, hours }])
-    )
+    ways.append(@ways_from(inquiry, route + [Stop { port, purpose: :fuel, miles, is_laden }]))
   }
 
   ways
@@ -153,17 +138,16 @@ pub spec fn is_whole(route: [Stop]) -> Bool {
 
 spec fn is_in_order(route: [Stop]) -> Bool {
   first = route.first() else return false
-  (first.purpose is :open and first.miles == 0 and first.hours == 0 and not first.is_laden)
+  (first.purpose is :open and first.miles == 0 and not first.is_laden)
     and every i in 1..route.size { may_follow(route[i - 1], route[i]) }
 }
 
 spec fn may_follow(before: Stop, stop: Stop) -> Bool {
   before.purpose is not :discharge
     and stop.is_laden == before.leaves_laden()
-    and Hours.of(stop.hours) is not none
     and match stop.purpose {
       :open => false
-      :fuel => true
+      :fuel => stop.port.fuel_stop_hours is not none
       :load => not stop.is_laden
       :discharge => stop.is_laden
     }
@@ -173,17 +157,16 @@ pub spec fn Stop.leaves_laden(self) -> Bool {
   @purpose is :load or (@purpose is :fuel and @is_laden)
 }
 
-// Its ports, distances and stays are the ones that the broker gave.
+// Its ports and distances are the ones that the broker gave.
 pub spec fn is_charted(inquiry: Inquiry, route: [Stop]) -> Bool {
-  (every stop in route { is_call(inquiry, stop.port.value, stop.purpose, stop.hours) })
+  (every stop in route { is_call(inquiry, stop.port.value, stop.purpose) })
     and every i in 1..route.size {
       inquiry.chart.miles_between(route[i - 1].port.name, route[i].port.name) == route[i].miles
     }
 }
 
-spec fn is_call(inquiry: Inquiry, port: Port, purpose: Purpose, hours: Int) -> Bool {
+spec fn is_call(inquiry: Inquiry, port: Port, purpose: Purpose) -> Bool {
   inquiry.chart.described(port.name) == port
-    and rules.hours_for(purpose, inquiry.cargo, port) == hours
     and (purpose is not :load or port.name == inquiry.cargo.load_port)
     and (purpose is not :discharge or port.name == inquiry.cargo.discharge_port)
 }
@@ -195,7 +178,7 @@ spec fn is_under_way(inquiry: Inquiry, route: [Stop]) -> Bool {
 }
 
 spec fn Passage.can_continue(self, inquiry: Inquiry, from: Stop) -> Bool {
-  is_call(inquiry, @end.value, @purpose, @hours)
+  is_call(inquiry, @end.value, @purpose)
     and from.purpose is not :discharge
     and @purpose == if from.leaves_laden() { :discharge } else { :load }
 }

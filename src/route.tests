@@ -19,12 +19,8 @@ test "routes follow the distances, with the fewest stops first" {
 test "each stop knows the leg that leads to it" {
   request = soybeans()
   route = all_routes(Inquiry.new(request), request.ships[0])[1]
-  expect route.map(stop => (stop.purpose, Int(stop.miles), stop.is_laden, stop.hours)) == [
-    (:open, 0, false, 0),
-    (:load, 2_400, false, 96),
-    (:fuel, 9_600, true, 24),
-    (:discharge, 2_400, true, 72),
-  ]
+  expect route.map(stop => (stop.purpose, Int(stop.miles), stop.is_laden))
+    == [(:open, 0, false), (:load, 2_400, false), (:fuel, 9_600, true), (:discharge, 2_400, true)]
 }
 
 test "both passages may use a port, within three stops in all" {

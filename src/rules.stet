@@ -6,12 +6,12 @@ import ./estimate { Call, Estimate }
 import ./inquiry { Cargo, Inquiry }
 import ./route { Purpose }
 import ./ship { Ship }
-import ./units { Metres, Tonnes, TonnesPerDay, Usd }
+import ./units { Metres, Tonnes, TonnesPerDay, Usd, WorkRate }
 
 pub spec fn are_kept(inquiry: Inquiry, ship: Ship, estimate: Estimate) -> Bool {
   is_the_voyage(inquiry.cargo, ship, estimate)
     and fits_her_holds(inquiry.cargo, ship, estimate)
-    and can_be_sailed(inquiry, ship, estimate.calls)
+    and can_be_sailed(inquiry, ship, estimate)
     and keeps_window(inquiry.cargo, estimate.calls)
     and keeps_reserve(ship, estimate.calls)
     and stays_afloat(inquiry, ship, estimate)
@@ -43,22 +43,32 @@ pub spec fn is_the_voyage(cargo: Cargo, ship: Ship, estimate: Estimate) -> Bool 
     }
 }
 
-// The cargo fits, and `hold_tonnes` is the most that would. An inquiry with a stowage factor has a
-// capacity for every ship.
+// The cargo fits, and if its bulk matters, `hold_tonnes` is the most that would.
 pub spec fn fits_her_holds(cargo: Cargo, ship: Ship, estimate: Estimate) -> Bool {
-  factor = cargo.stowage_factor else return estimate.hold_tonnes is none
-  capacity = ship.hold_capacity else return estimate.hold_tonnes is none
-  most = estimate.hold_tonnes else return false
-  estimate.cargo_tonnes * factor.units <= capacity * 100
-    and most * factor.units <= capacity * 100 < (most + 1) * factor.units
+  holds_take(cargo, ship, estimate.cargo_tonnes)
+    and is_hold_tonnes(cargo, ship, estimate.hold_tonnes)
+}
+
+// An inquiry with a stowage factor has a capacity for every ship.
+pub spec fn holds_take(cargo: Cargo, ship: Ship, tonnes: Int) -> Bool {
+  factor = cargo.stowage_factor else return true
+  capacity = ship.hold_capacity else return true
+  tonnes * factor.units <= capacity * 100
+}
+
+pub spec fn is_hold_tonnes(cargo: Cargo, ship: Ship, shown: Int?) -> Bool {
+  most = shown else return cargo.stowage_factor is none or ship.hold_capacity is none
+  holds_take(cargo, ship, most) and not holds_take(cargo, ship, most + 1)
 }
 
 // Each time and each amount of fuel follows from the one before it. Without this, an estimate
 // could keep the window and the reserve just by saying so.
-pub spec fn can_be_sailed(inquiry: Inquiry, ship: Ship, calls: [Call]) -> Bool {
-  (every call in calls { is_real_stay(inquiry, ship, call) }) and every i in 1..calls.size {
-    is_real_leg(inquiry, ship, calls[i - 1], calls[i], arrives_laden(calls, i))
-  }
+pub spec fn can_be_sailed(inquiry: Inquiry, ship: Ship, estimate: Estimate) -> Bool {
+  calls = estimate.calls
+  (every call in calls { is_real_stay(inquiry, ship, estimate.cargo_tonnes, call) })
+    and every i in 1..calls.size {
+      is_real_leg(inquiry, ship, calls[i - 1], calls[i], arrives_laden(calls, i))
+    }
 }
 
 pub spec fn is_real_leg(
@@ -78,9 +88,9 @@ pub spec fn is_real_leg(
     }
 }
 
-pub spec fn is_real_stay(inquiry: Inquiry, ship: Ship, call: Call) -> Bool {
+pub spec fn is_real_stay(inquiry: Inquiry, ship: Ship, tonnes: Tonnes, call: Call) -> Bool {
   port = inquiry.chart.described(call.port) else return false
-  hours = hours_for(call.purpose, inquiry.cargo, port) else return false
+  hours = hours_for(call.purpose, inquiry.cargo, tonnes, port) else return false
 
   call.arrives.minutes <= call.starts.minutes
     and call.departs.minutes == call.starts.minutes + hours * 60
@@ -90,14 +100,28 @@ pub spec fn is_real_stay(inquiry: Inquiry, ship: Ship, call: Call) -> Bool {
     and (call.fuel_bought == 0 or port.fuel_price is not none)
 }
 
-// How long a call takes, or none if the port doesn't take calls just for fuel.
-pub spec fn hours_for(purpose: Purpose, cargo: Cargo, port: Port) -> Int? {
+// How long a call takes with that much cargo, or none if the port doesn't take calls just for fuel.
+pub spec fn hours_for(purpose: Purpose, cargo: Cargo, tonnes: Int, port: Port) -> Int? {
   match purpose {
     :open => 0
     :fuel => port.fuel_stop_hours
-    :load => cargo.load_hours
-    :discharge => cargo.discharge_hours
+    :load => load_hours(cargo, tonnes)
+    :discharge => discharge_hours(cargo, tonnes)
   }
+}
+
+pub spec fn load_hours(cargo: Cargo, tonnes: Int) -> Int {
+  working_hours(tonnes, cargo.load_tonnes_per_day) + cargo.load_hours
+}
+
+pub spec fn discharge_hours(cargo: Cargo, tonnes: Int) -> Int {
+  working_hours(tonnes, cargo.discharge_tonnes_per_day) + cargo.discharge_hours
+}
+
+// A part of an hour counts as a whole one.
+pub spec fn working_hours(tonnes: Int, per_day: WorkRate?) -> Int {
+  rate = per_day else return 0
+  (tonnes * 24 + rate - 1) / rate
 }
 
 spec fn lasts(tonnes: Int, per_day: TonnesPerDay, minutes: Int) -> Bool {

@@ -74,6 +74,18 @@ pub fn example() -> Request {
   Request { ..request, ships: [request.ships[0]] }
 }
 
+pub fn with_the_rates(take request: Request) -> Request {
+  request.cargo = Cargo {
+    ..request.cargo,
+    load_tonnes_per_day: 8_000,
+    load_hours: 12,
+    discharge_tonnes_per_day: 10_000,
+    discharge_hours: 0,
+  }
+
+  request
+}
+
 pub const example_request: Str = embed "../examples/soybeans.json"
 
 pub fn change_port(edit request: Request, name: Str, change: fn(edit Port)) {

@@ -1,7 +1,8 @@
-// Finds a ship's best plan, by trying every route at every pace.
+// Finds a ship's best plan, by trying every route at every pace, with every band of cargo.
 import cores
 import ./accounts { stop_items, Accounts }
 import ./audit
+import ./bands { all_bands, are_her_bands, Band }
 import ./estimate { Call, Estimate, Plan }
 import ./inquiry { Inquiry }
 import ./loading { fuel_step, Loading }
@@ -57,35 +58,39 @@ type Search {
   ship: Ship,
   routes: Frozen<List<Route>>,
   paces: Frozen<List<Pace>>,
+  bands: Frozen<List<Band>>,
   next: Place = Place {},
   best: Estimate? = none,
   furthest: Unsuitable = Unsuitable { reason: :no_route },
 }
-  claim @next.route <= @routes.size and @next.pace < @paces.size
+  claim @next.route <= @routes.size and @next.pace < @paces.size and @next.band < @bands.size
   claim every route in @routes.value { is_route_for(@inquiry.value, @ship, route) }
   claim every route: Route {
     if is_allowed(@inquiry.value, @ship, route) { @routes.has(route) }
   }
   claim are_her_paces(@ship, @paces.value)
+  claim are_her_bands(@inquiry.cargo, @ship, @bands.value)
   claim if @best is some(best) { rules.are_kept(@inquiry.value, @ship, best) }
-  claim are_unbeaten(@inquiry.value, @ship, @routes.value, @paces.value, @next, @best)
+  claim are_unbeaten(@inquiry.value, @ship, @routes.value, @paces.value, @bands.value, @next, @best)
 
-// How far a search has got, by positions in its lists. It tries every pace on one route before it
-// starts the next.
-data Place { route: Size = 0, pace: Size = 0 }
+// How far a search has got, by positions in its lists. It tries every band at one pace, and every
+// pace on one route, before it starts the next.
+data Place { route: Size = 0, pace: Size = 0, band: Size = 0 }
 
-spec fn Place.is_past(self, other: Place) -> Bool {
-  @route > other.route or (@route == other.route and @pace > other.pace)
+spec fn Place.is_past(self, route: Int, pace: Int, band: Int) -> Bool {
+  @route > route or (@route == route and (@pace > pace or (@pace == pace and @band > band)))
 }
 
 fn Search.new(inquiry: Frozen<Inquiry>, ship: Ship) -> Search {
   require inquiry.chart.has_port(ship.open_port)
+  proved require inquiry.cargo.min_tonnes <= inquiry.cargo.most_for(ship)
   claim result.inquiry == inquiry and result.ship == ship and result.next == Place {}
   claim never panics except ["deep recursion"]  // Listing the routes recurses once for each stop.
 
   routes = Frozen.of(all_routes(inquiry.value, ship))
   paces = ship.speeds.flat_map(ballast => ship.speeds.map(laden => Pace { ballast, laden }))
-  Search { inquiry, ship, routes, paces: Frozen.of(paces) }
+  bands = Frozen.of(all_bands(inquiry.cargo, ship))
+  Search { inquiry, ship, routes, paces: Frozen.of(paces), bands }
 }
 
 fn Search.is_done(self) -> Bool { @next.route == @routes.size }
@@ -93,7 +98,7 @@ fn Search.is_done(self) -> Bool { @next.route == @routes.size }
 // Tries that many more plans, if that many are left.
 fn Search.after_turn(self, plans: Plans) -> Search {
   claim result.inquiry == @inquiry and result.ship == @ship and result.routes == @routes
-  claim result.next.is_past(@next) or result.is_done()
+  claim result.next.is_past(@next.route, @next.pace, @next.band) or result.is_done()
   claim never panics
 
   var search = self
@@ -112,7 +117,8 @@ fn Search.try_next(edit self) {
   inquiry = @inquiry.value
   route = @routes[@next.route]
   pace = @paces[@next.pace]
-  plan = plan_voyage(inquiry, @ship, route, pace) catch e {
+  band = @bands[@next.band]
+  plan = plan_voyage(inquiry, @ship, route, pace, band) catch e {
     if Int(e.reason) > Int(@furthest.reason) { @furthest = e }
     return
   }
@@ -120,8 +126,10 @@ fn Search.try_next(edit self) {
   // Of equal plans the first is kept, which has the fewest stops.
   if @best is some(so_far) and plan.accounts.merit() <= so_far.accounts.merit() { return }
   estimate = plan.write_up(@ship, route, inquiry.cargo.hold_tonnes(@ship))
-  proof keeps_the_rules(inquiry, @ship, route, pace, plan, estimate)
-  proof stay_unbeaten(inquiry, @ship, @routes.value, @paces.value, @next, @best, estimate)
+  proof keeps_the_rules(inquiry, @ship, route, pace, band, plan, estimate)
+  proof stay_unbeaten(
+    inquiry, @ship, @routes.value, @paces.value, @bands.value, @next, @best, estimate,
+  )
   @best = estimate
 }
 
@@ -132,10 +140,13 @@ fn Search.move_on(edit self) {
     @ship,
     @routes[@next.route],
     @paces[@next.pace],
+    @bands[@next.band],
     @best,
   )
 
-  @next = if @next.pace + 1 < @paces.size {
+  @next = if @next.band + 1 < @bands.size {
+    Place { ..@next, band: @next.band + 1 }
+  } else if @next.pace + 1 < @paces.size {
     Place { route: @next.route, pace: @next.pace + 1 }
   } else {
     Place { route: @next.route + 1 }
@@ -150,9 +161,9 @@ fn Search.winner(self) -> Estimate fails Unsuitable {
   claim every route: Route {
     if is_allowed(@inquiry.value, @ship, route) {
       if succeeds {
-        is_unbeaten_on(@inquiry.value, @ship, route, result)
+        is_unbeaten_on(@inquiry.value, @ship, route, @bands.value, result)
       } else {
-        is_unbeaten_on(@inquiry.value, @ship, route, none)
+        is_unbeaten_on(@inquiry.value, @ship, route, @bands.value, none)
       }
     }
   }
@@ -175,15 +186,16 @@ fn closed_port(inquiry: Inquiry, ship: Ship) -> Name? {
   none
 }
 
-fn plan_voyage(inquiry: Inquiry, ship: Ship, route: [Stop], pace: Pace) -> Plan fails Unsuitable {
+fn plan_voyage(inquiry: Inquiry, ship: Ship, route: [Stop], pace: Pace, band: Band) -> Plan
+    fails Unsuitable {
   proved require is_whole(route)
-  claim if succeeds { is_plan_for(inquiry, ship, route, pace, result) }
+  claim if succeeds { is_plan_for(inquiry, ship, route, pace, band, result) }
   claim never panics
 
-  visits = timetable(ship, route, pace, inquiry.cargo.loading_window)
+  visits = timetable(ship, route, pace, band, inquiry.cargo.loading_window)
     else fail Unsuitable { reason: :misses_window }
 
-  Plan.new(inquiry.cargo, ship, route, visits) catch e {
+  Plan.new(inquiry.cargo, band, ship, route, visits) catch e {
     fail match e {
       :short_of_fuel => Unsuitable { reason: :short_of_fuel }
       :too_heavy => Unsuitable { reason: :too_heavy }
@@ -198,25 +210,34 @@ spec fn are_unbeaten(
   ship: Ship,
   routes: [Route],
   paces: [Pace],
+  bands: [Band],
   next: Place,
   best: Estimate?,
 ) -> Bool {
   every i, route in routes {
-    every k, pace in paces {
-      if i < next.route or (i == next.route and k < next.pace) {
-        is_unbeaten_by(inquiry, ship, route, pace, best)
+    every j, pace in paces {
+      every k, band in bands {
+        if next.is_past(i, j, k) { is_unbeaten_by(inquiry, ship, route, pace, band, best) }
       }
     }
   }
 }
 
-// No two of her speeds give a plan on this route that's better than `best`. If that's none, they
-// give no plan at all.
-spec fn is_unbeaten_on(inquiry: Inquiry, ship: Ship, route: [Stop], best: Estimate?) -> Bool {
+// No two of her speeds give a plan on this route, with any of these bands, that's better than
+// `best`. If that's none, they give no plan at all.
+spec fn is_unbeaten_on(
+  inquiry: Inquiry,
+  ship: Ship,
+  route: [Stop],
+  bands: [Band],
+  best: Estimate?,
+) -> Bool {
   opaque
   every ballast in ship.speeds {
     every laden in ship.speeds {
-      is_unbeaten_by(inquiry, ship, route, Pace { ballast, laden }, best)
+      every band in bands {
+        is_unbeaten_by(inquiry, ship, route, Pace { ballast, laden }, band, best)
+      }
     }
   }
 }
@@ -226,10 +247,11 @@ spec fn is_unbeaten_by(
   ship: Ship,
   route: [Stop],
   pace: Pace,
+  band: Band,
   best: Estimate?,
 ) -> Bool {
   opaque
-  if is_whole(route) and plan_voyage(inquiry, ship, route, pace) returns plan {
+  if is_whole(route) and plan_voyage(inquiry, ship, route, pace, band) returns plan {
     best is some(estimate) and not is_better(plan.accounts, estimate.accounts)
   }
 }

@@ -2,10 +2,10 @@ import ./chart { Distance, Port }
 import ./haystacks { draw_needle, last_needle, Needle }
 import ./inquiry { Cargo, Request }
 import ./model { Rules, Score }
-import ./samples { change_port, example, february, soybeans }
+import ./samples { change_port, example, february, soybeans, with_the_rates }
 import ./ship { max_speeds, Speed }
 import ./units { CubicMetres, Knots, Metres, Miles, Percent, Price, Time, Tonnes }
-import ./worlds { close_call, dead_heat, shallows, tiny_world, with_terms }
+import ./worlds { burning_off, close_call, dead_heat, shallows, tiny_world, with_terms }
 
 fn estimate_after(change: fn(edit Request)) -> Estimate {
   var request = soybeans()
@@ -269,6 +269,38 @@ test "she loads the least if handling costs more than a tonne earns" {
   expect estimate.accounts.items.count(item => item.kind is :cargo_handling) == 1
 }
 
+test "with rates, each stay's hours and fuel are for her own cargo" {
+  estimate = estimate_for(with_the_rates(example()))
+  expect gist(estimate) == "59097 t by [Singapore]: 1485583.00, 19851.89"
+  expect estimate.accounts.minutes == 107_760
+  expect estimate.calls.map(
+    call => "{(call.departs.minutes - call.starts.minutes) / 60} h, {call.port_fuel} t"
+  ) == ["0 h, 0 t", "190 h, 24 t", "24 h, 3 t", "142 h, 18 t"]
+  expect estimate.calls[1].departs == february("18T22:00")  // The window closed on the 15th.
+}
+
+test "she loads less if a longer stay would eat into her reserve" {
+  var request = with_the_rates(example())
+  request.ships[0].fuel_aboard = 271
+  estimate = estimate_for(request)
+  expect gist(estimate) == "52000 t by []: 1184350.00, 16401.85"
+  expect estimate.accounts.minutes == 103_980
+
+  request.ships[0].fuel_aboard = 270
+  expect why_unsuitable(request) == Unsuitable { reason: :short_of_fuel }
+}
+
+test "she leaves behind the tonnes that don't pay for their hour" {
+  var request = example()
+  change_port(edit request, "Santos", port => port.fuel_price = 464)
+  request.distances.retain(distance => distance.from != "Santos" or distance.to != "Qingdao")
+  expect gist(estimate_for(request)) == "59097 t by [Singapore]: 1574123.00, 23148.87"
+
+  estimate = estimate_for(with_the_rates(request))
+  expect gist(estimate) == "59000 t by [Singapore]: 1563764.00, 20908.27"
+  expect estimate.accounts.minutes == 107_700
+}
+
 // Compares the search with the model, and says what kind of answer they agreed on.
 fn agreed_answer(request: Request, plans_per_turn: Plans = 5_000) -> Text {
   expected = model.best_score(request, :depth)
@@ -343,6 +375,25 @@ test "the search agrees with the model where cargo and fuel compete, with terms"
   for seed in 0..200 {
     _ = agreed_answer(with_terms(close_call(u64(seed)), u64(seed)))
   }
+}
+
+test "the search agrees with the model where plans tie, with terms" {
+  for seed in 0..100 {
+    _ = agreed_answer(with_terms(dead_heat(u64(seed)), u64(seed)))
+  }
+}
+
+test "the search agrees with the model where a longer stay makes her lighter" {
+  set_time_limit(120s)
+  var rescued = 0  // how many ships can carry some cargo, but not the minimum
+  for seed in 0..300 {
+    request = burning_off(u64(seed))
+    _ = agreed_answer(request, Plans(1 + seed % 12))
+    least = Request { ..request, cargo: Cargo { ..request.cargo, max_tonnes: 3 } }
+    if why_unsuitable(request) is none and why_unsuitable(least) is not none { rescued += 1 }
+  }
+
+  expect rescued >= 10
 }
 
 test "the search agrees with the model on every kind of answer, with terms" {

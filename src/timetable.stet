@@ -1,9 +1,12 @@
 // When a ship reaches each port of a route, and what she burns. Time is rounded up to a whole
 // minute and fuel to a whole tonne, so rounding never hides a late arrival or an empty tank.
+import ./bands { Band }
 import ./inquiry { Window }
 import ./route { is_whole, Stop }
 import ./ship { Ship, Speed }
-import ./units { minutes_per_day, start_of_year_3000, Knots, Miles, Time, TonnesPerDay }
+import ./units {
+  minutes_per_day, start_of_year_3000, HoursOrZero, Knots, Miles, Time, TonnesPerDay,
+}
 
 // A ship keeps one speed for the whole of each passage.
 pub data Pace { ballast: Speed, laden: Speed }
@@ -37,11 +40,17 @@ pub fn fuel_burned(per_day: TonnesPerDay, minutes: Int) -> Int {
 }
 
 // A visit for each stop, or none if she'd arrive after the loading window has closed.
-pub fn timetable(ship: Ship, route: [Stop], pace: Pace, window: Window) -> List<Visit>? {
+pub fn timetable(
+  ship: Ship,
+  route: [Stop],
+  pace: Pace,
+  band: Band,
+  window: Window,
+) -> List<Visit>? {
   proved require is_whole(route)
   claim never panics
   claim if result is some(visits) {
-    is_timetable(ship, route, pace, visits) and has_length(ship, visits)
+    is_timetable(ship, route, pace, band, visits) and has_length(ship, visits)
   }
 
   claim if result is some(visits) {
@@ -52,7 +61,7 @@ pub fn timetable(ship: Ship, route: [Stop], pace: Pace, window: Window) -> List<
 
   var visits = List<Visit>(), now: Time = ship.open_at
   for i, stop in route {
-    invariant is_timetable(ship, route[..i], pace, visits)
+    invariant is_timetable(ship, route[..i], pace, band, visits)
     invariant now == if i == 0 { ship.open_at } else { visits[i - 1].departs }
 
     // No leg and stay take as long as four million minutes, so the time can't overflow.
@@ -63,7 +72,8 @@ pub fn timetable(ship: Ship, route: [Stop], pace: Pace, window: Window) -> List<
     at_sea = sailing_minutes(stop.miles, speed.knots)
     arrives = now.plus(at_sea)
     starts = if stop.purpose is :load { try loading_starts(arrives, window) } else { arrives }
-    now = starts.plus(stop.hours * 60)
+    hours = hours_at(stop, band) else panic("she stops for fuel only where ships may")
+    now = starts.plus(hours * 60)
     visits.push(Visit {
       knots: speed.knots,
       sea_fuel: fuel_burned(per_day, at_sea),
@@ -77,11 +87,26 @@ pub fn timetable(ship: Ship, route: [Stop], pace: Pace, window: Window) -> List<
   visits
 }
 
+fn hours_at(stop: Stop, band: Band) -> HoursOrZero? {
+  match stop.purpose {
+    :open => 0
+    :fuel => try stop.port.fuel_stop_hours
+    :load => band.load_hours
+    :discharge => band.discharge_hours
+  }
+}
+
 // She sails as soon as she's open, and as soon as each stay ends.
-pub spec fn is_timetable(ship: Ship, route: [Stop], pace: Pace, visits: [Visit]) -> Bool {
+pub spec fn is_timetable(
+  ship: Ship,
+  route: [Stop],
+  pace: Pace,
+  band: Band,
+  visits: [Visit],
+) -> Bool {
   visits.size == route.size and every i, visit in visits {
     sailed: Time = if i == 0 { ship.open_at } else { visits[i - 1].departs }
-    is_visit(ship, route[i], pace, sailed, visit)
+    is_visit(ship, route[i], pace, band, sailed, visit)
   }
 }
 
@@ -90,7 +115,15 @@ pub spec fn has_length(ship: Ship, visits: [Visit]) -> Bool {
   visits.last() is some(last) and last.departs.minutes > ship.open_at.minutes
 }
 
-spec fn is_visit(ship: Ship, stop: Stop, pace: Pace, sailed: Time, visit: Visit) -> Bool {
+spec fn is_visit(
+  ship: Ship,
+  stop: Stop,
+  pace: Pace,
+  band: Band,
+  sailed: Time,
+  visit: Visit,
+) -> Bool {
+  hours = hours_at(stop, band) else return false
   speed = if stop.is_laden { pace.laden } else { pace.ballast }
   per_day = if stop.is_laden { speed.laden_fuel_per_day } else { speed.ballast_fuel_per_day }
   at_sea = visit.arrives.minutes - sailed.minutes
@@ -101,7 +134,7 @@ spec fn is_visit(ship: Ship, stop: Stop, pace: Pace, sailed: Time, visit: Visit)
     and is_rounded_up(at_sea, stop.miles * 60 * 100, speed.knots.units)
     and is_rounded_up(visit.sea_fuel, per_day.units * at_sea, 100 * minutes_per_day)
     and (waits == 0 or (waits > 0 and stop.purpose is :load))
-    and in_port == waits + stop.hours * 60
+    and in_port == waits + hours * 60
     and is_rounded_up(
       visit.port_fuel,
       ship.port_fuel_per_day.units * in_port,

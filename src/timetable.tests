@@ -5,7 +5,11 @@ import ./samples { aurora, fast, february, slow, soybeans }
 // Aurora's timetable for the direct route, with a window between two times in February.
 fn direct(pace: Pace, opens: Str, closes: Str) -> List<Visit>? {
   route = all_routes(Inquiry.new(soybeans()), aurora())[0]
-  timetable(aurora(), route, pace, Window { opens: february(opens), closes: february(closes) })
+  band = Band { least: 50_000, most: 65_000, load_hours: 96, discharge_hours: 72 }
+  timetable(aurora(), route, pace, band, Window {
+    opens: february(opens),
+    closes: february(closes),
+  })
 }
 
 const slow_then_fast: Pace = Pace { ballast: slow, laden: fast }
@@ -32,6 +36,15 @@ test "each passage has its own speed and consumption" {
       "2027-02-11T00:00:00Z 2027-02-15T00:00:00Z 150 12",
       "2027-03-27T00:00:00Z 2027-03-30T00:00:00Z 1600 9",
     ]
+}
+
+test "a fuel stop takes the port's hours, and the other stays take the band's" {
+  request = soybeans()
+  route = all_routes(Inquiry.new(request), aurora())[1]
+  band = Band { least: 1, most: 1, load_hours: 96, discharge_hours: 72 }
+  visits = timetable(aurora(), route, slow_then_fast, band, request.cargo.loading_window)
+    else panic("she's in time")
+  expect visits.map(visit => (visit.departs.minutes - visit.starts.minutes) / 60) == [0, 96, 24, 72]
 }
 
 test "an early ship waits for the window, and burns fuel while she does" {

@@ -5,7 +5,10 @@ import time
 pub type Name = Text where 1 <= it.size <= 100
 pub type Tonnes = Int where 0 <= it <= 1_000_000
 pub type Miles = Int where 0 <= it <= 50_000  // nautical miles
-pub type Hours = Int where 1 <= it <= 10_000
+pub const max_hours = 10_000
+pub type Hours = Int where 1 <= it <= max_hours
+pub type HoursOrZero = Int where 0 <= it <= max_hours
+pub type WorkRate = Int where 1 <= it <= 1_000_000  // tonnes of cargo per day
 pub type CubicMetres = Int where 1 <= it <= 1_000_000
 
 pub type Hundredths = Decimal(2)

@@ -134,5 +134,48 @@ pub fn with_terms(take request: Request, seed: u64) -> Request {
   if dice.one_in(2) { request.cargo.stowage_factor = dice.hundredths(100, 170) }
   if dice.one_in(2) { request.cargo.load_cost_per_tonne = dice.cents(0, 200) }
   if dice.one_in(2) { request.cargo.discharge_cost_per_tonne = dice.cents(0, 200) }
+  if not dice.one_in(3) {
+    request.cargo.load_tonnes_per_day = dice.roll(5, 100)
+    request.cargo.load_hours = dice.roll(0, 3)
+  }
+
+  if not dice.one_in(3) {
+    request.cargo.discharge_tonnes_per_day = dice.roll(5, 100)
+    request.cargo.discharge_hours = dice.roll(0, 3)
+  }
+
+  request
+}
+
+// A world where she comes with more fuel than she needs, and may burn it faster than she loads, so
+// that a larger cargo may fit where a smaller one doesn't.
+pub fn burning_off(seed: u64) -> Request {
+  var request = tiny_world(seed), dice = Dice { rng: random.new(seed +% 1) }
+  request.cargo = Cargo {
+    ..request.cargo,
+    min_tonnes: 3,
+    max_tonnes: 12,
+    loading_window: Window { opens: Time { minutes: 0 }, closes: Time { minutes: 10_000 } },
+    load_tonnes_per_day: dice.roll(15, 50),
+    load_hours: 0,
+    discharge_hours: 1,
+  }
+
+  request.ships[0] = Ship {
+    ..request.ships[0],
+    open_port: if dice.one_in(2) { "Load" } else { "Open" },
+    deadweight: 30,
+    stores: 0,
+    ballast_draft: 0.5,
+    fuel_capacity: 30,
+    fuel_aboard: dice.roll(26, 30),
+    port_fuel_per_day: dice.hundredths(3_000, 7_000),
+  }
+
+  for edit distance in request.distances { distance.miles /= 4 }
+  for edit port in request.ports {
+    port.depth = if port.name == "Discharge" { dice.hundredths(91, 98) } else { 2 }
+  }
+
   request
 }

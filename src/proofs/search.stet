@@ -1,9 +1,16 @@
 // Why a plan's estimate keeps the rules, given what's claimed of each step that made it.
 part of search
 
-spec fn is_plan_for(inquiry: Inquiry, ship: Ship, route: [Stop], pace: Pace, plan: Plan) -> Bool {
-  is_timetable(ship, route, pace, plan.visits)
-    and plan.is_right(inquiry.cargo, ship, route)
+spec fn is_plan_for(
+  inquiry: Inquiry,
+  ship: Ship,
+  route: [Stop],
+  pace: Pace,
+  band: Band,
+  plan: Plan,
+) -> Bool {
+  is_timetable(ship, route, pace, band, plan.visits)
+    and plan.is_right(inquiry.cargo, band, ship, route)
     and every i, stop in route {
       if stop.purpose is :load { keeps_window(plan.visits[i], inquiry.cargo.loading_window) }
     }
@@ -14,13 +21,16 @@ proof fn keeps_the_rules(
   ship: Ship,
   route: [Stop],
   pace: Pace,
+  band: Band,
   plan: Plan,
   estimate: Estimate,
 ) {
   require is_route_for(inquiry, ship, route),
     ship.speeds.has(pace.ballast),
     ship.speeds.has(pace.laden)
-  require is_plan_for(inquiry, ship, route, pace, plan), plan.is_shown_by(ship, route, estimate)
+  require band.is_for(inquiry.cargo, ship)
+  require is_plan_for(inquiry, ship, route, pace, band, plan),
+    plan.is_shown_by(ship, route, estimate)
   require estimate.hold_tonnes == inquiry.cargo.hold_tonnes(ship)
   claim rules.are_kept(inquiry, ship, estimate)
 
@@ -31,7 +41,7 @@ proof fn keeps_the_rules(
 
   prove rules.is_the_voyage(inquiry.cargo, ship, estimate)
   prove every i, call in calls {
-    rules.is_real_stay(inquiry, ship, call)
+    rules.is_real_stay(inquiry, ship, estimate.cargo_tonnes, call)
       and call.fuel_on_arrival - call.port_fuel >= ship.fuel_reserve
   } by {
     fuel_step(ship, plan.visits, plan.loading, i)
@@ -86,12 +96,13 @@ proof fn stays_unbeaten(
   ship: Ship,
   route: [Stop],
   pace: Pace,
+  band: Band,
   best: Estimate?,
   better: Estimate,
 ) {
-  require is_unbeaten_by(inquiry, ship, route, pace, best)
+  require is_unbeaten_by(inquiry, ship, route, pace, band, best)
   require if best is some(so_far) { is_better(better.accounts, so_far.accounts) }
-  claim is_unbeaten_by(inquiry, ship, route, pace, better)
+  claim is_unbeaten_by(inquiry, ship, route, pace, band, better)
 }
 
 proof fn stay_unbeaten(
@@ -99,21 +110,24 @@ proof fn stay_unbeaten(
   ship: Ship,
   routes: [Route],
   paces: [Pace],
+  bands: [Band],
   next: Place,
   best: Estimate?,
   better: Estimate,
 ) {
-  require are_unbeaten(inquiry, ship, routes, paces, next, best)
+  require are_unbeaten(inquiry, ship, routes, paces, bands, next, best)
   require if best is some(so_far) { is_better(better.accounts, so_far.accounts) }
-  claim are_unbeaten(inquiry, ship, routes, paces, next, better)
+  claim are_unbeaten(inquiry, ship, routes, paces, bands, next, better)
 
   prove every route in routes {
     every pace in paces {
-      if is_unbeaten_by(inquiry, ship, route, pace, best) {
-        is_unbeaten_by(inquiry, ship, route, pace, better)
+      every band in bands {
+        if is_unbeaten_by(inquiry, ship, route, pace, band, best) {
+          is_unbeaten_by(inquiry, ship, route, pace, band, better)
+        }
       }
     }
   } by {
-    stays_unbeaten(inquiry, ship, route, pace, best, better)
+    stays_unbeaten(inquiry, ship, route, pace, band, best, better)
   }
 }
