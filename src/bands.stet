@@ -56,7 +56,16 @@ pub spec fn are_her_bands(cargo: Cargo, ship: Ship, bands: [Band]) -> Bool {
         any band in bands { band.least <= tonnes <= band.most }
       }
     })
+    and are_in_order(bands)
     and (cargo.has_a_rate() or bands.size <= 1)
+}
+
+spec fn are_in_order(bands: [Band]) -> Bool {
+  every i, band in bands {
+    every later in bands[i..] {
+      band.most <= later.most and band.load_hours <= later.load_hours
+    }
+  }
 }
 
 pub spec fn Band.is_for(self, cargo: Cargo, ship: Ship) -> Bool {

@@ -18,16 +18,17 @@ pub fn Plan.new(
   ship: Ship,
   route: [Stop],
   take visits: List<Visit>,
+  overload: Tonnes,
 ) -> Plan fails Misfit {
   proved require is_whole(route) and visits.size == route.size
   proved require visits[0].sea_fuel + visits[0].port_fuel == 0 and has_length(ship, visits)
   claim if succeeds {
-    result.visits == old visits and result.is_right(cargo, band, ship, route)
+    result.visits == old visits and result.is_right(cargo, band, ship, route, overload)
   }
 
   claim never panics
 
-  loading = best_loading(cargo, band, ship, route, visits)
+  loading = best_loading(cargo, band, ship, route, visits, overload)
   burned = visits.sum(visit => visit.sea_fuel + visit.port_fuel)
   items = itemize(cargo, ship, route, loading, Tonnes(burned - loading.bought.sum()))
   minutes = visits[visits.size - 1].departs.minutes - ship.open_at.minutes
@@ -35,8 +36,15 @@ pub fn Plan.new(
 }
 
 // Its loading is safe, and its accounts are for that loading and its timetable.
-pub spec fn Plan.is_right(self, cargo: Cargo, band: Band, ship: Ship, route: [Stop]) -> Bool {
-  if not @loading.is_safe(ship, route, @visits) { return false }
+pub spec fn Plan.is_right(
+  self,
+  cargo: Cargo,
+  band: Band,
+  ship: Ship,
+  route: [Stop],
+  overload: Tonnes,
+) -> Bool {
+  if not @loading.is_safe(ship, route, @visits, overload) { return false }
   last = @visits.last() else return false
   from_tanks =
     Tonnes.of(ship.fuel_aboard - @loading.fuel_after(ship, @visits, route.size)) else return false
@@ -75,7 +83,7 @@ pub data Call {
 }
 
 pub fn Plan.write_up(self, ship: Ship, route: [Stop], hold_tonnes: Int?) -> Estimate {
-  proved require is_whole(route) and @loading.is_safe(ship, route, @visits)
+  proved require is_whole(route) and @loading.is_safe(ship, route, @visits, overload: 0)
   claim @is_shown_by(ship, route, result) and result.hold_tonnes == hold_tonnes
   claim never panics
 

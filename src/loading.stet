@@ -16,14 +16,21 @@ pub data Loading { cargo: Tonnes, bought: List<Tonnes> }
 pub type Misfit = short_of_fuel | too_heavy | too_deep(port: Name)
 
 // The loading that makes the most profit. The voyage takes as long with any of the band.
-pub fn best_loading(cargo: Cargo, band: Band, ship: Ship, route: [Stop], visits: [Visit]) -> Loading
-    fails Misfit {
+// `overload` is how far she may pass her limits of weight and depth, which only a ceiling allows.
+pub fn best_loading(
+  cargo: Cargo,
+  band: Band,
+  ship: Ship,
+  route: [Stop],
+  visits: [Visit],
+  overload: Tonnes = 0,
+) -> Loading fails Misfit {
   proved require is_whole(route) and visits.size == route.size and burned(visits[..1]) == 0
-  claim if succeeds { result.is_safe(ship, route, visits) }
+  claim if succeeds { result.is_safe(ship, route, visits, overload) }
   claim if succeeds { band.least <= result.cargo <= band.most }
   claim never panics
 
-  limits = leg_limits(ship, route, visits)
+  limits = leg_limits(ship, route, visits, overload)
   if ship.fuel_aboard < ship.fuel_reserve or limits.any(leg => leg.least > leg.tank_room) {
     fail Misfit.short_of_fuel
   }
@@ -37,9 +44,9 @@ pub fn best_loading(cargo: Cargo, band: Band, ship: Ship, route: [Stop], visits:
   tonnes = best_cargo(cargo, band.least, band.most, limits)
   totals = bunkers.cheapest_totals(legs_carrying(tonnes, limits))
   bought = bunkers.purchases(totals)
-  proof purchases_fit_the_tanks(ship, route, visits, limits, tonnes, totals)
+  proof purchases_fit_the_tanks(ship, route, visits, overload, limits, tonnes, totals)
   loading = Loading { cargo: Tonnes(tonnes), bought: bought.map(each => Tonnes(each)) + [0] }
-  proof safe_within_limits(ship, route, visits, limits, loading, totals)
+  proof safe_within_limits(ship, route, visits, overload, limits, loading, totals)
   loading
 }
 
@@ -63,14 +70,20 @@ pub spec fn Loading.cargo_if(self, is_laden: Bool) -> Int {
 }
 
 // She's safe at every stop, and buys no more fuel than it takes to end with her reserve.
-pub spec fn Loading.is_safe(self, ship: Ship, route: [Stop], visits: [Visit]) -> Bool {
+pub spec fn Loading.is_safe(
+  self,
+  ship: Ship,
+  route: [Stop],
+  visits: [Visit],
+  overload: Tonnes,
+) -> Bool {
   @bought.size == route.size
     and visits.size == route.size
     and @bought.last() == 0
     and @fuel_after(ship, visits, route.size)
       == max(ship.fuel_reserve, own_fuel_after(ship, visits, route.size))
     and every i, stop in route {
-      @is_safe_at(ship, stop, visits[i], @bought[i], @fuel_after(ship, visits, i + 1))
+      @is_safe_at(ship, stop, visits[i], @bought[i], @fuel_after(ship, visits, i + 1), overload)
     }
 }
 
@@ -81,9 +94,10 @@ pub spec fn Loading.is_safe_at(
   visit: Visit,
   bought: Int,
   leaving: Int,
+  overload: Tonnes,
 ) -> Bool {
   arriving = leaving - bought + visit.port_fuel
-  max_load = ship.max_load_at(stop.port.max_draft_cm())
+  max_load = ship.max_load_at(stop.port.max_draft_cm()) + overload
 
   leaving - bought >= ship.fuel_reserve
     and leaving <= ship.fuel_capacity
@@ -115,10 +129,10 @@ inline fn LegLimits.fits(self, cargo: Int, room: Int) -> Bool {
 // A port's limit is never above the deadweight's, so these two cover that as well.
 fn LegLimits.shared_room(self) -> Int { min(@room_leaving, @room_arriving) }
 
-fn leg_limits(ship: Ship, route: [Stop], visits: [Visit]) -> List<LegLimits> {
+fn leg_limits(ship: Ship, route: [Stop], visits: [Visit], overload: Tonnes) -> List<LegLimits> {
   proved require is_whole(route) and visits.size == route.size and burned(visits[..1]) == 0
   claim result.size == route.size - 1 and are_in_step(result)
-  claim every i, leg in result { leg.is_for(ship, route, visits, i) }
+  claim every i, leg in result { leg.is_for(ship, route, visits, overload, i) }
   claim every i, leg in result { leg.least >= shortfall(ship, visits, i + 2) }
   claim every leg in result { leg.least <= shortfall(ship, visits, route.size) }
 
@@ -128,7 +142,7 @@ fn leg_limits(ship: Ship, route: [Stop], visits: [Visit]) -> List<LegLimits> {
     invariant limits.size == i - 1 and left == own_fuel_after(ship, visits, i)
     invariant -2_000_000_000 * i <= left <= ship.fuel_aboard
     invariant i > 1 or not has_met_seller
-    invariant every k, leg in limits { leg.is_for(ship, route, visits, k) }
+    invariant every k, leg in limits { leg.is_for(ship, route, visits, overload, k) }
     invariant every k, leg in limits { leg.least == shortfall(ship, visits, k + 2) }
 
     from = route[i - 1].port
@@ -140,9 +154,9 @@ fn leg_limits(ship: Ship, route: [Stop], visits: [Visit]) -> List<LegLimits> {
       is_laden: route[i].is_laden,
       least: max(ship.fuel_reserve - after_stay, 0),
       tank_room: if has_met_seller { ship.fuel_capacity - left } else { 0 },
-      weight_room: ship.max_load() - left,
-      room_leaving: ship.max_load_at(from.max_draft_cm()) - left,
-      room_arriving: ship.max_load_at(route[i].port.max_draft_cm()) - on_arrival,
+      weight_room: ship.max_load() + overload - left,
+      room_leaving: ship.max_load_at(from.max_draft_cm()) + overload - left,
+      room_arriving: ship.max_load_at(route[i].port.max_draft_cm()) + overload - on_arrival,
     })
 
     left = after_stay

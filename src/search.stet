@@ -1,4 +1,5 @@
-// Finds a ship's best plan, by trying every route at every pace, with every band of cargo.
+// Finds a ship's best plan, by trying every route at every pace. With each, it tries every band of
+// cargo, apart from runs of them whose ceiling shows that they can't do better.
 import cores
 import ./accounts { stop_items, Accounts }
 import ./audit
@@ -9,8 +10,8 @@ import ./loading { fuel_step, Loading }
 import ./route { all_routes, is_allowed, is_route_for, is_whole, Route, Stop }
 import ./rules
 import ./ship { Ship }
-import ./timetable { is_timetable, keeps_window, timetable, Pace }
-import ./units { Name }
+import ./timetable { fuel_burned, is_timetable, keeps_window, timetable, Pace }
+import ./units { Name, Tonnes }
 
 part proofs/search
 
@@ -59,11 +60,12 @@ type Search {
   routes: Frozen<List<Route>>,
   paces: Frozen<List<Pace>>,
   bands: Frozen<List<Band>>,
-  next: Place = Place {},
+  next: Place,
   best: Estimate? = none,
   furthest: Unsuitable = Unsuitable { reason: :no_route },
 }
-  claim @next.route <= @routes.size and @next.pace < @paces.size and @next.band < @bands.size
+  claim @next.route <= @routes.size and @next.pace < @paces.size
+  claim @next.run >= 1 and @next.band + @next.run <= @bands.size
   claim every route in @routes.value { is_route_for(@inquiry.value, @ship, route) }
   claim every route: Route {
     if is_allowed(@inquiry.value, @ship, route) { @routes.has(route) }
@@ -75,43 +77,61 @@ type Search {
 
 // How far a search has got, by positions in its lists. It tries every band at one pace, and every
 // pace on one route, before it starts the next.
-data Place { route: Size = 0, pace: Size = 0, band: Size = 0 }
+data Place {
+  route: Size = 0,
+  pace: Size = 0,
+  band: Size = 0,
+  run: Size,  // how many bands to look at together, beginning with that one
+}
 
 spec fn Place.is_past(self, route: Int, pace: Int, band: Int) -> Bool {
   @route > route or (@route == route and (@pace > pace or (@pace == pace and @band > band)))
 }
 
+spec fn Place.is_further_than(self, other: Place) -> Bool {
+  @is_past(other.route, other.pace, other.band)
+    or (self == Place { ..other, run: @run } and @run < other.run)
+}
+
 fn Search.new(inquiry: Frozen<Inquiry>, ship: Ship) -> Search {
   require inquiry.chart.has_port(ship.open_port)
   proved require inquiry.cargo.min_tonnes <= inquiry.cargo.most_for(ship)
-  claim result.inquiry == inquiry and result.ship == ship and result.next == Place {}
+  claim result.inquiry == inquiry
+    and result.ship == ship
+    and result.next == Place { run: result.bands.size }
   claim never panics except ["deep recursion"]  // Listing the routes recurses once for each stop.
 
   routes = Frozen.of(all_routes(inquiry.value, ship))
   paces = ship.speeds.flat_map(ballast => ship.speeds.map(laden => Pace { ballast, laden }))
   bands = Frozen.of(all_bands(inquiry.cargo, ship))
-  Search { inquiry, ship, routes, paces: Frozen.of(paces), bands }
+  Search { inquiry, ship, routes, paces: Frozen.of(paces), bands, next: Place { run: bands.size } }
 }
 
 fn Search.is_done(self) -> Bool { @next.route == @routes.size }
 
-// Tries that many more plans, if that many are left.
+// Works out that many more plans or ceilings, if that many are left.
 fn Search.after_turn(self, plans: Plans) -> Search {
   claim result.inquiry == @inquiry and result.ship == @ship and result.routes == @routes
-  claim result.next.is_past(@next.route, @next.pace, @next.band) or result.is_done()
+  claim result.next.is_further_than(@next) or result.is_done()
   claim never panics
 
   var search = self
   for _ in 0..plans {
     if search.is_done() { break }
-    search.try_next()
-    search.move_on()
+    if search.next.run == 1 {
+      search.try_band()
+      search.move_on()
+    } else if search.run_may_do_better() {
+      search.next.run /= 2
+    } else {
+      search.move_on()
+    }
   }
 
   search
 }
 
-fn Search.try_next(edit self) {
+fn Search.try_band(edit self) {
   proved require not @is_done()
 
   inquiry = @inquiry.value
@@ -133,23 +153,49 @@ fn Search.try_next(edit self) {
   @best = estimate
 }
 
-fn Search.move_on(edit self) {
+// While she has no plan, it's better to get further before she's stopped.
+fn Search.run_may_do_better(self) -> Bool {
   proved require not @is_done()
-  proved require is_unbeaten_by(
+
+  first = @bands[@next.band]
+  last = @bands[@next.band + @next.run - 1]
+  at_most = ceiling(
     @inquiry.value,
     @ship,
     @routes[@next.route],
     @paces[@next.pace],
-    @bands[@next.band],
-    @best,
-  )
+    first,
+    last,
+  ) catch e {
+    return @best is none and Int(e.reason) > Int(@furthest.reason)
+  }
 
-  @next = if @next.band + 1 < @bands.size {
-    Place { ..@next, band: @next.band + 1 }
+  so_far = @best else return true
+  at_most.merit() > so_far.accounts.merit()
+}
+
+// The next run is twice as long, so a stretch of poor bands takes few ceilings to pass.
+fn Search.move_on(edit self) {
+  proved require not @is_done()
+  proved require every k in @next.band..@next.band + @next.run {
+    is_unbeaten_by(
+      @inquiry.value,
+      @ship,
+      @routes[@next.route],
+      @paces[@next.pace],
+      @bands.value,
+      k,
+      @best,
+    )
+  }
+
+  band = @next.band + @next.run
+  @next = if band < @bands.size {
+    Place { ..@next, band, run: min(2 * @next.run, @bands.size - band) }
   } else if @next.pace + 1 < @paces.size {
-    Place { route: @next.route, pace: @next.pace + 1 }
+    Place { route: @next.route, pace: @next.pace + 1, run: @bands.size }
   } else {
-    Place { route: @next.route + 1 }
+    Place { route: @next.route + 1, run: @bands.size }
   }
 }
 
@@ -186,16 +232,41 @@ fn closed_port(inquiry: Inquiry, ship: Ship) -> Name? {
   none
 }
 
-fn plan_voyage(inquiry: Inquiry, ship: Ship, route: [Stop], pace: Pace, band: Band) -> Plan
-    fails Unsuitable {
+// No cargo in the bands from `first` to `last` does better than this, or gets further if it fails.
+// It's the best plan if they all took only the hours of `first`, which burn least. But a longer
+// stay at the load port would also leave her lighter, so she may be overloaded by all that it could
+// burn.
+fn ceiling(
+  inquiry: Inquiry,
+  ship: Ship,
+  route: [Stop],
+  pace: Pace,
+  first: Band,
+  last: Band,
+) -> Accounts fails Unsuitable {
+  proved require is_whole(route) and first.most <= last.most and first.load_hours <= last.load_hours
+  claim never panics
+
+  overload = fuel_burned(ship.port_fuel_per_day, (last.load_hours - first.load_hours) * 60)
+  plan_voyage(inquiry, ship, route, pace, Band { ..first, most: last.most }, overload).accounts
+}
+
+fn plan_voyage(
+  inquiry: Inquiry,
+  ship: Ship,
+  route: [Stop],
+  pace: Pace,
+  band: Band,
+  overload: Tonnes = 0,
+) -> Plan fails Unsuitable {
   proved require is_whole(route)
-  claim if succeeds { is_plan_for(inquiry, ship, route, pace, band, result) }
+  claim if succeeds and overload == 0 { is_plan_for(inquiry, ship, route, pace, band, result) }
   claim never panics
 
   visits = timetable(ship, route, pace, band, inquiry.cargo.loading_window)
     else fail Unsuitable { reason: :misses_window }
 
-  Plan.new(inquiry.cargo, band, ship, route, visits) catch e {
+  Plan.new(inquiry.cargo, band, ship, route, visits, overload) catch e {
     fail match e {
       :short_of_fuel => Unsuitable { reason: :short_of_fuel }
       :too_heavy => Unsuitable { reason: :too_heavy }
@@ -216,8 +287,8 @@ spec fn are_unbeaten(
 ) -> Bool {
   every i, route in routes {
     every j, pace in paces {
-      every k, band in bands {
-        if next.is_past(i, j, k) { is_unbeaten_by(inquiry, ship, route, pace, band, best) }
+      every k in 0..bands.size {
+        if next.is_past(i, j, k) { is_unbeaten_by(inquiry, ship, route, pace, bands, k, best) }
       }
     }
   }
@@ -235,14 +306,33 @@ spec fn is_unbeaten_on(
   opaque
   every ballast in ship.speeds {
     every laden in ship.speeds {
-      every band in bands {
-        is_unbeaten_by(inquiry, ship, route, Pace { ballast, laden }, band, best)
+      every k in 0..bands.size {
+        is_unbeaten_by(inquiry, ship, route, Pace { ballast, laden }, bands, k, best)
       }
     }
   }
 }
 
+// That goes for this band's own plan, or else for the ceiling of a run of several that includes it.
 spec fn is_unbeaten_by(
+  inquiry: Inquiry,
+  ship: Ship,
+  route: [Stop],
+  pace: Pace,
+  bands: [Band],
+  at: Int,
+  best: Estimate?,
+) -> Bool {
+  opaque
+  band = bands.get(at) else return false
+  is_unbeaten_by_plan(inquiry, ship, route, pace, band, best) or any from in 0..=at {
+    any to in at..bands.size {
+      from < to and is_unbeaten_by_ceiling(inquiry, ship, route, pace, bands[from], bands[to], best)
+    }
+  }
+}
+
+spec fn is_unbeaten_by_plan(
   inquiry: Inquiry,
   ship: Ship,
   route: [Stop],
@@ -254,6 +344,24 @@ spec fn is_unbeaten_by(
   if is_whole(route) and plan_voyage(inquiry, ship, route, pace, band) returns plan {
     best is some(estimate) and not is_better(plan.accounts, estimate.accounts)
   }
+}
+
+spec fn is_unbeaten_by_ceiling(
+  inquiry: Inquiry,
+  ship: Ship,
+  route: [Stop],
+  pace: Pace,
+  first: Band,
+  last: Band,
+  best: Estimate?,
+) -> Bool {
+  opaque
+  is_whole(route)
+    and first.most <= last.most
+    and first.load_hours <= last.load_hours
+    and if ceiling(inquiry, ship, route, pace, first, last) returns accounts {
+      best is some(estimate) and not is_better(accounts, estimate.accounts)
+    }
 }
 
 // It earns more per day, or if either loses money, it has the greater profit.

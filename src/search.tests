@@ -1,11 +1,11 @@
-import ./chart { Distance, Port }
+import ./chart { Distance, Mistake, Port }
 import ./haystacks { draw_needle, last_needle, Needle }
 import ./inquiry { Cargo, Request }
 import ./model { Rules, Score }
 import ./samples { change_port, example, february, soybeans, with_the_rates }
 import ./ship { max_speeds, Speed }
 import ./units { CubicMetres, Knots, Metres, Miles, Percent, Price, Time, Tonnes }
-import ./worlds { burning_off, close_call, dead_heat, shallows, tiny_world, with_terms }
+import ./worlds { burning_off, close_call, dead_heat, full_size, shallows, tiny_world, with_terms }
 
 fn estimate_after(change: fn(edit Request)) -> Estimate {
   var request = soybeans()
@@ -336,7 +336,7 @@ test "the search agrees with the model however short its turns are" {
 test "a turn ends when its plans are used up, even partway through a route" {
   request = soybeans()
   search = Search.new(Frozen.of(Inquiry.new(request)), request.ships[0])
-  expect search.after_turn(7).next == Place { route: 1, pace: 3 }
+  expect search.after_turn(7).next == Place { route: 1, pace: 3, run: 1 }
   expect not search.after_turn(11).is_done() and search.after_turn(12).is_done()
 }
 
@@ -406,6 +406,91 @@ test "the search agrees with the model on every kind of answer, with terms" {
     "0 stops", "1 stops", "2 stops", "3 stops", "loss", "misses_window", "no_route",
     "short_of_fuel", "too_bulky", "too_deep", "too_heavy",
   ]
+}
+
+// Plans that work rank by their merit, above those that don't, which rank by how far they got.
+fn standing(work_out: fn() -> Accounts fails Unsuitable) -> (Int, Int) {
+  found = work_out() catch e { return (Int(e.reason), 0) }
+  (Obstacle.all.size, found.merit().units)
+}
+
+fn expect_true_ceilings(request: Request) {
+  inquiry = Inquiry.new(request)
+  ship = request.ships[0]
+  bands = all_bands(request.cargo, ship)
+  pace = Pace { ballast: ship.speeds[0], laden: ship.speeds[ship.speeds.size - 1] }
+  for route in all_routes(inquiry, ship).first_items(8) {
+    each_band =
+      bands.map(band => standing(() => plan_voyage(inquiry, ship, route, pace, band).accounts))
+    for from, first in bands {
+      for to in from..bands.size {
+        at_most = standing(() => ceiling(inquiry, ship, route, pace, first, bands[to]))
+        expect each_band[from..to + 1].all(own => own <= at_most)
+      }
+    }
+  }
+}
+
+test "no band does better, or gets further, than the ceiling of a run that it's in" {
+  set_time_limit(120s)
+  for seed in 0..500 {
+    expect_true_ceilings(with_terms(tiny_world(u64(seed)), u64(seed)))
+    expect_true_ceilings(with_terms(close_call(u64(seed)), u64(seed)))
+    expect_true_ceilings(burning_off(u64(seed)))
+    if seed < 100 { expect_true_ceilings(full_size(u64(seed))) }
+  }
+}
+
+// Tries each tonne of cargo by itself, so it uses neither the search's bands nor its ceilings.
+fn expect_best_of_every_tonne(request: Request) {
+  inquiry = Inquiry.new(request)
+  cargo = request.cargo
+  ship = request.ships[0]
+  var best: (Int, Int) = (0, 0)
+  for route in all_routes(inquiry, ship) {
+    for pace in ship.speeds.flat_map(ballast => ship.speeds.map(laden => Pace { ballast, laden })) {
+      for tonnes in cargo.min_tonnes..=cargo.max_tonnes {
+        band = Band {
+          least: tonnes,
+          most: tonnes,
+          load_hours: cargo.load_hours
+            + (tonnes * 24).ceil_div(cargo.load_tonnes_per_day else panic("it has rates")),
+          discharge_hours: cargo.discharge_hours
+            + (tonnes * 24).ceil_div(cargo.discharge_tonnes_per_day else panic("it has rates")),
+        }
+
+        own = standing(() => plan_voyage(inquiry, ship, route, pace, band).accounts)
+        if own > best { best = own }
+      }
+    }
+  }
+
+  expect standing(() => estimate_for(request).accounts catch Mistake(_) {
+    panic("it was accepted")
+  }) == best
+}
+
+test "a full-size ship is shown at her best over every tonne of cargo" {
+  set_time_limit(120s)
+  for seed in 0..60 { expect_best_of_every_tonne(full_size(u64(seed))) }
+}
+
+// At 50,000 tonnes she's too deep only for Singapore, and at 59,000 for Santos before it.
+test "with rates, too_deep names the port that stops the least cargo" {
+  var request = with_the_rates(example())
+  request.ships[0].fuel_capacity = 1_000
+  change_port(edit request, "Santos", port => port.depth = 13)
+  change_port(edit request, "Singapore", port => port.depth = 11)
+  expect why_unsuitable(request) == Unsuitable { reason: :too_deep, port: "Singapore" }
+}
+
+test "a turn ends when its plans are used up, even among thousands of bands" {
+  var request = with_the_rates(soybeans())
+  request.cargo.discharge_tonnes_per_day = 156
+  request.ships[0].port_fuel_per_day = 0  // Each band then earns more than the last.
+  search = Search.new(Frozen.of(Inquiry.new(request)), request.ships[0])
+  next = search.after_turn(100).next
+  expect search.bands.size > 2_000 and next.route == 0 and next.pace == 0 and next.band <= 100
 }
 
 // Her estimate is the one that she gets with only the needle's route and speeds to choose from.

@@ -2,6 +2,7 @@
 import random
 import ./chart { Distance, Port }
 import ./inquiry { Cargo, Request, Window }
+import ./samples { soybeans }
 import ./ship { Ship, Speed }
 import ./units { Hundredths, Price, Time, Usd }
 
@@ -175,6 +176,32 @@ pub fn burning_off(seed: u64) -> Request {
   for edit distance in request.distances { distance.miles /= 4 }
   for edit port in request.ports {
     port.depth = if port.name == "Discharge" { dice.hundredths(91, 98) } else { 2 }
+  }
+
+  request
+}
+
+// The sample's Panamax, with too much cargo for the model, and terms that make her best hard to
+// guess.
+pub fn full_size(seed: u64) -> Request {
+  var request = soybeans(), dice = Dice { rng: random.new(seed) }
+  min_tonnes = dice.roll(45_000, 60_000)
+  request.cargo = Cargo {
+    ..request.cargo,
+    min_tonnes,
+    max_tonnes: min_tonnes + dice.roll(0, 8_000),
+    freight_per_tonne: dice.cents(500, 6_000),
+    load_tonnes_per_day: dice.roll(2_000, 20_000),
+    load_hours: dice.roll(0, 24),
+    load_cost_per_tonne: if dice.one_in(4) { dice.cents(0, 4_000) } else { 0 },
+    discharge_tonnes_per_day: dice.roll(2_000, 20_000),
+  }
+
+  request.ships[0].fuel_aboard = dice.roll(250, 2_000)
+  request.ships[0].port_fuel_per_day = dice.hundredths(0, if dice.one_in(2) { 500 } else { 15_000 })
+  for edit port in request.ports[1..] {
+    port.depth = dice.hundredths(1_150, 1_500)
+    if port.fuel_price is not none { port.fuel_price = dice.cents(44_000, 56_000) }
   }
 
   request

@@ -8,7 +8,14 @@ spec fn shortfall(ship: Ship, visits: [Visit], stops: Int) -> Int {
   max(ship.fuel_reserve - own_fuel_after(ship, visits, stops), 0)
 }
 
-spec fn LegLimits.is_for(self, ship: Ship, route: [Stop], visits: [Visit], from: Int) -> Bool {
+spec fn LegLimits.is_for(
+  self,
+  ship: Ship,
+  route: [Stop],
+  visits: [Visit],
+  overload: Tonnes,
+  from: Int,
+) -> Bool {
   require 0 <= from < route.size - 1, visits.size == route.size
 
   left = own_fuel_after(ship, visits, from + 1)
@@ -18,8 +25,9 @@ spec fn LegLimits.is_for(self, ship: Ship, route: [Stop], visits: [Visit], from:
     and @is_laden == route[from + 1].is_laden
     and @tank_room <= ship.fuel_capacity - left
     and (from > 0 or @price is not none or @tank_room == 0)
-    and @room_leaving == ship.max_load_at(route[from].port.max_draft_cm()) - left
-    and @room_arriving == ship.max_load_at(route[from + 1].port.max_draft_cm()) - on_arrival
+    and @room_leaving == ship.max_load_at(route[from].port.max_draft_cm()) + overload - left
+    and @room_arriving
+      == ship.max_load_at(route[from + 1].port.max_draft_cm()) + overload - on_arrival
     and @is_in_range()
 }
 
@@ -64,6 +72,7 @@ spec fn are_within(
   ship: Ship,
   route: [Stop],
   visits: [Visit],
+  overload: Tonnes,
   limits: [LegLimits],
   cargo: Int,
   totals: [Int],
@@ -71,7 +80,7 @@ spec fn are_within(
   (is_whole(route) and visits.size == route.size and burned(visits[..1]) == 0)
     and (limits.size == route.size - 1 and totals.size == limits.size)
     and every i, leg in limits {
-      leg.is_for(ship, route, visits, i)
+      leg.is_for(ship, route, visits, overload, i)
         and leg.least >= shortfall(ship, visits, i + 2)
         and leg.allows(cargo, totals[i])
     }
@@ -81,11 +90,12 @@ proof fn purchases_fit_the_tanks(
   ship: Ship,
   route: [Stop],
   visits: [Visit],
+  overload: Tonnes,
   limits: [LegLimits],
   cargo: Int,
   totals: [Int],
 ) {
-  require are_within(ship, route, visits, limits, cargo, totals)
+  require are_within(ship, route, visits, overload, limits, cargo, totals)
   claim every i in 0..totals.size { bunkers.bought_for(totals, i) <= ship.fuel_capacity }
 }
 
@@ -94,17 +104,18 @@ proof fn safe_within_limits(
   ship: Ship,
   route: [Stop],
   visits: [Visit],
+  overload: Tonnes,
   limits: [LegLimits],
   loading: Loading,
   totals: [Int],
 ) {
-  require are_within(ship, route, visits, limits, loading.cargo, totals)
+  require are_within(ship, route, visits, overload, limits, loading.cargo, totals)
   require ship.fuel_aboard >= ship.fuel_reserve
   require loading.bought.size == route.size, loading.bought.last() == 0
   require every i, total in totals { loading.bought[..i + 1].sum() == total }
   require every i, leg in limits { loading.bought[i] == 0 or leg.price is not none }
   require totals[totals.size - 1] <= shortfall(ship, visits, route.size)
-  claim loading.is_safe(ship, route, visits)
+  claim loading.is_safe(ship, route, visits, overload)
 
   prove loading.bought[..route.size].sum() == totals[totals.size - 1]
 }

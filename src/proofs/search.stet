@@ -10,7 +10,7 @@ spec fn is_plan_for(
   plan: Plan,
 ) -> Bool {
   is_timetable(ship, route, pace, band, plan.visits)
-    and plan.is_right(inquiry.cargo, band, ship, route)
+    and plan.is_right(inquiry.cargo, band, ship, route, overload: 0)
     and every i, stop in route {
       if stop.purpose is :load { keeps_window(plan.visits[i], inquiry.cargo.loading_window) }
     }
@@ -96,13 +96,14 @@ proof fn stays_unbeaten(
   ship: Ship,
   route: [Stop],
   pace: Pace,
-  band: Band,
+  bands: [Band],
+  at: Int,
   best: Estimate?,
   better: Estimate,
 ) {
-  require is_unbeaten_by(inquiry, ship, route, pace, band, best)
+  require is_unbeaten_by(inquiry, ship, route, pace, bands, at, best)
   require if best is some(so_far) { is_better(better.accounts, so_far.accounts) }
-  claim is_unbeaten_by(inquiry, ship, route, pace, band, better)
+  claim is_unbeaten_by(inquiry, ship, route, pace, bands, at, better)
 }
 
 proof fn stay_unbeaten(
@@ -121,13 +122,13 @@ proof fn stay_unbeaten(
 
   prove every route in routes {
     every pace in paces {
-      every band in bands {
-        if is_unbeaten_by(inquiry, ship, route, pace, band, best) {
-          is_unbeaten_by(inquiry, ship, route, pace, band, better)
+      every k in 0..bands.size {
+        if is_unbeaten_by(inquiry, ship, route, pace, bands, k, best) {
+          is_unbeaten_by(inquiry, ship, route, pace, bands, k, better)
         }
       }
     }
   } by {
-    stays_unbeaten(inquiry, ship, route, pace, band, best, better)
+    stays_unbeaten(inquiry, ship, route, pace, bands, k, best, better)
   }
 }
