@@ -254,6 +254,70 @@ pub proof fn pays_for_what_she_burns(inquiry: Inquiry, ship: Ship, estimate: Est
   purchases_are_charged(inquiry, estimate.cargo_tonnes, estimate.calls)
 }
 
+// No ship of an inquiry gets past the rule about her holds by having no capacity.
+pub proof fn never_overfills_her_holds(inquiry: Inquiry, ship: Ship, estimate: Estimate) {
+  require inquiry.ships.has(ship), are_kept(inquiry, ship, estimate)
+  claim if inquiry.cargo.stowage_factor is some(factor) {
+    ship.hold_capacity is some(capacity) and estimate.cargo_tonnes * factor.units <= capacity * 100
+  }
+}
+
+// At a rate, she's in port for long enough to work the cargo that's shown, and not an hour more.
+pub proof fn stays_for_her_own_cargo(inquiry: Inquiry, ship: Ship, estimate: Estimate, call: Call) {
+  require are_kept(inquiry, ship, estimate),
+    estimate.calls.has(call),
+    call.purpose is :load | :discharge
+
+  spec cargo = inquiry.cargo
+  spec per_day = if call.purpose is :load {
+    cargo.load_tonnes_per_day
+  } else {
+    cargo.discharge_tonnes_per_day
+  }
+
+  spec given = if call.purpose is :load { cargo.load_hours } else { cargo.discharge_hours }
+  spec at_work = call.departs.minutes - call.starts.minutes - given * 60
+  claim if per_day is some(rate) {
+    (at_work - 60) * rate < estimate.cargo_tonnes * 24 * 60 <= at_work * rate
+  } else {
+    at_work == 0
+  }
+}
+
+// Each tonne that's shown pays once to be loaded, and once to be discharged.
+pub proof fn pays_to_handle_each_tonne(inquiry: Inquiry, ship: Ship, estimate: Estimate) {
+  require are_kept(inquiry, ship, estimate)
+  claim handling_charged(estimate.accounts.items)
+    == estimate.cargo_tonnes * inquiry.cargo.load_cost_per_tonne.units
+      + estimate.cargo_tonnes * inquiry.cargo.discharge_cost_per_tonne.units
+
+  handling_adds_up(inquiry, ship, estimate, estimate.calls.size)
+}
+
+spec fn handling_charged(items: [Item]) -> Int {
+  items.sum(item => if item.kind is :cargo_handling { -item.amount.units } else { 0 })
+}
+
+proof fn handling_adds_up(inquiry: Inquiry, ship: Ship, estimate: Estimate, calls: Int) {
+  require is_the_voyage(inquiry.cargo, ship, estimate), 0 <= calls <= estimate.calls.size
+  require every call in estimate.calls { inquiry.chart.described(call.port) is not none }
+
+  spec tonnes = estimate.cargo_tonnes
+  claim handling_charged(call_items(inquiry, tonnes, estimate.calls[..calls]))
+    == (if arrives_laden(estimate.calls, calls) {
+      tonnes * inquiry.cargo.load_cost_per_tonne.units
+    } else {
+      0
+    })
+      + (if calls == estimate.calls.size {
+        tonnes * inquiry.cargo.discharge_cost_per_tonne.units
+      } else {
+        0
+      })
+
+  if calls > 0 { handling_adds_up(inquiry, ship, estimate, calls - 1) }
+}
+
 spec fn bought_in(calls: [Call]) -> Int { calls.sum(call => call.fuel_bought) }
 spec fn burned_in(calls: [Call]) -> Int { calls.sum(call => call.sea_fuel + call.port_fuel) }
 

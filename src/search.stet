@@ -34,11 +34,6 @@ pub fn best_estimate(
   claim if succeeds and result is some(chosen) { audit.is_sound(inquiry.value, ship, chosen) }
   claim if succeeds and result is some(chosen) { rules.are_kept(inquiry.value, ship, chosen) }
 
-  cargo = inquiry.cargo
-  if cargo.most_for(ship) < cargo.min_tonnes {
-    fail Unsuitable { reason: :too_bulky, hold_tonnes: cargo.hold_tonnes(ship) }
-  }
-
   var search = try cores.compute(() => Search.new(inquiry, ship))
   while not search.is_done() {
     search = try cores.compute(() => search.after_turn(plans_per_turn))
@@ -93,17 +88,29 @@ spec fn Place.is_further_than(self, other: Place) -> Bool {
     or (self == Place { ..other, run: @run } and @run < other.run)
 }
 
-fn Search.new(inquiry: Frozen<Inquiry>, ship: Ship) -> Search {
+fn Search.new(inquiry: Frozen<Inquiry>, ship: Ship) -> Search fails Unsuitable {
   require inquiry.chart.has_port(ship.open_port)
-  proved require inquiry.cargo.min_tonnes <= inquiry.cargo.most_for(ship)
-  claim result.inquiry == inquiry
-    and result.ship == ship
-    and result.next == Place { run: result.bands.size }
+  claim if succeeds {
+    result.inquiry == inquiry
+      and result.ship == ship
+      and result.next == Place { run: result.bands.size }
+  }
+
+  // It fails just if the cargo is too bulky, and says what her holds take.
+  claim succeeds == rules.holds_take(inquiry.cargo, ship, inquiry.cargo.min_tonnes)
+  claim if fails Unsuitable(why) {
+    why.reason is :too_bulky and rules.is_hold_tonnes(inquiry.cargo, ship, why.hold_tonnes)
+  }
+
   claim never panics except ["deep recursion"]  // Listing the routes recurses once for each stop.
+
+  bands = Frozen.of(all_bands(inquiry.cargo, ship))
+  if bands.is_empty() {
+    fail Unsuitable { reason: :too_bulky, hold_tonnes: inquiry.cargo.hold_tonnes(ship) }
+  }
 
   routes = Frozen.of(all_routes(inquiry.value, ship))
   paces = ship.speeds.flat_map(ballast => ship.speeds.map(laden => Pace { ballast, laden }))
-  bands = Frozen.of(all_bands(inquiry.cargo, ship))
   Search { inquiry, ship, routes, paces: Frozen.of(paces), bands, next: Place { run: bands.size } }
 }
 
@@ -116,23 +123,34 @@ fn Search.after_turn(self, plans: Plans) -> Search {
   claim never panics
 
   var search = self
-  for _ in 0..plans {
+  for done in 0..plans {
+    invariant if done == 0 { search.next == @next } else { search.next.is_further_than(@next) }
+
     if search.is_done() { break }
-    if search.next.run == 1 {
-      search.try_band()
-      search.move_on()
-    } else if search.run_may_do_better() {
-      search.next.run /= 2
-    } else {
-      search.move_on()
-    }
+    search.step()
   }
 
   search
 }
 
-fn Search.try_band(edit self) {
+// A run that may do better is halved, until it's a single band and has a plan of its own.
+fn Search.step(edit self) {
   proved require not @is_done()
+  claim @next.is_further_than(old @next)
+
+  if @next.run == 1 {
+    @try_band()
+    @move_on()
+  } else if @run_may_do_better() {
+    @next.run /= 2
+  } else {
+    @move_on()
+  }
+}
+
+fn Search.try_band(edit self) {
+  proved require not @is_done() and @next.run == 1
+  claim @is_run_unbeaten()
 
   inquiry = @inquiry.value
   route = @routes[@next.route]
@@ -155,7 +173,8 @@ fn Search.try_band(edit self) {
 
 // While she has no plan, it's better to get further before she's stopped.
 fn Search.run_may_do_better(self) -> Bool {
-  proved require not @is_done()
+  proved require not @is_done() and @next.run > 1
+  claim result or @is_run_unbeaten()
 
   first = @bands[@next.band]
   last = @bands[@next.band + @next.run - 1]
@@ -176,18 +195,7 @@ fn Search.run_may_do_better(self) -> Bool {
 
 // The next run is twice as long, so a stretch of poor bands takes few ceilings to pass.
 fn Search.move_on(edit self) {
-  proved require not @is_done()
-  proved require every k in @next.band..@next.band + @next.run {
-    is_unbeaten_by(
-      @inquiry.value,
-      @ship,
-      @routes[@next.route],
-      @paces[@next.pace],
-      @bands.value,
-      k,
-      @best,
-    )
-  }
+  proved require not @is_done() and @is_run_unbeaten()
 
   band = @next.band + @next.run
   @next = if band < @bands.size {
@@ -215,6 +223,14 @@ fn Search.winner(self) -> Estimate fails Unsuitable {
   }
 
   claim never panics
+
+  prove every route in @routes.value {
+    is_unbeaten_on(@inquiry.value, @ship, route, @bands.value, @best)
+  } by {
+    route_is_done(
+      @inquiry.value, @ship, @routes.value, @paces.value, @bands.value, @next, route, @best,
+    )
+  }
 
   if @best is some(best) { return best }
   if @furthest.reason is not :too_deep { fail @furthest }

@@ -91,6 +91,14 @@ spec fn are_her_paces(ship: Ship, paces: [Pace]) -> Bool {
     }
 }
 
+spec fn Search.is_run_unbeaten(self) -> Bool {
+  route = @routes.get(@next.route) else return false
+  pace = @paces.get(@next.pace) else return false
+  every k in @next.band..@next.band + @next.run {
+    is_unbeaten_by(@inquiry.value, @ship, route, pace, @bands.value, k, @best)
+  }
+}
+
 proof fn stays_unbeaten(
   inquiry: Inquiry,
   ship: Ship,
@@ -130,5 +138,24 @@ proof fn stay_unbeaten(
     }
   } by {
     stays_unbeaten(inquiry, ship, route, pace, bands, k, best, better)
+  }
+}
+
+proof fn route_is_done(
+  inquiry: Inquiry,
+  ship: Ship,
+  routes: [Route],
+  paces: [Pace],
+  bands: [Band],
+  next: Place,
+  route: Route,
+  best: Estimate?,
+) {
+  require routes.has(route), next.route == routes.size, are_her_paces(ship, paces)
+  require are_unbeaten(inquiry, ship, routes, paces, bands, next, best)
+  claim is_unbeaten_on(inquiry, ship, route, bands, best)
+
+  prove every pace in paces {
+    every k in 0..bands.size { is_unbeaten_by(inquiry, ship, route, pace, bands, k, best) }
   }
 }
