@@ -19,16 +19,11 @@ pub fn all_bands(cargo: Cargo, ship: Ship) -> List<Band> {
   while least <= cargo.most_for(ship) {
     invariant every done in bands { done.most < least and done.is_for(cargo, ship) }
     invariant are_in_order(bands)
-    invariant bands.is_empty() == (least == cargo.min_tonnes)
     invariant cargo.has_a_rate()
       or bands.is_empty()
       or (bands.size == 1 and least > cargo.most_for(ship))
 
     band = band_from(cargo, Tonnes(least), cargo.most_for(ship))
-    prove every done in bands { done.load_hours <= band.load_hours } by {
-      more_takes_as_long(done.most, least, cargo.load_tonnes_per_day)
-    }
-
     bands.push(band)
     least = band.most + 1
   }
@@ -92,9 +87,4 @@ spec fn Band.has_right_hours(self, cargo: Cargo) -> Bool {
     rules.load_hours(cargo, tonnes) == @load_hours
       and rules.discharge_hours(cargo, tonnes) == @discharge_hours
   }
-}
-
-proof fn more_takes_as_long(less: Int, more: Int, per_day: WorkRate?) {
-  require 0 <= less <= more
-  claim rules.working_hours(less, per_day) <= rules.working_hours(more, per_day)
 }

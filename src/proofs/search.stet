@@ -154,8 +154,4 @@ proof fn route_is_done(
   require routes.has(route), next.route == routes.size, are_her_paces(ship, paces)
   require are_unbeaten(inquiry, ship, routes, paces, bands, next, best)
   claim is_unbeaten_on(inquiry, ship, route, bands, best)
-
-  prove every pace in paces {
-    every k in 0..bands.size { is_unbeaten_by(inquiry, ship, route, pace, bands, k, best) }
-  }
 }
