@@ -5,13 +5,16 @@ The largest batch is cut down to a few ships unless LARGEST_SHIPS says how many 
 """
 import itertools
 import json
+import math
 import os
 import random
 import socket
 import struct
 import subprocess
 import time
+from datetime import datetime, timedelta
 from decimal import Decimal
+from fractions import Fraction
 
 PORT = int(os.environ["PORT"])
 
@@ -74,6 +77,27 @@ def check_estimate(request, ship, estimate):
         assert call["fuel_on_arrival"] - call["port_fuel"] >= ship["fuel_reserve"]
         assert max(call["draft_on_arrival"], call["draft_on_departure"]) <= depths[call["port"]]
         assert call["purpose"] != "load" or window["opens"] <= call["starts"] <= window["closes"]
+    check_terms(request["cargo"], ship, estimate)
+
+
+def check_terms(cargo, ship, estimate):
+    tonnes = estimate["cargo_tonnes"]
+    if "stowage_factor" in cargo:
+        assert tonnes <= estimate["hold_tonnes"] == ship["hold_capacity"] // Fraction(str(cargo["stowage_factor"]))
+    else:
+        assert "hold_tonnes" not in estimate
+
+    handling = []
+    for call in estimate["calls"]:
+        if (work := call["purpose"]) in ["load", "discharge"]:
+            rate = cargo.get(f"{work}_tonnes_per_day")
+            hours = cargo[f"{work}_hours"] + (math.ceil(Fraction(tonnes * 24, rate)) if rate else 0)
+            starts, departs = [datetime.strptime(call[key], "%Y-%m-%dT%H:%M:%SZ") for key in ["starts", "departs"]]
+            assert departs - starts == timedelta(hours=hours)
+            if cost := cargo.get(f"{work}_cost_per_tonne"):
+                handling.append((call["port"], -Decimal(str(cost)) * tonnes))
+    items = estimate["accounts"]["items"]
+    assert handling == [(item["port"], item["amount"]) for item in items if item["kind"] == "cargo_handling"]
 
 
 def inquiry(ships, speeds, fuel_ports, closes, min_tonnes, name_size=0):
@@ -135,6 +159,44 @@ def hardest(ships):
     return request
 
 
+def with_rates(request, load=8000, discharge=8000):
+    request["cargo"].update(
+        load_tonnes_per_day=load, load_hours=0, discharge_tonnes_per_day=discharge, discharge_hours=0
+    )
+    return request
+
+
+def with_every_term(request):
+    request["cargo"].update(stowage_factor=1.36, load_cost_per_tonne=1.25, discharge_cost_per_tonne=2)
+    for ship in request["ships"]:
+        ship["hold_capacity"] = ship["deadweight"] * 5 // 4
+    return with_rates(request)
+
+
+def close_race(ships, speeds, fuel_ports, min_tonnes):
+    """Every plan works, and all are so alike that few can be passed over."""
+    request = inquiry(ships, speeds, fuel_ports, closes="2028-01-01T00:00:00Z", min_tonnes=min_tonnes)
+    for port in request["ports"]:
+        port.update(depth=20, dues=0, fuel_price=480)
+        if "fuel_stop_hours" in port:
+            port["fuel_stop_hours"] = 1
+    for distance in request["distances"]:
+        stops = sum(distance[end].startswith("Fuel") for end in ["from", "to"])
+        distance["miles"] = [4000, 2000, 5][stops]
+    for ship in request["ships"]:
+        ship.update(deadweight=95000, fuel_aboard=4000, fuel_aboard_price=480)
+        for k, speed in enumerate(ship["speeds"]):
+            speed.update(knots=(1200 + k) / 100, ballast_fuel_per_day=20, laden_fuel_per_day=20)
+    return request
+
+
+def knife_edge(ships):
+    """The worst terms: each stay takes nearly 10,000 hours, and a tonne earns just what its port fuel costs."""
+    request = with_rates(close_race(ships, speeds=12, fuel_ports=12, min_tonnes=1), load=217, discharge=223)
+    request["cargo"]["freight_per_tonne"] = 13.6
+    return request
+
+
 def many_brokers_rank_forty_ships():
     request = forty_ships()
     brokers = [Broker() for _ in range(20)]
@@ -143,6 +205,20 @@ def many_brokers_rank_forty_ships():
     summaries = [broker.finish(request) for broker in brokers]
     assert summaries[0]["ranking"] and summaries[0]["unsuitable"] and not summaries[0]["canceled"]
     assert all(summary == summaries[0] for summary in summaries)
+
+
+def rates_add_little_to_forty_ships():
+    """The range of cargo has 45 lengths of stay, so trying them all would take 45 times as long."""
+    def seconds_for(request):
+        broker, began = Broker(), time.monotonic()
+        broker.start(request)
+        assert len(broker.finish(request)["ranking"]) == 40
+        return time.monotonic() - began
+
+    request = close_race(ships=40, speeds=5, fuel_ports=4, min_tonnes=50000)
+    request["cargo"]["max_tonnes"] = 65000
+    without = seconds_for(request)
+    assert seconds_for(with_rates(request)) < max(1, 12 * without)
 
 
 def a_broker_who_stops_sending_still_hears_everything():
@@ -179,6 +255,13 @@ def the_largest_batch_finishes():
     assert len(broker.finish(request)["ranking"]) == len(request["ships"])
 
 
+def the_largest_batch_finishes_with_every_term():
+    request = with_every_term(hardest(int(os.environ.get("LARGEST_SHIPS", 8))))
+    broker = Broker()
+    broker.start(request)
+    assert len(broker.finish(request)["ranking"]) == len(request["ships"])
+
+
 def the_largest_batch_can_be_canceled():
     request = hardest(200)
     broker = Broker()
@@ -187,6 +270,19 @@ def the_largest_batch_can_be_canceled():
     broker.send({"type": "cancel_ship", "ship": "Ship 199"})
     broker.send({"type": "cancel_batch"})
     assert "Ship 199" in broker.finish(request)["canceled"]
+
+
+def a_cancel_is_prompt_on_the_worst_terms():
+    """Her next batch can't start until the canceled estimates have stopped."""
+    broker, worst, request = Broker(), knife_edge(200), forty_ships()
+    broker.start(worst)
+    time.sleep(0.5)
+    began = time.monotonic()
+    broker.send({"type": "cancel_batch"})
+    assert len(broker.finish(worst)["canceled"]) == 200
+    broker.start(request)
+    assert time.monotonic() - began < 2
+    assert not broker.finish(request)["canceled"]
 
 
 def cpu_seconds():
@@ -210,10 +306,10 @@ def a_reset_connection_stops_its_batch():
     assert cpu_seconds() - before < 0.2
 
 
-def expect_forty_ships_to_overtake(large_batches):
+def expect_forty_ships_to_overtake(large_batches, request=forty_ships()):
     """All forty are far less work than one ship of those batches, so they should finish first."""
     rivals = [Broker() for _ in large_batches]
-    broker, request = Broker(), forty_ships()
+    broker = Broker()
     for rival, batch in zip(rivals, large_batches):
         rival.start(batch)
     broker.start(request)
@@ -227,6 +323,13 @@ def expect_forty_ships_to_overtake(large_batches):
 
 def forty_ships_overtake_the_largest_batches():
     expect_forty_ships_to_overtake([hardest(200)] * 4)
+
+
+def forty_ships_overtake_batches_on_the_worst_terms():
+    """One route of those batches takes several seconds, so a turn has to end partway through it."""
+    began = time.monotonic()
+    expect_forty_ships_to_overtake([knife_edge(200)] * 4, with_every_term(forty_ships()))
+    assert time.monotonic() - began < 20
 
 
 def forty_ships_overtake_any_crowd_of_large_batches():
@@ -277,12 +380,16 @@ server = start_server(PORT)
 try:
     for check in [
         many_brokers_rank_forty_ships,
+        rates_add_little_to_forty_ships,
         a_broker_who_stops_sending_still_hears_everything,
         a_last_line_needs_no_newline,
         the_largest_batch_finishes,
+        the_largest_batch_finishes_with_every_term,
         the_largest_batch_can_be_canceled,
+        a_cancel_is_prompt_on_the_worst_terms,
         a_reset_connection_stops_its_batch,
         forty_ships_overtake_the_largest_batches,
+        forty_ships_overtake_batches_on_the_worst_terms,
         forty_ships_overtake_any_crowd_of_large_batches,
         a_full_server_says_so,
         a_shutdown_closes_running_batches,
