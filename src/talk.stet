@@ -18,7 +18,7 @@ pub const options: listener.Options = listener.Options {
   files_per_connection: 0,
   memory_per_connection: 32 << 20,
 
-  // The hardest ship takes about a second to estimate, so this leaves room for a slow machine.
+  // The CPU limit is on each turn of a search, since a ship can take minutes on the worst terms.
   limits: tasks.Limits { cpu: :per_slice(30s), memory: 64 << 20 },
 }
 
