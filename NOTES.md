@@ -6,8 +6,8 @@ None.
 ## Rules that must always hold
 1. No estimate misses the loading window.
 2. No estimate runs below the ship's fuel reserve, at sea or in port.
-3. No estimate sits too deep for a port, carries more cargo and fuel than the ship can, or loads
-   more than her holds take.
+3. No estimate sits too deep for a port, carries more cargo and fuel than the ship can, overfills
+   her tanks, or loads more than her holds take. That includes just after fuel comes aboard.
 4. The itemized amounts are for the voyage that's shown, and add up to the profit, to the cent. Each
    stay's hours, fuel and handling cost are for the cargo that's shown.
 5. A batch closes only after I've been told of every ship, once, as estimated, unsuitable or
@@ -34,8 +34,13 @@ None.
   given. Without one, it's the hours given, whatever she carries.
 - She may load less than she could, if that earns more per day or a shorter stay saves her reserve.
   She may also fit only with more than `min_tonnes`, if the longer stay burns off enough fuel.
-- She takes fuel at the end of a stay, so the reserve has to hold until then. She can buy where she's
-  open and where she loads, but not where she discharges.
+- She takes fuel at the end of a stay, so the reserve has to hold until then. At a port with
+  `fuel_first` she takes it all as she arrives, before any wait, and has to arrive with her reserve.
+- Fuel that comes first has to fit before she burns any: in her tanks, or she's `short_of_fuel`, and
+  within her deadweight and the port's depth, with the cargo that she arrived with. So `fuel_first`
+  can cost her cargo, or rule out a plan that works without it.
+- She can buy where she's open and where she loads, but not as she discharges, whatever `fuel_first`
+  says. If she's open at the discharge port, or stops there in ballast, it sells as any port does.
 - A ship that's open with less than her reserve is `short_of_fuel`, even if that port sells fuel.
 - Her draft falls in a straight line from `summer_draft`, by `tonnes_per_cm`, down to
   `ballast_draft`. With the keel clearance it may equal a port's depth. Tides, water density and
