@@ -69,7 +69,7 @@ fn is_the_voyage(cargo: Cargo, ship: Ship, estimate: Estimate) -> Bool {
     and (first.miles == 0 and first.sea_fuel == 0)
     and (first.arrives == ship.open_at and first.fuel_on_arrival == ship.fuel_aboard)
     and calls[load_at].port == cargo.load_port
-    and (last.purpose is :discharge and last.port == cargo.discharge_port)
+    and (last.purpose is :discharge and last.port == cargo.discharge_port and last.fuel_bought == 0)
     and cargo.min_tonnes <= estimate.cargo_tonnes <= cargo.max_tonnes
     and every i in 1..calls.size - 1 { i == load_at or calls[i].purpose is :fuel }
 }

@@ -165,3 +165,22 @@ test "the audit catches accounts that are for other prices, or some other plan" 
     estimate.accounts = Accounts.new(estimate.accounts.items, estimate.accounts.minutes - 1)
   })
 }
+
+// She buys her last tonne in Qingdao and not in Singapore. With a lower reserve, that's all that's
+// wrong.
+test "the audit catches fuel that's bought where she discharges" {
+  var request = soybeans(), estimate = sample_estimate()
+  request.ships[0].fuel_reserve = 99
+  request.ports[2].fuel_price = 500
+  expect is_sound(Inquiry.new(request), request.ships[0], estimate)
+
+  estimate.calls[2].fuel_bought -= 1
+  estimate.calls[2].fuel_on_departure -= 1
+  estimate.calls[3].fuel_on_arrival -= 1
+  estimate.calls[3].fuel_bought = 1
+  var items = estimate.accounts.items
+  items[5] = Item { ..items[5], tonnes: 208, amount: -104_000 }
+  items.insert(7, Item { ..items[5], port: "Qingdao", tonnes: 1, amount: -500 })
+  estimate.accounts = Accounts.new(items, estimate.accounts.minutes)
+  expect not is_sound(Inquiry.new(request), request.ships[0], estimate)
+}

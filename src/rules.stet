@@ -23,14 +23,15 @@ pub spec fn arrives_laden(calls: [Call], at: Int) -> Bool {
   any i, call in calls { i < at and call.purpose is :load }
 }
 
-// She starts as the broker described her, loads the cargo once, and ends by discharging it.
+// She starts as the broker described her, loads the cargo once, and ends by discharging it. She
+// buys no fuel at that last call.
 pub spec fn is_the_voyage(cargo: Cargo, ship: Ship, estimate: Estimate) -> Bool {
   calls = estimate.calls
   [first, .., last] = calls else return false
 
   (first.purpose is :open and first.miles == 0 and first.sea_fuel == 0)
     and (first.arrives == ship.open_at and first.fuel_on_arrival == ship.fuel_aboard)
-    and last.purpose is :discharge
+    and (last.purpose is :discharge and last.fuel_bought == 0)
     and cargo.min_tonnes <= estimate.cargo_tonnes <= cargo.max_tonnes
     and every i, call in calls {
       match call.purpose {
