@@ -10,7 +10,10 @@ pub data Port {
   dues: Dues = 0,                  // the cost of one call
   fuel_price: Price? = none,       // none if it sells no fuel
   fuel_stop_hours: Hours? = none,  // how long a call just for fuel takes, if ships may make one
-} where fuel_stop_hours is none or fuel_price is not none, "needs a fuel_price to be a fuel stop"
+  fuel_first: Bool = false,        // whether fuel comes as a ship arrives, and not as she leaves
+}
+  where fuel_stop_hours is none or fuel_price is not none, "needs a fuel_price to be a fuel stop",
+    not fuel_first or fuel_price is not none, "needs a fuel_price to have fuel_first"
 
 pub fn Port.max_draft_cm(self) -> Int { @depth.units - @keel_clearance.units }
 

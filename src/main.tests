@@ -277,6 +277,23 @@ test "mistaken terms are refused, and the connection goes on" with scenarios {
   })
 }
 
+// The example on one line, with these fields for that port.
+fn example_at(port: Str, fields: Str) -> Text {
+  name = "\"name\": \"{port}\","
+  example_request.replace("\n", "").replace(name, "{name}{fields},")
+}
+
+test "a mistaken fuel_first is refused, and the connection goes on" with scenarios {
+  (line, reason) = each(
+    (example_at("Dakar", `"fuel_first":true`), `"ports[0]": needs a fuel_price to have fuel_first`),
+    (example_at("Santos", `"fuel_first":"yes"`), `"ports[1].fuel_first": must be true or false`),
+  )
+  with_server(() => {
+    expect gist(send("ann", line)) == ["refused: {reason}"]
+    expect_example_batch(send("ann", example_at("Dakar", `"fuel_first":false`)))
+  })
+}
+
 test "a ship that idles and loses more ranks below her sister" with scenarios {
   (freight, ranking) = each(
     (
