@@ -23,7 +23,7 @@ fn is_safe(inquiry: Inquiry, ship: Ship, estimate: Estimate) -> Bool {
   claim result
     == (rules.can_be_sailed(inquiry, ship, estimate)
       and rules.keeps_window(inquiry.cargo, estimate.calls)
-      and rules.keeps_reserve(ship, estimate.calls)
+      and rules.keeps_reserve(inquiry, ship, estimate.calls)
       and rules.stays_afloat(inquiry, ship, estimate))
 
   cargo = inquiry.cargo
@@ -47,6 +47,7 @@ fn is_safe(inquiry: Inquiry, ship: Ship, estimate: Estimate) -> Bool {
       return false
     }
 
+    if port.fuel_first and not has_room(ship, port, carried, call) { return false }
     if call.purpose is :load { carried = estimate.cargo_tonnes }
     if call.purpose is :discharge { carried = 0 }
     if not floats(ship, port, carried + call.fuel_on_departure, call.draft_on_departure) {
@@ -122,14 +123,28 @@ fn hours_at(per_day: WorkRate?, tonnes: Tonnes) -> Int {
   (tonnes * 24).ceil_div(per_day else return 0)
 }
 
-// Her fuel is lowest at the end of a stay, just before she takes more.
+// Her fuel is lowest just before she takes more, or else as she leaves.
 fn keeps_reserve(ship: Ship, port: Port, call: Call) -> Bool {
-  lowest = call.fuel_on_arrival - call.port_fuel
+  unfueled = call.fuel_on_arrival - call.port_fuel
+  lowest = if port.fuel_first {
+    min(call.fuel_on_arrival, call.fuel_on_departure)
+  } else {
+    unfueled
+  }
+
   lowest >= ship.fuel_reserve
     and lasts(call.port_fuel, ship.port_fuel_per_day, call.departs.minutes - call.arrives.minutes)
-    and call.fuel_on_departure == lowest + call.fuel_bought
+    and call.fuel_on_departure == unfueled + call.fuel_bought
     and call.fuel_on_departure <= ship.fuel_capacity
     and (call.fuel_bought == 0 or port.fuel_price is not none)
+}
+
+// Whether she can take all that she buys as she arrives, with that much cargo aboard.
+fn has_room(ship: Ship, port: Port, carried: Int, call: Call) -> Bool {
+  fuel = call.fuel_on_arrival + call.fuel_bought
+  fuel <= ship.fuel_capacity
+    and carried + fuel <= ship.max_load()
+    and ship.draft(carried + fuel) + port.keel_clearance <= port.depth
 }
 
 fn floats(ship: Ship, port: Port, load: Int, draft: Metres) -> Bool {

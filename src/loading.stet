@@ -9,7 +9,7 @@ import ./units { Name, Price, Tonnes, Usd }
 
 part proofs/loading
 
-// `bought` has the fuel that she takes at each stop, just before she sails from it.
+// `bought` has the fuel that she takes at each stop, as she arrives or as she leaves.
 pub data Loading { cargo: Tonnes, bought: List<Tonnes> }
 
 // Why even the least cargo and fuel won't do. These are tried in order.
@@ -35,10 +35,18 @@ pub fn best_loading(
     fail Misfit.short_of_fuel
   }
 
-  if limits.any(leg => not leg.fits(band.least, leg.weight_room)) { fail Misfit.too_heavy }
+  if limits.any(leg => leg.least + leg.peak_in_port(band.least) > leg.weight_room) {
+    fail Misfit.too_heavy
+  }
+
   for i, leg in limits {
-    if not leg.fits(band.least, leg.room_leaving) { fail Misfit.too_deep(route[i].port.name) }
-    if not leg.fits(band.least, leg.room_arriving) { fail Misfit.too_deep(route[i + 1].port.name) }
+    if leg.least + leg.peak_in_port(band.least) > leg.room_leaving {
+      fail Misfit.too_deep(route[i].port.name)
+    }
+
+    if leg.least + leg.cargo_aboard(band.least) > leg.room_arriving {
+      fail Misfit.too_deep(route[i + 1].port.name)
+    }
   }
 
   tonnes = best_cargo(cargo, band.least, band.most, limits)
@@ -97,12 +105,13 @@ pub spec fn Loading.is_safe_at(
   overload: Tonnes,
 ) -> Bool {
   arriving = leaving - bought + visit.port_fuel
+  staying = if stop.port.fuel_first { arriving + bought } else { arriving }  // as her stay begins
   max_load = ship.max_load_at(stop.port.max_draft_cm()) + overload
 
-  leaving - bought >= ship.fuel_reserve
-    and leaving <= ship.fuel_capacity
+  (arriving >= ship.fuel_reserve and staying - visit.port_fuel >= ship.fuel_reserve)
+    and (staying <= ship.fuel_capacity and leaving <= ship.fuel_capacity)
     and (bought == 0 or stop.port.fuel_price is not none)
-    and arriving + @cargo_if(stop.is_laden) <= max_load
+    and staying + @cargo_if(stop.is_laden) <= max_load
     and leaving + @cargo_if(stop.leaves_laden()) <= max_load
 }
 
@@ -110,6 +119,8 @@ pub spec fn Loading.is_safe_at(
 // far. Each `room` but the tanks' is shared with the cargo, if the leg is laden.
 data LegLimits {
   price: Price?,
+  was_laden: Bool,    // as she came into the port where the leg begins
+  burned_since: Int,  // in that port, since her fuel came aboard
   is_laden: Bool,
   least: Int,
   tank_room: Int,
@@ -122,19 +133,23 @@ fn LegLimits.cargo_aboard(self, cargo: Int) -> Int {
   if @is_laden { cargo } else { 0 }
 }
 
-inline fn LegLimits.fits(self, cargo: Int, room: Int) -> Bool {
-  @least + @cargo_aboard(cargo) <= room
+// What she carries at her heaviest before she sails, besides the fuel that she sails with. That's
+// either as she leaves, or as her fuel comes aboard.
+inline fn LegLimits.peak_in_port(self, cargo: Int) -> Int {
+  max(@cargo_aboard(cargo), @burned_since + if @was_laden { cargo } else { 0 })
 }
 
 // A port's limit is never above the deadweight's, so these two cover that as well.
-fn LegLimits.shared_room(self) -> Int { min(@room_leaving, @room_arriving) }
+inline fn LegLimits.room_beside(self, cargo: Int) -> Int {
+  min(@room_leaving - @peak_in_port(cargo), @room_arriving - @cargo_aboard(cargo))
+}
 
 fn leg_limits(ship: Ship, route: [Stop], visits: [Visit], overload: Tonnes) -> List<LegLimits> {
   proved require is_whole(route) and visits.size == route.size and burned(visits[..1]) == 0
   claim result.size == route.size - 1 and are_in_step(result)
   claim every i, leg in result { leg.is_for(ship, route, visits, overload, i) }
-  claim every i, leg in result { leg.least >= shortfall(ship, visits, i + 2) }
-  claim every leg in result { leg.least <= shortfall(ship, visits, route.size) }
+  claim every i, leg in result { leg.least >= shortfall(ship, route, visits, i + 1) }
+  claim every leg in result { leg.least <= shortfall(ship, route, visits, route.size - 1) }
 
   // `left` is the fuel that she'd have if she bought none, so it may be negative.
   var limits = List<LegLimits>(), left: Int = ship.fuel_aboard, has_met_seller = false
@@ -143,17 +158,21 @@ fn leg_limits(ship: Ship, route: [Stop], visits: [Visit], overload: Tonnes) -> L
     invariant -2_000_000_000 * i <= left <= ship.fuel_aboard
     invariant i > 1 or not has_met_seller
     invariant every k, leg in limits { leg.is_for(ship, route, visits, overload, k) }
-    invariant every k, leg in limits { leg.least == shortfall(ship, visits, k + 2) }
+    invariant every k, leg in limits { leg.least == shortfall(ship, route, visits, k + 1) }
 
     from = route[i - 1].port
     on_arrival = left - visits[i].sea_fuel
     after_stay = on_arrival - visits[i].port_fuel
+    before_buying = if route[i].fuels_first() { on_arrival } else { after_stay }
+    burned_since = if route[i - 1].fuels_first() { visits[i - 1].port_fuel } else { 0 }
     has_met_seller = has_met_seller or from.fuel_price is not none
     limits.push(LegLimits {
       price: from.fuel_price,
+      was_laden: route[i - 1].is_laden,
+      burned_since,
       is_laden: route[i].is_laden,
-      least: max(ship.fuel_reserve - after_stay, 0),
-      tank_room: if has_met_seller { ship.fuel_capacity - left } else { 0 },
+      least: max(ship.fuel_reserve - before_buying, 0),
+      tank_room: if has_met_seller { ship.fuel_capacity - left - burned_since } else { 0 },
       weight_room: ship.max_load() + overload - left,
       room_leaving: ship.max_load_at(from.max_draft_cm()) + overload - left,
       room_arriving: ship.max_load_at(route[i].port.max_draft_cm()) + overload - on_arrival,
@@ -182,7 +201,7 @@ fn legs_carrying(cargo: Int, limits: [LegLimits]) -> List<Leg> {
   limits.map(leg => Leg {
     price: leg.price,
     least: leg.least,
-    most: min(leg.tank_room, leg.shared_room() - leg.cargo_aboard(cargo)),
+    most: min(leg.tank_room, leg.room_beside(cargo)),
   })
 }
 
@@ -195,7 +214,13 @@ fn best_cargo(cargo: Cargo, least: Tonnes, most: Tonnes, limits: [LegLimits]) ->
 
   var low: Int = least, high: Int = most
   for leg in limits {
-    if leg.is_laden { high = min(high, leg.shared_room() - leg.least) }
+    if leg.is_laden {
+      high = min(high, min(leg.room_leaving, leg.room_arriving) - leg.least)
+    }
+
+    if leg.was_laden {
+      high = min(high, leg.room_leaving - leg.burned_since - leg.least)
+    }
   }
 
   // Usually she fills up, so try that before searching.

@@ -118,15 +118,27 @@ fn merit(request: Request, voyage: Voyage, rules: Rules) -> Int? {
     cargo_out = if voyage.load_at <= i < last { voyage.tonnes } else { 0 }
     var next = Map<Int, Int>()
     for fuel, cost in spent {
-      lowest = fuel - at_sea - in_port
-      if lowest < ship.fuel_reserve or not fits(ship, port, cargo_in + fuel - at_sea, rules) {
+      arriving = fuel - at_sea
+      if arriving < ship.fuel_reserve or not fits(ship, port, cargo_in + arriving, rules) {
         continue
       }
 
-      for filled in lowest..=(if port.fuel_price is none { lowest } else { ship.fuel_capacity }) {
-        total = cost + (filled - lowest) * (port.fuel_price?.units else 0)
-        if fits(ship, port, cargo_out + filled, rules) {
-          next[filled] = min(next.get(filled) else total, total)
+      for bought in 0..=(if port.fuel_price is none or i == last {
+        0
+      } else {
+        ship.fuel_capacity
+      }) {
+        // Her fuel as the stay begins, as it ends, and as she sails.
+        begins = arriving + if port.fuel_first { bought } else { 0 }
+        ends = begins - in_port
+        sails = ends + if port.fuel_first { 0 } else { bought }
+        if max(begins, sails) > ship.fuel_capacity { break }
+
+        total = cost + bought * (port.fuel_price?.units else 0)
+        if ends >= ship.fuel_reserve
+            and fits(ship, port, cargo_in + begins, rules)
+            and fits(ship, port, cargo_out + sails, rules) {
+          next[sails] = min(next.get(sails) else total, total)
         }
       }
     }

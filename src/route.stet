@@ -16,6 +16,9 @@ pub type Purpose = open | fuel | load | discharge
 // A ship can have thousands of routes, so they share their ports.
 pub data Stop { port: Frozen<Port>, purpose: Purpose, miles: Miles, is_laden: Bool }
 
+// Whether the stay burns fuel that's bought here. She buys none as she discharges.
+pub fn Stop.fuels_first(self) -> Bool { @port.fuel_first and @purpose is not :discharge }
+
 pub type Route = List<Stop>
 
 // Every route that the distances allow, beginning with those that make the fewest stops.

@@ -13,7 +13,7 @@ pub spec fn are_kept(inquiry: Inquiry, ship: Ship, estimate: Estimate) -> Bool {
     and fits_her_holds(inquiry.cargo, ship, estimate)
     and can_be_sailed(inquiry, ship, estimate)
     and keeps_window(inquiry.cargo, estimate.calls)
-    and keeps_reserve(ship, estimate.calls)
+    and keeps_reserve(inquiry, ship, estimate.calls)
     and stays_afloat(inquiry, ship, estimate)
     and charges_the_voyage(inquiry, ship, estimate)
 }
@@ -98,6 +98,7 @@ pub spec fn is_real_stay(inquiry: Inquiry, ship: Ship, tonnes: Tonnes, call: Cal
     and lasts(call.port_fuel, ship.port_fuel_per_day, call.departs.minutes - call.arrives.minutes)
     and call.fuel_on_departure == call.fuel_on_arrival - call.port_fuel + call.fuel_bought
     and call.fuel_on_departure <= ship.fuel_capacity
+    and (not port.fuel_first or call.fuel_on_arrival + call.fuel_bought <= ship.fuel_capacity)
     and (call.fuel_bought == 0 or port.fuel_price is not none)
 }
 
@@ -139,12 +140,21 @@ pub spec fn keeps_window(cargo: Cargo, calls: [Call]) -> Bool {
   }
 }
 
-// Her fuel is lowest at the end of a stay, just before she takes more.
-pub spec fn keeps_reserve(ship: Ship, calls: [Call]) -> Bool {
-  every call in calls { call.fuel_on_arrival - call.port_fuel >= ship.fuel_reserve }
+pub spec fn keeps_reserve(inquiry: Inquiry, ship: Ship, calls: [Call]) -> Bool {
+  every call in calls { keeps_reserve_at(inquiry, ship, call) }
 }
 
-// She's never too heavy, or too deep for a port, as she arrives or as she leaves.
+// She has it as she arrives, and at the end of her stay. What she buys counts toward the second
+// only if it comes first.
+pub spec fn keeps_reserve_at(inquiry: Inquiry, ship: Ship, call: Call) -> Bool {
+  port = inquiry.chart.described(call.port) else return false
+  delivered = if port.fuel_first { call.fuel_bought } else { 0 }
+  call.fuel_on_arrival >= ship.fuel_reserve
+    and call.fuel_on_arrival + delivered - call.port_fuel >= ship.fuel_reserve
+}
+
+// She's never too heavy, or too deep for a port, as she arrives, as she takes fuel that comes
+// first, or as she leaves.
 pub spec fn stays_afloat(inquiry: Inquiry, ship: Ship, estimate: Estimate) -> Bool {
   every i, call in estimate.calls {
     cargo_in = if arrives_laden(estimate.calls, i) { estimate.cargo_tonnes } else { 0 }
@@ -156,6 +166,8 @@ pub spec fn stays_afloat(inquiry: Inquiry, ship: Ship, estimate: Estimate) -> Bo
 
     inquiry.chart.described(call.port) is some(port)
       and floats(ship, port, cargo_in + call.fuel_on_arrival, call.draft_on_arrival)
+      and (not port.fuel_first
+        or can_lie_at(ship, port, cargo_in + call.fuel_on_arrival + call.fuel_bought))
       and floats(ship, port, cargo_out + call.fuel_on_departure, call.draft_on_departure)
   }
 }
@@ -165,6 +177,12 @@ pub spec fn floats(ship: Ship, port: Port, load: Int, shown_draft: Metres) -> Bo
     and ship.draws_at_most(load, shown_draft.units)
     and not ship.draws_at_most(load, shown_draft.units - 1)
     and shown_draft.units + port.keel_clearance.units <= port.depth.units
+}
+
+// No draft is shown for this load.
+pub spec fn can_lie_at(ship: Ship, port: Port, load: Int) -> Bool {
+  load + ship.stores <= ship.deadweight
+    and ship.draws_at_most(load, port.depth.units - port.keel_clearance.units)
 }
 
 // The accounts are for this voyage. They have each of its items, at the broker's prices and in the
@@ -236,11 +254,18 @@ pub spec fn tank_items(ship: Ship, tonnes: Tonnes) -> [Item] {
 
 // The rest are harms that those rules have to prevent, so they fail if a rule is ever loosened.
 
-// Counting from the day she's open, what she burns never eats into her reserve before she can buy
-// more. This doesn't rely on the running totals that the estimate shows.
+// Counting from the day she's open, what she burns never eats into her reserve before more has come
+// aboard, at sea or in port. This doesn't rely on the running totals that the estimate shows.
 pub proof fn never_runs_short(inquiry: Inquiry, ship: Ship, estimate: Estimate, at: Int) {
   require are_kept(inquiry, ship, estimate), 0 <= at < estimate.calls.size
-  claim ship.fuel_aboard + bought_in(estimate.calls[..at]) - burned_in(estimate.calls[..at + 1])
+
+  spec call = estimate.calls[at]
+  spec earlier = estimate.calls[..at]
+  spec arriving = ship.fuel_aboard + bought_in(earlier) - burned_in(earlier) - call.sea_fuel
+  spec comes_first =
+    inquiry.chart.described(call.port)?.fuel_first == true and call.purpose is not :discharge
+  claim arriving >= ship.fuel_reserve
+  claim arriving + (if comes_first { call.fuel_bought } else { 0 }) - call.port_fuel
     >= ship.fuel_reserve
 
   fuel_adds_up(inquiry, ship, estimate, at)

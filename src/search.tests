@@ -5,7 +5,9 @@ import ./model { Rules, Score }
 import ./samples { change_port, example, february, soybeans, with_the_rates }
 import ./ship { max_speeds, Speed }
 import ./units { CubicMetres, Knots, Metres, Miles, Percent, Price, Time, Tonnes }
-import ./worlds { burning_off, close_call, dead_heat, full_size, shallows, tiny_world, with_terms }
+import ./worlds {
+  burning_off, close_call, dead_heat, full_size, shallows, tiny_world, with_fuel_first, with_terms,
+}
 
 fn estimate_after(change: fn(edit Request)) -> Estimate {
   var request = soybeans()
@@ -301,6 +303,76 @@ test "she leaves behind the tonnes that don't pay for their hour" {
   expect estimate.accounts.minutes == 107_700
 }
 
+// If that port sold no fuel, it now does, at a dollar a tonne.
+fn example_with_fuel_first(name: Str, fuel_aboard: Tonnes = 500) -> Request {
+  var request = example()
+  change_port(edit request, name, port => {
+    port.fuel_price = port.fuel_price else 1
+    port.fuel_first = true
+  })
+
+  request.ships[0].fuel_aboard = fuel_aboard
+  request
+}
+
+// What she arrives with, buys, burns and leaves with.
+fn fuel_at(call: Call) -> Text {
+  "{call.fuel_on_arrival} +{call.fuel_bought} -{call.port_fuel} = {call.fuel_on_departure}"
+}
+
+test "fuel that comes first saves her reserve while she loads" {
+  var request = example_with_fuel_first("Santos", fuel_aboard: 260)
+  estimate = estimate_for(request)
+  expect gist(estimate) == "59097 t by [Singapore]: 1485283.00, 21842.40"
+  expect fuel_at(estimate.calls[1]) == "110 +805 -12 = 903"
+  expect estimate.calls.all(call => call.knots == 10)
+
+  change_port(edit request, "Santos", port => port.fuel_first = false)
+  expect why_unsuitable(request) == Unsuitable { reason: :short_of_fuel }
+}
+
+test "she has to arrive with her reserve, though fuel comes first" {
+  estimate = estimate_for(example_with_fuel_first("Santos", fuel_aboard: 250))
+  expect gist(estimate) == "59097 t by [Singapore]: 1484783.00, 21835.04"
+  expect fuel_at(estimate.calls[1]) == "100 +815 -12 = 903"
+  expect why_unsuitable(example_with_fuel_first("Santos", fuel_aboard: 249))
+    == Unsuitable { reason: :short_of_fuel }
+}
+
+test "she has to be open with her reserve, though fuel comes first there" {
+  var request = example_with_fuel_first("Santos", fuel_aboard: 100)
+  request.ships[0].open_port = "Santos"
+  expect why_unsuitable(request) is none
+
+  request.ships[0].fuel_aboard = 99
+  expect why_unsuitable(request) == Unsuitable { reason: :short_of_fuel }
+}
+
+test "fuel that comes first at a fuel stop leaves more room for cargo" {
+  estimate = estimate_for(example_with_fuel_first("Singapore"))
+  expect gist(estimate) == "59100 t by [Singapore]: 1497700.00, 22025.00"
+  expect estimate.calls[1..3].map(fuel_at) == ["350 +562 -12 = 900", "100 +212 -3 = 309"]
+  expect estimate.calls[2].draft_on_arrival == 12.87  // After the delivery she draws 12.91.
+}
+
+test "fuel that comes first lets her stay for a full cargo" {
+  estimate = estimate_for(with_the_rates(example_with_fuel_first("Santos", fuel_aboard: 271)))
+  expect gist(estimate) == "59097 t by [Singapore]: 1474133.00, 19698.88"
+  expect estimate.calls[1].fuel_bought == 806 and estimate.accounts.minutes == 107_760
+}
+
+test "fuel that comes first comes before she waits for the window" {
+  var request = example_with_fuel_first("Santos", fuel_aboard: 270)
+  request.ships[0].open_at = Time.read("2027-01-21T00:00:00Z") else panic("that's a time")
+  estimate = estimate_for(request)
+  expect gist(estimate) == "59097 t by [Singapore]: 1467783.00, 18817.73"
+  expect fuel_at(estimate.calls[1]) == "120 +825 -42 = 903" and estimate.accounts.minutes == 112_320
+}
+
+test "she buys nothing where she discharges, though fuel comes first there" {
+  expect estimate_for(example_with_fuel_first("Qingdao")) == estimate_for(example())
+}
+
 // Compares the search with the model, and says what kind of answer they agreed on.
 fn agreed_answer(request: Request, plans_per_turn: Plans = 5_000) -> Text {
   expected = model.best_score(request, :depth)
@@ -369,6 +441,10 @@ test "the search agrees with the model on every kind of answer" {
 
 test "the search agrees with the model on any mix of terms" (seed: u64) {
   _ = agreed_answer(with_terms(tiny_world(seed), seed))
+}
+
+test "the search agrees with the model wherever fuel comes first" (seed: u64) {
+  _ = agreed_answer(with_fuel_first(tiny_world(seed), seed))
 }
 
 test "the search agrees with the model where cargo and fuel compete, with terms" {

@@ -148,6 +148,19 @@ pub fn with_terms(take request: Request, seed: u64) -> Request {
   request
 }
 
+// The same world, where fuel comes first in most of the ports that sell it. Stays burn more, so
+// that it often matters.
+pub fn with_fuel_first(take request: Request, seed: u64) -> Request {
+  var dice = Dice { rng: random.new(seed +% 3) }
+  request.ships[0].port_fuel_per_day += dice.hundredths(0, if dice.one_in(2) { 300 } else { 1_500 })
+  for edit port in request.ports {
+    port.fuel_first = port.fuel_price is not none and not dice.one_in(3)
+    if port.fuel_stop_hours is not none { port.fuel_stop_hours = dice.roll(1, 12) }
+  }
+
+  request
+}
+
 // A world where she comes with more fuel than she needs, and may burn it faster than she loads, so
 // that a larger cargo may fit where a smaller one doesn't.
 pub fn burning_off(seed: u64) -> Request {

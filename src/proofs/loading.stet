@@ -1,11 +1,12 @@
 // Why a loading that keeps each leg's limits is safe in each port.
 part of loading
 
-// What she has to buy to have her reserve after that many stops.
-spec fn shortfall(ship: Ship, visits: [Visit], stops: Int) -> Int {
-  require 0 <= stops <= visits.size
+// What she has to buy before that stop, to keep her reserve until fuel can come aboard there.
+spec fn shortfall(ship: Ship, route: [Stop], visits: [Visit], at: Int) -> Int {
+  require 0 <= at < route.size, visits.size == route.size
 
-  max(ship.fuel_reserve - own_fuel_after(ship, visits, stops), 0)
+  still_to_burn = if route[at].fuels_first() { visits[at].port_fuel } else { 0 }
+  max(ship.fuel_reserve - own_fuel_after(ship, visits, at + 1) - still_to_burn, 0)
 }
 
 spec fn LegLimits.is_for(
@@ -22,8 +23,9 @@ spec fn LegLimits.is_for(
   on_arrival = left - visits[from + 1].sea_fuel
 
   @price == route[from].port.fuel_price
-    and @is_laden == route[from + 1].is_laden
-    and @tank_room <= ship.fuel_capacity - left
+    and (@was_laden == route[from].is_laden and @is_laden == route[from + 1].is_laden)
+    and @burned_since == (if route[from].fuels_first() { visits[from].port_fuel } else { 0 })
+    and @tank_room <= ship.fuel_capacity - left - @burned_since
     and (from > 0 or @price is not none or @tank_room == 0)
     and @room_leaving == ship.max_load_at(route[from].port.max_draft_cm()) + overload - left
     and @room_arriving
@@ -33,6 +35,7 @@ spec fn LegLimits.is_for(
 
 spec fn LegLimits.is_in_range(self) -> Bool {
   0 <= @least <= max_total
+    and 0 <= @burned_since <= max_total
     and -max_total <= @room_leaving <= max_total
     and -max_total <= @room_arriving <= max_total
 }
@@ -57,14 +60,17 @@ spec fn can_carry(cargo: Int, limits: [LegLimits]) -> Bool {
     and are_in_step(limits)
     and (limits[0].price is not none or limits[0].least == 0)
     and every leg in limits {
-      leg.is_in_range()
-        and leg.least <= leg.tank_room
-        and leg.least + (if leg.is_laden { cargo } else { 0 }) <= leg.shared_room()
+      leg.is_in_range() and leg.least <= leg.tank_room and leg.has_room(cargo, leg.least)
     }
 }
 
 spec fn LegLimits.allows(self, cargo: Int, total: Int) -> Bool {
-  @least <= total <= @tank_room and total + (if @is_laden { cargo } else { 0 }) <= @shared_room()
+  @least <= total <= @tank_room and @has_room(cargo, total)
+}
+
+spec fn LegLimits.has_room(self, cargo: Int, total: Int) -> Bool {
+  total + (if @is_laden { cargo } else { 0 }) <= min(@room_leaving, @room_arriving)
+    and total + @burned_since + (if @was_laden { cargo } else { 0 }) <= @room_leaving
 }
 
 // These are the route's limits, and this cargo and these running totals of fuel keep them.
@@ -81,7 +87,7 @@ spec fn are_within(
     and (limits.size == route.size - 1 and totals.size == limits.size)
     and every i, leg in limits {
       leg.is_for(ship, route, visits, overload, i)
-        and leg.least >= shortfall(ship, visits, i + 2)
+        and leg.least >= shortfall(ship, route, visits, i + 1)
         and leg.allows(cargo, totals[i])
     }
 }
@@ -114,7 +120,7 @@ proof fn safe_within_limits(
   require loading.bought.size == route.size, loading.bought.last() == 0
   require every i, total in totals { loading.bought[..i + 1].sum() == total }
   require every i, leg in limits { loading.bought[i] == 0 or leg.price is not none }
-  require totals[totals.size - 1] <= shortfall(ship, visits, route.size)
+  require totals[totals.size - 1] <= shortfall(ship, route, visits, route.size - 1)
   claim loading.is_safe(ship, route, visits, overload)
 
   prove loading.bought[..route.size].sum() == totals[totals.size - 1]

@@ -42,7 +42,7 @@ proof fn keeps_the_rules(
   prove rules.is_the_voyage(inquiry.cargo, ship, estimate)
   prove every i, call in calls {
     rules.is_real_stay(inquiry, ship, estimate.cargo_tonnes, call)
-      and call.fuel_on_arrival - call.port_fuel >= ship.fuel_reserve
+      and rules.keeps_reserve_at(inquiry, ship, call)
   } by {
     fuel_step(ship, plan.visits, plan.loading, i)
   }
