@@ -6,8 +6,10 @@ import ./units { CubicMetres }
 
 // Aurora arrives in Santos on the 11th, leaves it with 903 tonnes of fuel and a draft of 13 metres,
 // and is down to her reserve in Singapore, where she arrives drawing 12.87 and leaves at 12.91.
-fn sample_estimate() -> Estimate {
-  best_estimate(Frozen.of(Inquiry.new(soybeans())), aurora()) else panic("nothing cancels it")
+fn sample_estimate() -> Estimate { estimate_for(soybeans()) }
+
+fn estimate_for(request: Request) -> Estimate {
+  best_estimate(Frozen.of(Inquiry.new(request)), aurora()) else panic("nothing cancels it")
 }
 
 // Whether that estimate would still be sound if the broker had supplied something else.
@@ -77,6 +79,54 @@ test "the audit catches a ship that's too deep or too heavy" {
   expect not holds_if(request => request.ports[1].keel_clearance = 2.01)
   expect not holds_if(request => request.ships[0].stores = 501)
   expect not holds_if_doctored(estimate => estimate.calls[1].draft_on_departure = 12)
+}
+
+// In this estimate she arrives in Singapore with just her reserve.
+test "the audit counts fuel toward a stay only where it comes first" {
+  (fuel_first, reserve) = (each(true, false), each(Tonnes(100), 101))
+  var request = soybeans()
+  request.ports[4].fuel_first = true
+  estimate = estimate_for(request)
+  request.ports[4].fuel_first = fuel_first
+  request.ships[0].fuel_reserve = reserve
+  expect is_sound(Inquiry.new(request), request.ships[0], estimate)
+    == (fuel_first and reserve == 100)
+}
+
+// If fuel came first in Santos, she'd have 915 tonnes there.
+test "the audit catches fuel that comes first and overfills her tanks" {
+  capacity = each(Tonnes(914), 915)
+  holds = holds_if(request => {
+    request.ports[1].fuel_first = true
+    request.ships[0].fuel_capacity = capacity
+  })
+
+  expect holds == (capacity == 915)
+}
+
+// She leaves Singapore as deep as it allows, after burning 3 tonnes there.
+test "the audit catches fuel that comes first and makes her too deep" {
+  var request = soybeans()
+  request.distances.remove(1)
+  request.ports[4].depth = 12.9
+  estimate = estimate_for(request)
+  request.ports[4].fuel_first = true
+  expect not is_sound(Inquiry.new(request), aurora(), estimate)
+
+  request.ports[4].depth = 12.91
+  expect is_sound(Inquiry.new(request), aurora(), estimate)
+}
+
+// With so far to go from Singapore, she leaves it as heavy as she can be.
+test "the audit catches fuel that comes first and makes her too heavy" {
+  var request = soybeans()
+  request.distances.remove(1)
+  request.distances[4].miles = 12_000
+  estimate = estimate_for(request)
+  expect is_sound(Inquiry.new(request), aurora(), estimate)
+
+  request.ports[4].fuel_first = true
+  expect not is_sound(Inquiry.new(request), aurora(), estimate)
 }
 
 // At 2 cubic metres a tonne, her 59,097 tonnes fill 118,194.

@@ -373,6 +373,60 @@ test "she buys nothing where she discharges, though fuel comes first there" {
   expect estimate_for(example_with_fuel_first("Qingdao")) == estimate_for(example())
 }
 
+test "her reserve has to last through discharging, though fuel comes first there" {
+  var request = example_with_fuel_first("Qingdao")
+  request.distances.truncate(2)
+  request.ships[0].fuel_capacity = 1_109
+  expect fuel_at(estimate_for(request).calls[2]) == "109 +0 -9 = 100"
+
+  request.ships[0].fuel_capacity = 1_108
+  expect why_unsuitable(request) == Unsuitable { reason: :short_of_fuel }
+}
+
+// She has to leave Santos with 903 tonnes, and burns 12 there.
+test "her tanks have to hold fuel that comes first before she burns any" {
+  var request = example_with_fuel_first("Santos")
+  request.ships[0].fuel_capacity = 915
+  expect estimate_for(request) == estimate_for(example())
+
+  request.ships[0].fuel_capacity = 914
+  expect why_unsuitable(request) == Unsuitable { reason: :short_of_fuel }
+}
+
+// At 12 metres she can carry 54,000 tonnes. She leaves Singapore with 309 of fuel, and burns 3
+// there.
+test "fuel that comes first at a shallow stop has to fit beside her cargo" {
+  var request = example_with_fuel_first("Singapore")
+  request.distances.remove(1)
+  change_port(edit request, "Singapore", port => port.depth = 12)
+  expect estimate_for(request).cargo_tonnes == 54_000 - 312
+
+  request.cargo.min_tonnes = 54_000 - 311
+  expect why_unsuitable(request) == Unsuitable { reason: :too_deep, port: "Singapore" }
+}
+
+// She burns 4,000 tonnes in Santos, so she's heavier before she loads than after.
+test "fuel that comes first at the load port has to fit before the cargo does" {
+  var request = example_with_fuel_first("Santos")
+  request.distances.truncate(2)
+  request.cargo = Cargo { ..request.cargo, min_tonnes: 100, max_tonnes: 100, discharge_hours: 24 }
+  request.ships[0] = Ship {
+    ..request.ships[0],
+    deadweight: 6_600,
+    summer_draft: 12,
+    fuel_capacity: 10_000,
+    port_fuel_per_day: 1_000,
+  }
+
+  expect fuel_at(estimate_for(request).calls[1]) == "350 +5750 -4000 = 2100"
+
+  change_port(edit request, "Santos", port => port.depth = 12.99)
+  expect why_unsuitable(request) == Unsuitable { reason: :too_deep, port: "Santos" }
+
+  request.ships[0].deadweight = 6_599
+  expect why_unsuitable(request) == Unsuitable { reason: :too_heavy }
+}
+
 // Compares the search with the model, and says what kind of answer they agreed on.
 fn agreed_answer(request: Request, plans_per_turn: Plans = 5_000) -> Text {
   expected = model.best_score(request, :depth)
@@ -484,10 +538,42 @@ test "the search agrees with the model on every kind of answer, with terms" {
   ]
 }
 
+// Each kind of tiny world, with fuel that comes first.
+fn worlds_with_fuel_first(seed: u64) -> List<Request> {
+  worlds = [tiny_world(seed), close_call(seed), dead_heat(seed), shallows(seed)]
+  (worlds + worlds.map(world => with_terms(world, seed)) + [burning_off(seed)]).map(
+    world => with_fuel_first(world, seed)
+  )
+}
+
+test "the search agrees with the model on every kind of answer, where fuel comes first" {
+  set_time_limit(120s)
+  var answers = Set<Text>(), helped = 0, hindered = 0
+  for seed in 0..400 {
+    for request in worlds_with_fuel_first(u64(seed)) {
+      answers.add(agreed_answer(request))
+      ports = request.ports.map(port => Port { ..port, fuel_first: false })
+      (own, without) = (standing_of(request), standing_of(Request { ..request, ports }))
+      if own > without { helped += 1 }
+      if own < without { hindered += 1 }
+    }
+  }
+
+  expect helped >= 100 and hindered >= 100
+  expect answers.keys().sorted() == [
+    "0 stops", "1 stops", "2 stops", "3 stops", "loss", "misses_window", "no_route",
+    "short_of_fuel", "too_bulky", "too_deep", "too_heavy",
+  ]
+}
+
 // Plans that work rank by their merit, above those that don't, which rank by how far they got.
 fn standing(work_out: fn() -> Accounts fails Unsuitable) -> (Int, Int) {
   found = work_out() catch e { return (Int(e.reason), 0) }
   (Obstacle.all.size, found.merit().units)
+}
+
+fn standing_of(request: Request) -> (Int, Int) {
+  standing(() => estimate_for(request).accounts catch Mistake(_) { panic("it was accepted") })
 }
 
 fn expect_true_ceilings(request: Request) {
@@ -517,6 +603,16 @@ test "no band does better, or gets further, than the ceiling of a run that it's 
   }
 }
 
+test "no band does better, or gets further, than its ceiling where fuel comes first" {
+  set_time_limit(120s)
+  for seed in 0..300 {
+    for request in worlds_with_fuel_first(u64(seed)) { expect_true_ceilings(request) }
+    if seed < 100 {
+      expect_true_ceilings(with_fuel_first(full_size(u64(seed)), u64(seed)))
+    }
+  }
+}
+
 // Tries each tonne of cargo by itself, so it uses neither the search's bands nor its ceilings.
 fn expect_best_of_every_tonne(request: Request) {
   inquiry = Inquiry.new(request)
@@ -541,14 +637,19 @@ fn expect_best_of_every_tonne(request: Request) {
     }
   }
 
-  expect standing(() => estimate_for(request).accounts catch Mistake(_) {
-    panic("it was accepted")
-  }) == best
+  expect standing_of(request) == best
 }
 
 test "a full-size ship is shown at her best over every tonne of cargo" {
   set_time_limit(120s)
   for seed in 0..60 { expect_best_of_every_tonne(full_size(u64(seed))) }
+}
+
+test "a full-size ship is shown at her best over every tonne, where fuel comes first" {
+  set_time_limit(120s)
+  for seed in 0..60 {
+    expect_best_of_every_tonne(with_fuel_first(full_size(u64(seed)), u64(seed)))
+  }
 }
 
 // At 50,000 tonnes she's too deep only for Singapore, and at 59,000 for Santos before it.
