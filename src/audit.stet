@@ -141,6 +141,11 @@ fn keeps_reserve(ship: Ship, port: Port, call: Call) -> Bool {
 
 // Whether she can take all that she buys as she arrives, with that much cargo aboard.
 fn has_room(ship: Ship, port: Port, carried: Int, call: Call) -> Bool {
+  proved require carried >= 0
+  claim result
+    == (call.fuel_on_arrival + call.fuel_bought <= ship.fuel_capacity
+      and rules.can_lie_at(ship, port, carried + call.fuel_on_arrival + call.fuel_bought))
+
   fuel = call.fuel_on_arrival + call.fuel_bought
   fuel <= ship.fuel_capacity
     and carried + fuel <= ship.max_load()

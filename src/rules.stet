@@ -271,6 +271,29 @@ pub proof fn never_runs_short(inquiry: Inquiry, ship: Ship, estimate: Estimate, 
   fuel_adds_up(inquiry, ship, estimate, at)
 }
 
+// However a port delivers, no barge spills fuel, overloads her or puts her on the bottom. This too
+// counts from the day she's open.
+pub proof fn can_take_each_delivery(inquiry: Inquiry, ship: Ship, estimate: Estimate, at: Int) {
+  require are_kept(inquiry, ship, estimate), 0 <= at < estimate.calls.size
+
+  spec call = estimate.calls[at]
+  spec unburned = ship.fuel_aboard
+    + bought_in(estimate.calls[..at + 1])
+    - burned_in(estimate.calls[..at])
+    - call.sea_fuel
+  claim inquiry.chart.described(call.port) is some(port) and {
+    fuel = if port.fuel_first { unburned } else { unburned - call.port_fuel }
+    is_laden = arrives_laden(estimate.calls, if port.fuel_first { at } else { at + 1 })
+    load = fuel
+      + if is_laden and call.purpose is not :discharge { estimate.cargo_tonnes } else { 0 }
+    fuel <= ship.fuel_capacity
+      and load + ship.stores <= ship.deadweight
+      and ship.draws_at_most(load, port.depth.units - port.keel_clearance.units)
+  }
+
+  fuel_adds_up(inquiry, ship, estimate, at)
+}
+
 // No fuel is free, and none is charged twice.
 pub proof fn pays_for_what_she_burns(inquiry: Inquiry, ship: Ship, estimate: Estimate) {
   require are_kept(inquiry, ship, estimate)
