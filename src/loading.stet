@@ -116,17 +116,22 @@ pub spec fn Loading.is_safe_at(
 }
 
 // What limits one leg. As in bunkers.stet, fuel is counted as the total that has been bought so
-// far. Each `room` but the tanks' is shared with the cargo, if the leg is laden.
+// far. The rooms for weight and depth are shared with any cargo that's aboard.
 data LegLimits {
   price: Price?,
+  is_laden: Bool,
   was_laden: Bool,    // as she came into the port where the leg begins
   burned_since: Int,  // in that port, since her fuel came aboard
-  is_laden: Bool,
   least: Int,
   tank_room: Int,
   weight_room: Int,
   room_leaving: Int,
   room_arriving: Int,
+
+  // Those boil down to these two, which are read for each cargo that's tried. A port's limit is
+  // never above the deadweight's, so they cover that as well.
+  fuel_room: Int,    // whatever her cargo
+  shared_room: Int,  // with the cargo, if the leg is laden
 }
 
 fn LegLimits.cargo_aboard(self, cargo: Int) -> Int {
@@ -137,11 +142,6 @@ fn LegLimits.cargo_aboard(self, cargo: Int) -> Int {
 // either as she leaves, or as her fuel comes aboard.
 inline fn LegLimits.peak_in_port(self, cargo: Int) -> Int {
   max(@cargo_aboard(cargo), @burned_since + if @was_laden { cargo } else { 0 })
-}
-
-// A port's limit is never above the deadweight's, so these two cover that as well.
-inline fn LegLimits.room_beside(self, cargo: Int) -> Int {
-  min(@room_leaving - @peak_in_port(cargo), @room_arriving - @cargo_aboard(cargo))
 }
 
 fn leg_limits(ship: Ship, route: [Stop], visits: [Visit], overload: Tonnes) -> List<LegLimits> {
@@ -166,16 +166,22 @@ fn leg_limits(ship: Ship, route: [Stop], visits: [Visit], overload: Tonnes) -> L
     before_buying = if route[i].fuels_first() { on_arrival } else { after_stay }
     burned_since = if route[i - 1].fuels_first() { visits[i - 1].port_fuel } else { 0 }
     has_met_seller = has_met_seller or from.fuel_price is not none
+    was_laden = route[i - 1].is_laden
+    tank_room = if has_met_seller { ship.fuel_capacity - left - burned_since } else { 0 }
+    room_leaving = ship.max_load_at(from.max_draft_cm()) + overload - left
+    room_arriving = ship.max_load_at(route[i].port.max_draft_cm()) + overload - on_arrival
     limits.push(LegLimits {
       price: from.fuel_price,
-      was_laden: route[i - 1].is_laden,
-      burned_since,
       is_laden: route[i].is_laden,
+      was_laden,
+      burned_since,
       least: max(ship.fuel_reserve - before_buying, 0),
-      tank_room: if has_met_seller { ship.fuel_capacity - left - burned_since } else { 0 },
+      tank_room,
       weight_room: ship.max_load() + overload - left,
-      room_leaving: ship.max_load_at(from.max_draft_cm()) + overload - left,
-      room_arriving: ship.max_load_at(route[i].port.max_draft_cm()) + overload - on_arrival,
+      room_leaving,
+      room_arriving,
+      fuel_room: min(tank_room, room_leaving - burned_since),
+      shared_room: min(room_arriving, room_leaving - if was_laden { burned_since } else { 0 }),
     })
 
     left = after_stay
@@ -201,7 +207,7 @@ fn legs_carrying(cargo: Int, limits: [LegLimits]) -> List<Leg> {
   limits.map(leg => Leg {
     price: leg.price,
     least: leg.least,
-    most: min(leg.tank_room, leg.room_beside(cargo)),
+    most: min(leg.fuel_room, leg.shared_room - leg.cargo_aboard(cargo)),
   })
 }
 
@@ -214,13 +220,7 @@ fn best_cargo(cargo: Cargo, least: Tonnes, most: Tonnes, limits: [LegLimits]) ->
 
   var low: Int = least, high: Int = most
   for leg in limits {
-    if leg.is_laden {
-      high = min(high, min(leg.room_leaving, leg.room_arriving) - leg.least)
-    }
-
-    if leg.was_laden {
-      high = min(high, leg.room_leaving - leg.burned_since - leg.least)
-    }
+    if leg.is_laden { high = min(high, leg.shared_room - leg.least) }
   }
 
   // Usually she fills up, so try that before searching.

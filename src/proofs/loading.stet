@@ -30,14 +30,14 @@ spec fn LegLimits.is_for(
     and @room_leaving == ship.max_load_at(route[from].port.max_draft_cm()) + overload - left
     and @room_arriving
       == ship.max_load_at(route[from + 1].port.max_draft_cm()) + overload - on_arrival
+    and @fuel_room == min(@tank_room, @room_leaving - @burned_since)
+    and @shared_room
+      == min(@room_arriving, @room_leaving - if @was_laden { @burned_since } else { 0 })
     and @is_in_range()
 }
 
 spec fn LegLimits.is_in_range(self) -> Bool {
-  0 <= @least <= max_total
-    and 0 <= @burned_since <= max_total
-    and -max_total <= @room_leaving <= max_total
-    and -max_total <= @room_arriving <= max_total
+  0 <= @least <= max_total and -max_total <= @shared_room <= max_total
 }
 
 spec fn never_falls(limits: [LegLimits]) -> Bool {
@@ -59,18 +59,11 @@ spec fn can_carry(cargo: Int, limits: [LegLimits]) -> Bool {
     and 0 <= cargo <= 1_000_000
     and are_in_step(limits)
     and (limits[0].price is not none or limits[0].least == 0)
-    and every leg in limits {
-      leg.is_in_range() and leg.least <= leg.tank_room and leg.has_room(cargo, leg.least)
-    }
+    and every leg in limits { leg.is_in_range() and leg.allows(cargo, leg.least) }
 }
 
 spec fn LegLimits.allows(self, cargo: Int, total: Int) -> Bool {
-  @least <= total <= @tank_room and @has_room(cargo, total)
-}
-
-spec fn LegLimits.has_room(self, cargo: Int, total: Int) -> Bool {
-  total + (if @is_laden { cargo } else { 0 }) <= min(@room_leaving, @room_arriving)
-    and total + @burned_since + (if @was_laden { cargo } else { 0 }) <= @room_leaving
+  @least <= total <= @fuel_room and total + (if @is_laden { cargo } else { 0 }) <= @shared_room
 }
 
 // These are the route's limits, and this cargo and these running totals of fuel keep them.
