@@ -73,8 +73,12 @@ def check_estimate(request, ship, estimate):
 
     window = request["cargo"]["loading_window"]
     depths = {port["name"]: port["depth"] for port in request["ports"]}
+    fuel_first = {port["name"] for port in request["ports"] if port.get("fuel_first")}
+    assert estimate["calls"][-1]["fuel_bought"] == 0
     for call in estimate["calls"]:
-        assert call["fuel_on_arrival"] - call["port_fuel"] >= ship["fuel_reserve"]
+        fuel = call["fuel_on_arrival"] + (call["fuel_bought"] if call["port"] in fuel_first else 0)
+        assert min(call["fuel_on_arrival"], fuel - call["port_fuel"]) >= ship["fuel_reserve"]
+        assert fuel <= ship["fuel_capacity"]
         assert max(call["draft_on_arrival"], call["draft_on_departure"]) <= depths[call["port"]]
         assert call["purpose"] != "load" or window["opens"] <= call["starts"] <= window["closes"]
     check_terms(request["cargo"], ship, estimate)
@@ -173,6 +177,12 @@ def with_every_term(request):
     return with_rates(request)
 
 
+def with_fuel_first(request):
+    for port in request["ports"]:
+        port["fuel_first"] = "fuel_price" in port
+    return request
+
+
 def close_race(ships, speeds, fuel_ports, min_tonnes):
     """Every plan works, and all are so alike that few can be passed over."""
     request = inquiry(ships, speeds, fuel_ports, closes="2028-01-01T00:00:00Z", min_tonnes=min_tonnes)
@@ -257,6 +267,13 @@ def the_largest_batch_finishes():
 
 def the_largest_batch_finishes_with_every_term():
     request = with_every_term(hardest(int(os.environ.get("LARGEST_SHIPS", 8))))
+    broker = Broker()
+    broker.start(request)
+    assert len(broker.finish(request)["ranking"]) == len(request["ships"])
+
+
+def the_largest_batch_finishes_with_fuel_first():
+    request = with_fuel_first(with_every_term(hardest(int(os.environ.get("LARGEST_SHIPS", 8)))))
     broker = Broker()
     broker.start(request)
     assert len(broker.finish(request)["ranking"]) == len(request["ships"])
@@ -385,6 +402,7 @@ try:
         a_last_line_needs_no_newline,
         the_largest_batch_finishes,
         the_largest_batch_finishes_with_every_term,
+        the_largest_batch_finishes_with_fuel_first,
         the_largest_batch_can_be_canceled,
         a_cancel_is_prompt_on_the_worst_terms,
         a_reset_connection_stops_its_batch,
