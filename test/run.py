@@ -179,7 +179,8 @@ def with_every_term(request):
 
 def with_fuel_first(request):
     for port in request["ports"]:
-        port["fuel_first"] = "fuel_price" in port
+        if "fuel_price" in port:
+            port["fuel_first"] = True
     return request
 
 
