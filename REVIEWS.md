@@ -1,0 +1,59 @@
+# Reviews
+
+## 2027-01-09, at 4d240d6
+Two small bugs, both in the port that `too_deep` names. No wrong estimate, reason or ranking was
+found, and no panic or lost ship.
+
+### What was tried
+All on the built server.
+- About 118,000 random ships, 3,860 of them full-size, with mixes of the cargo's terms and
+  `fuel_first`, against a new model that tries every tonne of cargo and fuel. The best earnings or
+  least loss, the number of stops and the reason agreed every time.
+- Odd times, numbers and names, nulls, repeated fields, lines at and over 1 MiB, a line split across
+  the end of a batch, two requests at once, a browser's request, and the server's own messages.
+- 16 brokers at once, racing cancels against 960 batches. Both timeouts, a full server, and a
+  shutdown and restart while busy.
+- 1,783 forty-ship batches at rates of 300 to 20,000 tonnes a day, of which the slowest took 1.1 s.
+  The largest request, with every term and `fuel_first`, took 86 s.
+
+Each case below starts from examples/soybeans.json, without Borealis.
+
+### Bugs
+1. **The port that `too_deep` names depends on the order of a ship's speeds.**
+   - Input: Santos has `depth` 12.5, Singapore has `depth` 10, and there's no distance from Santos to
+     Qingdao. List Aurora's 12.5 knots before her 10.
+   - Right answer: `too_deep` at Singapore, which is what she gets with 10 knots first. It's the same
+     ship, and no rule gives the order of her speeds a meaning. At 10 knots she can leave Santos, so
+     only Singapore stops her: with 20 m there, she's estimated at 50,097 tonnes.
+   - The program said `too_deep` at Santos. With 30 m at Santos she's still too deep, at Singapore.
+2. **Among routes with equally few stops, `too_deep` doesn't always go by the order of `ports`.**
+   - Input: Santos has no `fuel_price`, Singapore has `depth` 10, and Aurora has 1,100 `fuel_aboard`.
+     Put `{"name":"Recife","depth":6,"fuel_price":600,"fuel_stop_hours":12}` first in `ports`, 1,700
+     miles from Dakar and 1,200 from Santos. She needs one stop, at Recife in ballast or at Singapore
+     laden, and either would do if it were deep enough.
+   - Right answer: `too_deep` at Recife, since NOTES.md says that "among those routes it goes by the
+     order of `ports`".
+   - The program said Singapore, whether Recife was first or last. Both ports do stop her, so this
+     does little harm.
+
+### For the owner to decide
+These follow README.md or NOTES.md, but could hurt a broker.
+- **`too_deep` can name a port that she could use, and not the one that she never could.** With
+  Santos at 12.5 m and Qingdao at 11.35 m, it names Santos. She can leave Santos if she fuels at
+  Singapore, but can never enter Qingdao, as she has to bring the 9 tonnes that she burns there.
+- **`fuel_first` can lose a good ship.** With tanks of 914 tonnes, Aurora earns 22018.87 a day, but is
+  `short_of_fuel` if Santos has `fuel_first`. She can't ask for the barge to come later.
+- **Her deepest draft may not be shown.** Give Singapore `fuel_first` and 240 `fuel_stop_hours`, give
+  her 10 `port_fuel_per_day`, and drop the direct distance. The call shows 12.87 m and 12.91 m, but
+  its figures put her at 12.93 m after the delivery. That's still held to the port's depth.
+- **One tonne under her reserve rules her out, even beside a fuel barge.** Open at Santos on
+  February 10 with 99 tonnes, she's `short_of_fuel`. With 100 she earns 27090.33 a day.
+- **A ship that needs a fourth fuel stop can be called `no_route`,** though the distances join the
+  ports, as with five legs of 1,200 miles from Santos to Qingdao. Nothing tells the broker that the
+  limit of 3 stops is why.
+- **The worst terms are slow even for forty ships.** With five speeds, four fuel stops, rates near 220
+  tonnes a day and nearly equal plans (test/run.py's `close_race`, on `knife_edge`'s terms), they took
+  57 s. With ordinary distances and prices, those rates took under a second.
+- **One caller can shut everyone else out.** With room for four connections, four that had sent only a
+  blank line left the next broker with "the server is full". A blank line every few minutes keeps a
+  connection open.
