@@ -57,3 +57,55 @@ These follow README.md or NOTES.md, but could hurt a broker.
 - **One caller can shut everyone else out.** With room for four connections, four that had sent only a
   blank line left the next broker with "the server is full". A blank line every few minutes keeps a
   connection open.
+
+## 2027-01-09, a second look, at fd2ab57
+One bug, which is of speed alone. No wrong estimate, reason or ranking was found, and no panic or
+leak. The code hasn't changed since the review above, so its two bugs still stand.
+
+### What was tried
+All on the built server, and mostly where the review above didn't look.
+- The tie rules, on about 377,000 small ships with free fuel, legs of 0 miles and 10,000-hour stays,
+  against another model that tries everything. Of the 37,800 that had a plan, 6,100 had a tie in
+  stops and 8,300 in stays. The earnings, both tie rules and the reasons agreed every time.
+- 37,000 ships from all over the allowed ranges, up to a million tonnes. Splitting the range of cargo,
+  fixing the cargo, shuffling the lists, and deeper ports with larger tanks each did what they should.
+- Lines of 1 MiB meant to use up memory or time, between batches and during one: deep nesting,
+  100,000 fields, a million digits and 39,000 ports.
+- 480,000 batches on one connection, and 3,200 batches of 200 ships that were canceled or reset, in
+  256 MB. Memory stayed level. In 330,000 races, `cancel_batch` was refused just when it lost.
+- 340 batches of 200 ships at once, with a cancel, a small batch and a shutdown among them. A flood
+  of blank lines, IPv6, a request sent over 10 minutes, slow readers, and 16-minute batches for a
+  silent broker and for one who had closed her sending side.
+- A search for ordinary requests that are slow, which found the bug.
+
+### Bugs
+1. **Forty ships on a short voyage with slow ports take minutes, where seconds would do.**
+   - Input: start from examples/soybeans.json, without Borealis or Singapore.
+     - The cargo has `min_tonnes` 30000, both rates at 1000, and 0 `load_hours` and `discharge_hours`.
+     - Add ports F1 to F12. Port Fk has `depth` 20, `dues` 4000, `fuel_price` 500 + 10k and
+       `fuel_stop_hours` 12.
+     - The ports lie along one coast: Dakar at mile 0, Santos at 325, Qingdao at 650 and Fk at 50k.
+       In place of the example's distances, give every pair the difference.
+     - Send forty copies of Aurora, open at 2027-02-09T00:00:00Z, with twelve speeds. For k from 0 to
+       11, she makes 10 + k/2 knots on 15 + 2k tonnes a day in ballast, and 20 + 2k laden.
+   - Right answer: 59,666 tonnes and 16107.11 a day for each, within seconds. With `min_tonnes` 59000,
+     the very same messages come in 7.5 s, and without rates the batch takes 3 s. A broker "has
+     minutes", and these aren't README.md's worst terms, as the freight pays for the port fuel about
+     ten times over.
+   - The program gave that answer after 146 s, and after 429 s in a second run, when the machine was
+     slower. It used more processor time than the largest request of 200 ships at rates of 8,000
+     (564 s against 389 s). It takes many speeds and stops to get to minutes: with five speeds it took
+     19 s, and with five speeds and four fuel stops, 0.6 s.
+
+### For the owner to decide
+- **A broker who hangs up can leave her batch running for a long time.** It stops only once a send
+  fails, as NOTES.md says, and nothing is sent until a ship finishes. After an ordinary close, forty
+  ships on the worst terms (test/run.py's `knife_edge`) were still being estimated 25 minutes later,
+  on a server with one core. A broker who gives up and tries again competes with her own old batch.
+- **One slip in typing a cancel loses the batch.** `{"type":"cancel_ship","ship":"Ship 3"`, without
+  its last brace, canceled all forty ships and ended the connection. NOTES.md says so, but README.md
+  says only that a command that can't be obeyed "changes nothing".
+- **A broker who stops reading for over a minute can lose a large batch.** With 200 ships and port
+  names of 100 bytes, or 425 KB of estimates, a pause of 90 s got her 57 lines and a reset, with no
+  `closed`. A pause of 50 s did no harm, and nor did one of 200 s with 318 KB. This is the server
+  library's limit on a stalled write, but neither README.md nor NOTES.md mentions it.
