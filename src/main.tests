@@ -29,8 +29,13 @@ test "a mistaken command is refused, and the connection stays open" with scenari
   })
 }
 
-test "a line that isn't JSON closes the connection" with scenarios {
+test "before her first batch, a line that isn't JSON closes the connection" with scenarios {
   with_server(() => {
+    // A request that's refused starts no batch.
+    if each(false, true) {
+      expect gist(send("ann", batch_of(["A", "A"]))) == ["refused: two ships are named A"]
+    }
+
     reply = write_bytes("ann", "hello\n{cancel_batch}\n", 1s)
     expect reply.bytes().utf8_lossy().lines() == [not_json]
     expect reply.is_closed()
@@ -391,7 +396,7 @@ fn slow_main() -> u8 {
 }
 
 fn slow_estimator(inquiry: Frozen<Inquiry>, ship: Ship) -> Outcome? {
-  seconds = ship.name[1..].to_int() else panic("the name ends with a number")
+  seconds = ship.name.trim_prefix("Ship")[1..].to_int() else panic("the name ends with a number")
   if tasks.sleep(Duration.from_seconds(seconds)) is not :woke { return none }
   if ship.name.starts_with("!") { return cores.compute(() => buggy_outcome()) }
   if ship.name.starts_with("?") { return none }
@@ -485,6 +490,33 @@ test "a command that can't be obeyed is refused, and the batch goes on" with sce
     expect gist(send("ann", batch_of(["C0"]))) == ["refused: a batch is already running"]
     expect gist(send("ann", `{"type":"cancel_ship"}`)) == [`refused: "ship": is needed`]
     expect heard_after("ann", 20s) == ["estimated B20", "closed A0,B20//"]
+  })
+}
+
+test "a cancel without its last brace is refused, and can be sent again" with scenarios {
+  names = List.filled_by(40, i => "Ship {i + 1}")
+  with_slow_server(() => {
+    expect gist(send("ann", batch_of(names.map(name => name[..])))) == ["started 40"]
+    expect send("ann", `{"type":"cancel_ship","ship":"Ship 3"`) == [not_json]
+    expect gist(send("ann", `{"type":"cancel_ship","ship":"Ship 3"}`)) == ["canceled Ship 3"]
+
+    heard = heard_after("ann", 10m)
+    expect heard.size == 40 and heard.count(line => line.starts_with("estimated")) == 39
+    expect heard[39].ends_with("//Ship 3")
+    expect send("ann", "hello") == [not_json]
+    expect gist(send("ann", batch_of(["A0"]))) == ["started 1", "estimated A0", "closed A0//"]
+  })
+}
+
+test "a last line that isn't JSON is refused once, and the whole batch comes back" with scenarios {
+  with_slow_server(() => {
+    expect gist(send_and_close(batch_of(["A10", "B20"]) + "\n" + `{"type":`)) == [
+      "started 2",
+      "refused: that line isn't JSON",
+      "estimated A10",
+      "estimated B20",
+      "closed A10,B20//",
+    ]
   })
 }
 
