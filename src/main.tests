@@ -13,8 +13,9 @@ fn with_server(scenario: fn()) {
 }
 
 // Sends a line on the named connection, and returns the lines that arrive in time.
-fn send(connection: Str, line: Str, timeout: Duration = 1s) -> List<Text> {
-  write_bytes(connection, "{line}\n", timeout).bytes().utf8_lossy().lines().map(each => Text(each))
+fn send(connection: Str, line: [u8], timeout: Duration = 1s) -> List<Text> {
+  reply = write_bytes(connection, concat([line, "\n"]), timeout)
+  reply.bytes().utf8_lossy().lines().map(each => Text(each))
 }
 
 const cancel_batch = `{"type":"cancel_batch"}`
@@ -797,7 +798,21 @@ table Blank | text: Str {
   carriage  | "\r"
 }
 
-type Move = start | pause | cancel(Hull) | cancel_all | blank_line(List<Blank>)
+// A line that isn't JSON.
+type Slip = cut_off(ship: Hull?, kept: u8) | noise(List<u8>) | web_request
+
+fn Slip.line(self) -> List<u8> {
+  match self {
+    :cut_off(hull, kept) => {
+      cancel = hull.map(each => cancel_ship(each.ship)) else Text(cancel_batch)
+      copy cancel.bytes[..1 + Int(kept) % (cancel.size - 1)]
+    }
+    :noise(bytes) => bytes.filter(byte => byte != '\n') + [u8('{')]
+    :web_request => copy "POST / HTTP/1.1\r".bytes
+  }
+}
+
+type Move = start | pause | cancel(Hull) | cancel_all | blank_line(List<Blank>) | mistype(Slip)
 type Moves = List<Move> where it.size <= 12
 
 // What a broker should hear, worked out from README.md.
@@ -806,6 +821,7 @@ data PlainBatch { waiting: List<Hull> = [], seconds: Int = 0, told: List<Text> =
 fn PlainBatch.answer(edit self, move: Move) -> List<Text> {
   if @waiting.is_empty() {
     if move is :pause | :blank_line(_) { return [] }
+    if move is :mistype(_) { return ["refused: that line isn't JSON"] }
     if move is not :start { return ["refused: no batch is running"] }
     self = PlainBatch { waiting: copy Hull.all[..] }
     return ["started 4"]
@@ -819,6 +835,7 @@ fn PlainBatch.answer(edit self, move: Move) -> List<Text> {
     :cancel(hull) => return ["refused: {hull.ship} is already accounted for"]
     :cancel_all => copy @waiting
     :blank_line(_) => return []
+    :mistype(_) => return ["refused: that line isn't JSON"]
   }
 
   news = ended.map(hull => "{if move is :pause { hull.verdict } else { "canceled" }} {hull.ship}")
@@ -838,8 +855,9 @@ fn PlainBatch.listed(self, verdict: Str) -> Text {
   Hull.all.map(hull => hull.ship).filter(ship => @told.has("{verdict} {ship}")).join(",")
 }
 
-test "whenever a broker starts or cancels, she hears what a plain model does" (moves: Moves)
-    with scenarios {
+test "whenever a broker starts, cancels or mistypes, she hears what a plain model does" (
+  moves: Moves,
+) with scenarios {
   var request = soybeans()
   request.ships = Hull.all.map(hull => Ship {
     ..aurora(),
@@ -857,6 +875,7 @@ test "whenever a broker starts or cancels, she hears what a plain model does" (m
         :cancel_all => gist(send("ann", cancel_batch))
         :blank_line(blanks) =>
           gist(send("ann", blanks.map(blank => blank.text).join(""), timeout: 100ms))
+        :mistype(slip) => gist(send("ann", slip.line()))
       }
 
       expect heard == model.answer(move)
