@@ -11,7 +11,7 @@ None.
 4. The itemized amounts are for the voyage that's shown, and add up to the profit, to the cent. Each
    stay's hours, fuel and handling cost are for the cargo that's shown.
 5. A batch closes only after I've been told of every ship, once, as estimated, unsuitable or
-   canceled. A blank line changes nothing.
+   canceled. A blank line changes nothing. Once I've started a batch, a mistyped line cancels no ship.
 6. A ship is shown at her best over every cargo that she could load, however many speeds and fuel
    stops I give, and is called unsuitable only if no plan keeps rules 1 to 3. A plan has at most 3
    fuel stops.
@@ -68,8 +68,8 @@ None.
   whatever the cargo's terms, so a small batch doesn't wait for other brokers' large ones to finish.
 - A blank line has the limits of any line. One of over 1 MiB ends the connection, and any other
   starts the 10 minutes of silence again.
-- A line that's too long, or neither blank nor JSON, ends the connection, and so does a shutdown. A
-  running batch is canceled and closed first.
+- When a line that's too long or a shutdown ends the connection, a running batch is canceled and
+  closed first.
 - A broker who closes only her sending side still gets her whole batch. If she has gone altogether,
   it stops once a send fails.
 - A line that's cut off by a timeout, a reset or a shutdown isn't obeyed.

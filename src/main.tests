@@ -58,6 +58,7 @@ test "only spaces, tabs and carriage returns make a line blank" with scenarios {
 
 test "a line that's too long closes the connection" with scenarios {
   with_server(() => {
+    if each(false, true) { expect_example_batch(send("ann", example_with(fixed_hours))) }
     reply = write_bytes("ann", "{" ".repeat(1 << 20)}{cancel_batch}\n", 1s)
     expect reply.bytes().contains("a line can't be over 1048576 bytes")
     expect reply.is_closed()
@@ -501,7 +502,8 @@ test "a cancel without its last brace is refused, and can be sent again" with sc
     expect send("ann", `{"type":"cancel_ship","ship":"Ship 3"`) == [not_json]
     expect gist(send("ann", `{"type":"cancel_ship","ship":"Ship 3"}`)) == ["canceled Ship 3"]
 
-    heard = heard_after("ann", 10m)
+    var heard = List<Text>()
+    for _ in 0..8 { heard += heard_after("ann", 20s) }
     expect heard.size == 40 and heard.count(line => line.starts_with("estimated")) == 39
     expect heard[39].ends_with("//Ship 3")
     expect send("ann", "hello") == [not_json]
@@ -667,14 +669,11 @@ test "no ship that a shutdown stops, running or queued, is said to have broken d
 }
 
 test "a line that ends the connection closes the batch first" with scenarios {
-  (line, reason) = each(
-    (Text("hello"), "that line isn't JSON"),
-    (" ".repeat(1 << 20) + cancel_batch, "a line can't be over 1048576 bytes"),
-    (" ".repeat((1 << 20) + 1), "a line can't be over 1048576 bytes"),
-  )
+  line = each(" ".repeat(1 << 20) + cancel_batch, " ".repeat((1 << 20) + 1))
   with_slow_server(() => {
     _ = send("ann", batch_of(["A0", "B60"]))
-    expect gist(send("ann", line)) == ["canceled B60", "closed A0//B60", "refused: {reason}"]
+    expect gist(send("ann", line))
+      == ["canceled B60", "closed A0//B60", "refused: a line can't be over 1048576 bytes"]
   })
 }
 

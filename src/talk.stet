@@ -26,19 +26,25 @@ pub fn handle_connection(
   edit connection: listener.Connection,
   estimator: concurrent fn(Frozen<Inquiry>, Ship) -> Outcome?,
 ) {
-  take_commands(edit connection, estimator) catch NotJson {} {
-    connection.send(refusal("that line isn't JSON").line())
-  }
+  take_commands(edit connection, estimator) catch NotJson {} { refuse_not_json(edit connection) }
 }
 
 fn take_commands(
   edit connection: listener.Connection,
   estimator: concurrent fn(Frozen<Inquiry>, Ship) -> Outcome?,
 ) {
+  var has_started = false
   loop {
     connection.mark_idle()  // A shutdown doesn't wait for a connection that is between requests.
     line = connection.read_line(max_line_size) catch :closed { last_line(edit connection) }
-    command = understand(edit connection, line) else continue
+
+    // Until a batch has started, a client that doesn't send JSON may be speaking another protocol.
+    command = if has_started {
+      understand_or_refuse(edit connection, line) else continue
+    } else {
+      understand(edit connection, line) else continue
+    }
+
     match take command {
       :estimate(request) => {
         inquiry = Inquiry.new(request) catch e {
@@ -46,6 +52,7 @@ fn take_commands(
           continue
         }
 
+        has_started = true
         run_batch(edit connection, Frozen.of(inquiry), estimator)
       }
       :cancel_ship(_) | :cancel_batch => connection.send(refusal("no batch is running").line())
@@ -71,6 +78,18 @@ fn understand(edit connection: listener.Connection, line: [u8]) -> Command? {
   }
 }
 
+// The same, but it also refuses a line that isn't JSON.
+fn understand_or_refuse(edit connection: listener.Connection, line: [u8]) -> Command? {
+  understand(edit connection, line) catch NotJson {} {
+    refuse_not_json(edit connection)
+    return none
+  }
+}
+
+fn refuse_not_json(edit connection: listener.Connection) {
+  connection.send(refusal("that line isn't JSON").line())
+}
+
 fn run_batch(
   edit connection: listener.Connection,
   inquiry: Frozen<Inquiry>,
@@ -93,10 +112,9 @@ fn run_batch(
 fn see_through(edit connection: listener.Connection, changed: Notify) {
   stream(edit connection, changed) catch e {
     match e {
-      listener.EndReason(:closed) => stream_to_listener(edit connection, changed)
-      listener.EndReason(:aborted | :stopped(_)) => {}
-      listener.EndReason(:draining | :idle | :too_long | :full) | NotJson(_) =>
-        cut_short(edit connection)
+      :closed => stream_to_listener(edit connection, changed)
+      :aborted | :stopped(_) => {}
+      :draining | :idle | :too_long | :full => cut_short(edit connection)
     }
 
     fail e  // This also stops any estimates that are still running.
@@ -124,7 +142,7 @@ fn stream(edit connection: listener.Connection, changed: Notify) {
       last_line(edit connection)
     }
 
-    command = understand(edit connection, line else continue) else continue
+    command = understand_or_refuse(edit connection, line else continue) else continue
     if obey(command) is some(reason) { connection.send(refusal(reason).line()) }
     changed.wake_all()
   }
