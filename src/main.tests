@@ -399,7 +399,11 @@ fn slow_main() -> u8 {
 
 fn slow_estimator(inquiry: Frozen<Inquiry>, ship: Ship) -> Outcome? {
   seconds = ship.name.trim_prefix("Ship")[1..].to_int() else panic("the name ends with a number")
-  if tasks.sleep(Duration.from_seconds(seconds)) is not :woke { return none }
+  if tasks.sleep(Duration.from_seconds(seconds)) is not :woke {
+    Log.line("stopped {ship.name}")
+    return none
+  }
+
   if ship.name.starts_with("!") { return cores.compute(() => buggy_outcome()) }
   if ship.name.starts_with("?") { return none }
   Log.line("worked for {seconds} s")
@@ -772,6 +776,22 @@ test "a batch stops once its broker is found to have gone" with scenarios {
     close("ann")
     wait(90s)
     expect since.was_logged("worked for 5 s") and not since.was_logged("worked for 60 s")
+  })
+}
+
+test "ships that take ten minutes stop within 15 seconds of a hang-up" with scenarios {
+  with_slow_server(() => {
+    since = checkpoint()
+    expect gist(send("ann", batch_of(["A600", "B600"]))) == ["started 2"]
+    close("ann")
+    wait(14s)
+    expect since.was_logged("stopped A600") and since.was_logged("stopped B600")
+  })
+}
+
+test "a broker who closes only her sending side waits a minute for her ship" with scenarios {
+  with_slow_server(() => {
+    expect gist(send_and_close(batch_of(["A60"]))) == ["started 1", "estimated A60", "closed A60//"]
   })
 }
 

@@ -324,6 +324,23 @@ def a_reset_connection_stops_its_batch():
     assert cpu_seconds() - before < 0.2
 
 
+def an_ordinary_close_stops_a_batch_on_the_worst_terms():
+    if not os.path.isdir("/proc"):
+        return print("skipped: a process's CPU time is read from /proc")
+
+    broker = Broker()
+    broker.start(knife_edge(40))
+    broker.lines.close()
+    broker.socket.close()
+    deadline = time.monotonic() + 15
+    while True:
+        assert time.monotonic() < deadline, "her batch is still running"
+        before = cpu_seconds()
+        time.sleep(1)
+        if cpu_seconds() - before < 0.05:
+            return
+
+
 def expect_forty_ships_to_overtake(large_batches, request=forty_ships()):
     """All forty are far less work than one ship of those batches, so they should finish first."""
     rivals = [Broker() for _ in large_batches]
@@ -407,6 +424,7 @@ try:
         the_largest_batch_can_be_canceled,
         a_cancel_is_prompt_on_the_worst_terms,
         a_reset_connection_stops_its_batch,
+        an_ordinary_close_stops_a_batch_on_the_worst_terms,
         forty_ships_overtake_the_largest_batches,
         forty_ships_overtake_batches_on_the_worst_terms,
         forty_ships_overtake_any_crowd_of_large_batches,
