@@ -1,6 +1,7 @@
 // These tests run the real main on a simulated network and clock.
 import cores
 import json
+import net
 import sim
 import server/scenarios { checkpoint, close, send_sigterm, wait, write_bytes }
 import ./haystacks { last_needle }
@@ -792,6 +793,84 @@ test "ships that take ten minutes stop within 15 seconds of a hang-up" with scen
 test "a broker who closes only her sending side waits a minute for her ship" with scenarios {
   with_slow_server(() => {
     expect gist(send_and_close(batch_of(["A60"]))) == ["started 1", "estimated A60", "closed A60//"]
+  })
+}
+
+type Seconds = Int where 0 <= it <= 150
+type Durations = List<Seconds> where 1 <= it.size <= 10
+
+// A batch with a ship for each of those.
+fn batch_taking(durations: Durations) -> Text {
+  names = List.filled_by(durations.size, i => "{"ABCDEFGHIJ"[i..i + 1]}{durations[i]}")
+  batch_of(names.map(name => name[..]))
+}
+
+// Adds all that arrives in that time, or until the server closes the connection.
+fn listen_for(socket: net.Conn, time: Duration, edit heard: List<u8>) {
+  tasks.limit_waits(time, () => {
+    while Net.read(socket, edit heard, 1 << 16) is :ok(_) {}
+  })
+}
+
+table LastWords | text: Str {
+  nothing       | ""
+  blank_line    | " \n"
+  half_a_line   | `{"type":`
+  cancel        | `{"type":"cancel_ship","ship":"K1"}`
+}
+
+test "however and whenever a broker hangs up, no estimate is running 15 seconds later" (
+  durations: Durations,
+  last_words: LastWords,
+  talks_for: Seconds,
+  listens_for: Seconds?,
+) with scenarios {
+  with_slow_server(() => {
+    since = checkpoint()
+    :ok(socket) = Net.connect("127.0.0.1", 8090) else panic("the server is listening")
+    var heard = List<u8>()
+    expect Net.write(socket, batch_taking(durations) + "\n") is :sent
+    listen_for(socket, Duration.from_seconds(talks_for) + 100ms, edit heard)
+    expect Net.write(socket, last_words.text) is :sent
+    if listens_for is some(seconds) {
+      Net.shutdown(socket)
+      listen_for(socket, Duration.from_seconds(seconds), edit heard)
+    }
+
+    Net.close(socket)
+    wait(15s)
+
+    // Each estimate that begins logs a line as it ends.
+    ended = since.log_lines()
+    wait(5m)
+    expect since.log_lines() == ended
+  })
+}
+
+// What a broker hears in six minutes, if she closes her sending side after that long.
+fn heard_by_listener(request: Str, talks_for: Duration?) -> Text {
+  :ok(socket) = Net.connect("127.0.0.1", 8090) else panic("the server is listening")
+  var heard = List<u8>()
+  expect Net.write(socket, "{request}\n") is :sent
+  if talks_for is some(time) {
+    listen_for(socket, time, edit heard)
+    expect not heard.contains(" ")
+    Net.shutdown(socket)
+  }
+
+  listen_for(socket, 6m, edit heard)
+  heard.utf8_lossy()
+}
+
+test "a broker who closes only her sending side hears the same, with spaces before some messages" (
+  durations: Durations,
+  talks_for: Seconds,
+) with scenarios {
+  with_slow_server(() => {
+    usual = heard_by_listener(batch_taking(durations), none)
+    heard = heard_by_listener(batch_taking(durations), Duration.from_seconds(talks_for))
+    expect not usual.contains(" ") and heard.ends_with("}\n")
+    expect heard.lines().map(line => line.trim_start()).sorted() == usual.lines().sorted()
   })
 }
 
