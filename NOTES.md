@@ -70,8 +70,8 @@ None.
   starts the 10 minutes of silence again.
 - When a line that's too long or a shutdown ends the connection, a running batch is canceled and
   closed first.
-- A broker who closes only her sending side still gets her whole batch. If she has gone altogether,
-  it stops once a send fails.
+- A broker who has closed only her sending side is sent a space every 2 seconds until her batch
+  closes, starting 2 seconds after she does so.
 - A line that's cut off by a timeout, a reset or a shutdown isn't obeyed.
 - A connection is closed after 10 minutes of silence between batches, or a minute's in mid-line.
 - The server takes one connection for each 64 MB that it may use, and tells the next that it's full.

@@ -578,6 +578,7 @@ test "a breakdown can be told from the broker's own cancel" with scenarios {
   sim.allow_panics(1)
   with_slow_server(() => {
     expect send_and_close("{batch_of(["!5", "A20", "B10"])}\n{cancel_ship("A20")}\n")
+        .map(line => line.trim_start())
         .filter(line => not line.starts_with(`{"type":"estimated","ship":"B10"`))
       == [
         `{"type":"started","ships":3}`,
@@ -773,10 +774,10 @@ test "a blank line isn't silence" with scenarios {
 test "a batch stops once its broker is found to have gone" with scenarios {
   with_slow_server(() => {
     since = checkpoint()
-    _ = send("ann", batch_of(["A5", "B6", "C7", "D60"]))
+    _ = send("ann", batch_of(["A1", "B6", "C7", "D60"]))
     close("ann")
     wait(90s)
-    expect since.was_logged("worked for 5 s") and not since.was_logged("worked for 60 s")
+    expect since.was_logged("worked for 1 s") and not since.was_logged("worked for 60 s")
   })
 }
 
@@ -871,6 +872,21 @@ test "a broker who closes only her sending side hears the same, with spaces befo
     heard = heard_by_listener(batch_taking(durations), Duration.from_seconds(talks_for))
     expect not usual.contains(" ") and heard.ends_with("}\n")
     expect heard.lines().map(line => line.trim_start()).sorted() == usual.lines().sorted()
+  })
+}
+
+test "a shutdown never leaves a listener with spaces and no message" with scenarios {
+  delay = 1750ms + 125ms * each(0..20)
+  with_slow_server(() => {
+    (heard, _) = tasks.all(
+      () => gist(send_and_close(batch_of(["A60"]))),
+      () => {
+        wait(delay)
+        send_sigterm()
+      },
+    )
+
+    expect heard == ["started 1", "canceled A60", "closed //A60"]
   })
 }
 

@@ -121,12 +121,22 @@ fn see_through(edit connection: listener.Connection, changed: Notify) {
   }
 }
 
-// For a broker who has closed her sending side, as `nc -N` does. If she has gone altogether, a
-// send fails. A shutdown doesn't end this kind of wait, so it looks for one between waits.
+// The first send after a broker has gone succeeds, so it takes up to two of these to find out.
+const probe_interval = 2s
+
+// For a broker who has closed her sending side, as `nc -N` does. Only a failed send can show that
+// she has gone altogether, so she's sent spaces, which JSON allows before her next message.
+// A shutdown doesn't end this kind of wait, so it looks for one between waits.
 fn stream_to_listener(edit connection: listener.Connection, changed: Notify) {
+  var next_probe = Clock.monotonic() + probe_interval
   while send_news(edit connection) is :still_open {
     if listener.is_draining() { return cut_short(edit connection) }
-    _ = connection.wait_for(changed, 250ms, () => Running.has_news())
+    if Clock.monotonic() >= next_probe {
+      connection.send(" ")
+      next_probe = Clock.monotonic() + probe_interval
+    } else {
+      _ = connection.wait_for(changed, 250ms, () => Running.has_news())
+    }
   }
 }
 

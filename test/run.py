@@ -241,6 +241,16 @@ def a_broker_who_stops_sending_still_hears_everything():
     assert broker.lines.read() == b""
 
 
+def a_broker_who_stops_sending_is_sent_spaces_while_she_waits():
+    request, broker = knife_edge(1), Broker()
+    broker.start(request)
+    broker.socket.shutdown(socket.SHUT_WR)
+    assert broker.lines.read(3) == b"   "
+    broker.lines.close()
+    broker.socket.close()
+    expect_work_to_stop()
+
+
 def a_last_line_needs_no_newline():
     def broker_who_ends_with(text):
         broker = Broker()
@@ -325,13 +335,17 @@ def a_reset_connection_stops_its_batch():
 
 
 def an_ordinary_close_stops_a_batch_on_the_worst_terms():
-    if not os.path.isdir("/proc"):
-        return print("skipped: a process's CPU time is read from /proc")
-
     broker = Broker()
     broker.start(knife_edge(40))
     broker.lines.close()
     broker.socket.close()
+    expect_work_to_stop()
+
+
+def expect_work_to_stop():
+    if not os.path.isdir("/proc"):
+        return print("skipped: a process's CPU time is read from /proc")
+
     deadline = time.monotonic() + 15
     while True:
         assert time.monotonic() < deadline, "her batch is still running"
@@ -417,6 +431,7 @@ try:
         many_brokers_rank_forty_ships,
         rates_add_little_to_forty_ships,
         a_broker_who_stops_sending_still_hears_everything,
+        a_broker_who_stops_sending_is_sent_spaces_while_she_waits,
         a_last_line_needs_no_newline,
         the_largest_batch_finishes,
         the_largest_batch_finishes_with_every_term,
