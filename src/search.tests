@@ -148,6 +148,62 @@ test "the load port is named before the discharge port only if she could never l
   expect why_unsuitable(request) == Unsuitable { reason: :too_deep, port }
 }
 
+fn example_with_depths(depths: [(Str, Metres)]) -> Request {
+  var request = example()
+  for (name, depth) in depths { change_port(edit request, name, port => port.depth = depth) }
+  request
+}
+
+// She can leave Santos at 10 knots, but not with the fuel for 12.5.
+test "the port that's named doesn't depend on which speed is listed first" {
+  var request = example_with_depths([("Santos", 12.5), ("Singapore", 10)])
+  request.distances.remove(1)
+  if each(false, true) { request.ships[0].speeds.reverse() }
+  expect why_unsuitable(request) == Unsuitable { reason: :too_deep, port: "Singapore" }
+
+  change_port(edit request, "Singapore", port => port.depth = 20)
+  estimate = estimate_for(request)
+  expect estimate.cargo_tonnes == 50_097 and estimate.accounts.daily_earnings == 16_857.10
+}
+
+// She needs one stop, at Recife in ballast or at Singapore laden.
+test "of two fuel stops that would each do, the first in the list of ports is named" {
+  (place, port) = each((0, "Recife"), (4, "Singapore"))
+  var request = example_with_depths([("Singapore", 10)])
+  change_port(edit request, "Santos", each => each.fuel_price = none)
+  request.ships[0].fuel_aboard = 1_100
+  request.ports.insert(place, Port {
+    name: "Recife",
+    depth: 6,
+    fuel_price: 600,
+    fuel_stop_hours: 12,
+  })
+
+  request.distances.push(Distance { from: "Dakar", to: "Recife", miles: 1_700 })
+  request.distances.push(Distance { from: "Recife", to: "Santos", miles: 1_200 })
+  expect why_unsuitable(request) == Unsuitable { reason: :too_deep, port }
+}
+
+test "the load port is named only if no other ports' depths would do" {
+  (santos, singapore, qingdao, port) = each(
+    (Metres(12.5), Metres(20), Metres(11.35), "Qingdao"),
+    (12.4, 10, 15, "Santos"),
+    (12.4, 20, 11, "Qingdao"),
+  )
+  request =
+    example_with_depths([("Santos", santos), ("Singapore", singapore), ("Qingdao", qingdao)])
+  expect why_unsuitable(request) == Unsuitable { reason: :too_deep, port }
+}
+
+// With small tanks she can't sail direct. She has to bring Qingdao the 9 tonnes that she burns
+// there.
+test "a fuel stop isn't named if the discharge port would still stop her" {
+  (qingdao, port) = each((Metres(11.35), "Qingdao"), (11.37, "Singapore"))
+  var request = example_with_depths([("Singapore", 11), ("Qingdao", qingdao)])
+  request.ships[0].fuel_capacity = 1_000
+  expect why_unsuitable(request) == Unsuitable { reason: :too_deep, port }
+}
+
 test "a ship that's open where she loads may fetch fuel, and pays dues when she's back" {
   estimate = estimate_after(request => {
     request.ships[0].open_port = "Santos"
