@@ -2,6 +2,7 @@
 // speeds, every tonne of cargo and every tonne of fuel in every port, so keep its ships tiny.
 import ./chart { Port }
 import ./inquiry { Request }
+import ./samples { change_port }
 import ./ship { Ship, Speed }
 import ./units { Hundredths, WorkRate }
 
@@ -51,6 +52,20 @@ pub fn closed_ports(request: Request) -> List<Text> {
     .flat_map(name => request.ports.filter(port => port.name == name))
     .filter(port => not fits(ship, port, cargo.min_tonnes + ship.fuel_reserve, :depth))
     .map(port => Text(port.name))
+}
+
+// The port to name for a ship that's too deep.
+pub fn port_to_blame(take request: Request) -> Text? {
+  if closed_ports(request).first() is some(closed) { return closed }
+
+  ends = [Text(request.cargo.discharge_port), Text(request.cargo.load_port)]
+  others = request.ports.map(port => Text(port.name)).filter(name => not ends.has(name))
+  for name in others + ends {
+    change_port(edit request, name, port => port.depth = 1_000)
+    if best_score(request, :depth) is not none { return name }
+  }
+
+  none
 }
 
 fn stowable_cargoes(request: Request) -> List<Int> {

@@ -6,7 +6,8 @@ import ./samples { change_port, example, february, soybeans, with_the_rates }
 import ./ship { max_speeds, Speed }
 import ./units { CubicMetres, Knots, Metres, Miles, Percent, Price, Time, Tonnes }
 import ./worlds {
-  burning_off, close_call, dead_heat, full_size, shallows, tiny_world, with_fuel_first, with_terms,
+  burning_off, close_call, dead_heat, full_size, shallows, tiny_world, reordered, with_fuel_first,
+  with_shoals, with_terms,
 }
 
 fn estimate_after(change: fn(edit Request)) -> Estimate {
@@ -491,10 +492,7 @@ fn agreed_answer(request: Request, plans_per_turn: Plans = 5_000) -> Text {
     expect Rules.all.find_where(rules => model.best_score(request, rules) is none) == Int(e.reason)
     expect (e.port is not none) == (e.reason is :too_deep)
     expect (e.hold_tonnes is not none) == (e.reason is :too_bulky)
-    if e.port is some(port) and model.closed_ports(request).first() is some(closed) {
-      expect port == closed
-    }
-
+    if e.port is some(port) { expect Text(port) == model.port_to_blame(request) }
     return e.reason.name
   }
 
@@ -620,6 +618,26 @@ test "the search agrees with the model on every kind of answer, where fuel comes
     "0 stops", "1 stops", "2 stops", "3 stops", "loss", "misses_window", "no_route",
     "short_of_fuel", "too_bulky", "too_deep", "too_heavy",
   ]
+}
+
+test "the search agrees with the model on the port to blame, in any order of speeds and distances" {
+  set_time_limit(120s)
+  var blamed = Map<Text, Int>()
+  for i in 0..400 {
+    seed = u64(i)
+    plain = tiny_world(seed)
+    with_all = with_fuel_first(with_terms(plain, seed), seed)
+    for world in [plain, with_terms(plain, seed), with_all, burning_off(seed)] {
+      request = with_shoals(world, seed)
+      why = why_unsuitable(request) else continue
+      port = why.port else continue
+      _ = agreed_answer(request, Plans(1 + i % 12))
+      expect why_unsuitable(reordered(request, seed)) == why
+      blamed.increment(port)
+    }
+  }
+
+  expect blamed.size == 5 and blamed.all((_, times) => times >= 10)
 }
 
 // Plans that work rank by their merit, above those that don't, which rank by how far they got.

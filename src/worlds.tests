@@ -128,6 +128,29 @@ pub fn shallows(seed: u64) -> Request {
   request
 }
 
+// The same world, with its ports in any order. The least cargo and her reserve alone fit the load and
+// discharge ports, but only just, and any other port may be too shallow.
+pub fn with_shoals(take request: Request, seed: u64) -> Request {
+  var dice = Dice { rng: random.new(seed +% 4) }
+  ship = request.ships[0]
+  least = ship.draft(min(request.cargo.min_tonnes + ship.fuel_reserve, ship.max_load()))
+  dice.rng.shuffle(edit request.ports)
+  for edit port in request.ports {
+    lowest = if port.name is "Load" | "Discharge" { 0 } else { -12 }
+    port.depth = least + port.keel_clearance + dice.hundredths(lowest, 4)
+  }
+
+  request
+}
+
+// The same world, with her speeds and the distances in another order.
+pub fn reordered(take request: Request, seed: u64) -> Request {
+  var rng = random.new(seed +% 5)
+  request.ships[0].speeds.reverse()
+  rng.shuffle(edit request.distances)
+  request
+}
+
 // The same world, where the cargo has any mix of the charter's terms.
 pub fn with_terms(take request: Request, seed: u64) -> Request {
   var dice = Dice { rng: random.new(seed +% 2) }
