@@ -17,6 +17,7 @@ None.
    fuel stops.
 7. The ranking puts the highest daily earnings first among ships that lose nothing. A ship that
    loses money never ranks above one that loses less, or that loses nothing.
+8. The port that `too_deep` names never depends on the order of a ship's speeds or of the distances.
 
 ## Other rules that a broker would notice
 - Daily earnings count the time from when a ship is open until she has discharged. She sails at once.
@@ -57,10 +58,6 @@ None.
 - A ship whose holds can't take `min_tonnes` is `too_bulky`, whatever else would stop her. Any other
   reason is what stopped the plan that got furthest, in README.md's order, at any cargo that her
   holds take.
-- `too_deep` names the load port if the cargo's `min_tonnes` and her reserve alone are too much for
-  it, or else the discharge port if they are for that. Otherwise it names the first port that stops
-  her on the route with the fewest stops, with the least cargo that gets that far, and among those
-  routes it goes by the order of `ports`.
 - One mistake in a request, including an unknown field, refuses all of it. src/units.stet has each
   quantity's range.
 - If a cancel and an estimate race, the first stands, and a cancel that loses is refused.

@@ -104,6 +104,9 @@ fn Chart.add_distance(edit self, distance: Distance) fails Mistake {
 
 pub fn Chart.has_port(self, name: Str) -> Bool { @ports.has(name) }
 
+// How many ports the broker listed before she came to that name.
+pub fn Chart.listed_before(self, name: Str) -> Int { @ports.position(name) else @ports.size }
+
 pub fn Chart.check_port(self, name: Str) fails Mistake {
   if not @has_port(name) { fail Mistake { reason: "{name} isn't among the ports" } }
 }

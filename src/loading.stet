@@ -12,8 +12,9 @@ part proofs/loading
 // `bought` has the fuel that she takes at each stop, as she arrives or as she leaves.
 pub data Loading { cargo: Tonnes, bought: List<Tonnes> }
 
-// Why even the least cargo and fuel won't do. These are tried in order.
-pub type Misfit = short_of_fuel | too_heavy | too_deep(port: Name)
+// Why even the least cargo and fuel won't do. These are tried in order. `ports` has every port
+// that's too shallow, and she'd fit if just those were deeper.
+pub type Misfit = short_of_fuel | too_heavy | too_deep(ports: List<Name>)
 
 // The loading that makes the most profit. The voyage takes as long with any of the band.
 // `overload` is how far she may pass her limits of weight and depth, which only a ceiling allows.
@@ -39,15 +40,18 @@ pub fn best_loading(
     fail Misfit.too_heavy
   }
 
+  var too_shallow = List<Name>()
   for i, leg in limits {
     if leg.least + leg.peak_in_port(band.least) > leg.room_leaving {
-      fail Misfit.too_deep(route[i].port.name)
+      too_shallow.push_unique(route[i].port.name)
     }
 
     if leg.least + leg.cargo_aboard(band.least) > leg.room_arriving {
-      fail Misfit.too_deep(route[i + 1].port.name)
+      too_shallow.push_unique(route[i + 1].port.name)
     }
   }
+
+  if not too_shallow.is_empty() { fail Misfit.too_deep(too_shallow) }
 
   tonnes = best_cargo(cargo, band.least, band.most, limits)
   totals = bunkers.cheapest_totals(legs_carrying(tonnes, limits))

@@ -57,15 +57,17 @@ pub fn closed_ports(request: Request) -> List<Text> {
 // The port to name for a ship that's too deep.
 pub fn port_to_blame(take request: Request) -> Text? {
   if closed_ports(request).first() is some(closed) { return closed }
-
-  ends = [Text(request.cargo.discharge_port), Text(request.cargo.load_port)]
-  others = request.ports.map(port => Text(port.name)).filter(name => not ends.has(name))
-  for name in others + ends {
+  for name in order_of_deepening(request) {
     change_port(edit request, name, port => port.depth = 1_000)
     if best_score(request, :depth) is not none { return name }
   }
 
   none
+}
+
+pub fn order_of_deepening(request: Request) -> List<Text> {
+  ends = [Text(request.cargo.discharge_port), Text(request.cargo.load_port)]
+  request.ports.map(port => Text(port.name)).filter(name => not ends.has(name)) + ends
 }
 
 fn stowable_cargoes(request: Request) -> List<Int> {

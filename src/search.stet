@@ -22,6 +22,22 @@ pub type Obstacle = too_bulky | no_route | misses_window | short_of_fuel | too_h
 // `hold_tonnes` is all that her holds take of a cargo that's too bulky.
 pub data Unsuitable { reason: Obstacle, port: Name? = none, hold_tonnes: Int? = none }
 
+// To choose the port to name, imagine the ports deepened in this order: the others as the broker
+// listed them, then the discharge port, and last the load port. A plan that's too deep names the
+// last port that it waits for, so the ship's first plan would come with the earliest of those.
+fn turn_to_deepen(inquiry: Inquiry, port: Str) -> (Bool, Bool, Int) {
+  cargo = inquiry.cargo
+  (port == cargo.load_port, port == cargo.discharge_port, inquiry.chart.listed_before(port))
+}
+
+fn gets_further(inquiry: Inquiry, one: Unsuitable, other: Unsuitable) -> Bool {
+  if one.port is some(port) and other.port is some(other_port) {
+    turn_to_deepen(inquiry, port) < turn_to_deepen(inquiry, other_port)
+  } else {
+    Int(one.reason) > Int(other.reason)
+  }
+}
+
 // Searches on the helper threads, and returns none if its task is canceled. They take one address's
 // jobs in the order that they come, so each job is a turn of a few milliseconds. If it were a whole
 // ship, a small batch would wait for every large one ahead of it.
@@ -157,7 +173,7 @@ fn Search.try_band(edit self) {
   pace = @paces[@next.pace]
   band = @bands[@next.band]
   plan = plan_voyage(inquiry, @ship, route, pace, band) catch e {
-    if Int(e.reason) > Int(@furthest.reason) { @furthest = e }
+    if @best is none and gets_further(inquiry, e, @furthest) { @furthest = e }
     return
   }
 
@@ -186,7 +202,7 @@ fn Search.run_may_do_better(self) -> Bool {
     first,
     last,
   ) catch e {
-    return @best is none and Int(e.reason) > Int(@furthest.reason)
+    return @best is none and gets_further(@inquiry.value, e, @furthest)
   }
 
   so_far = @best else return true
@@ -286,7 +302,10 @@ fn plan_voyage(
     fail match e {
       :short_of_fuel => Unsuitable { reason: :short_of_fuel }
       :too_heavy => Unsuitable { reason: :too_heavy }
-      :too_deep(port) => Unsuitable { reason: :too_deep, port }
+      :too_deep(ports) => Unsuitable {
+        reason: :too_deep,
+        port: ports.max_by(port => turn_to_deepen(inquiry, port)),
+      }
     }
   }
 }

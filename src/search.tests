@@ -121,18 +121,17 @@ fn why_unsuitable(request: Request) -> Unsuitable? {
 
 // Every plan is too deep for Singapore or Qingdao, though her least load alone could enter Qingdao.
 // With small tanks she can't sail direct.
-test "if plans are too deep at different ports, the one with the fewest stops names the port" {
-  (tanks, port) = each((2_000, "Qingdao"), (1_000, "Singapore"))
+test "a port that stops every plan is named, whichever they come to first" {
   var request = soybeans()
-  request.ships[0].fuel_capacity = Tonnes(tanks)
+  request.ships[0].fuel_capacity = each(Tonnes(2_000), 1_000)
   change_port(edit request, "Singapore", each => each.depth = 11)
   change_port(edit request, "Qingdao", each => each.depth = 11.35)
-  expect why_unsuitable(request) == Unsuitable { reason: :too_deep, port }
+  expect why_unsuitable(request) == Unsuitable { reason: :too_deep, port: "Qingdao" }
 }
 
 // With the cargo's minimum and her reserve, she draws 11.35 m.
 test "a discharge port that she could never enter is named before a fuel stop" {
-  (depth, port) = each((Metres(11.34), "Qingdao"), (11.35, "Singapore"))
+  (depth, port) = each((Metres(11.34), "Qingdao"), (11.37, "Singapore"))
   var request = example()
   request.ships[0].fuel_capacity = 1_000
   change_port(edit request, "Singapore", each => each.depth = 11)
@@ -641,8 +640,12 @@ test "the search agrees with the model on the port to blame, in any order of spe
 }
 
 // Plans that work rank by their merit, above those that don't, which rank by how far they got.
-fn standing(work_out: fn() -> Accounts fails Unsuitable) -> (Int, Int) {
-  found = work_out() catch e { return (Int(e.reason), 0) }
+// Those that are too deep rank by how early their port comes in `ports`, if it's there.
+fn standing(work_out: fn() -> Accounts fails Unsuitable, ports: [Text] = []) -> (Int, Int) {
+  found = work_out() catch e {
+    return (Int(e.reason), -(ports.find_where(port => e.port == port) else 0))
+  }
+
   (Obstacle.all.size, found.merit().units)
 }
 
@@ -655,12 +658,14 @@ fn expect_true_ceilings(request: Request) {
   ship = request.ships[0]
   bands = all_bands(request.cargo, ship)
   pace = Pace { ballast: ship.speeds[0], laden: ship.speeds[ship.speeds.size - 1] }
+  ports = model.order_of_deepening(request)
   for route in all_routes(inquiry, ship).first_items(8) {
-    each_band =
-      bands.map(band => standing(() => plan_voyage(inquiry, ship, route, pace, band).accounts))
+    each_band = bands.map(
+      band => standing(() => plan_voyage(inquiry, ship, route, pace, band).accounts, ports)
+    )
     for from, first in bands {
       for to in from..bands.size {
-        at_most = standing(() => ceiling(inquiry, ship, route, pace, first, bands[to]))
+        at_most = standing(() => ceiling(inquiry, ship, route, pace, first, bands[to]), ports)
         expect each_band[from..to + 1].all(own => own <= at_most)
       }
     }
@@ -673,6 +678,7 @@ test "no band does better, or gets further, than the ceiling of a run that it's 
     expect_true_ceilings(with_terms(tiny_world(u64(seed)), u64(seed)))
     expect_true_ceilings(with_terms(close_call(u64(seed)), u64(seed)))
     expect_true_ceilings(burning_off(u64(seed)))
+    expect_true_ceilings(with_shoals(burning_off(u64(seed)), u64(seed)))
     if seed < 100 { expect_true_ceilings(full_size(u64(seed))) }
   }
 }
@@ -727,7 +733,7 @@ test "a full-size ship is shown at her best over every tonne, where fuel comes f
 }
 
 // At 50,000 tonnes she's too deep only for Singapore, and at 59,000 for Santos before it.
-test "with rates, too_deep names the port that stops the least cargo" {
+test "with rates, too_deep names the port that would let the least cargo through" {
   var request = with_the_rates(example())
   request.ships[0].fuel_capacity = 1_000
   change_port(edit request, "Santos", port => port.depth = 13)

@@ -128,8 +128,8 @@ pub fn shallows(seed: u64) -> Request {
   request
 }
 
-// The same world, with its ports in any order. The least cargo and her reserve alone fit the load and
-// discharge ports, but only just, and any other port may be too shallow.
+// The same world, with its ports in any order. The least cargo and her reserve alone only just fit
+// the load and discharge ports, and any other port may be too shallow.
 pub fn with_shoals(take request: Request, seed: u64) -> Request {
   var dice = Dice { rng: random.new(seed +% 4) }
   ship = request.ships[0]
