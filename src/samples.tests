@@ -4,7 +4,7 @@ import ./chart { Distance, Port }
 import ./inquiry { Cargo, Request, Window }
 import ./protocol { Command }
 import ./ship { Ship, Speed }
-import ./units { GivenTime, Time }
+import ./units { GivenTime, Knots, Price, Time, TonnesPerDay, WorkRate }
 
 // A time in February 2027, such as "01T06:00".
 pub fn february(day_and_time: Str) -> GivenTime {
@@ -72,6 +72,50 @@ pub fn soybeans() -> Request {
 pub fn example() -> Request {
   :estimate(request) = json.decode<Command>(example_request) else panic("it's a request")
   Request { ..request, ships: [request.ships[0]] }
+}
+
+// The example on a coast 650 miles long, with twelve fuel stops along it and twelve speeds.
+pub fn coastal() -> Request {
+  var request = example()
+  request.cargo.min_tonnes = 30_000
+  request.ports = request.ports[..3] + List.filled_by(12, i => Port {
+    name: "F{i + 1}",
+    depth: 20,
+    dues: 4_000,
+    fuel_price: Price(510 + 10 * i),
+    fuel_stop_hours: 12,
+  })
+
+  mile_of = [0, 325, 650] + List.filled_by(12, i => 50 * (i + 1))
+  request.distances = []
+  for i, from in request.ports {
+    for k, to in request.ports[..i] {
+      miles = (mile_of[i] - mile_of[k]).abs()
+      request.distances.push(Distance { from: from.name, to: to.name, miles })
+    }
+  }
+
+  request.ships[0].open_at = february("09T00:00")
+  request.ships[0].speeds = List.filled_by(12, k => Speed {
+    knots: Knots.units(1_000 + 50 * k),
+    ballast_fuel_per_day: TonnesPerDay(15 + 2 * k),
+    laden_fuel_per_day: TonnesPerDay(20 + 2 * k),
+  })
+
+  request
+}
+
+// The same cargo, whose stays go by these rates alone.
+pub fn at_rates(take request: Request, load: WorkRate, discharge: WorkRate) -> Request {
+  request.cargo = Cargo {
+    ..request.cargo,
+    load_tonnes_per_day: load,
+    load_hours: 0,
+    discharge_tonnes_per_day: discharge,
+    discharge_hours: 0,
+  }
+
+  request
 }
 
 pub fn with_the_rates(take request: Request) -> Request {

@@ -2,9 +2,9 @@ import ./chart { Distance, Mistake, Port }
 import ./haystacks { draw_needle, last_needle, Needle }
 import ./inquiry { Cargo, Request }
 import ./model { Rules, Score }
-import ./samples { change_port, example, february, soybeans, with_the_rates }
+import ./samples { at_rates, change_port, coastal, example, february, soybeans, with_the_rates }
 import ./ship { max_speeds, Speed }
-import ./units { CubicMetres, Knots, Metres, Miles, Percent, Price, Time, Tonnes }
+import ./units { CubicMetres, Knots, Metres, Miles, Percent, Price, Time, Tonnes, WorkRate }
 import ./worlds {
   burning_off, close_call, dead_heat, full_size, shallows, tiny_world, reordered, with_fuel_first,
   with_shoals, with_terms,
@@ -748,6 +748,32 @@ test "a turn ends when its plans are used up, even among thousands of bands" {
   search = Search.new(Frozen.of(Inquiry.new(request)), request.ships[0])
   next = search.after_turn(100).next
   expect search.bands.size > 2_000 and next.route == 0 and next.pace == 0 and next.band <= 100
+}
+
+// Her estimate, if it takes no more than this many plans and ceilings for each route and pace.
+fn estimate_within(steps: Int, request: Request) -> Estimate? {
+  search = Search.new(Frozen.of(Inquiry.new(request)), request.ships[0])
+  after = search.after_turn(Plans(steps * search.routes.size * search.paces.size))
+  if after.is_done() { after.winner() } else { none }
+}
+
+// Without rates, she has one plan for each route and pace.
+test "on a short voyage, rates take no more than five times the work" {
+  set_time_limit(120s)
+  (rate, expected) = each(
+    (none, "59543 t, 240382.41"),
+    (some(WorkRate(1_000)), "59666 t, 16107.11"),
+    (3_000, "59500 t, 50014.48"),
+    (8_000, "59333 t, 126399.49"),
+  )
+  estimate = if rate is some(both) {
+    estimate_within(5, at_rates(coastal(), both, both))
+  } else {
+    estimate_within(1, coastal())
+  }
+
+  expect estimate.map(found => "{found.cargo_tonnes} t, {found.accounts.daily_earnings}")
+    == expected
 }
 
 // Her estimate is the one that she gets with only the needle's route and speeds to choose from.

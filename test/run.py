@@ -15,6 +15,7 @@ import time
 from datetime import datetime, timedelta
 from decimal import Decimal
 from fractions import Fraction
+from pathlib import Path
 
 PORT = int(os.environ["PORT"])
 
@@ -208,6 +209,27 @@ def knife_edge(ships):
     return request
 
 
+def coastal():
+    """Forty ships for a voyage of 650 miles, with twelve fuel stops along the way."""
+    miles = {"Dakar": 0, "Santos": 325, "Qingdao": 650, **{f"F{k}": 50 * k for k in range(1, 13)}}
+    request = json.loads((Path(__file__).parent.parent / "examples/soybeans.json").read_text())
+    request["cargo"]["min_tonnes"] = 30000
+    request["ports"][3:] = [
+        {"name": f"F{k}", "depth": 20, "dues": 4000, "fuel_price": 500 + 10 * k, "fuel_stop_hours": 12}
+        for k in range(1, 13)
+    ]
+    request["distances"] = [
+        {"from": a, "to": b, "miles": abs(miles[a] - miles[b])} for a, b in itertools.combinations(miles, 2)
+    ]
+    speeds = [
+        {"knots": 10 + k / 2, "ballast_fuel_per_day": 15 + 2 * k, "laden_fuel_per_day": 20 + 2 * k}
+        for k in range(12)
+    ]
+    aurora = {**request["ships"][0], "open_at": "2027-02-09T00:00:00Z", "speeds": speeds}
+    request["ships"] = [{**aurora, "name": f"Ship {i}"} for i in range(40)]
+    return request
+
+
 def many_brokers_rank_forty_ships():
     request = forty_ships()
     brokers = [Broker() for _ in range(20)]
@@ -230,6 +252,20 @@ def rates_add_little_to_forty_ships():
     request["cargo"]["max_tonnes"] = 65000
     without = seconds_for(request)
     assert seconds_for(with_rates(request)) < max(1, 12 * without)
+
+
+def rates_add_little_on_a_short_voyage():
+    def seconds_for(request, daily_earnings):
+        broker, began = Broker(), time.monotonic()
+        broker.start(request)
+        ranking = broker.finish(request)["ranking"]
+        assert [each["daily_earnings"] for each in ranking] == [Decimal(daily_earnings)] * 40
+        return time.monotonic() - began
+
+    without = seconds_for(coastal(), "240382.41")
+    for rate, daily_earnings in [(1000, "16107.11"), (3000, "50014.48"), (8000, "126399.49")]:
+        ratio = seconds_for(with_rates(coastal(), rate, rate), daily_earnings) / without
+        assert ratio <= 5, f"at {rate} tonnes a day, it took {ratio:.0f} times as long"
 
 
 def a_broker_who_stops_sending_still_hears_everything():
@@ -430,6 +466,7 @@ try:
     for check in [
         many_brokers_rank_forty_ships,
         rates_add_little_to_forty_ships,
+        rates_add_little_on_a_short_voyage,
         a_broker_who_stops_sending_still_hears_everything,
         a_broker_who_stops_sending_is_sent_spaces_while_she_waits,
         a_last_line_needs_no_newline,
