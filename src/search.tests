@@ -4,10 +4,10 @@ import ./inquiry { Cargo, Request }
 import ./model { Rules, Score }
 import ./samples { at_rates, change_port, coastal, example, february, soybeans, with_the_rates }
 import ./ship { max_speeds, Speed }
-import ./units { CubicMetres, Knots, Metres, Miles, Percent, Price, Time, Tonnes, WorkRate }
+import ./units { CubicMetres, Knots, Metres, Miles, Percent, Price, Time, Tonnes }
 import ./worlds {
-  burning_off, close_call, dead_heat, full_size, shallows, tiny_world, reordered, with_fuel_first,
-  with_shoals, with_terms,
+  burning_off, close_call, dead_heat, full_size, shallows, short_voyage, tiny_world, reordered,
+  with_fuel_first, with_shoals, with_terms,
 }
 
 fn estimate_after(change: fn(edit Request)) -> Estimate {
@@ -750,30 +750,30 @@ test "a turn ends when its plans are used up, even among thousands of bands" {
   expect search.bands.size > 2_000 and next.route == 0 and next.pace == 0 and next.band <= 100
 }
 
-// Her estimate, if it takes no more than this many plans and ceilings for each route and pace.
-fn estimate_within(steps: Int, request: Request) -> Estimate? {
+// Her search after this many plans or ceilings for each route and pace. Without rates, it takes
+// one.
+fn search_after(steps: Int, request: Request) -> Search {
   search = Search.new(Frozen.of(Inquiry.new(request)), request.ships[0])
-  after = search.after_turn(Plans(steps * search.routes.size * search.paces.size))
-  if after.is_done() { after.winner() } else { none }
+  search.after_turn(Plans(steps * search.routes.size * search.paces.size))
 }
 
-// Without rates, she has one plan for each route and pace.
 test "on a short voyage, rates take no more than five times the work" {
   set_time_limit(120s)
-  (rate, expected) = each(
-    (none, "59543 t, 240382.41"),
-    (some(WorkRate(1_000)), "59666 t, 16107.11"),
-    (3_000, "59500 t, 50014.48"),
-    (8_000, "59333 t, 126399.49"),
+  (request, steps, expected) = each(
+    (coastal(), 1, "59543 t, 240382.41"),
+    (at_rates(coastal(), 1_000, 1_000), 5, "59666 t, 16107.11"),
+    (at_rates(coastal(), 3_000, 3_000), 5, "59500 t, 50014.48"),
+    (at_rates(coastal(), 8_000, 8_000), 5, "59333 t, 126399.49"),
   )
-  estimate = if rate is some(both) {
-    estimate_within(5, at_rates(coastal(), both, both))
-  } else {
-    estimate_within(1, coastal())
-  }
+  search = search_after(steps, request)
+  expect search.is_done()
+  estimate = search.winner()
+  expect "{estimate.cargo_tonnes} t, {estimate.accounts.daily_earnings}" == expected
+}
 
-  expect estimate.map(found => "{found.cargo_tonnes} t, {found.accounts.daily_earnings}")
-    == expected
+test "on any short voyage, rates take no more than five times the work" {
+  set_time_limit(120s)
+  expect search_after(5, short_voyage(u64(each(0..60)))).is_done()
 }
 
 // Her estimate is the one that she gets with only the needle's route and speeds to choose from.

@@ -2,7 +2,7 @@
 import random
 import ./chart { Distance, Port }
 import ./inquiry { Cargo, Request, Window }
-import ./samples { soybeans }
+import ./samples { at_rates, coastal, february, soybeans }
 import ./ship { Ship, Speed }
 import ./units { Hundredths, Price, Time, Usd }
 
@@ -242,3 +242,37 @@ pub fn full_size(seed: u64) -> Request {
 
   request
 }
+
+// A voyage of 65 to 1,950 miles with twelve fuel stops, where the stays may be most of it. Her tanks,
+// the price of her own fuel or a shallow stop may each decide her cargo.
+pub fn short_voyage(seed: u64) -> Request {
+  var dice = Dice { rng: random.new(seed) }
+  var request = at_rates(coastal(), dice.rate(), dice.rate())
+  request.cargo.min_tonnes = dice.roll(1, 50_000)
+  request.cargo.freight_per_tonne = dice.cents(1_000, 10_000)
+  tenths = dice.roll(1, 30)
+  for edit distance in request.distances { distance.miles = distance.miles * tenths / 10 }
+
+  fuel_capacity = dice.roll(300, if dice.one_in(2) { 600 } else { 2_000 })
+  request.ships[0] = Ship {
+    ..request.ships[0],
+    open_at: february("01T00:00").plus(dice.roll(0, 8 * 24 * 60)),
+    fuel_capacity,
+    fuel_aboard: dice.roll(200, fuel_capacity),
+    fuel_aboard_price: if dice.one_in(5) { 0 } else { dice.cents(30_000, 80_000) },
+    port_fuel_per_day: dice.hundredths(0, 800),
+    speeds: dice.rng.sample(request.ships[0].speeds, 3),
+  }
+
+  for edit port in request.ports[3..] {
+    port.depth = if dice.one_in(4) { 12 } else { 20 }
+    port.dues = dice.cents(0, 500_000)
+    port.fuel_price = dice.cents(45_000, 70_000)
+    port.fuel_stop_hours = dice.roll(1, 24)
+    port.fuel_first = dice.one_in(4)
+  }
+
+  request
+}
+
+fn Dice.rate(edit self) -> Int { @roll(500, if @one_in(2) { 1_500 } else { 10_000 }) }
