@@ -7,11 +7,12 @@ import ./bands { all_bands, are_her_bands, Band }
 import ./estimate { Call, Estimate, Plan }
 import ./inquiry { Inquiry }
 import ./loading { fuel_step, Loading }
+import ./longer_stays
 import ./route { all_routes, is_allowed, is_route_for, is_whole, Route, Stop }
 import ./rules
 import ./ship { Ship }
 import ./timetable { fuel_burned, is_timetable, keeps_window, timetable, Pace }
-import ./units { Name, Tonnes }
+import ./units { Name, Tonnes, Usd }
 
 part proofs/search
 
@@ -206,7 +207,7 @@ fn Search.run_may_do_better(self) -> Bool {
   }
 
   so_far = @best else return true
-  at_most.merit() > so_far.accounts.merit()
+  at_most > so_far.accounts.merit()
 }
 
 // The next run is twice as long, so a stretch of poor bands takes few ceilings to pass.
@@ -264,23 +265,18 @@ fn closed_port(inquiry: Inquiry, ship: Ship) -> Name? {
   none
 }
 
-// No cargo in the bands from `first` to `last` does better than this, or gets further if it fails.
-// It's the best plan if they all took only the hours of `first`, which burn least. But a longer
-// stay at the load port would also leave her lighter, so she may be overloaded by all that it could
-// burn.
-fn ceiling(
-  inquiry: Inquiry,
-  ship: Ship,
-  route: [Stop],
-  pace: Pace,
-  first: Band,
-  last: Band,
-) -> Accounts fails Unsuitable {
+// No cargo in the bands from `first` to `last` has more merit than this, or gets further if it
+// fails. It starts from the best plan if they all took only the hours of `first`, which burn least.
+// But a longer stay at the load port would also leave her lighter, so she may be overloaded by all
+// that it could burn.
+fn ceiling(inquiry: Inquiry, ship: Ship, route: [Stop], pace: Pace, first: Band, last: Band) -> Usd
+    fails Unsuitable {
   proved require is_whole(route) and first.most <= last.most and first.load_hours <= last.load_hours
   claim never panics
 
   overload = fuel_burned(ship.port_fuel_per_day, (last.load_hours - first.load_hours) * 60)
-  plan_voyage(inquiry, ship, route, pace, Band { ..first, most: last.most }, overload).accounts
+  plan = plan_voyage(inquiry, ship, route, pace, Band { ..first, most: last.most }, overload)
+  longer_stays.most_merit(inquiry.cargo, ship, route, first, plan)
 }
 
 fn plan_voyage(
@@ -394,8 +390,8 @@ spec fn is_unbeaten_by_ceiling(
   is_whole(route)
     and first.most <= last.most
     and first.load_hours <= last.load_hours
-    and if ceiling(inquiry, ship, route, pace, first, last) returns accounts {
-      best is some(estimate) and not is_better(accounts, estimate.accounts)
+    and if ceiling(inquiry, ship, route, pace, first, last) returns at_most {
+      best is some(estimate) and at_most <= estimate.accounts.merit()
     }
 }
 

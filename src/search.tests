@@ -1,3 +1,4 @@
+import random
 import ./chart { Distance, Mistake, Port }
 import ./haystacks { draw_needle, last_needle, Needle }
 import ./inquiry { Cargo, Request }
@@ -641,16 +642,18 @@ test "the search agrees with the model on the port to blame, in any order of spe
 
 // Plans that work rank by their merit, above those that don't, which rank by how far they got.
 // Those that are too deep rank by how early their port comes in `ports`, if it's there.
-fn standing(work_out: fn() -> Accounts fails Unsuitable, ports: [Text] = []) -> (Int, Int) {
+fn standing(work_out: fn() -> Usd fails Unsuitable, ports: [Text] = []) -> (Int, Int) {
   found = work_out() catch e {
     return (Int(e.reason), -(ports.find_where(port => e.port == port) else 0))
   }
 
-  (Obstacle.all.size, found.merit().units)
+  (Obstacle.all.size, found.units)
 }
 
 fn standing_of(request: Request) -> (Int, Int) {
-  standing(() => estimate_for(request).accounts catch Mistake(_) { panic("it was accepted") })
+  standing(() => estimate_for(request).accounts.merit() catch Mistake(_) {
+    panic("it was accepted")
+  })
 }
 
 fn expect_true_ceilings(request: Request) {
@@ -661,7 +664,7 @@ fn expect_true_ceilings(request: Request) {
   ports = model.order_of_deepening(request)
   for route in all_routes(inquiry, ship).first_items(8) {
     each_band = bands.map(
-      band => standing(() => plan_voyage(inquiry, ship, route, pace, band).accounts, ports)
+      band => standing(() => plan_voyage(inquiry, ship, route, pace, band).accounts.merit(), ports)
     )
     for from, first in bands {
       for to in from..bands.size {
@@ -693,6 +696,40 @@ test "no band does better, or gets further, than its ceiling where fuel comes fi
   }
 }
 
+// These have too many routes and runs to try them all, so it draws runs of every size.
+test "no band does better, or gets further, than its ceiling on a short voyage" {
+  set_time_limit(120s)
+  for seed in 0..150 {
+    request = short_voyage(u64(seed))
+    inquiry = Inquiry.new(request)
+    ship = request.ships[0]
+    bands = all_bands(request.cargo, ship)
+    routes = all_routes(inquiry, ship)
+    pace = Pace { ballast: ship.speeds[0], laden: ship.speeds[1] }
+    var rng = random.new(u64(seed))
+    for route in [routes[0]] + rng.sample(routes, 4) {
+      each_band = bands.map(
+        band => standing(() => plan_voyage(inquiry, ship, route, pace, band).accounts.merit())
+      )
+      for _ in 0..100 {
+        from = rng.below(bands.size)
+        to = from + rng.below(min(bands.size - from, 2 << rng.below(12)))
+        at_most = standing(() => ceiling(inquiry, ship, route, pace, bands[from], bands[to]))
+        expect each_band[from..to + 1].all(own => own <= at_most)
+      }
+    }
+  }
+}
+
+test "a ceiling holds where the least cargo would take no time, but for rounding" {
+  var request = at_rates(example(), 1_000_000, 1_000_000)
+  request.cargo.min_tonnes = 1
+  request.ships[0].open_at = request.cargo.loading_window.opens
+  for edit distance in request.distances { distance.miles = 0 }
+  expect_true_ceilings(request)
+  expect estimate_for(request).cargo_tonnes == 41_666
+}
+
 // Tries each tonne of cargo by itself, so it uses neither the search's bands nor its ceilings.
 fn expect_best_of_every_tonne(request: Request) {
   inquiry = Inquiry.new(request)
@@ -711,7 +748,7 @@ fn expect_best_of_every_tonne(request: Request) {
             + (tonnes * 24).ceil_div(cargo.discharge_tonnes_per_day else panic("it has rates")),
         }
 
-        own = standing(() => plan_voyage(inquiry, ship, route, pace, band).accounts)
+        own = standing(() => plan_voyage(inquiry, ship, route, pace, band).accounts.merit())
         if own > best { best = own }
       }
     }

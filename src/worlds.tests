@@ -243,8 +243,8 @@ pub fn full_size(seed: u64) -> Request {
   request
 }
 
-// A voyage of 65 to 1,950 miles with twelve fuel stops, where the stays may be most of it. Her tanks,
-// the price of her own fuel or a shallow stop may each decide her cargo.
+// A voyage of 65 to 1,950 miles with twelve fuel stops, where the stays may be most of it. Her
+// tanks, the price of her own fuel or a shallow stop may each decide her cargo.
 pub fn short_voyage(seed: u64) -> Request {
   var dice = Dice { rng: random.new(seed) }
   var request = at_rates(coastal(), dice.rate(), dice.rate())
@@ -275,4 +275,6 @@ pub fn short_voyage(seed: u64) -> Request {
   request
 }
 
-fn Dice.rate(edit self) -> Int { @roll(500, if @one_in(2) { 1_500 } else { 10_000 }) }
+fn Dice.rate(edit self) -> Int {
+  @roll(500, if @one_in(2) { 1_500 } else { 10_000 })
+}

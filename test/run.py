@@ -203,9 +203,18 @@ def close_race(ships, speeds, fuel_ports, min_tonnes):
 
 
 def knife_edge(ships):
-    """The worst terms: each stay takes nearly 10,000 hours, and a tonne earns just what its port fuel costs."""
+    """The worst terms: each stay takes nearly 10,000 hours, and a tonne earns just what its port fuel costs.
+
+    Most plans tie, since she burns nothing at sea, and her stops in ballast only shorten her wait.
+    """
     request = with_rates(close_race(ships, speeds=12, fuel_ports=12, min_tonnes=1), load=217, discharge=223)
     request["cargo"]["freight_per_tonne"] = 13.6
+    for port in request["ports"][3:]:
+        port["fuel_stop_hours"] = 8
+    for ship in request["ships"]:
+        ship["open_at"] = "2027-01-01T00:00:00Z"
+        for speed in ship["speeds"]:
+            speed.update(ballast_fuel_per_day=0, laden_fuel_per_day=0)
     return request
 
 
@@ -251,7 +260,7 @@ def rates_add_little_to_forty_ships():
     request = close_race(ships=40, speeds=5, fuel_ports=4, min_tonnes=50000)
     request["cargo"]["max_tonnes"] = 65000
     without = seconds_for(request)
-    assert seconds_for(with_rates(request)) < max(1, 12 * without)
+    assert seconds_for(with_rates(request)) < max(1, 5 * without)
 
 
 def rates_add_little_on_a_short_voyage():

@@ -1,0 +1,147 @@
+// The most that a run of bands could earn, on one route at one pace.
+//
+// It starts from the best plan that she'd have if every cargo took only the first band's hours, and
+// charges each cargo for its longer stays. Without their rounding, hours and port fuel rise in a
+// straight line with the cargo. Along a line, both profit and profit per day are greatest at one
+// end, so only a few corners have to be tried. Everything here is rounded in her favor.
+import ./accounts { merit, Accounts }
+import ./bands { Band }
+import ./estimate { Plan }
+import ./inquiry { Cargo }
+import ./route { Stop }
+import ./ship { Ship }
+import ./timetable { Visit }
+import ./units { minutes_per_day, Price, Tonnes, Usd, WorkRate }
+
+pub fn most_merit(cargo: Cargo, ship: Ship, route: [Stop], first: Band, plan: Plan) -> Usd {
+  // Her last tonnes may have pushed fuel to a dearer port, and then they earn less than the others.
+  // So a cargo that's within that much of the plan's is taken to make the same profit.
+  var cheapest: Price? = none, pushed = 0
+  for i, stop in route[..route.size - 1] {
+    price = stop.port.fuel_price else continue
+    if cheapest is some(earlier) and earlier < price {
+      if stop.is_laden { pushed += plan.loading.bought[i] }
+    } else {
+      cheapest = price
+    }
+  }
+
+  full = Tonnes(max(first.least, plan.loading.cargo - pushed))
+  most = most_for_her_fuel(cargo, ship, route, plan.visits, full)
+  low = Corner.new(cargo, ship, first, first.least, full)
+  high = Corner.new(cargo, ship, first, most, full)
+
+  burned = plan.visits.sum(visit => visit.sea_fuel + visit.port_fuel)
+  supply = Supply {
+    own: Tonnes(max(ship.fuel_aboard - ship.fuel_reserve - burned, 0)),
+    own_price: ship.fuel_aboard_price,
+    lowest_price: cheapest else ship.fuel_aboard_price,
+  }
+
+  quickest = plan.accounts
+  at_an_end = max(low.merit(cargo, supply, quickest), high.merit(cargo, supply, quickest))
+  in_between = where_she_burns(supply.own, low, high).merit(cargo, supply, quickest)
+  min(max(at_an_end, in_between), quickest.merit())
+}
+
+// Longer stays burn what the plan leaves of her own fuel, and then the route's cheapest.
+data Supply { own: Tonnes, own_price: Price, lowest_price: Price }
+
+// How a cargo differs from the plan's.
+data Corner { fewer_tonnes: Tonnes, more_minutes: Change, more_fuel: Change }
+
+// A million tonnes at a tonne a day, in both ports, is within this. It only rules out overflow.
+type Change = Int where -1_200_000 <= it <= 3_000_000_000
+
+fn Corner.new(cargo: Cargo, ship: Ship, first: Band, tonnes: Tonnes, full: Tonnes) -> Corner {
+  require tonnes <= full
+
+  more_minutes = work_minutes(tonnes, cargo.load_tonnes_per_day)
+    + work_minutes(tonnes, cargo.discharge_tonnes_per_day)
+    + (cargo.load_hours + cargo.discharge_hours - first.load_hours - first.discharge_hours) * 60
+
+  // Each of the plan's two stays may have had its fuel rounded up by most of a tonne.
+  more_fuel = (ship.port_fuel_per_day.units * more_minutes).floor_div(100 * minutes_per_day) - 2
+  Corner { fewer_tonnes: full - tonnes, more_minutes, more_fuel }
+}
+
+fn Corner.merit(self, cargo: Cargo, supply: Supply, quickest: Accounts) -> Usd {
+  // Unrounded, a tiny voyage can take no time at all, and then only the plan's figure is safe.
+  minutes = quickest.minutes + @more_minutes
+  if minutes < 1 { return quickest.merit() }
+
+  freight = cargo.freight_per_tonne * @fewer_tonnes
+  earnings = (freight * (10_000 - cargo.commission_percent.units)).div(10_000, :down)
+    - (cargo.load_cost_per_tonne + cargo.discharge_cost_per_tonne) * @fewer_tonnes
+  fuel_cost = supply.own_price * min(@more_fuel, supply.own)
+    + supply.lowest_price * max(@more_fuel - supply.own, 0)
+
+  profit = quickest.profit - earnings - fuel_cost + 0.01  // The cent is for rounding commission.
+  merit(profit, (max(profit, 0) * minutes_per_day).div(minutes, :half_even))
+}
+
+// The point on the line from `low` to `high` that burns this much more fuel, or `low` if none does.
+fn where_she_burns(fuel: Tonnes, low: Corner, high: Corner) -> Corner {
+  if not (low.more_fuel < fuel < high.more_fuel) { return low }
+  (part, whole) = (fuel - low.more_fuel, high.more_fuel - low.more_fuel)
+  Corner {
+    fewer_tonnes: low.fewer_tonnes
+      + ((high.fewer_tonnes - low.fewer_tonnes) * part).floor_div(whole),
+    more_minutes: low.more_minutes
+      + ((high.more_minutes - low.more_minutes) * part).floor_div(whole),
+    more_fuel: fuel,
+  }
+}
+
+// The voyage since she could last fill her tanks.
+data Stretch {
+  fuel: Int,               // what's left over her reserve, for loading and discharging
+  fixed_minutes: Int = 0,  // those stays' minutes, whatever her cargo
+  work_minutes: Int = 0,   // and their minutes at the rates, with the largest cargo
+}
+
+// Her fuel couldn't last through the stays of a larger cargo than this, even if she filled up at
+// every chance. It looks no higher than `limit`.
+fn most_for_her_fuel(
+  cargo: Cargo,
+  ship: Ship,
+  route: [Stop],
+  visits: [Visit],
+  limit: Tonnes,
+) -> Tonnes {
+  if ship.port_fuel_per_day == 0 { return limit }
+
+  filled_up = Stretch { fuel: ship.fuel_capacity - ship.fuel_reserve }
+  var most = limit, stretch = Stretch { fuel: ship.fuel_aboard - ship.fuel_reserve }
+  for i, stop in route {
+    visit = visits[i]
+    stretch.fuel -= visit.sea_fuel
+    if stop.fuels_first() { stretch = copy filled_up }
+    match stop.purpose {
+      :open | :fuel => stretch.fuel -= visit.port_fuel
+      :load => {
+        waits = visit.starts.minutes - visit.arrives.minutes
+        stretch.fixed_minutes += waits + cargo.load_hours * 60
+        stretch.work_minutes += work_minutes(limit, cargo.load_tonnes_per_day)
+      }
+      :discharge => {
+        stretch.fixed_minutes += cargo.discharge_hours * 60
+        stretch.work_minutes += work_minutes(limit, cargo.discharge_tonnes_per_day)
+      }
+    }
+
+    in_port = stretch.fuel * 100 * minutes_per_day / ship.port_fuel_per_day.units
+    for_work = in_port - stretch.fixed_minutes
+    if 0 <= for_work < stretch.work_minutes {
+      most = min(most, Tonnes(limit * for_work / stretch.work_minutes))
+    }
+
+    if stop.port.fuel_price is not none and not stop.fuels_first() { stretch = copy filled_up }
+  }
+
+  most
+}
+
+fn work_minutes(tonnes: Tonnes, per_day: WorkRate?) -> Int {
+  if per_day is some(rate) { tonnes * minutes_per_day / rate } else { 0 }
+}
