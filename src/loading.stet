@@ -5,16 +5,16 @@ import ./inquiry { Cargo }
 import ./route { is_whole, Stop }
 import ./ship { Ship }
 import ./timetable { Visit }
-import ./units { Name, Price, Tonnes, Usd }
+import ./units { Price, Tonnes, Usd }
 
 part proofs/loading
 
 // `bought` has the fuel that she takes at each stop, as she arrives or as she leaves.
 pub data Loading { cargo: Tonnes, bought: List<Tonnes> }
 
-// Why even the least cargo and fuel won't do. These are tried in order. `ports` has every port
-// that's too shallow, and she'd fit if just those were deeper.
-pub type Misfit = short_of_fuel | too_heavy | too_deep(ports: List<Name>)
+// Why even the least cargo and fuel won't do. These are tried in order. `stops` has the place in
+// the route of every port that's too shallow, and she'd fit if just those were deeper.
+pub type Misfit = short_of_fuel | too_heavy | too_deep(stops: List<Size>)
 
 // The loading that makes the most profit. The voyage takes as long with any of the band.
 // `overload` is how far she may pass her limits of weight and depth, which only a ceiling allows.
@@ -40,15 +40,14 @@ pub fn best_loading(
     fail Misfit.too_heavy
   }
 
-  var too_shallow = List<Name>()
+  var too_shallow = List<Size>()
   for i, leg in limits {
-    if leg.least + leg.peak_in_port(band.least) > leg.room_leaving {
-      too_shallow.push_unique(route[i].port.name)
+    invariant if too_shallow.is_empty() {
+      every done in limits[..i] { done.allows(band.least, done.least) }
     }
 
-    if leg.least + leg.cargo_aboard(band.least) > leg.room_arriving {
-      too_shallow.push_unique(route[i + 1].port.name)
-    }
+    if leg.least + leg.peak_in_port(band.least) > leg.room_leaving { too_shallow.push_unique(i) }
+    if leg.least + leg.cargo_aboard(band.least) > leg.room_arriving { too_shallow.push(i + 1) }
   }
 
   if not too_shallow.is_empty() { fail Misfit.too_deep(too_shallow) }

@@ -84,12 +84,12 @@ test "a ship that can't carry the fuel is short of it" {
 test "the cargo's minimum has to fit beside the fuel" {
   expect by_singapore(request => request.cargo.min_tonnes = 59_097) succeeds
   expect by_singapore(request => request.cargo.min_tonnes = 59_098) fails :too_heavy
-  expect by_singapore(request => request.ports[2].depth = 11) fails :too_deep(["Qingdao"])
-  expect by_singapore(request => request.ports[0].depth = 6.99) fails :too_deep(["Dakar"])
+  expect by_singapore(request => request.ports[2].depth = 11) fails :too_deep([3])
+  expect by_singapore(request => request.ports[0].depth = 6.99) fails :too_deep([0])
 }
 
 test "every port that's too shallow is listed" {
   expect by_singapore(request => {
     for edit port in request.ports[1..] { port.depth = 11 }
-  }) fails :too_deep(["Santos", "Singapore", "Qingdao"])
+  }) fails :too_deep([1, 2, 3])
 }

@@ -23,14 +23,24 @@ pub type Obstacle = too_bulky | no_route | misses_window | short_of_fuel | too_h
 // `hold_tonnes` is all that her holds take of a cargo that's too bulky.
 pub data Unsuitable { reason: Obstacle, port: Name? = none, hold_tonnes: Int? = none }
 
+// What stops one plan. `too_shallow` has the places in its route where she's too deep.
+data Setback { reason: Obstacle, too_shallow: List<Size> = [] }
+
 // To choose the port to name, imagine the ports deepened in this order: the others as the broker
-// listed them, then the discharge port, and last the load port. A plan that's too deep names the
-// last port that it waits for, so the ship's first plan would come with the earliest of those.
+// listed them, then the discharge port, and last the load port.
 fn turn_to_deepen(inquiry: Inquiry, port: Str) -> (Bool, Bool, Int) {
   cargo = inquiry.cargo
   (port == cargo.load_port, port == cargo.discharge_port, inquiry.chart.listed_before(port))
 }
 
+// A plan that's too deep works once the last of its shallow ports is deepened, so it names that
+// one.
+fn Setback.explained(self, inquiry: Inquiry, route: [Stop]) -> Unsuitable {
+  ports = @too_shallow.filter_map(at => route.get(at)?.port.name[..])
+  Unsuitable { reason: @reason, port: ports.max_by(port => turn_to_deepen(inquiry, port)) }
+}
+
+// Of two plans that are too deep, the one that would work first has got further.
 fn gets_further(inquiry: Inquiry, one: Unsuitable, other: Unsuitable) -> Bool {
   if one.port is some(port) and other.port is some(other_port) {
     turn_to_deepen(inquiry, port) < turn_to_deepen(inquiry, other_port)
@@ -174,7 +184,9 @@ fn Search.try_band(edit self) {
   pace = @paces[@next.pace]
   band = @bands[@next.band]
   plan = plan_voyage(inquiry, @ship, route, pace, band) catch e {
-    if @best is none and gets_further(inquiry, e, @furthest) { @furthest = e }
+    if @best is not none { return }
+    why = e.explained(inquiry, route)
+    if gets_further(inquiry, why, @furthest) { @furthest = why }
     return
   }
 
@@ -193,17 +205,12 @@ fn Search.run_may_do_better(self) -> Bool {
   proved require not @is_done() and @next.run > 1
   claim result or @is_run_unbeaten()
 
+  inquiry = @inquiry.value
+  route = @routes[@next.route]
   first = @bands[@next.band]
   last = @bands[@next.band + @next.run - 1]
-  at_most = ceiling(
-    @inquiry.value,
-    @ship,
-    @routes[@next.route],
-    @paces[@next.pace],
-    first,
-    last,
-  ) catch e {
-    return @best is none and gets_further(@inquiry.value, e, @furthest)
+  at_most = ceiling(inquiry, @ship, route, @paces[@next.pace], first, last) catch e {
+    return @best is none and gets_further(inquiry, e.explained(inquiry, route), @furthest)
   }
 
   so_far = @best else return true
@@ -270,7 +277,7 @@ fn closed_port(inquiry: Inquiry, ship: Ship) -> Name? {
 // But a longer stay at the load port would also leave her lighter, so she may be overloaded by all
 // that it could burn.
 fn ceiling(inquiry: Inquiry, ship: Ship, route: [Stop], pace: Pace, first: Band, last: Band) -> Usd
-    fails Unsuitable {
+    fails Setback {
   proved require is_whole(route) and first.most <= last.most and first.load_hours <= last.load_hours
   claim never panics
 
@@ -286,22 +293,19 @@ fn plan_voyage(
   pace: Pace,
   band: Band,
   overload: Tonnes = 0,
-) -> Plan fails Unsuitable {
+) -> Plan fails Setback {
   proved require is_whole(route)
   claim if succeeds and overload == 0 { is_plan_for(inquiry, ship, route, pace, band, result) }
   claim never panics
 
   visits = timetable(ship, route, pace, band, inquiry.cargo.loading_window)
-    else fail Unsuitable { reason: :misses_window }
+    else fail Setback { reason: :misses_window }
 
   Plan.new(inquiry.cargo, band, ship, route, visits, overload) catch e {
-    fail match e {
-      :short_of_fuel => Unsuitable { reason: :short_of_fuel }
-      :too_heavy => Unsuitable { reason: :too_heavy }
-      :too_deep(ports) => Unsuitable {
-        reason: :too_deep,
-        port: ports.max_by(port => turn_to_deepen(inquiry, port)),
-      }
+    fail match take e {
+      :short_of_fuel => Setback { reason: :short_of_fuel }
+      :too_heavy => Setback { reason: :too_heavy }
+      :too_deep(stops) => Setback { reason: :too_deep, too_shallow: stops }
     }
   }
 }

@@ -1,5 +1,5 @@
 import random
-import ./chart { Distance, Mistake, Port }
+import ./chart { Distance, Port }
 import ./haystacks { draw_needle, last_needle, Needle }
 import ./inquiry { Cargo, Request }
 import ./model { Rules, Score }
@@ -641,19 +641,18 @@ test "the search agrees with the model on the port to blame, in any order of spe
 }
 
 // Plans that work rank by their merit, above those that don't, which rank by how far they got.
-// Those that are too deep rank by how early their port comes in `ports`, if it's there.
-fn standing(work_out: fn() -> Usd fails Unsuitable, ports: [Text] = []) -> (Int, Int) {
+// Given each stop's turn to be deepened, those that are too deep rank by how soon they'd work.
+fn standing(work_out: fn() -> Usd fails Setback, turns: [Int] = []) -> (Int, Int) {
   found = work_out() catch e {
-    return (Int(e.reason), -(ports.find_where(port => e.port == port) else 0))
+    return (Int(e.reason), -(e.too_shallow.filter_map(at => turns.get(at)).max() else 0))
   }
 
   (Obstacle.all.size, found.units)
 }
 
 fn standing_of(request: Request) -> (Int, Int) {
-  standing(() => estimate_for(request).accounts.merit() catch Mistake(_) {
-    panic("it was accepted")
-  })
+  estimate = estimate_for(request) catch Unsuitable(e) { return (Int(e.reason), 0) }
+  (Obstacle.all.size, estimate.accounts.merit().units)
 }
 
 fn expect_true_ceilings(request: Request) {
@@ -663,12 +662,13 @@ fn expect_true_ceilings(request: Request) {
   pace = Pace { ballast: ship.speeds[0], laden: ship.speeds[ship.speeds.size - 1] }
   ports = model.order_of_deepening(request)
   for route in all_routes(inquiry, ship).first_items(8) {
+    turns = route.map(stop => ports.find(stop.port.name) else panic("it's among her ports"))
     each_band = bands.map(
-      band => standing(() => plan_voyage(inquiry, ship, route, pace, band).accounts.merit(), ports)
+      band => standing(() => plan_voyage(inquiry, ship, route, pace, band).accounts.merit(), turns)
     )
     for from, first in bands {
       for to in from..bands.size {
-        at_most = standing(() => ceiling(inquiry, ship, route, pace, first, bands[to]), ports)
+        at_most = standing(() => ceiling(inquiry, ship, route, pace, first, bands[to]), turns)
         expect each_band[from..to + 1].all(own => own <= at_most)
       }
     }
