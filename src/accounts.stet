@@ -31,6 +31,7 @@ pub type Accounts {
 }
   claim @profit == @items.sum(item => item.amount)
   claim @minutes >= 1
+  claim -100 * max_amount <= @profit <= 100 * max_amount
 
   // The daily earnings are within half a cent of the profit divided by the days.
   claim -@minutes

@@ -6,7 +6,7 @@ import ./loading { best_loading, fuel_step, Loading, Misfit }
 import ./route { is_whole, Purpose, Stop }
 import ./rules
 import ./ship { Ship }
-import ./timetable { has_length, Visit }
+import ./timetable { has_length, max_minutes, Visit }
 import ./units { Knots, Metres, Miles, Name, Time, Tonnes }
 
 pub data Plan { visits: List<Visit>, loading: Loading, accounts: Accounts }
@@ -55,6 +55,12 @@ pub spec fn Plan.is_right(
       == rules.cargo_items(cargo, @loading.cargo)
         + stop_items(cargo, route, @loading, route.size)
         + rules.tank_items(ship, from_tanks)
+}
+
+pub spec fn Plan.is_in_range(self, route: [Stop]) -> Bool {
+  (@visits.size == route.size and @loading.bought.size == route.size)
+    and @accounts.minutes <= max_minutes
+    and every visit in @visits { visit.is_in_range() }
 }
 
 pub data Estimate {

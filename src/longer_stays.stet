@@ -8,12 +8,15 @@ import ./accounts { merit, Accounts }
 import ./bands { Band }
 import ./estimate { Plan }
 import ./inquiry { Cargo }
-import ./route { Stop }
+import ./route { is_whole, Stop }
 import ./ship { Ship }
-import ./timetable { Visit }
+import ./timetable { max_minutes, Visit }
 import ./units { minutes_per_day, Price, Tonnes, Usd, WorkRate }
 
 pub fn most_merit(cargo: Cargo, ship: Ship, route: [Stop], first: Band, plan: Plan) -> Usd {
+  proved require is_whole(route) and plan.is_in_range(route)
+  claim never panics
+
   // Her last tonnes may have pushed fuel to a dearer port, and then they earn less than the others.
   // So a cargo that's within that much of the plan's is taken to make the same profit.
   var cheapest: Price? = none, pushed = 0
@@ -66,6 +69,8 @@ fn Corner.new(cargo: Cargo, ship: Ship, first: Band, tonnes: Tonnes, full: Tonne
 }
 
 fn Corner.merit(self, cargo: Cargo, supply: Supply, quickest: Accounts) -> Usd {
+  proved require quickest.minutes <= max_minutes
+
   // Unrounded, a tiny voyage can take no time at all, and then only the plan's figure is safe.
   minutes = quickest.minutes + @more_minutes
   if minutes < 1 { return quickest.merit() }
@@ -109,11 +114,20 @@ fn most_for_her_fuel(
   visits: [Visit],
   limit: Tonnes,
 ) -> Tonnes {
+  proved require is_whole(route) and visits.size == route.size
+  proved require every visit in visits { visit.is_in_range() }
+  claim result <= limit
+  claim never panics
+
   if ship.port_fuel_per_day == 0 { return limit }
 
   filled_up = Stretch { fuel: ship.fuel_capacity - ship.fuel_reserve }
   var most = limit, stretch = Stretch { fuel: ship.fuel_aboard - ship.fuel_reserve }
   for i, stop in route {
+    invariant -1_000_000 - 2_000_000_000 * i <= stretch.fuel <= 1_000_000
+    invariant 0 <= stretch.fixed_minutes <= 2 * max_minutes * i
+    invariant 0 <= stretch.work_minutes <= 2 * max_minutes * i
+
     visit = visits[i]
     stretch.fuel -= visit.sea_fuel
     if stop.fuels_first() { stretch = copy filled_up }

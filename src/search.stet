@@ -296,6 +296,7 @@ fn plan_voyage(
 ) -> Plan fails Setback {
   proved require is_whole(route)
   claim if succeeds and overload == 0 { is_plan_for(inquiry, ship, route, pace, band, result) }
+  claim if succeeds { result.is_in_range(route) }
   claim never panics
 
   visits = timetable(ship, route, pace, band, inquiry.cargo.loading_window)

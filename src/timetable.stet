@@ -23,6 +23,13 @@ pub data Visit {
   port_fuel: Burn,  // burned from `arrives` to `departs`
 }
 
+// No voyage comes near this, which only serves to prove that sums of minutes can't overflow.
+pub const max_minutes = 1_000_000_000
+
+pub spec fn Visit.is_in_range(self) -> Bool {
+  0 <= @arrives.minutes <= @starts.minutes <= @departs.minutes <= max_minutes
+}
+
 pub fn sailing_minutes(miles: Miles, knots: Knots) -> Int {
   // It's the first whole minute by which she has covered the distance.
   claim (result - 1) * knots.units < miles * 60 * 100 <= result * knots.units
@@ -57,6 +64,10 @@ pub fn timetable(
     visits.size == route.size and every i, stop in route {
       if stop.purpose is :load { keeps_window(visits[i], window) }
     }
+  }
+
+  claim if result is some(visits) {
+    every visit in visits { visit.is_in_range() }
   }
 
   var visits = List<Visit>(), now: Time = ship.open_at
