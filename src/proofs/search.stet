@@ -99,21 +99,6 @@ spec fn Search.is_run_unbeaten(self) -> Bool {
   }
 }
 
-proof fn stays_unbeaten(
-  inquiry: Inquiry,
-  ship: Ship,
-  route: [Stop],
-  pace: Pace,
-  bands: [Band],
-  at: Int,
-  best: Estimate?,
-  better: Estimate,
-) {
-  require is_unbeaten_by(inquiry, ship, route, pace, bands, at, best)
-  require if best is some(so_far) { is_better(better.accounts, so_far.accounts) }
-  claim is_unbeaten_by(inquiry, ship, route, pace, bands, at, better)
-}
-
 proof fn stay_unbeaten(
   inquiry: Inquiry,
   ship: Ship,
@@ -136,8 +121,6 @@ proof fn stay_unbeaten(
         }
       }
     }
-  } by {
-    stays_unbeaten(inquiry, ship, route, pace, bands, k, best, better)
   }
 }
 
