@@ -11,7 +11,8 @@ None.
 4. The itemized amounts are for the voyage that's shown, and add up to the profit, to the cent. Each
    stay's hours, fuel and handling cost are for the cargo that's shown.
 5. A batch closes only after I've been told of every ship, once, as estimated, unsuitable or
-   canceled. A blank line changes nothing. Once I've started a batch, a mistyped line cancels no ship.
+   canceled. A blank line changes nothing. Once I've started a batch, a mistyped line cancels no
+   ship.
 6. A ship is shown at her best over every cargo that she could load, however many speeds and fuel
    stops I give, and is called unsuitable only if no plan keeps rules 1 to 3. A plan has at most 3
    fuel stops.

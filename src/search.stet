@@ -33,8 +33,7 @@ fn turn_to_deepen(inquiry: Inquiry, port: Str) -> (Bool, Bool, Int) {
   (port == cargo.load_port, port == cargo.discharge_port, inquiry.chart.listed_before(port))
 }
 
-// A plan that's too deep works once the last of its shallow ports is deepened, so it names that
-// one.
+// A plan that's too deep names the last of its shallow ports to be deepened, as it then works.
 fn Setback.explained(self, inquiry: Inquiry, route: [Stop]) -> Unsuitable {
   ports = @too_shallow.filter_map(at => route.get(at)?.port.name[..])
   Unsuitable { reason: @reason, port: ports.max_by(port => turn_to_deepen(inquiry, port)) }
