@@ -44,7 +44,7 @@ pub fn most_merit(cargo: Cargo, ship: Ship, route: [Stop], first: Band, plan: Pl
   quickest = plan.accounts
   at_an_end = max(low.merit(cargo, supply, quickest), high.merit(cargo, supply, quickest))
   in_between = where_she_burns(supply.own, low, high).merit(cargo, supply, quickest)
-  min(max(at_an_end, in_between), quickest.merit())
+  max(at_an_end, in_between)
 }
 
 // Longer stays burn what the plan leaves of her own fuel, and then the route's cheapest.

@@ -208,12 +208,14 @@ fn Search.run_may_do_better(self) -> Bool {
   route = @routes[@next.route]
   first = @bands[@next.band]
   last = @bands[@next.band + @next.run - 1]
-  at_most = ceiling(inquiry, @ship, route, @paces[@next.pace], first, last) catch e {
+  plan = quickest_plan(inquiry, @ship, route, @paces[@next.pace], first, last) catch e {
     return @best is none and gets_further(inquiry, e.explained(inquiry, route), @furthest)
   }
 
-  so_far = @best else return true
-  at_most > so_far.accounts.merit()
+  // This is `ceiling`, in two steps. On a long voyage the first is usually enough.
+  to_beat = @best?.accounts.merit() else return true
+  plan.accounts.merit() > to_beat
+    and longer_stays.most_merit(inquiry.cargo, @ship, route, first, plan) > to_beat
 }
 
 // The next run is twice as long, so a stretch of poor bands takes few ceilings to pass.
@@ -272,17 +274,33 @@ fn closed_port(inquiry: Inquiry, ship: Ship) -> Name? {
 }
 
 // No cargo in the bands from `first` to `last` has more merit than this, or gets further if it
-// fails. It starts from the best plan if they all took only the hours of `first`, which burn least.
-// But a longer stay at the load port would also leave her lighter, so she may be overloaded by all
-// that it could burn.
+// fails.
 fn ceiling(inquiry: Inquiry, ship: Ship, route: [Stop], pace: Pace, first: Band, last: Band) -> Usd
     fails Setback {
   proved require is_whole(route) and first.most <= last.most and first.load_hours <= last.load_hours
   claim never panics
 
+  plan = quickest_plan(inquiry, ship, route, pace, first, last)
+  min(plan.accounts.merit(), longer_stays.most_merit(inquiry.cargo, ship, route, first, plan))
+}
+
+// The best plan if those bands all took only the hours of `first`, which burn least. But a longer
+// stay at the load port would also leave her lighter, so she may be overloaded by all that it could
+// burn.
+fn quickest_plan(
+  inquiry: Inquiry,
+  ship: Ship,
+  route: [Stop],
+  pace: Pace,
+  first: Band,
+  last: Band,
+) -> Plan fails Setback {
+  proved require is_whole(route) and first.most <= last.most and first.load_hours <= last.load_hours
+  claim if succeeds { result.is_in_range(route) }
+  claim never panics
+
   overload = fuel_burned(ship.port_fuel_per_day, (last.load_hours - first.load_hours) * 60)
-  plan = plan_voyage(inquiry, ship, route, pace, Band { ..first, most: last.most }, overload)
-  longer_stays.most_merit(inquiry.cargo, ship, route, first, plan)
+  plan_voyage(inquiry, ship, route, pace, Band { ..first, most: last.most }, overload)
 }
 
 fn plan_voyage(
