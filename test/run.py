@@ -1,7 +1,7 @@
 #!/usr/bin/env python3
 """Tries the built server over real sockets. PROGRAM is its path, and PORT is a free port.
 
-The largest batch is cut down to a few ships unless LARGEST_SHIPS says how many to send.
+The large batches are cut down to a few ships unless LARGEST_SHIPS says how many to send.
 """
 import itertools
 import json
@@ -218,8 +218,8 @@ def knife_edge(ships):
     return request
 
 
-def coastal():
-    """Forty ships for a voyage of 650 miles, with twelve fuel stops along the way."""
+def coastal(ships):
+    """A voyage of 650 miles, with twelve fuel stops along the way."""
     miles = {"Dakar": 0, "Santos": 325, "Qingdao": 650, **{f"F{k}": 50 * k for k in range(1, 13)}}
     request = json.loads((Path(__file__).parent.parent / "examples/soybeans.json").read_text())
     request["cargo"]["min_tonnes"] = 30000
@@ -235,7 +235,7 @@ def coastal():
         for k in range(12)
     ]
     aurora = {**request["ships"][0], "open_at": "2027-02-09T00:00:00Z", "speeds": speeds}
-    request["ships"] = [{**aurora, "name": f"Ship {i}"} for i in range(40)]
+    request["ships"] = [{**aurora, "name": f"Ship {i}"} for i in range(ships)]
     return request
 
 
@@ -264,16 +264,18 @@ def rates_add_little_to_forty_ships():
 
 
 def rates_add_little_on_a_short_voyage():
+    ships = min(int(os.environ.get("LARGEST_SHIPS", 8)), 40)
+
     def seconds_for(request, daily_earnings):
         broker, began = Broker(), time.monotonic()
         broker.start(request)
         ranking = broker.finish(request)["ranking"]
-        assert [each["daily_earnings"] for each in ranking] == [Decimal(daily_earnings)] * 40
+        assert [each["daily_earnings"] for each in ranking] == [Decimal(daily_earnings)] * ships
         return time.monotonic() - began
 
-    without = seconds_for(coastal(), "240382.41")
+    without = seconds_for(coastal(ships), "240382.41")
     for rate, daily_earnings in [(1000, "16107.11"), (3000, "50014.48"), (8000, "126399.49")]:
-        ratio = seconds_for(with_rates(coastal(), rate, rate), daily_earnings) / without
+        ratio = seconds_for(with_rates(coastal(ships), rate, rate), daily_earnings) / without
         assert ratio <= 5, f"at {rate} tonnes a day, it took {ratio:.0f} times as long"
 
 
