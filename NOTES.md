@@ -51,8 +51,6 @@ None.
   holds take.
 - She's `short_of_fuel` if her tanks can't hold a delivery that she needs, or if she's open with less
   than her reserve, even at a port that sells fuel.
-- A ship that needs a fourth fuel stop is `short_of_fuel`, or `no_route` if the distances allow no
-  other way.
 
 ### Batches and connections
 - One mistake in a request, including an unknown field, refuses all of it. src/units.stet has each
