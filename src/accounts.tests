@@ -1,14 +1,15 @@
 import ./inquiry { Inquiry }
 import ./route { all_routes }
-import ./samples { aurora, soybeans }
+import ./samples { aurora, example_with_durban }
 
 fn items_by_singapore(cargo: Cargo, tonnes: Tonnes) -> List<Item> {
-  route = all_routes(Inquiry.new(soybeans()), aurora())[1]
+  route = all_routes(Inquiry.new(example_with_durban()), aurora())[1]
   itemize(cargo, aurora(), route, Loading { cargo: tonnes, bought: [0, 565, 209, 0] }, 400)
 }
 
 test "a voyage is itemized in the order that she sails it" {
-  accounts = Accounts.new(items_by_singapore(soybeans().cargo, 59_097), 68 * minutes_per_day)
+  accounts =
+    Accounts.new(items_by_singapore(example_with_durban().cargo, 59_097), 68 * minutes_per_day)
   expect accounts.items == [
     Item { kind: :freight, tonnes: 59_097, price: 40, amount: 2_363_880 },
     Item { kind: :commission, amount: -59_097 },
@@ -24,7 +25,7 @@ test "a voyage is itemized in the order that she sails it" {
 }
 
 test "half a cent of commission is rounded up" {
-  cargo = Cargo { ..soybeans().cargo, freight_per_tonne: 0.2 }
+  cargo = Cargo { ..example_with_durban().cargo, freight_per_tonne: 0.2 }
   expect items_by_singapore(cargo, 1)[1].amount == -0.01
 }
 

@@ -1,12 +1,12 @@
 import ./accounts { Accounts }
 import ./inquiry { Request }
-import ./samples { aurora, change_port, fast, february, soybeans }
+import ./samples { aurora, change_port, example_with_durban, fast, february }
 import ./search { best_estimate }
 import ./units { CubicMetres }
 
 // Aurora arrives in Santos on the 11th, leaves it with 903 tonnes of fuel and a draft of 13 metres,
 // and is down to her reserve in Singapore, where she arrives drawing 12.87 and leaves at 12.91.
-fn sample_estimate() -> Estimate { estimate_for(soybeans()) }
+fn sample_estimate() -> Estimate { estimate_for(example_with_durban()) }
 
 fn estimate_for(request: Request) -> Estimate {
   best_estimate(Frozen.of(Inquiry.new(request)), aurora()) else panic("nothing cancels it")
@@ -14,7 +14,7 @@ fn estimate_for(request: Request) -> Estimate {
 
 // Whether that estimate would still be sound if the broker had supplied something else.
 fn holds_if(change: fn(edit Request)) -> Bool {
-  var request = soybeans()
+  var request = example_with_durban()
   change(edit request)
   is_sound(Inquiry.new(request), request.ships[0], sample_estimate())
 }
@@ -22,7 +22,7 @@ fn holds_if(change: fn(edit Request)) -> Bool {
 fn holds_if_doctored(change: fn(edit Estimate)) -> Bool {
   var estimate = sample_estimate()
   change(edit estimate)
-  is_sound(Inquiry.new(soybeans()), aurora(), estimate)
+  is_sound(Inquiry.new(example_with_durban()), aurora(), estimate)
 }
 
 test "the audit catches a missed window" {
@@ -84,7 +84,7 @@ test "the audit catches a ship that's too deep or too heavy" {
 // In this estimate she arrives in Singapore with just her reserve.
 test "the audit counts fuel toward a stay only where it comes first" {
   (fuel_first, reserve) = (each(true, false), each(Tonnes(100), 101))
-  var request = soybeans()
+  var request = example_with_durban()
   request.ports[4].fuel_first = true
   estimate = estimate_for(request)
   request.ports[4].fuel_first = fuel_first
@@ -106,7 +106,7 @@ test "the audit catches fuel that comes first and overfills her tanks" {
 
 // She leaves Singapore as deep as it allows, after burning 3 tonnes there.
 test "the audit catches fuel that comes first and makes her too deep" {
-  var request = soybeans()
+  var request = example_with_durban()
   request.distances.remove(1)
   request.ports[4].depth = 12.9
   estimate = estimate_for(request)
@@ -119,7 +119,7 @@ test "the audit catches fuel that comes first and makes her too deep" {
 
 // With so far to go from Singapore, she leaves it as heavy as she can be.
 test "the audit catches fuel that comes first and makes her too heavy" {
-  var request = soybeans()
+  var request = example_with_durban()
   request.distances.remove(1)
   request.distances[4].miles = 12_000
   estimate = estimate_for(request)
@@ -138,7 +138,7 @@ test "the audit catches a cargo that overfills her holds, or holds that are miss
     (118_196, 59_097, false),
     (118_194, none, false),
   )
-  var request = soybeans()
+  var request = example_with_durban()
   request.cargo.stowage_factor = 2
   request.ships[0].hold_capacity = capacity
   estimate = Estimate { ..sample_estimate(), hold_tonnes }
@@ -219,7 +219,7 @@ test "the audit catches accounts that are for other prices, or some other plan" 
 // She buys her last tonne in Qingdao and not in Singapore. With a lower reserve, that's all that's
 // wrong.
 test "the audit catches fuel that's bought where she discharges" {
-  var request = soybeans(), estimate = sample_estimate()
+  var request = example_with_durban(), estimate = sample_estimate()
   request.ships[0].fuel_reserve = 99
   request.ports[2].fuel_price = 500
   expect is_sound(Inquiry.new(request), request.ships[0], estimate)

@@ -3,7 +3,7 @@ import random
 import ./chart { max_fuel_ports, Distance, Port }
 import ./inquiry { Request }
 import ./route { max_fuel_stops }
-import ./samples { soybeans }
+import ./samples { example_with_durban }
 import ./ship { max_speeds, Speed }
 import ./units { Knots }
 
@@ -44,7 +44,7 @@ pub fn Needle.ports(self) -> List<Text> {
 // The largest ship and chart, with a distance between every two ports. Other plans work too, but
 // every other leg is longer than her whole route, and every other speed burns half as much again.
 pub fn Needle.in_haystack(self) -> Request {
-  var request = soybeans()
+  var request = example_with_durban()
   request.cargo.loading_window.opens = request.ships[0].open_at
   request.cargo.loading_window.closes = request.ships[0].open_at.plus(200 * 24 * 60)
   request.ships[0].speeds = List.filled_by(max_speeds, i => Speed {

@@ -1,15 +1,15 @@
-import ./samples { aurora, soybeans }
+import ./samples { aurora, example_with_durban }
 
 // Why the sample request is refused after this change.
 fn mistake_after(change: fn(edit Request)) -> Text? {
-  var request = soybeans()
+  var request = example_with_durban()
   change(edit request)
   _ = Inquiry.new(request) catch e { return e.reason }
   none
 }
 
 test "a distance holds in both directions, and a missing one isn't guessed" {
-  chart = Inquiry.new(soybeans()).chart
+  chart = Inquiry.new(example_with_durban()).chart
   expect chart.miles_between("Dakar", "Santos") == 2_400
   expect chart.miles_between("Santos", "Dakar") == 2_400
   expect chart.miles_between("Santos", "Santos") == 0

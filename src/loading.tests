@@ -1,13 +1,13 @@
 import ./bands { all_bands }
 import ./inquiry { Inquiry, Request }
 import ./route { all_routes }
-import ./samples { change_port, slow, soybeans }
+import ./samples { change_port, example_with_durban, slow }
 import ./timetable { timetable, Pace }
 
 // Aurora's loading at 10 knots by way of Singapore. She leaves Santos with 338 tonnes of her own
 // fuel, burns 803 by the end of her stay in Singapore, and 209 after that.
 fn by_singapore(change: fn(edit Request)) -> Loading {
-  var request = soybeans()
+  var request = example_with_durban()
   change(edit request)
   ship = request.ships[0]
   route = all_routes(Inquiry.new(request), ship)[1]

@@ -6,7 +6,7 @@ import sim
 import server/scenarios { checkpoint, close, send_sigterm, wait, write_bytes }
 import ./haystacks { last_needle }
 import ./protocol { Cancellation, Command, Message, ShipChoice }
-import ./samples { aurora, example, example_request, soybeans }
+import ./samples { aurora, example, example_request, example_with_durban }
 import ./units { Price, Time }
 
 fn with_server(scenario: fn()) {
@@ -84,7 +84,7 @@ test "a shutdown doesn't wait for an idle client" with scenarios {
 
 test "a batch streams each ship's workings, and then the ranking" with scenarios {
   with_server(() => {
-    var request = soybeans()
+    var request = example_with_durban()
     request.ships.push(Ship { ..aurora(), name: "Deep", summer_draft: 18 })
     lines = send("ann", json.encode(Command.estimate(request)))
     expect lines.size == 4
@@ -338,7 +338,7 @@ test "a broker is shown the best plan of the largest ship on the largest chart" 
 
 test "a mistaken inquiry is refused, and starts no batch" with scenarios {
   with_server(() => {
-    line = json.encode(Command.estimate(soybeans()))
+    line = json.encode(Command.estimate(example_with_durban()))
     (right, wrong, reason) = each(
       (`"open_port":"Dakar"`, `"open_port":"Oslo"`, "Oslo isn't among the ports"),
       (`"knots":10.00`, `"knots":0`, `"ships[0].speeds[0].knots": must be 1 to 100`),
@@ -415,7 +415,7 @@ fn buggy_outcome() -> Outcome { panic("a bug in the search") }
 
 // A batch of sister ships, which all earn the same.
 fn batch_of(names: [Str]) -> Text {
-  var request = soybeans()
+  var request = example_with_durban()
   request.ships = names.map(name => Ship { ..aurora(), name })
   json.encode(Command.estimate(request))
 }
@@ -972,7 +972,7 @@ fn PlainBatch.listed(self, verdict: Str) -> Text {
 test "whenever a broker starts, cancels or mistypes, she hears what a plain model does" (
   moves: Moves,
 ) with scenarios {
-  var request = soybeans()
+  var request = example_with_durban()
   request.ships = Hull.all.map(hull => Ship {
     ..aurora(),
     name: hull.ship,

@@ -1,8 +1,8 @@
-import ./samples { soybeans }
+import ./samples { example_with_durban }
 
 // Why the sample request is refused after this change to its text.
 fn mistake_after(right: Str, wrong: Str) -> Text? {
-  line = json.encode(Command.estimate(soybeans()))
+  line = json.encode(Command.estimate(example_with_durban()))
   expect line.contains(right)
   _ = parse_command(line.replace(right, wrong)) catch Mistake { reason } { return reason }
   none
@@ -10,7 +10,7 @@ fn mistake_after(right: Str, wrong: Str) -> Text? {
 
 // The text of the sample's list that has this name, without its brackets.
 fn listed(name: Str, end: Str) -> Text {
-  line = json.encode(Command.estimate(soybeans()))
+  line = json.encode(Command.estimate(example_with_durban()))
   rest = line.cut_text("\"{name}\":[").1 else panic("the sample has that list")
   rest.strip_suffix(end) else panic("that list comes last")
 }
@@ -32,7 +32,7 @@ test "a ship has 1 to 12 speeds" {
 }
 
 test "commission, dues and keel clearance are 0 if they're left out" {
-  var request = soybeans()
+  var request = example_with_durban()
   request.cargo.commission_percent = 0
   for edit port in request.ports {
     port.dues = 0

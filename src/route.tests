@@ -1,7 +1,7 @@
 import ./chart { Distance }
 import ./haystacks { draw_needle }
 import ./inquiry { Request }
-import ./samples { soybeans }
+import ./samples { example_with_durban }
 
 fn routes_of(request: Request) -> List<Text> {
   all_routes(Inquiry.new(request), request.ships[0])
@@ -9,7 +9,7 @@ fn routes_of(request: Request) -> List<Text> {
 }
 
 test "routes follow the distances, with the fewest stops first" {
-  expect routes_of(soybeans()) == [
+  expect routes_of(example_with_durban()) == [
     "Dakar Santos Qingdao",
     "Dakar Santos Singapore Qingdao",
     "Dakar Santos Durban Singapore Qingdao",
@@ -17,14 +17,14 @@ test "routes follow the distances, with the fewest stops first" {
 }
 
 test "each stop knows the leg that leads to it" {
-  request = soybeans()
+  request = example_with_durban()
   route = all_routes(Inquiry.new(request), request.ships[0])[1]
   expect route.map(stop => (stop.purpose, Int(stop.miles), stop.is_laden))
     == [(:open, 0, false), (:load, 2_400, false), (:fuel, 9_600, true), (:discharge, 2_400, true)]
 }
 
 test "both passages may use a port, within three stops in all" {
-  var request = soybeans()
+  var request = example_with_durban()
   request.distances.push(Distance { from: "Dakar", to: "Durban", miles: 4_000 })
   routes = routes_of(request)
   expect routes.has("Dakar Durban Santos Durban Singapore Qingdao")
@@ -34,13 +34,13 @@ test "both passages may use a port, within three stops in all" {
 }
 
 test "a ship that's open at the load port needs no distance to it" {
-  var request = soybeans()
+  var request = example_with_durban()
   request.ships[0].open_port = "Santos"
   expect routes_of(request)[0] == "Santos Santos Qingdao"
 }
 
 test "a ship with no distance to the load port has no route" {
-  var request = soybeans()
+  var request = example_with_durban()
   request.distances.remove(0)
   expect routes_of(request) == []
 }

@@ -1,7 +1,7 @@
 // Round-numbered inputs that the tests share, and vary.
 import json
 import ./chart { Distance, Port }
-import ./inquiry { Cargo, Request, Window }
+import ./inquiry { Cargo, Request }
 import ./protocol { Command }
 import ./ship { Ship, Speed }
 import ./units { GivenTime, Knots, Price, Time, TonnesPerDay, WorkRate }
@@ -34,44 +34,25 @@ pub fn aurora() -> Ship {
   }
 }
 
-// Soybeans from Santos to Qingdao, for a ship that's open in Dakar. She can stop for fuel at Durban
-// and Singapore. At 10 knots she sails 240 miles a day, so each leg takes a whole number of days.
-pub fn soybeans() -> Request {
-  Request {
-    cargo: Cargo {
-      min_tonnes: 50_000,
-      max_tonnes: 65_000,
-      freight_per_tonne: 40,
-      commission_percent: 2.5,
-      load_port: "Santos",
-      loading_window: Window { opens: february("10T00:00"), closes: february("15T00:00") },
-      load_hours: 96,
-      discharge_port: "Qingdao",
-      discharge_hours: 72,
-    },
-    ports: [
-      Port { name: "Dakar", depth: 12 },
-      Port { name: "Santos", depth: 15, dues: 60_000, fuel_price: 600 },
-      Port { name: "Qingdao", depth: 15, dues: 80_000 },
-      Port { name: "Durban", depth: 15, dues: 9_000, fuel_price: 650, fuel_stop_hours: 24 },
-      Port { name: "Singapore", depth: 20, dues: 4_000, fuel_price: 500, fuel_stop_hours: 24 },
-    ],
-    distances: [
-      Distance { from: "Dakar", to: "Santos", miles: 2_400 },
-      Distance { from: "Santos", to: "Qingdao", miles: 12_000 },
-      Distance { from: "Santos", to: "Durban", miles: 4_800 },
-      Distance { from: "Durban", to: "Singapore", miles: 4_800 },
-      Distance { from: "Santos", to: "Singapore", miles: 9_600 },
-      Distance { from: "Singapore", to: "Qingdao", miles: 2_400 },
-    ],
-    ships: [aurora()],
-  }
-}
+pub const example_request: Str = embed "../examples/soybeans.json"
 
-// examples/soybeans.json without Borealis.
+// That request without Borealis: soybeans from Santos to Qingdao, for Aurora, who's open in Dakar
+// and can stop for fuel at Singapore. At 10 knots she sails 240 miles a day, so each leg takes a
+// whole number of days.
 pub fn example() -> Request {
   :estimate(request) = json.decode<Command>(example_request) else panic("it's a request")
   Request { ..request, ships: [request.ships[0]] }
+}
+
+// The example with a second fuel stop, halfway to Singapore, and no keel clearance at Santos.
+pub fn example_with_durban() -> Request {
+  var request = example()
+  request.ports[1].keel_clearance = 0
+  durban = Port { name: "Durban", depth: 15, dues: 9_000, fuel_price: 650, fuel_stop_hours: 24 }
+  request.ports.insert(3, durban)
+  request.distances.insert(2, Distance { from: "Santos", to: "Durban", miles: 4_800 })
+  request.distances.insert(3, Distance { from: "Durban", to: "Singapore", miles: 4_800 })
+  request
 }
 
 // The example on a coast 650 miles long, with twelve fuel stops along it and twelve speeds.
@@ -106,7 +87,7 @@ pub fn coastal() -> Request {
 }
 
 // The same cargo, whose stays go by these rates alone.
-pub fn at_rates(take request: Request, load: WorkRate, discharge: WorkRate) -> Request {
+pub fn with_rates(take request: Request, load: WorkRate, discharge: WorkRate) -> Request {
   request.cargo = Cargo {
     ..request.cargo,
     load_tonnes_per_day: load,
@@ -118,19 +99,12 @@ pub fn at_rates(take request: Request, load: WorkRate, discharge: WorkRate) -> R
   request
 }
 
-pub fn with_the_rates(take request: Request) -> Request {
-  request.cargo = Cargo {
-    ..request.cargo,
-    load_tonnes_per_day: 8_000,
-    load_hours: 12,
-    discharge_tonnes_per_day: 10_000,
-    discharge_hours: 0,
-  }
-
-  request
+// It's loaded at 8,000 tonnes a day plus 12 hours, and discharged at 10,000 a day.
+pub fn with_typical_rates(request: Request) -> Request {
+  var changed = with_rates(request, 8_000, 10_000)
+  changed.cargo.load_hours = 12
+  changed
 }
-
-pub const example_request: Str = embed "../examples/soybeans.json"
 
 pub fn change_port(edit request: Request, name: Str, change: fn(edit Port)) {
   for edit port in request.ports {

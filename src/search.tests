@@ -3,16 +3,18 @@ import ./chart { Distance, Port }
 import ./haystacks { draw_needle, last_needle, Needle }
 import ./inquiry { Cargo, Request }
 import ./model { Rules, Score }
-import ./samples { at_rates, change_port, coastal, example, february, soybeans, with_the_rates }
+import ./samples {
+  change_port, coastal, example, example_with_durban, february, with_rates, with_typical_rates,
+}
 import ./ship { max_speeds, Speed }
 import ./units { CubicMetres, Knots, Metres, Miles, Percent, Price, Time, Tonnes }
 import ./worlds {
-  burning_off, close_call, dead_heat, full_size, shallows, short_voyage, tiny_world, reordered,
-  with_fuel_first, with_shoals, with_terms,
+  burning_off, close_call, dead_heat, full_size, reordered, shallow_anywhere, short_voyage,
+  tiny_world, with_ends_barely_deep, with_fuel_first, with_terms,
 }
 
 fn estimate_after(change: fn(edit Request)) -> Estimate {
-  var request = soybeans()
+  var request = example_with_durban()
   change(edit request)
   estimate_for(request)
 }
@@ -123,7 +125,7 @@ fn why_unsuitable(request: Request) -> Unsuitable? {
 // Every plan is too deep for Singapore or Qingdao, though her least load alone could enter Qingdao.
 // With small tanks she can't sail direct.
 test "a port that stops every plan is named, whichever they come to first" {
-  var request = soybeans()
+  var request = example_with_durban()
   request.ships[0].fuel_capacity = each(Tonnes(2_000), 1_000)
   change_port(edit request, "Singapore", each => each.depth = 11)
   change_port(edit request, "Qingdao", each => each.depth = 11.35)
@@ -256,7 +258,7 @@ test "her best route may be by the last three of twelve fuel stops" {
 }
 
 // Her cargo, the ports where she stops for fuel, her profit and her daily earnings.
-fn gist(estimate: Estimate) -> Text {
+fn key_figures(estimate: Estimate) -> Text {
   stops = estimate.calls.filter(call => call.purpose is :fuel).map(call => call.port)
   accounts = estimate.accounts
   "{estimate.cargo_tonnes} t by [{stops.join(" ")}]: {accounts.profit}, {accounts.daily_earnings}"
@@ -276,7 +278,7 @@ test "a cargo may fill her holds exactly, and no more" {
     (68_000, 50_000, "50000 t by []: 1127400.00, 16826.87"),
   )
   estimate = estimate_for(example_with_holds(capacity))
-  expect gist(estimate) == expected and estimate.hold_tonnes == tonnes
+  expect key_figures(estimate) == expected and estimate.hold_tonnes == tonnes
 }
 
 test "weight still limits her, and her holds are shown however large they are" {
@@ -305,7 +307,7 @@ test "handling is charged on her cargo after each call's dues, and commission on
   request.cargo.discharge_cost_per_tonne = 2
   estimate = estimate_for(request)
   expect estimate.calls == estimate_for(example()).calls
-  expect gist(estimate) == "59097 t by [Singapore]: 1305217.75, 19194.38"
+  expect key_figures(estimate) == "59097 t by [Singapore]: 1305217.75, 19194.38"
   expect estimate.accounts.items.map(item => "{item.kind} {item.amount}") == [
     "freight 2363880.00",
     "commission -59097.00",
@@ -329,8 +331,8 @@ test "she loads the least if handling costs more than a tonne earns" {
 }
 
 test "with rates, each stay's hours and fuel are for her own cargo" {
-  estimate = estimate_for(with_the_rates(example()))
-  expect gist(estimate) == "59097 t by [Singapore]: 1485583.00, 19851.89"
+  estimate = estimate_for(with_typical_rates(example()))
+  expect key_figures(estimate) == "59097 t by [Singapore]: 1485583.00, 19851.89"
   expect estimate.accounts.minutes == 107_760
   expect estimate.calls.map(
     call => "{(call.departs.minutes - call.starts.minutes) / 60} h, {call.port_fuel} t"
@@ -339,10 +341,10 @@ test "with rates, each stay's hours and fuel are for her own cargo" {
 }
 
 test "she loads less if a longer stay would eat into her reserve" {
-  var request = with_the_rates(example())
+  var request = with_typical_rates(example())
   request.ships[0].fuel_aboard = 271
   estimate = estimate_for(request)
-  expect gist(estimate) == "52000 t by []: 1184350.00, 16401.85"
+  expect key_figures(estimate) == "52000 t by []: 1184350.00, 16401.85"
   expect estimate.accounts.minutes == 103_980
 
   request.ships[0].fuel_aboard = 270
@@ -353,10 +355,10 @@ test "she leaves behind the tonnes that don't pay for their hour" {
   var request = example()
   change_port(edit request, "Santos", port => port.fuel_price = 464)
   request.distances.retain(distance => distance.from != "Santos" or distance.to != "Qingdao")
-  expect gist(estimate_for(request)) == "59097 t by [Singapore]: 1574123.00, 23148.87"
+  expect key_figures(estimate_for(request)) == "59097 t by [Singapore]: 1574123.00, 23148.87"
 
-  estimate = estimate_for(with_the_rates(request))
-  expect gist(estimate) == "59000 t by [Singapore]: 1563764.00, 20908.27"
+  estimate = estimate_for(with_typical_rates(request))
+  expect key_figures(estimate) == "59000 t by [Singapore]: 1563764.00, 20908.27"
   expect estimate.accounts.minutes == 107_700
 }
 
@@ -380,7 +382,7 @@ fn fuel_at(call: Call) -> Text {
 test "fuel that comes first saves her reserve while she loads" {
   var request = example_with_fuel_first("Santos", fuel_aboard: 260)
   estimate = estimate_for(request)
-  expect gist(estimate) == "59097 t by [Singapore]: 1485283.00, 21842.40"
+  expect key_figures(estimate) == "59097 t by [Singapore]: 1485283.00, 21842.40"
   expect fuel_at(estimate.calls[1]) == "110 +805 -12 = 903"
   expect estimate.calls.all(call => call.knots == 10)
 
@@ -390,7 +392,7 @@ test "fuel that comes first saves her reserve while she loads" {
 
 test "she has to arrive with her reserve, though fuel comes first" {
   estimate = estimate_for(example_with_fuel_first("Santos", fuel_aboard: 250))
-  expect gist(estimate) == "59097 t by [Singapore]: 1484783.00, 21835.04"
+  expect key_figures(estimate) == "59097 t by [Singapore]: 1484783.00, 21835.04"
   expect fuel_at(estimate.calls[1]) == "100 +815 -12 = 903"
   expect why_unsuitable(example_with_fuel_first("Santos", fuel_aboard: 249))
     == Unsuitable { reason: :short_of_fuel }
@@ -407,14 +409,14 @@ test "she has to be open with her reserve, though fuel comes first there" {
 
 test "fuel that comes first at a fuel stop leaves more room for cargo" {
   estimate = estimate_for(example_with_fuel_first("Singapore"))
-  expect gist(estimate) == "59100 t by [Singapore]: 1497700.00, 22025.00"
+  expect key_figures(estimate) == "59100 t by [Singapore]: 1497700.00, 22025.00"
   expect estimate.calls[1..3].map(fuel_at) == ["350 +562 -12 = 900", "100 +212 -3 = 309"]
   expect estimate.calls[2].draft_on_arrival == 12.87  // After the delivery she draws 12.91.
 }
 
 test "fuel that comes first lets her stay for a full cargo" {
-  estimate = estimate_for(with_the_rates(example_with_fuel_first("Santos", fuel_aboard: 271)))
-  expect gist(estimate) == "59097 t by [Singapore]: 1474133.00, 19698.88"
+  estimate = estimate_for(with_typical_rates(example_with_fuel_first("Santos", fuel_aboard: 271)))
+  expect key_figures(estimate) == "59097 t by [Singapore]: 1474133.00, 19698.88"
   expect estimate.calls[1].fuel_bought == 806 and estimate.accounts.minutes == 107_760
 }
 
@@ -422,7 +424,7 @@ test "fuel that comes first comes before she waits for the window" {
   var request = example_with_fuel_first("Santos", fuel_aboard: 270)
   request.ships[0].open_at = Time.read("2027-01-21T00:00:00Z") else panic("that's a time")
   estimate = estimate_for(request)
-  expect gist(estimate) == "59097 t by [Singapore]: 1467783.00, 18817.73"
+  expect key_figures(estimate) == "59097 t by [Singapore]: 1467783.00, 18817.73"
   expect fuel_at(estimate.calls[1]) == "120 +825 -42 = 903" and estimate.accounts.minutes == 112_320
 }
 
@@ -514,7 +516,7 @@ test "the search agrees with the model however short its turns are" {
 }
 
 test "a turn ends when its plans are used up, even partway through a route" {
-  request = soybeans()
+  request = example_with_durban()
   search = Search.new(Frozen.of(Inquiry.new(request)), request.ships[0])
   expect search.after_turn(7).next == Place { route: 1, pace: 3, run: 1 }
   expect not search.after_turn(11).is_done() and search.after_turn(12).is_done()
@@ -531,7 +533,7 @@ test "the search agrees with the model where plans tie" {
 test "the search agrees with the model on which port is too shallow" {
   var seen = Set<Text>()
   for seed in 0..300 {
-    request = shallows(u64(seed))
+    request = shallow_anywhere(u64(seed))
     if agreed_answer(request) == "too_deep" { seen.add(model.closed_ports(request).join(" ")) }
   }
 
@@ -594,7 +596,7 @@ test "the search agrees with the model on every kind of answer, with terms" {
 
 // Each kind of tiny world, with fuel that comes first.
 fn worlds_with_fuel_first(seed: u64) -> List<Request> {
-  worlds = [tiny_world(seed), close_call(seed), dead_heat(seed), shallows(seed)]
+  worlds = [tiny_world(seed), close_call(seed), dead_heat(seed), shallow_anywhere(seed)]
   (worlds + worlds.map(world => with_terms(world, seed)) + [burning_off(seed)]).map(
     world => with_fuel_first(world, seed)
   )
@@ -628,7 +630,7 @@ test "the search agrees with the model on the port to blame, in any order of spe
     plain = tiny_world(seed)
     with_all = with_fuel_first(with_terms(plain, seed), seed)
     for world in [plain, with_terms(plain, seed), with_all, burning_off(seed)] {
-      request = with_shoals(world, seed)
+      request = with_ends_barely_deep(world, seed)
       why = why_unsuitable(request) else continue
       port = why.port else continue
       _ = agreed_answer(request, Plans(1 + i % 12))
@@ -681,7 +683,7 @@ test "no band does better, or gets further, than the ceiling of a run that it's 
     expect_true_ceilings(with_terms(tiny_world(u64(seed)), u64(seed)))
     expect_true_ceilings(with_terms(close_call(u64(seed)), u64(seed)))
     expect_true_ceilings(burning_off(u64(seed)))
-    expect_true_ceilings(with_shoals(burning_off(u64(seed)), u64(seed)))
+    expect_true_ceilings(with_ends_barely_deep(burning_off(u64(seed)), u64(seed)))
     if seed < 100 { expect_true_ceilings(full_size(u64(seed))) }
   }
 }
@@ -722,7 +724,7 @@ test "no band does better, or gets further, than its ceiling on a short voyage" 
 }
 
 test "a ceiling holds where the least cargo would take no time, but for rounding" {
-  var request = at_rates(example(), 1_000_000, 1_000_000)
+  var request = with_rates(example(), 1_000_000, 1_000_000)
   request.cargo.min_tonnes = 1
   request.ships[0].open_at = request.cargo.loading_window.opens
   for edit distance in request.distances { distance.miles = 0 }
@@ -771,7 +773,7 @@ test "a full-size ship is shown at her best over every tonne, where fuel comes f
 
 // At 50,000 tonnes she's too deep only for Singapore, and at 59,000 for Santos before it.
 test "with rates, too_deep names the port that would let the least cargo through" {
-  var request = with_the_rates(example())
+  var request = with_typical_rates(example())
   request.ships[0].fuel_capacity = 1_000
   change_port(edit request, "Santos", port => port.depth = 13)
   change_port(edit request, "Singapore", port => port.depth = 11)
@@ -779,7 +781,7 @@ test "with rates, too_deep names the port that would let the least cargo through
 }
 
 test "a turn ends when its plans are used up, even among thousands of bands" {
-  var request = with_the_rates(soybeans())
+  var request = with_typical_rates(example_with_durban())
   request.cargo.discharge_tonnes_per_day = 156
   request.ships[0].port_fuel_per_day = 0  // Each band then earns more than the last.
   search = Search.new(Frozen.of(Inquiry.new(request)), request.ships[0])
@@ -798,9 +800,9 @@ test "on a short voyage, rates take no more than five times the work" {
   set_time_limit(120s)
   (request, steps, expected) = each(
     (coastal(), 1, "59543 t, 240382.41"),
-    (at_rates(coastal(), 1_000, 1_000), 5, "59666 t, 16107.11"),
-    (at_rates(coastal(), 3_000, 3_000), 5, "59500 t, 50014.48"),
-    (at_rates(coastal(), 8_000, 8_000), 5, "59333 t, 126399.49"),
+    (with_rates(coastal(), 1_000, 1_000), 5, "59666 t, 16107.11"),
+    (with_rates(coastal(), 3_000, 3_000), 5, "59500 t, 50014.48"),
+    (with_rates(coastal(), 8_000, 8_000), 5, "59333 t, 126399.49"),
   )
   search = search_after(steps, request)
   expect search.is_done()

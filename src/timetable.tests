@@ -1,10 +1,10 @@
 import ./inquiry { Inquiry }
 import ./route { all_routes }
-import ./samples { aurora, fast, february, slow, soybeans }
+import ./samples { aurora, example_with_durban, fast, february, slow }
 
 // Aurora's timetable for the direct route, with a window between two times in February.
 fn direct(pace: Pace, opens: Str, closes: Str) -> List<Visit>? {
-  route = all_routes(Inquiry.new(soybeans()), aurora())[0]
+  route = all_routes(Inquiry.new(example_with_durban()), aurora())[0]
   band = Band { least: 50_000, most: 65_000, load_hours: 96, discharge_hours: 72 }
   timetable(aurora(), route, pace, band, Window {
     opens: february(opens),
@@ -39,7 +39,7 @@ test "each passage has its own speed and consumption" {
 }
 
 test "a fuel stop takes the port's hours, and the other stays take the band's" {
-  request = soybeans()
+  request = example_with_durban()
   route = all_routes(Inquiry.new(request), aurora())[1]
   band = Band { least: 1, most: 1, load_hours: 96, discharge_hours: 72 }
   visits = timetable(aurora(), route, slow_then_fast, band, request.cargo.loading_window)

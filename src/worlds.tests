@@ -2,7 +2,7 @@
 import random
 import ./chart { Distance, Port }
 import ./inquiry { Cargo, Request, Window }
-import ./samples { at_rates, coastal, february, soybeans }
+import ./samples { coastal, example_with_durban, february, with_rates }
 import ./ship { Ship, Speed }
 import ./units { Hundredths, Price, Time, Usd }
 
@@ -122,7 +122,7 @@ pub fn dead_heat(seed: u64) -> Request {
 }
 
 // A world where any port may be too shallow for her, or only just deep enough.
-pub fn shallows(seed: u64) -> Request {
+pub fn shallow_anywhere(seed: u64) -> Request {
   var request = tiny_world(seed), dice = Dice { rng: random.new(seed +% 1) }
   for edit port in request.ports { port.depth = dice.hundredths(86, 100) }
   request
@@ -130,7 +130,7 @@ pub fn shallows(seed: u64) -> Request {
 
 // The same world, with its ports in any order. The least cargo and her reserve alone only just fit
 // the load and discharge ports, and any other port may be too shallow.
-pub fn with_shoals(take request: Request, seed: u64) -> Request {
+pub fn with_ends_barely_deep(take request: Request, seed: u64) -> Request {
   var dice = Dice { rng: random.new(seed +% 4) }
   ship = request.ships[0]
   least = ship.draft(min(request.cargo.min_tonnes + ship.fuel_reserve, ship.max_load()))
@@ -220,7 +220,7 @@ pub fn burning_off(seed: u64) -> Request {
 // The sample's Panamax, with too much cargo for the model, and terms that make her best hard to
 // guess.
 pub fn full_size(seed: u64) -> Request {
-  var request = soybeans(), dice = Dice { rng: random.new(seed) }
+  var request = example_with_durban(), dice = Dice { rng: random.new(seed) }
   min_tonnes = dice.roll(45_000, 60_000)
   request.cargo = Cargo {
     ..request.cargo,
@@ -247,7 +247,7 @@ pub fn full_size(seed: u64) -> Request {
 // tanks, the price of her own fuel or a shallow stop may each decide her cargo.
 pub fn short_voyage(seed: u64) -> Request {
   var dice = Dice { rng: random.new(seed) }
-  var request = at_rates(coastal(), dice.rate(), dice.rate())
+  var request = with_rates(coastal(), dice.rate(), dice.rate())
   request.cargo.min_tonnes = dice.roll(1, 50_000)
   request.cargo.freight_per_tonne = dice.cents(1_000, 10_000)
   tenths = dice.roll(1, 30)
