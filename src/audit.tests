@@ -1,16 +1,12 @@
 import ./accounts { Accounts }
+import ./answers { estimate_for }
 import ./inquiry { Request }
 import ./samples { aurora, change_port, example_with_durban, fast, february }
-import ./search { best_estimate }
 import ./units { CubicMetres }
 
 // Aurora arrives in Santos on the 11th, leaves it with 903 tonnes of fuel and a draft of 13 metres,
 // and is down to her reserve in Singapore, where she arrives drawing 12.87 and leaves at 12.91.
 fn sample_estimate() -> Estimate { estimate_for(example_with_durban()) }
-
-fn estimate_for(request: Request) -> Estimate {
-  best_estimate(Frozen.of(Inquiry.new(request)), aurora()) else panic("nothing cancels it")
-}
 
 // Whether that estimate would still be sound if the broker had supplied something else.
 fn holds_if(change: fn(edit Request)) -> Bool {

@@ -1,4 +1,5 @@
 import random
+import ./answers { estimate_for, why_unsuitable }
 import ./chart { Distance, Port }
 import ./haystacks { draw_needle, last_needle, Needle }
 import ./inquiry { Cargo, Request }
@@ -7,7 +8,7 @@ import ./samples {
   change_port, coastal, example, example_with_durban, february, with_rates, with_typical_rates,
 }
 import ./ship { max_speeds, Speed }
-import ./units { CubicMetres, Knots, Metres, Miles, Percent, Price, Time, Tonnes }
+import ./units { Knots, Metres, Miles, Percent, Price, Time, Tonnes }
 import ./worlds {
   burning_off, close_call, dead_heat, full_size, reordered, shallow_anywhere, short_voyage,
   tiny_world, with_ends_barely_deep, with_fuel_first, with_terms,
@@ -17,11 +18,6 @@ fn estimate_after(change: fn(edit Request)) -> Estimate {
   var request = example_with_durban()
   change(edit request)
   estimate_for(request)
-}
-
-fn estimate_for(request: Request, plans_per_turn: Plans = 5_000) -> Estimate {
-  best_estimate(Frozen.of(Inquiry.new(request)), request.ships[0], plans_per_turn)
-    else panic("nothing cancels it")
 }
 
 // The ports after the first, each with the speed that leads there and the fuel that's bought there.
@@ -115,11 +111,6 @@ test "an unsuitable ship is told what stopped her best attempt" {
     port: "Qingdao",
     hold_tonnes: none,
   }
-}
-
-fn why_unsuitable(request: Request) -> Unsuitable? {
-  _ = estimate_for(request) catch Unsuitable(e) { return e }
-  none
 }
 
 // Every plan is too deep for Singapore or Qingdao, though her least load alone could enter Qingdao.
@@ -255,235 +246,6 @@ test "her best route may be by the last three of twelve fuel stops" {
   expect estimate.calls.map(call => call.port).join(" ") == "Dakar {short_way}"
   expect estimate.cargo_tonnes == 59_662
   expect estimate.accounts.profit == 1_664_818 and estimate.accounts.daily_earnings == 27_746.97
-}
-
-// Her cargo, the ports where she stops for fuel, her profit and her daily earnings.
-fn key_figures(estimate: Estimate) -> Text {
-  stops = estimate.calls.filter(call => call.purpose is :fuel).map(call => call.port)
-  accounts = estimate.accounts
-  "{estimate.cargo_tonnes} t by [{stops.join(" ")}]: {accounts.profit}, {accounts.daily_earnings}"
-}
-
-fn example_with_holds(capacity: CubicMetres) -> Request {
-  var request = example()
-  request.cargo.stowage_factor = 1.36
-  request.ships[0].hold_capacity = capacity
-  request
-}
-
-test "a cargo may fill her holds exactly, and no more" {
-  (capacity, tonnes, expected) = each(
-    (CubicMetres(76_160), 56_000, "56000 t by []: 1361400.00, 20319.40"),
-    (76_159, 55_999, "55999 t by []: 1361361.00, 20318.82"),
-    (68_000, 50_000, "50000 t by []: 1127400.00, 16826.87"),
-  )
-  estimate = estimate_for(example_with_holds(capacity))
-  expect key_figures(estimate) == expected and estimate.hold_tonnes == tonnes
-}
-
-test "weight still limits her, and her holds are shown however large they are" {
-  var request = example_with_holds(1_000_000)
-  request.cargo.stowage_factor = 0.1
-  expect estimate_for(request) == Estimate { ..estimate_for(example()), hold_tonnes: 10_000_000 }
-}
-
-test "without a stowage factor, her holds have no effect" {
-  var request = example_with_holds(1)
-  request.cargo.stowage_factor = none
-  expect estimate_for(request) == estimate_for(example())
-  expect estimate_for(request).hold_tonnes is none
-}
-
-test "a cargo that's too bulky is the reason, whatever else would stop her" {
-  (capacity, hold_tonnes) = each((CubicMetres(67_999), 49_999), (1, 0))
-  var request = example_with_holds(capacity)
-  if each(true, false) { request.distances = [] }
-  expect why_unsuitable(request) == Unsuitable { reason: :too_bulky, hold_tonnes }
-}
-
-test "handling is charged on her cargo after each call's dues, and commission on the whole freight" {
-  var request = example()
-  request.cargo.load_cost_per_tonne = 1.25
-  request.cargo.discharge_cost_per_tonne = 2
-  estimate = estimate_for(request)
-  expect estimate.calls == estimate_for(example()).calls
-  expect key_figures(estimate) == "59097 t by [Singapore]: 1305217.75, 19194.38"
-  expect estimate.accounts.items.map(item => "{item.kind} {item.amount}") == [
-    "freight 2363880.00",
-    "commission -59097.00",
-    "port_dues -60000.00",
-    "cargo_handling -73871.25",
-    "fuel_bought -339000.00",
-    "port_dues -4000.00",
-    "fuel_bought -104500.00",
-    "port_dues -80000.00",
-    "cargo_handling -118194.00",
-    "fuel_from_tanks -220000.00",
-  ]
-}
-
-test "she loads the least if handling costs more than a tonne earns" {
-  var request = example()
-  request.cargo.load_cost_per_tonne = 39.01
-  estimate = estimate_for(request)
-  expect estimate.cargo_tonnes == 50_000 and estimate.accounts.profit == -808_000
-  expect estimate.accounts.items.count(item => item.kind is :cargo_handling) == 1
-}
-
-test "with rates, each stay's hours and fuel are for her own cargo" {
-  estimate = estimate_for(with_typical_rates(example()))
-  expect key_figures(estimate) == "59097 t by [Singapore]: 1485583.00, 19851.89"
-  expect estimate.accounts.minutes == 107_760
-  expect estimate.calls.map(
-    call => "{(call.departs.minutes - call.starts.minutes) / 60} h, {call.port_fuel} t"
-  ) == ["0 h, 0 t", "190 h, 24 t", "24 h, 3 t", "142 h, 18 t"]
-  expect estimate.calls[1].departs == february("18T22:00")  // The window closed on the 15th.
-}
-
-test "she loads less if a longer stay would eat into her reserve" {
-  var request = with_typical_rates(example())
-  request.ships[0].fuel_aboard = 271
-  estimate = estimate_for(request)
-  expect key_figures(estimate) == "52000 t by []: 1184350.00, 16401.85"
-  expect estimate.accounts.minutes == 103_980
-
-  request.ships[0].fuel_aboard = 270
-  expect why_unsuitable(request) == Unsuitable { reason: :short_of_fuel }
-}
-
-test "she leaves behind the tonnes that don't pay for their hour" {
-  var request = example()
-  change_port(edit request, "Santos", port => port.fuel_price = 464)
-  request.distances.retain(distance => distance.from != "Santos" or distance.to != "Qingdao")
-  expect key_figures(estimate_for(request)) == "59097 t by [Singapore]: 1574123.00, 23148.87"
-
-  estimate = estimate_for(with_typical_rates(request))
-  expect key_figures(estimate) == "59000 t by [Singapore]: 1563764.00, 20908.27"
-  expect estimate.accounts.minutes == 107_700
-}
-
-// If that port sold no fuel, it now does, at a dollar a tonne.
-fn example_with_fuel_first(name: Str, fuel_aboard: Tonnes = 500) -> Request {
-  var request = example()
-  change_port(edit request, name, port => {
-    port.fuel_price = port.fuel_price else 1
-    port.fuel_first = true
-  })
-
-  request.ships[0].fuel_aboard = fuel_aboard
-  request
-}
-
-// What she arrives with, buys, burns and leaves with.
-fn fuel_at(call: Call) -> Text {
-  "{call.fuel_on_arrival} +{call.fuel_bought} -{call.port_fuel} = {call.fuel_on_departure}"
-}
-
-test "fuel that comes first saves her reserve while she loads" {
-  var request = example_with_fuel_first("Santos", fuel_aboard: 260)
-  estimate = estimate_for(request)
-  expect key_figures(estimate) == "59097 t by [Singapore]: 1485283.00, 21842.40"
-  expect fuel_at(estimate.calls[1]) == "110 +805 -12 = 903"
-  expect estimate.calls.all(call => call.knots == 10)
-
-  change_port(edit request, "Santos", port => port.fuel_first = false)
-  expect why_unsuitable(request) == Unsuitable { reason: :short_of_fuel }
-}
-
-test "she has to arrive with her reserve, though fuel comes first" {
-  estimate = estimate_for(example_with_fuel_first("Santos", fuel_aboard: 250))
-  expect key_figures(estimate) == "59097 t by [Singapore]: 1484783.00, 21835.04"
-  expect fuel_at(estimate.calls[1]) == "100 +815 -12 = 903"
-  expect why_unsuitable(example_with_fuel_first("Santos", fuel_aboard: 249))
-    == Unsuitable { reason: :short_of_fuel }
-}
-
-test "she has to be open with her reserve, though fuel comes first there" {
-  var request = example_with_fuel_first("Santos", fuel_aboard: 100)
-  request.ships[0].open_port = "Santos"
-  expect why_unsuitable(request) is none
-
-  request.ships[0].fuel_aboard = 99
-  expect why_unsuitable(request) == Unsuitable { reason: :short_of_fuel }
-}
-
-test "fuel that comes first at a fuel stop leaves more room for cargo" {
-  estimate = estimate_for(example_with_fuel_first("Singapore"))
-  expect key_figures(estimate) == "59100 t by [Singapore]: 1497700.00, 22025.00"
-  expect estimate.calls[1..3].map(fuel_at) == ["350 +562 -12 = 900", "100 +212 -3 = 309"]
-  expect estimate.calls[2].draft_on_arrival == 12.87  // After the delivery she draws 12.91.
-}
-
-test "fuel that comes first lets her stay for a full cargo" {
-  estimate = estimate_for(with_typical_rates(example_with_fuel_first("Santos", fuel_aboard: 271)))
-  expect key_figures(estimate) == "59097 t by [Singapore]: 1474133.00, 19698.88"
-  expect estimate.calls[1].fuel_bought == 806 and estimate.accounts.minutes == 107_760
-}
-
-test "fuel that comes first comes before she waits for the window" {
-  var request = example_with_fuel_first("Santos", fuel_aboard: 270)
-  request.ships[0].open_at = Time.read("2027-01-21T00:00:00Z") else panic("that's a time")
-  estimate = estimate_for(request)
-  expect key_figures(estimate) == "59097 t by [Singapore]: 1467783.00, 18817.73"
-  expect fuel_at(estimate.calls[1]) == "120 +825 -42 = 903" and estimate.accounts.minutes == 112_320
-}
-
-test "she buys nothing where she discharges, though fuel comes first there" {
-  expect estimate_for(example_with_fuel_first("Qingdao")) == estimate_for(example())
-}
-
-test "her reserve has to last through discharging, though fuel comes first there" {
-  var request = example_with_fuel_first("Qingdao")
-  request.distances.truncate(2)
-  request.ships[0].fuel_capacity = 1_109
-  expect fuel_at(estimate_for(request).calls[2]) == "109 +0 -9 = 100"
-
-  request.ships[0].fuel_capacity = 1_108
-  expect why_unsuitable(request) == Unsuitable { reason: :short_of_fuel }
-}
-
-// She has to leave Santos with 903 tonnes, and burns 12 there.
-test "her tanks have to hold fuel that comes first before she burns any" {
-  var request = example_with_fuel_first("Santos")
-  request.ships[0].fuel_capacity = 915
-  expect estimate_for(request) == estimate_for(example())
-
-  request.ships[0].fuel_capacity = 914
-  expect why_unsuitable(request) == Unsuitable { reason: :short_of_fuel }
-}
-
-// At 12 metres she can carry 54,000 tonnes. She leaves Singapore with 309 of fuel, and burns 3
-// there.
-test "fuel that comes first at a shallow stop has to fit beside her cargo" {
-  var request = example_with_fuel_first("Singapore")
-  request.distances.remove(1)
-  change_port(edit request, "Singapore", port => port.depth = 12)
-  expect estimate_for(request).cargo_tonnes == 54_000 - 312
-
-  request.cargo.min_tonnes = 54_000 - 311
-  expect why_unsuitable(request) == Unsuitable { reason: :too_deep, port: "Singapore" }
-}
-
-// She burns 4,000 tonnes in Santos, so she's heavier before she loads than after.
-test "fuel that comes first at the load port has to fit before the cargo does" {
-  var request = example_with_fuel_first("Santos")
-  request.distances.truncate(2)
-  request.cargo = Cargo { ..request.cargo, min_tonnes: 100, max_tonnes: 100, discharge_hours: 24 }
-  request.ships[0] = Ship {
-    ..request.ships[0],
-    deadweight: 6_600,
-    summer_draft: 12,
-    fuel_capacity: 10_000,
-    port_fuel_per_day: 1_000,
-  }
-
-  expect fuel_at(estimate_for(request).calls[1]) == "350 +5750 -4000 = 2100"
-
-  change_port(edit request, "Santos", port => port.depth = 12.99)
-  expect why_unsuitable(request) == Unsuitable { reason: :too_deep, port: "Santos" }
-
-  request.ships[0].deadweight = 6_599
-  expect why_unsuitable(request) == Unsuitable { reason: :too_heavy }
 }
 
 // Compares the search with the model, and says what kind of answer they agreed on.
