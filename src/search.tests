@@ -1,17 +1,17 @@
 import random
-import ./answers { estimate_for, why_unsuitable }
+import ./answers { estimate_for, standing_of, why_unsuitable }
 import ./chart { Distance, Port }
 import ./haystacks { draw_needle, last_needle, Needle }
 import ./inquiry { Cargo, Request }
-import ./model { Rules, Score }
+import ./model
 import ./samples {
   change_port, coastal, example, example_with_durban, february, with_rates, with_typical_rates,
 }
 import ./ship { max_speeds, Speed }
 import ./units { Knots, Metres, Miles, Percent, Price, Time, Tonnes }
 import ./worlds {
-  burning_off, close_call, dead_heat, full_size, reordered, shallow_anywhere, short_voyage,
-  tiny_world, with_ends_barely_deep, with_fuel_first, with_terms,
+  burning_off, close_call, full_size, short_voyage, tiny_world, with_ends_barely_deep,
+  with_fuel_first, with_terms, worlds_with_fuel_first,
 }
 
 fn estimate_after(change: fn(edit Request)) -> Estimate {
@@ -248,160 +248,11 @@ test "her best route may be by the last three of twelve fuel stops" {
   expect estimate.accounts.profit == 1_664_818 and estimate.accounts.daily_earnings == 27_746.97
 }
 
-// Compares the search with the model, and says what kind of answer they agreed on.
-fn agreed_answer(request: Request, plans_per_turn: Plans = 5_000) -> Text {
-  expected = model.best_score(request, :depth)
-  estimate = estimate_for(request, plans_per_turn) catch Unsuitable(e) {
-    expect expected is none
-    expect Rules.all.find_where(rules => model.best_score(request, rules) is none) == Int(e.reason)
-    expect (e.port is not none) == (e.reason is :too_deep)
-    expect (e.hold_tonnes is not none) == (e.reason is :too_bulky)
-    if e.port is some(port) { expect Text(port) == model.port_to_blame(request) }
-    return e.reason.name
-  }
-
-  profit = estimate.accounts.profit
-  cents = if profit < 0 { profit.units } else { estimate.accounts.daily_earnings.units }
-  stops = estimate.calls.size - 3
-  expect expected == Score { cents, stops }
-  if profit < 0 { "loss" } else { "{stops} stops" }
-}
-
-test "the search agrees with the model" (seed: u64) { _ = agreed_answer(tiny_world(seed)) }
-
-test "the search agrees with the model however short its turns are" {
-  for seed in 0..100 {
-    plans_per_turn = Plans(1 + seed % 12)
-    _ = agreed_answer(tiny_world(u64(seed)), plans_per_turn)
-    _ = agreed_answer(dead_heat(u64(seed)), plans_per_turn)
-  }
-}
-
 test "a turn ends when its plans are used up, even partway through a route" {
   request = example_with_durban()
   search = Search.new(Frozen.of(Inquiry.new(request)), request.ships[0])
   expect search.after_turn(7).next == Place { route: 1, pace: 3, run: 1 }
   expect not search.after_turn(11).is_done() and search.after_turn(12).is_done()
-}
-
-test "the search agrees with the model where cargo and fuel compete" {
-  for seed in 0..200 { _ = agreed_answer(close_call(u64(seed))) }
-}
-
-test "the search agrees with the model where plans tie" {
-  for seed in 0..100 { _ = agreed_answer(dead_heat(u64(seed))) }
-}
-
-test "the search agrees with the model on which port is too shallow" {
-  var seen = Set<Text>()
-  for seed in 0..300 {
-    request = shallow_anywhere(u64(seed))
-    if agreed_answer(request) == "too_deep" { seen.add(model.closed_ports(request).join(" ")) }
-  }
-
-  expect seen.keys().sorted() == ["", "Discharge", "Load", "Load Discharge"]
-}
-
-test "the search agrees with the model on every kind of answer" {
-  set_time_limit(120s)
-  answers = Set.of(List.filled_by(1_500, seed => agreed_answer(tiny_world(u64(seed)))))
-  expect answers.keys().sorted() == [
-    "0 stops", "1 stops", "2 stops", "3 stops", "loss", "misses_window", "no_route",
-    "short_of_fuel", "too_deep", "too_heavy",
-  ]
-}
-
-test "the search agrees with the model on any mix of terms" (seed: u64) {
-  _ = agreed_answer(with_terms(tiny_world(seed), seed))
-}
-
-test "the search agrees with the model wherever fuel comes first" (seed: u64) {
-  _ = agreed_answer(with_fuel_first(tiny_world(seed), seed))
-}
-
-test "the search agrees with the model where cargo and fuel compete, with terms" {
-  for seed in 0..200 {
-    _ = agreed_answer(with_terms(close_call(u64(seed)), u64(seed)))
-  }
-}
-
-test "the search agrees with the model where plans tie, with terms" {
-  for seed in 0..100 {
-    _ = agreed_answer(with_terms(dead_heat(u64(seed)), u64(seed)))
-  }
-}
-
-test "the search agrees with the model where a longer stay makes her lighter" {
-  set_time_limit(120s)
-  var rescued = 0  // how many ships can carry some cargo, but not the minimum
-  for seed in 0..300 {
-    request = burning_off(u64(seed))
-    _ = agreed_answer(request, Plans(1 + seed % 12))
-    least = Request { ..request, cargo: Cargo { ..request.cargo, max_tonnes: 3 } }
-    if why_unsuitable(request) is none and why_unsuitable(least) is not none { rescued += 1 }
-  }
-
-  expect rescued >= 10
-}
-
-test "the search agrees with the model on every kind of answer, with terms" {
-  set_time_limit(120s)
-  answers = Set.of(List.filled_by(1_500, seed => {
-    agreed_answer(with_terms(tiny_world(u64(seed)), u64(seed)))
-  }))
-
-  expect answers.keys().sorted() == [
-    "0 stops", "1 stops", "2 stops", "3 stops", "loss", "misses_window", "no_route",
-    "short_of_fuel", "too_bulky", "too_deep", "too_heavy",
-  ]
-}
-
-// Each kind of tiny world, with fuel that comes first.
-fn worlds_with_fuel_first(seed: u64) -> List<Request> {
-  worlds = [tiny_world(seed), close_call(seed), dead_heat(seed), shallow_anywhere(seed)]
-  (worlds + worlds.map(world => with_terms(world, seed)) + [burning_off(seed)]).map(
-    world => with_fuel_first(world, seed)
-  )
-}
-
-test "the search agrees with the model on every kind of answer, where fuel comes first" {
-  set_time_limit(120s)
-  var answers = Set<Text>(), helped = 0, hindered = 0
-  for seed in 0..400 {
-    for request in worlds_with_fuel_first(u64(seed)) {
-      answers.add(agreed_answer(request))
-      ports = request.ports.map(port => Port { ..port, fuel_first: false })
-      (own, without) = (standing_of(request), standing_of(Request { ..request, ports }))
-      if own > without { helped += 1 }
-      if own < without { hindered += 1 }
-    }
-  }
-
-  expect helped >= 100 and hindered >= 100
-  expect answers.keys().sorted() == [
-    "0 stops", "1 stops", "2 stops", "3 stops", "loss", "misses_window", "no_route",
-    "short_of_fuel", "too_bulky", "too_deep", "too_heavy",
-  ]
-}
-
-test "the search agrees with the model on the port to blame, in any order of speeds and distances" {
-  set_time_limit(120s)
-  var blamed = Map<Text, Int>()
-  for i in 0..400 {
-    seed = u64(i)
-    plain = tiny_world(seed)
-    with_all = with_fuel_first(with_terms(plain, seed), seed)
-    for world in [plain, with_terms(plain, seed), with_all, burning_off(seed)] {
-      request = with_ends_barely_deep(world, seed)
-      why = why_unsuitable(request) else continue
-      port = why.port else continue
-      _ = agreed_answer(request, Plans(1 + i % 12))
-      expect why_unsuitable(reordered(request, seed)) == why
-      blamed.increment(port)
-    }
-  }
-
-  expect blamed.size == 5 and blamed.all((_, times) => times >= 10)
 }
 
 // Plans that work rank by their merit, above those that don't, which rank by how far they got.
@@ -412,11 +263,6 @@ fn standing(work_out: fn() -> Usd fails Setback, turns: [Int] = []) -> (Int, Int
   }
 
   (Obstacle.all.size, found.units)
-}
-
-fn standing_of(request: Request) -> (Int, Int) {
-  estimate = estimate_for(request) catch Unsuitable(e) { return (Int(e.reason), 0) }
-  (Obstacle.all.size, estimate.accounts.merit().units)
 }
 
 fn expect_true_ceilings(request: Request) {

@@ -217,6 +217,14 @@ pub fn burning_off(seed: u64) -> Request {
   request
 }
 
+// Each kind of tiny world, with fuel that comes first.
+pub fn worlds_with_fuel_first(seed: u64) -> List<Request> {
+  worlds = [tiny_world(seed), close_call(seed), dead_heat(seed), shallow_anywhere(seed)]
+  (worlds + worlds.map(world => with_terms(world, seed)) + [burning_off(seed)]).map(
+    world => with_fuel_first(world, seed)
+  )
+}
+
 // The sample's Panamax, with too much cargo for the model, and terms that make her best hard to
 // guess.
 pub fn full_size(seed: u64) -> Request {
