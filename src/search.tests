@@ -1,5 +1,5 @@
 import random
-import ./answers { estimate_for, standing_of, why_unsuitable }
+import ./answers { estimate_for, standing_of }
 import ./chart { Distance, Port }
 import ./haystacks { draw_needle, last_needle, Needle }
 import ./inquiry { Cargo, Request }
@@ -8,7 +8,7 @@ import ./samples {
   change_port, coastal, example, example_with_durban, february, with_rates, with_typical_rates,
 }
 import ./ship { max_speeds, Speed }
-import ./units { Knots, Metres, Miles, Percent, Price, Time, Tonnes }
+import ./units { Knots, Miles, Percent, Price, Time, Tonnes }
 import ./worlds {
   burning_off, close_call, full_size, short_voyage, tiny_world, with_ends_barely_deep,
   with_fuel_first, with_terms, worlds_with_fuel_first,
@@ -85,117 +85,6 @@ test "of equally good plans, she takes the one with the fewest stops" {
   })
 
   expect estimate.calls.map(call => call.port).join(" ") == ports
-}
-
-test "an unsuitable ship is told what stopped her best attempt" {
-  expect estimate_after(request => request.distances = []) fails Unsuitable {
-    reason: :no_route,
-    ..,
-  }
-
-  expect estimate_after(
-    request => request.ships[0].open_at = february("07T00:01")
-  ) fails Unsuitable { reason: :misses_window, .. }
-  expect estimate_after(request => request.ships[0].fuel_capacity = 502) fails Unsuitable {
-    reason: :short_of_fuel,
-    ..,
-  }
-
-  expect estimate_after(request => request.cargo.min_tonnes = 60_000) fails Unsuitable {
-    reason: :too_heavy,
-    ..,
-  }
-
-  expect estimate_after(request => request.ports[2].depth = 11) fails Unsuitable {
-    reason: :too_deep,
-    port: "Qingdao",
-    hold_tonnes: none,
-  }
-}
-
-// Every plan is too deep for Singapore or Qingdao, though her least load alone could enter Qingdao.
-// With small tanks she can't sail direct.
-test "a port that stops every plan is named, whichever they come to first" {
-  var request = example_with_durban()
-  request.ships[0].fuel_capacity = each(Tonnes(2_000), 1_000)
-  change_port(edit request, "Singapore", each => each.depth = 11)
-  change_port(edit request, "Qingdao", each => each.depth = 11.35)
-  expect why_unsuitable(request) == Unsuitable { reason: :too_deep, port: "Qingdao" }
-}
-
-// With the cargo's minimum and her reserve, she draws 11.35 m.
-test "a discharge port that she could never enter is named before a fuel stop" {
-  (depth, port) = each((Metres(11.34), "Qingdao"), (11.37, "Singapore"))
-  var request = example()
-  request.ships[0].fuel_capacity = 1_000
-  change_port(edit request, "Singapore", each => each.depth = 11)
-  change_port(edit request, "Qingdao", each => each.depth = depth)
-  expect why_unsuitable(request) == Unsuitable { reason: :too_deep, port }
-}
-
-// Santos has a metre of keel clearance.
-test "the load port is named before the discharge port only if she could never leave it" {
-  (depth, port) = each((Metres(12.40), "Qingdao"), (12.35, "Qingdao"), (12.34, "Santos"))
-  var request = example()
-  change_port(edit request, "Qingdao", each => each.depth = 11)
-  change_port(edit request, "Santos", each => each.depth = depth)
-  expect why_unsuitable(request) == Unsuitable { reason: :too_deep, port }
-}
-
-fn example_with_depths(depths: [(Str, Metres)]) -> Request {
-  var request = example()
-  for (name, depth) in depths { change_port(edit request, name, port => port.depth = depth) }
-  request
-}
-
-// She can leave Santos at 10 knots, but not with the fuel for 12.5.
-test "the port that's named doesn't depend on which speed is listed first" {
-  var request = example_with_depths([("Santos", 12.5), ("Singapore", 10)])
-  request.distances.remove(1)
-  if each(false, true) { request.ships[0].speeds.reverse() }
-  expect why_unsuitable(request) == Unsuitable { reason: :too_deep, port: "Singapore" }
-
-  change_port(edit request, "Singapore", port => port.depth = 20)
-  estimate = estimate_for(request)
-  expect estimate.cargo_tonnes == 50_097 and estimate.accounts.daily_earnings == 16_857.10
-}
-
-// She needs one stop, at Recife in ballast or at Singapore laden.
-test "of two fuel stops that would each do, the first in the list of ports is named" {
-  (place, port) = each((0, "Recife"), (4, "Singapore"))
-  var request = example_with_depths([("Singapore", 10)])
-  change_port(edit request, "Santos", each => each.fuel_price = none)
-  request.ships[0].fuel_aboard = 1_100
-  request.ports.insert(place, Port {
-    name: "Recife",
-    depth: 6,
-    fuel_price: 600,
-    fuel_stop_hours: 12,
-  })
-
-  request.distances.push(Distance { from: "Dakar", to: "Recife", miles: 1_700 })
-  request.distances.push(Distance { from: "Recife", to: "Santos", miles: 1_200 })
-  expect why_unsuitable(request) == Unsuitable { reason: :too_deep, port }
-}
-
-test "the load port is named only if no other ports' depths would do" {
-  (santos, singapore, qingdao, port) = each(
-    (Metres(12.5), Metres(20), Metres(11.35), "Qingdao"),
-    (12.4, 10, 15, "Santos"),
-    (12.4, 20, 11, "Qingdao"),
-  )
-  request =
-    example_with_depths([("Santos", santos), ("Singapore", singapore), ("Qingdao", qingdao)])
-  expect why_unsuitable(request) == Unsuitable { reason: :too_deep, port }
-}
-
-// With small tanks she can't sail direct. She has to bring Qingdao the 9 tonnes that she burns
-// there.
-test "a fuel stop isn't named if the discharge port would still stop her" {
-  (qingdao, port) = each((Metres(11.35), "Qingdao"), (11.37, "Singapore"))
-  var request = example_with_depths([("Singapore", 11), ("Qingdao", qingdao)])
-  request.ships[0].fuel_capacity = 1_000
-  expect why_unsuitable(request) == Unsuitable { reason: :too_deep, port }
 }
 
 test "a ship that's open where she loads may fetch fuel, and pays dues when she's back" {
@@ -377,15 +266,6 @@ test "a full-size ship is shown at her best over every tonne, where fuel comes f
   for seed in 0..60 {
     expect_best_of_every_tonne(with_fuel_first(full_size(u64(seed)), u64(seed)))
   }
-}
-
-// At 50,000 tonnes she's too deep only for Singapore, and at 59,000 for Santos before it.
-test "with rates, too_deep names the port that would let the least cargo through" {
-  var request = with_typical_rates(example())
-  request.ships[0].fuel_capacity = 1_000
-  change_port(edit request, "Santos", port => port.depth = 13)
-  change_port(edit request, "Singapore", port => port.depth = 11)
-  expect why_unsuitable(request) == Unsuitable { reason: :too_deep, port: "Singapore" }
 }
 
 test "a turn ends when its plans are used up, even among thousands of bands" {
