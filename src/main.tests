@@ -325,6 +325,15 @@ test "a ship that idles and loses more ranks below her sister" with scenarios {
   })
 }
 
+test "ships that tie are ranked by the bytes of their names" with scenarios {
+  var request = example()
+  request.ships = ["Ship 2", "aurora", "Ship 10", "Zeta"].map(name => Ship { ..aurora(), name })
+  with_server(() => {
+    expect gist(send("ann", json.encode(Command.estimate(request)))).last()
+      == "closed Ship 10,Ship 2,Zeta,aurora//"
+  })
+}
+
 test "a broker is shown the best plan of the largest ship on the largest chart" with scenarios {
   set_time_limit(120s)
   whole = last_needle.in_haystack()

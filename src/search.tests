@@ -1,5 +1,5 @@
 import random
-import ./answers { estimate_for, standing_of }
+import ./answers { estimate_for, standing_of, why_unsuitable }
 import ./chart { Distance, Port }
 import ./haystacks { draw_needle, last_needle, Needle }
 import ./inquiry { Cargo, Request }
@@ -24,6 +24,30 @@ fn estimate_after(change: fn(edit Request)) -> Estimate {
 fn plan_after(change: fn(edit Request)) -> Text {
   calls = estimate_after(change).calls
   calls[1..].map(call => "{call.port} {call.knots} +{call.fuel_bought}").join(", ")
+}
+
+// The items after freight and commission, each with any port and tonnes.
+fn charges(estimate: Estimate) -> List<Text> {
+  estimate.accounts.items[2..].map(item => {
+    port = item.port.map(name => " {name}") else ""
+    tonnes = item.tonnes.map(count => " {count}") else ""
+    "{item.kind}{port}{tonnes}"
+  })
+}
+
+// The example with a chain of ports like Singapore as the only way to Qingdao, 1,200 miles apart.
+fn example_with_chain(stops: Size) -> Request {
+  var request = example()
+  singapore = request.ports.remove(3)
+  chain = List.filled_by(stops, i => Port { ..singapore, name: "F{i + 1}" })
+  way = [request.ports[1]] + chain + [request.ports[2]]
+  request.ports += chain
+  request.distances.truncate(1)
+  for i in 1..way.size {
+    request.distances.push(Distance { from: way[i - 1].name, to: way[i].name, miles: 1_200 })
+  }
+
+  request
 }
 
 const slow_and_direct = "Santos 10.00 +771, Qingdao 10.00 +0"
@@ -101,6 +125,44 @@ test "a ship that's open where she loads may fetch fuel, and pays dues when she'
   expect estimate.calls.map(call => call.port) == ["Santos", "Dakar", "Santos", "Qingdao"]
   expect estimate.accounts.items.count(item => item.kind is :port_dues and item.port == "Santos")
     == 1
+}
+
+test "she calls at a fuel stop and buys nothing, if that's the only way" {
+  var request = example()
+  request.distances.remove(1)
+  request.ships[0].fuel_aboard = 2_000
+  estimate = estimate_for(request)
+  expect estimate.cargo_tonnes == 58_162 and estimate.accounts.daily_earnings == 21_744.38
+  expect charges(estimate)
+    == ["port_dues Santos", "port_dues Singapore", "port_dues Qingdao", "fuel_from_tanks 1174"]
+}
+
+test "a ship that's open where she'll discharge buys fuel there only before she sails" {
+  var request = example()
+  request.ships[0].open_port = "Qingdao"
+  request.ships[0].open_at = Time.read("2026-12-23T00:00:00Z") else panic("that's a time")
+  request.ships[0].fuel_aboard = 100
+  expect why_unsuitable(request) == Unsuitable { reason: :short_of_fuel }
+
+  change_port(edit request, "Qingdao", port => port.fuel_price = 450)
+  estimate = estimate_for(request)
+  expect estimate.cargo_tonnes == 58_891 and estimate.accounts.daily_earnings == 12_708.40
+  expect estimate.calls[0].fuel_bought == 1_771
+  expect charges(estimate).filter(item => item.contains("Qingdao"))
+    == ["fuel_bought Qingdao 1771", "port_dues Qingdao"]
+}
+
+test "she makes three fuel stops, but not a fourth" {
+  estimate = estimate_for(example_with_chain(3))
+  expect estimate.calls.map(call => call.port).join(" ") == "Dakar Santos F1 F2 F3 Qingdao"
+  expect estimate.cargo_tonnes == 59_731 and estimate.accounts.daily_earnings == 48_548.83
+
+  var request = example_with_chain(4)
+  expect why_unsuitable(request) == Unsuitable { reason: :no_route }
+
+  request.distances.push(Distance { from: "Santos", to: "Qingdao", miles: 6_000 })
+  request.ships[0].fuel_capacity = 500
+  expect why_unsuitable(request) == Unsuitable { reason: :short_of_fuel }
 }
 
 test "her best speeds may be the last of twelve" {

@@ -103,3 +103,14 @@ test "she leaves behind the tonnes that don't pay for their hour" {
   expect key_figures(estimate) == "59000 t by [Singapore]: 1563764.00, 20908.27"
   expect estimate.accounts.minutes == 107_700
 }
+
+test "of cargoes that lose the same, she takes those with the shortest stays" {
+  var request = with_typical_rates(example())
+  request.cargo.freight_per_tonne = 0
+  request.cargo.min_tonnes = 50_001
+  request.ships[0].port_fuel_per_day = 0
+  estimate = estimate_for(request)
+  expect estimate.cargo_tonnes == 50_333 and estimate.accounts.profit == -794_000
+  stays = estimate.calls.filter(call => call.purpose is :load | :discharge)
+  expect stays.map(call => call.departs.minutes - call.starts.minutes) == [163 * 60, 121 * 60]
+}

@@ -41,6 +41,15 @@ test "an unsuitable ship is told what stopped her best attempt" {
   expect why_after(request => request.ports[2].depth = 11) == too_deep_at("Qingdao")
 }
 
+test "she may sit as deep as the port where she's open, and no deeper" {
+  var request = example()
+  change_port(edit request, "Dakar", port => port.depth = 7)
+  expect estimate_for(request) == estimate_for(example())
+
+  change_port(edit request, "Dakar", port => port.depth = 6.99)
+  expect why_unsuitable(request) == too_deep_at("Dakar")
+}
+
 test "the load port is named before the discharge port only if she could never leave it" {
   (santos, qingdao, port) = each(
     (Metres(12.34), Metres(11), "Santos"),
