@@ -3,7 +3,8 @@ import ./answers { estimate_for, standing_of, why_unsuitable }
 import ./chart { Port }
 import ./inquiry { Cargo, Request }
 import ./model { Rules, Score }
-import ./search { Plans, Unsuitable }
+import ./search { Plans }
+import ./unsuitable { Unsuitable }
 import ./worlds {
   burning_off, close_call, dead_heat, reordered, shallow_anywhere, tiny_world,
   with_ends_barely_deep, with_fuel_first, with_terms, worlds_with_fuel_first,

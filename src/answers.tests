@@ -1,7 +1,8 @@
 // Helpers that ask the search about a request's first ship.
 import ./estimate { Estimate }
 import ./inquiry { Inquiry, Request }
-import ./search { best_estimate, Obstacle, Plans, Unsuitable }
+import ./search { best_estimate, Plans }
+import ./unsuitable { Obstacle, Unsuitable }
 
 pub fn estimate_for(request: Request, plans_per_turn: Plans = 5_000) -> Estimate {
   best_estimate(Frozen.of(Inquiry.new(request)), request.ships[0], plans_per_turn)

@@ -3,8 +3,8 @@
 
 import ./accounts { merit }
 import ./estimate { Estimate }
-import ./search { Unsuitable }
 import ./units { Name, Usd }
+import ./unsuitable { Unsuitable }
 
 pub type Outcome = estimated(Estimate) | unsuitable(Unsuitable) | canceled | broke_down
 pub data Report { ship: Name, outcome: Outcome }

@@ -2,12 +2,13 @@
 import ./accounts { itemize, stop_items, Accounts }
 import ./bands { Band }
 import ./inquiry { Cargo }
-import ./loading { best_loading, fuel_step, Loading, Misfit }
+import ./loading { best_loading, fuel_step, Loading }
 import ./route { is_whole, Purpose, Stop }
 import ./rules
 import ./ship { Ship }
 import ./timetable { has_length, max_minutes, Visit }
 import ./units { Knots, Metres, Miles, Name, Time, Tonnes }
+import ./unsuitable { Setback }
 
 pub data Plan { visits: List<Visit>, loading: Loading, accounts: Accounts }
 
@@ -19,7 +20,7 @@ pub fn Plan.new(
   route: [Stop],
   take visits: List<Visit>,
   overload: Tonnes,
-) -> Plan fails Misfit {
+) -> Plan fails Setback {
   proved require is_whole(route) and visits.size == route.size
   proved require visits[0].sea_fuel + visits[0].port_fuel == 0 and has_length(ship, visits)
   claim if succeeds {

@@ -3,9 +3,9 @@ import ./answers { estimate_for, key_figures, why_unsuitable }
 import ./estimate { Call }
 import ./inquiry { Cargo, Request }
 import ./samples { change_port, example, with_typical_rates }
-import ./search { Unsuitable }
 import ./ship { Ship }
 import ./units { Time, Tonnes }
+import ./unsuitable { Unsuitable }
 
 // If that port sold no fuel, it now does, at a dollar a tonne.
 fn example_with_fuel_first(name: Str, fuel_aboard: Tonnes = 500) -> Request {

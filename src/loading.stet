@@ -6,17 +6,15 @@ import ./route { is_whole, Stop }
 import ./ship { Ship }
 import ./timetable { Visit }
 import ./units { Price, Tonnes, Usd }
+import ./unsuitable { Setback }
 
 part proofs/loading
 
 // `bought` has the fuel that she takes at each stop, as she arrives or as she leaves.
 pub data Loading { cargo: Tonnes, bought: List<Tonnes> }
 
-// Why even the least cargo and fuel won't do. These are tried in order. `stops` has the place in
-// the route of every port that's too shallow, and she'd fit if just those were deeper.
-pub type Misfit = short_of_fuel | too_heavy | too_deep(stops: List<Size>)
-
 // The loading that makes the most profit. The voyage takes as long with any of the band.
+// It fails if even the least cargo and fuel won't do.
 // `overload` is how far she may pass her limits of weight and depth, which only a ceiling allows.
 pub fn best_loading(
   cargo: Cargo,
@@ -25,7 +23,7 @@ pub fn best_loading(
   route: [Stop],
   visits: [Visit],
   overload: Tonnes = 0,
-) -> Loading fails Misfit {
+) -> Loading fails Setback {
   proved require is_whole(route) and visits.size == route.size and burned(visits[..1]) == 0
   claim if succeeds { result.is_safe(ship, route, visits, overload) }
   claim if succeeds { band.least <= result.cargo <= band.most }
@@ -33,11 +31,11 @@ pub fn best_loading(
 
   limits = leg_limits(ship, route, visits, overload)
   if ship.fuel_aboard < ship.fuel_reserve or limits.any(leg => leg.least > leg.tank_room) {
-    fail Misfit.short_of_fuel
+    fail Setback { reason: :short_of_fuel }
   }
 
   if limits.any(leg => leg.least + leg.peak_in_port(band.least) > leg.weight_room) {
-    fail Misfit.too_heavy
+    fail Setback { reason: :too_heavy }
   }
 
   var too_shallow = List<Size>()
@@ -50,7 +48,7 @@ pub fn best_loading(
     if leg.least + leg.cargo_aboard(band.least) > leg.room_arriving { too_shallow.push(i + 1) }
   }
 
-  if not too_shallow.is_empty() { fail Misfit.too_deep(too_shallow) }
+  if not too_shallow.is_empty() { fail Setback { reason: :too_deep, too_shallow } }
 
   tonnes = best_cargo(cargo, band.least, band.most, limits)
   totals = bunkers.cheapest_totals(legs_carrying(tonnes, limits))

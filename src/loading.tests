@@ -18,6 +18,11 @@ fn by_singapore(change: fn(edit Request)) -> Loading {
   best_loading(request.cargo, band, ship, route, visits)
 }
 
+fn setback_after(change: fn(edit Request)) -> Setback? {
+  _ = by_singapore(change) catch Setback(e) { return e }
+  none
+}
+
 fn sell_fuel_at(edit request: Request, name: Str, price: Price?) {
   change_port(edit request, name, port => port.fuel_price = price)
 }
@@ -74,22 +79,28 @@ test "a shallow port limits the cargo, by the fuel that's aboard there" {
 }
 
 test "a ship that can't carry the fuel is short of it" {
-  expect by_singapore(request => request.ships[0].fuel_capacity = 903) succeeds
-  expect by_singapore(request => request.ships[0].fuel_capacity = 902) fails :short_of_fuel
-  expect by_singapore(request => request.ships[0].fuel_aboard = 262) succeeds
-  expect by_singapore(request => request.ships[0].fuel_aboard = 261) fails :short_of_fuel
-  expect by_singapore(request => sell_fuel_at(edit request, "Santos", none)) fails :short_of_fuel
+  short = Setback { reason: :short_of_fuel }
+  expect setback_after(request => request.ships[0].fuel_capacity = 903) is none
+  expect setback_after(request => request.ships[0].fuel_capacity = 902) == short
+  expect setback_after(request => request.ships[0].fuel_aboard = 262) is none
+  expect setback_after(request => request.ships[0].fuel_aboard = 261) == short
+  expect setback_after(request => sell_fuel_at(edit request, "Santos", none)) == short
 }
 
+fn too_deep_at(stops: [Size]) -> Setback { Setback { reason: :too_deep, too_shallow: copy stops } }
+
 test "the cargo's minimum has to fit beside the fuel" {
-  expect by_singapore(request => request.cargo.min_tonnes = 59_097) succeeds
-  expect by_singapore(request => request.cargo.min_tonnes = 59_098) fails :too_heavy
-  expect by_singapore(request => request.ports[2].depth = 11) fails :too_deep([3])
-  expect by_singapore(request => request.ports[0].depth = 6.99) fails :too_deep([0])
+  expect setback_after(request => request.cargo.min_tonnes = 59_097) is none
+  expect setback_after(request => request.cargo.min_tonnes = 59_098)
+    == Setback { reason: :too_heavy }
+  expect setback_after(request => request.ports[2].depth = 11) == too_deep_at([3])
+  expect setback_after(request => request.ports[0].depth = 6.99) == too_deep_at([0])
 }
 
 test "every port that's too shallow is listed" {
-  expect by_singapore(request => {
+  setback = setback_after(request => {
     for edit port in request.ports[1..] { port.depth = 11 }
-  }) fails :too_deep([1, 2, 3])
+  })
+
+  expect setback == too_deep_at([1, 2, 3])
 }

@@ -5,8 +5,8 @@ import ./batch { News, Report, Summary }
 import ./chart { Mistake }
 import ./estimate { Estimate }
 import ./inquiry { Request }
-import ./search { Unsuitable }
 import ./units { Name }
+import ./unsuitable { Unsuitable }
 
 pub const max_line_size = 1 << 20
 

@@ -12,41 +12,10 @@ import ./route { all_routes, is_allowed, is_route_for, is_whole, Route, Stop }
 import ./rules
 import ./ship { Ship }
 import ./timetable { fuel_burned, is_timetable, keeps_window, timetable, Pace }
-import ./units { Name, Tonnes, Usd }
+import ./units { Tonnes, Usd }
+import ./unsuitable { Setback, Unsuitable }
 
 part proofs/search
-
-// What stops a plan, in the order that they're met.
-pub type Obstacle = too_bulky | no_route | misses_window | short_of_fuel | too_heavy | too_deep
-
-// `reason` is what stopped the plan that got furthest. `port` is where she'd be too deep, and
-// `hold_tonnes` is all that her holds take of a cargo that's too bulky.
-pub data Unsuitable { reason: Obstacle, port: Name? = none, hold_tonnes: Int? = none }
-
-// What stops one plan. `too_shallow` has the places in its route where she's too deep.
-data Setback { reason: Obstacle, too_shallow: List<Size> = [] }
-
-// To choose the port to name, imagine the ports deepened in this order: the others as the broker
-// listed them, then the discharge port, and last the load port.
-fn turn_to_deepen(inquiry: Inquiry, port: Str) -> (Bool, Bool, Int) {
-  cargo = inquiry.cargo
-  (port == cargo.load_port, port == cargo.discharge_port, inquiry.chart.listed_before(port))
-}
-
-// A plan that's too deep names the last of its shallow ports to be deepened, as it then works.
-fn Setback.explained(self, inquiry: Inquiry, route: [Stop]) -> Unsuitable {
-  ports = @too_shallow.filter_map(at => route.get(at)?.port.name[..])
-  Unsuitable { reason: @reason, port: ports.max_by(port => turn_to_deepen(inquiry, port)) }
-}
-
-// Of two plans that are too deep, the one that would work first has got further.
-fn gets_further(inquiry: Inquiry, one: Unsuitable, other: Unsuitable) -> Bool {
-  if one.port is some(port) and other.port is some(other_port) {
-    turn_to_deepen(inquiry, port) < turn_to_deepen(inquiry, other_port)
-  } else {
-    Int(one.reason) > Int(other.reason)
-  }
-}
 
 // Searches on the helper threads, and returns none if its task is canceled. They take one address's
 // jobs in the order that they come, so each job is a turn of a few milliseconds. If it were a whole
@@ -83,7 +52,7 @@ type Search {
   bands: Frozen<List<Band>>,
   next: Place,
   best: Estimate? = none,
-  furthest: Unsuitable = Unsuitable { reason: :no_route },
+  furthest: Unsuitable = Unsuitable { reason: :no_route },  // kept up only while there's no `best`
 }
   claim @next.route <= @routes.size and @next.pace < @paces.size
   claim @next.run >= 1 and @next.band + @next.run <= @bands.size
@@ -184,8 +153,8 @@ fn Search.try_band(edit self) {
   band = @bands[@next.band]
   plan = plan_voyage(inquiry, @ship, route, pace, band) catch e {
     if @best is not none { return }
-    why = e.explained(inquiry, route)
-    if gets_further(inquiry, why, @furthest) { @furthest = why }
+    why = e.explained(inquiry, @ship, route)
+    if why.is_further_than(@furthest, inquiry) { @furthest = why }
     return
   }
 
@@ -209,7 +178,7 @@ fn Search.run_may_do_better(self) -> Bool {
   first = @bands[@next.band]
   last = @bands[@next.band + @next.run - 1]
   plan = quickest_plan(inquiry, @ship, route, @paces[@next.pace], first, last) catch e {
-    return @best is none and gets_further(inquiry, e.explained(inquiry, route), @furthest)
+    return @best is none and e.explained(inquiry, @ship, route).is_further_than(@furthest, inquiry)
   }
 
   // This is `ceiling`, in two steps. On a long voyage the first is usually enough.
@@ -257,20 +226,7 @@ fn Search.winner(self) -> Estimate fails Unsuitable {
     )
   }
 
-  if @best is some(best) { return best }
-  if @furthest.reason is not :too_deep { fail @furthest }
-  fail Unsuitable { ..@furthest, port: closed_port(@inquiry.value, @ship) else @furthest.port }
-}
-
-// The load port, or else the discharge port, if no choice of route or speed could get her in.
-fn closed_port(inquiry: Inquiry, ship: Ship) -> Name? {
-  cargo = inquiry.cargo
-  least_load = cargo.min_tonnes + ship.fuel_reserve
-  for name in [cargo.load_port, cargo.discharge_port] {
-    if least_load > ship.max_load_at(inquiry.chart.port(name).max_draft_cm()) { return name }
-  }
-
-  none
+  @best else fail @furthest
 }
 
 // No cargo in the bands from `first` to `last` has more merit than this, or gets further if it
@@ -319,13 +275,7 @@ fn plan_voyage(
   visits = timetable(ship, route, pace, band, inquiry.cargo.loading_window)
     else fail Setback { reason: :misses_window }
 
-  Plan.new(inquiry.cargo, band, ship, route, visits, overload) catch e {
-    fail match take e {
-      :short_of_fuel => Setback { reason: :short_of_fuel }
-      :too_heavy => Setback { reason: :too_heavy }
-      :too_deep(stops) => Setback { reason: :too_deep, too_shallow: stops }
-    }
-  }
+  Plan.new(inquiry.cargo, band, ship, route, visits, overload)
 }
 
 // Nothing that comes before `next` is better than `best`.

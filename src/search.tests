@@ -9,6 +9,7 @@ import ./samples {
 }
 import ./ship { max_speeds, Speed }
 import ./units { Knots, Miles, Percent, Price, Time, Tonnes }
+import ./unsuitable { Obstacle }
 import ./worlds {
   burning_off, close_call, full_size, short_voyage, tiny_world, with_ends_barely_deep,
   with_fuel_first, with_terms, worlds_with_fuel_first,

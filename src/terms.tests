@@ -3,8 +3,8 @@ import ./answers { estimate_for, key_figures, why_unsuitable }
 import ./estimate { Estimate }
 import ./inquiry { Request }
 import ./samples { change_port, example, february, with_typical_rates }
-import ./search { Unsuitable }
 import ./units { CubicMetres }
+import ./unsuitable { Unsuitable }
 
 fn example_with_holds(capacity: CubicMetres) -> Request {
   var request = example()

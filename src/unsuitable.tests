@@ -2,7 +2,6 @@ import ./answers { estimate_for, why_unsuitable }
 import ./chart { Distance, Port }
 import ./inquiry { Request }
 import ./samples { change_port, example, example_with_durban, february, with_typical_rates }
-import ./search { Unsuitable }
 import ./units { Metres, Name, Tonnes }
 
 fn why_after(change: fn(edit Request)) -> Unsuitable? {
