@@ -80,7 +80,11 @@ pub fn purchases(totals: [Int]) -> List<Int> {
   claim every i, tonnes in result { tonnes == bought_for(totals, i) }
   claim every i, total in totals { result[..i + 1].sum() == total }
 
-  List.filled_by(totals.size, i => if i == 0 { totals[i] } else { totals[i] - totals[i - 1] })
+  List.filled_by(totals.size, i => purchase(totals, i))
+}
+
+fn purchase(totals: [Int], leg: Size) -> Int {
+  if leg == 0 { totals[leg] } else { totals[leg] - totals[leg - 1] }
 }
 
 pub fn least_cost(legs: [Leg]) -> Usd {
@@ -89,10 +93,13 @@ pub fn least_cost(legs: [Leg]) -> Usd {
   claim 0 <= result.units <= max_leg_cents * max_legs
   claim never panics
 
+  // This runs for every cargo that's tried, so it makes no list of purchases.
+  totals = cheapest_totals(legs)
   var cost = Usd(0)
-  for i, tonnes in purchases(cheapest_totals(legs)) {
+  for i in 0..totals.size {
     invariant 0 <= cost.units <= max_leg_cents * i
 
+    tonnes = purchase(totals, i)
     if tonnes > 0 {
       cost += (legs[i].price else panic("fuel is bought only where it's sold")) * tonnes
     }

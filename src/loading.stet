@@ -128,11 +128,6 @@ data LegLimits {
   weight_room: Int,
   room_leaving: Int,
   room_arriving: Int,
-
-  // Those boil down to these two, which are read for each cargo that's tried. A port's limit is
-  // never above the deadweight's, so they cover that as well.
-  fuel_room: Int,    // whatever her cargo
-  shared_room: Int,  // with the cargo, if the leg is laden
 }
 
 fn LegLimits.cargo_aboard(self, cargo: Int) -> Int {
@@ -143,6 +138,13 @@ fn LegLimits.cargo_aboard(self, cargo: Int) -> Int {
 // either as she leaves, or as her fuel comes aboard.
 inline fn LegLimits.peak_in_port(self, cargo: Int) -> Int {
   max(@cargo_aboard(cargo), @burned_since + if @was_laden { cargo } else { 0 })
+}
+
+// The most fuel that she has room for beside this cargo. A port's limit is never above the
+// deadweight's, so this keeps that as well.
+inline fn LegLimits.most_fuel(self, cargo: Int) -> Int {
+  afloat = min(@room_leaving - @peak_in_port(cargo), @room_arriving - @cargo_aboard(cargo))
+  min(@tank_room, afloat)
 }
 
 fn leg_limits(ship: Ship, route: [Stop], visits: [Visit], overload: Tonnes) -> List<LegLimits> {
@@ -167,22 +169,16 @@ fn leg_limits(ship: Ship, route: [Stop], visits: [Visit], overload: Tonnes) -> L
     before_buying = if route[i].fuels_first() { on_arrival } else { after_stay }
     burned_since = if route[i - 1].fuels_first() { visits[i - 1].port_fuel } else { 0 }
     has_met_seller = has_met_seller or from.fuel_price is not none
-    was_laden = route[i - 1].is_laden
-    tank_room = if has_met_seller { ship.fuel_capacity - left - burned_since } else { 0 }
-    room_leaving = ship.max_load_at(from.max_draft_cm()) + overload - left
-    room_arriving = ship.max_load_at(route[i].port.max_draft_cm()) + overload - on_arrival
     limits.push(LegLimits {
       price: from.fuel_price,
       is_laden: route[i].is_laden,
-      was_laden,
+      was_laden: route[i - 1].is_laden,
       burned_since,
       least: max(ship.fuel_reserve - before_buying, 0),
-      tank_room,
+      tank_room: if has_met_seller { ship.fuel_capacity - left - burned_since } else { 0 },
       weight_room: ship.max_load() + overload - left,
-      room_leaving,
-      room_arriving,
-      fuel_room: min(tank_room, room_leaving - burned_since),
-      shared_room: min(room_arriving, room_leaving - if was_laden { burned_since } else { 0 }),
+      room_leaving: ship.max_load_at(from.max_draft_cm()) + overload - left,
+      room_arriving: ship.max_load_at(route[i].port.max_draft_cm()) + overload - on_arrival,
     })
 
     left = after_stay
@@ -205,11 +201,7 @@ fn legs_carrying(cargo: Int, limits: [LegLimits]) -> List<Leg> {
   proved require can_carry(cargo, limits)
   claim bunkers.can_be_fueled(result)
 
-  limits.map(leg => Leg {
-    price: leg.price,
-    least: leg.least,
-    most: min(leg.fuel_room, leg.shared_room - leg.cargo_aboard(cargo)),
-  })
+  limits.map(leg => Leg { price: leg.price, least: leg.least, most: leg.most_fuel(cargo) })
 }
 
 // Each extra tonne of cargo earns the same, but may push a tonne of fuel to a dearer port. The
@@ -219,10 +211,9 @@ fn best_cargo(cargo: Cargo, least: Tonnes, most: Tonnes, limits: [LegLimits]) ->
   claim least <= result <= most and can_carry(result, limits)
   claim never panics
 
+  // The least cargo fits, so if a larger one leaves too little room, each tonne less makes a tonne.
   var low: Int = least, high: Int = most
-  for leg in limits {
-    if leg.is_laden { high = min(high, leg.shared_room - leg.least) }
-  }
+  for leg in limits { high -= max(leg.least - leg.most_fuel(high), 0) }
 
   // Usually she fills up, so try that before searching.
   if low == high or last_tonne_pays(cargo, high, limits) { return high }

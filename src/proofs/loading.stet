@@ -30,14 +30,12 @@ spec fn LegLimits.is_for(
     and @room_leaving == ship.max_load_at(route[from].port.max_draft_cm()) + overload - left
     and @room_arriving
       == ship.max_load_at(route[from + 1].port.max_draft_cm()) + overload - on_arrival
-    and @fuel_room == min(@tank_room, @room_leaving - @burned_since)
-    and @shared_room
-      == min(@room_arriving, @room_leaving - if @was_laden { @burned_since } else { 0 })
     and @is_in_range()
 }
 
 spec fn LegLimits.is_in_range(self) -> Bool {
-  0 <= @least <= max_total and -max_total <= @shared_room <= max_total
+  (0 <= @least <= max_total and 0 <= @burned_since <= max_total)
+    and (-max_total <= @room_leaving <= max_total and -max_total <= @room_arriving <= max_total)
 }
 
 spec fn never_falls(limits: [LegLimits]) -> Bool {
@@ -63,7 +61,12 @@ spec fn can_carry(cargo: Int, limits: [LegLimits]) -> Bool {
 }
 
 spec fn LegLimits.allows(self, cargo: Int, total: Int) -> Bool {
-  @least <= total <= @fuel_room and total + (if @is_laden { cargo } else { 0 }) <= @shared_room
+  as_fuel_comes = total + @burned_since + if @was_laden { cargo } else { 0 }
+  at_sea = total + if @is_laden { cargo } else { 0 }
+
+  @least <= total <= @tank_room
+    and max(as_fuel_comes, at_sea) <= @room_leaving
+    and at_sea <= @room_arriving
 }
 
 // These are the route's limits, and this cargo and these running totals of fuel keep them.
