@@ -32,17 +32,27 @@ pub fn Setback.explained(self, inquiry: Inquiry, ship: Ship, route: [Stop]) -> U
   }
 
   // Otherwise it's the last of this plan's shallow ports to be deepened, as the plan then works.
-  shallow = @too_shallow.filter_map(at => route.get(at)?.port.name[..])
-  Unsuitable { reason: :too_deep, port: shallow.max_by(port => turn_to_deepen(inquiry, port)) }
+  var last: read Name? = none
+  for at in @too_shallow {
+    port = route.get(at)?.port.name else continue
+    if last is some(so_far) and not is_deepened_before(inquiry, so_far, port) { continue }
+    last = port
+  }
+
+  Unsuitable { reason: :too_deep, port: last }
 }
 
 // Of two plans that are too deep, the one that would work first has got further.
 pub fn Unsuitable.is_further_than(self, other: Unsuitable, inquiry: Inquiry) -> Bool {
   if @port is some(port) and other.port is some(other_port) {
-    port != other_port and turn_to_deepen(inquiry, port) < turn_to_deepen(inquiry, other_port)
+    is_deepened_before(inquiry, port, other_port)
   } else {
     Int(@reason) > Int(other.reason)
   }
+}
+
+fn is_deepened_before(inquiry: Inquiry, port: Str, other: Str) -> Bool {
+  port != other and turn_to_deepen(inquiry, port) < turn_to_deepen(inquiry, other)
 }
 
 // Imagine the ports deepened in this order: the others as the broker listed them, then the
