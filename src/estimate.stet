@@ -1,16 +1,51 @@
 // One way to make the voyage, and the workings that the broker is shown for it.
 import ./accounts { itemize, stop_items, Accounts }
 import ./bands { Band }
-import ./inquiry { Cargo }
+import ./inquiry { Cargo, Inquiry }
 import ./loading { best_loading, fuel_step, Loading }
 import ./route { is_whole, Purpose, Stop }
 import ./rules
 import ./ship { Ship }
-import ./timetable { has_length, max_minutes, Visit }
+import ./timetable { has_length, is_timetable, keeps_window, max_minutes, timetable, Pace, Visit }
 import ./units { Knots, Metres, Miles, Name, Time, Tonnes }
 import ./unsuitable { Setback }
 
 pub data Plan { visits: List<Visit>, loading: Loading, accounts: Accounts }
+
+// The most profitable plan on this route at this pace, for a cargo in this band.
+pub fn plan_voyage(
+  inquiry: Inquiry,
+  ship: Ship,
+  route: [Stop],
+  pace: Pace,
+  band: Band,
+  overload: Tonnes = 0,
+) -> Plan fails Setback {
+  proved require is_whole(route)
+  claim if succeeds and overload == 0 { is_plan_for(inquiry, ship, route, pace, band, result) }
+  claim if succeeds { result.is_in_range(route) }
+  claim never panics
+
+  visits = timetable(ship, route, pace, band, inquiry.cargo.loading_window)
+    else fail Setback { reason: :misses_window }
+
+  Plan.new(inquiry.cargo, band, ship, route, visits, overload)
+}
+
+pub spec fn is_plan_for(
+  inquiry: Inquiry,
+  ship: Ship,
+  route: [Stop],
+  pace: Pace,
+  band: Band,
+  plan: Plan,
+) -> Bool {
+  is_timetable(ship, route, pace, band, plan.visits)
+    and plan.is_right(inquiry.cargo, band, ship, route, overload: 0)
+    and every i, stop in route {
+      if stop.purpose is :load { keeps_window(plan.visits[i], inquiry.cargo.loading_window) }
+    }
+}
 
 // The most profitable plan that follows this timetable, which is for this band.
 pub fn Plan.new(

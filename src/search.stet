@@ -4,16 +4,15 @@ import cores
 import ./accounts { stop_items, Accounts }
 import ./audit
 import ./bands { all_bands, are_her_bands, Band }
-import ./estimate { Call, Estimate, Plan }
+import ./ceiling { Ceiling }
+import ./estimate { is_plan_for, plan_voyage, Call, Estimate, Plan }
 import ./inquiry { Inquiry }
 import ./loading { fuel_step, Loading }
-import ./longer_stays
 import ./route { all_routes, is_allowed, is_route_for, is_whole, Route, Stop }
 import ./rules
 import ./ship { Ship }
-import ./timetable { fuel_burned, is_timetable, keeps_window, timetable, Pace }
-import ./units { Tonnes, Usd }
-import ./unsuitable { Setback, Unsuitable }
+import ./timetable { Pace }
+import ./unsuitable { Unsuitable }
 
 part proofs/search
 
@@ -177,14 +176,12 @@ fn Search.run_may_do_better(self) -> Bool {
   route = @routes[@next.route]
   first = @bands[@next.band]
   last = @bands[@next.band + @next.run - 1]
-  plan = quickest_plan(inquiry, @ship, route, @paces[@next.pace], first, last) catch e {
+  ceiling = Ceiling.new(inquiry, @ship, route, @paces[@next.pace], first, last) catch e {
     return @best is none and e.explained(inquiry, @ship, route).is_further_than(@furthest, inquiry)
   }
 
-  // This is `ceiling`, in two steps. On a long voyage the first is usually enough.
   to_beat = @best?.accounts.merit() else return true
-  plan.accounts.merit() > to_beat
-    and longer_stays.most_merit(inquiry.cargo, @ship, route, first, plan) > to_beat
+  ceiling.is_above(to_beat)
 }
 
 // The next run is twice as long, so a stretch of poor bands takes few ceilings to pass.
@@ -227,55 +224,6 @@ fn Search.winner(self) -> Estimate fails Unsuitable {
   }
 
   @best else fail @furthest
-}
-
-// No cargo in the bands from `first` to `last` has more merit than this, or gets further if it
-// fails.
-fn ceiling(inquiry: Inquiry, ship: Ship, route: [Stop], pace: Pace, first: Band, last: Band) -> Usd
-    fails Setback {
-  proved require is_whole(route) and first.most <= last.most and first.load_hours <= last.load_hours
-  claim never panics
-
-  plan = quickest_plan(inquiry, ship, route, pace, first, last)
-  min(plan.accounts.merit(), longer_stays.most_merit(inquiry.cargo, ship, route, first, plan))
-}
-
-// The best plan if those bands all took only the hours of `first`, which burn least. But a longer
-// stay at the load port would also leave her lighter, so she may be overloaded by all that it could
-// burn.
-fn quickest_plan(
-  inquiry: Inquiry,
-  ship: Ship,
-  route: [Stop],
-  pace: Pace,
-  first: Band,
-  last: Band,
-) -> Plan fails Setback {
-  proved require is_whole(route) and first.most <= last.most and first.load_hours <= last.load_hours
-  claim if succeeds { result.is_in_range(route) }
-  claim never panics
-
-  overload = fuel_burned(ship.port_fuel_per_day, (last.load_hours - first.load_hours) * 60)
-  plan_voyage(inquiry, ship, route, pace, Band { ..first, most: last.most }, overload)
-}
-
-fn plan_voyage(
-  inquiry: Inquiry,
-  ship: Ship,
-  route: [Stop],
-  pace: Pace,
-  band: Band,
-  overload: Tonnes = 0,
-) -> Plan fails Setback {
-  proved require is_whole(route)
-  claim if succeeds and overload == 0 { is_plan_for(inquiry, ship, route, pace, band, result) }
-  claim if succeeds { result.is_in_range(route) }
-  claim never panics
-
-  visits = timetable(ship, route, pace, band, inquiry.cargo.loading_window)
-    else fail Setback { reason: :misses_window }
-
-  Plan.new(inquiry.cargo, band, ship, route, visits, overload)
 }
 
 // Nothing that comes before `next` is better than `best`.
@@ -362,8 +310,8 @@ spec fn is_unbeaten_by_ceiling(
   is_whole(route)
     and first.most <= last.most
     and first.load_hours <= last.load_hours
-    and if ceiling(inquiry, ship, route, pace, first, last) returns at_most {
-      best is some(estimate) and at_most <= estimate.accounts.merit()
+    and if Ceiling.new(inquiry, ship, route, pace, first, last) returns ceiling {
+      best is some(estimate) and not ceiling.is_above(estimate.accounts.merit())
     }
 }
 

@@ -1,19 +1,13 @@
-import random
-import ./answers { estimate_for, standing_of, why_unsuitable }
+import ./answers { estimate_for, why_unsuitable }
 import ./chart { Distance, Port }
 import ./haystacks { draw_needle, last_needle, Needle }
 import ./inquiry { Cargo, Request }
-import ./model
 import ./samples {
   change_port, coastal, example, example_with_durban, february, with_rates, with_typical_rates,
 }
 import ./ship { max_speeds, Speed }
 import ./units { Knots, Miles, Percent, Price, Time, Tonnes }
-import ./unsuitable { Obstacle }
-import ./worlds {
-  burning_off, close_call, full_size, short_voyage, tiny_world, with_ends_barely_deep,
-  with_fuel_first, with_terms, worlds_with_fuel_first,
-}
+import ./worlds { short_voyage }
 
 fn estimate_after(change: fn(edit Request)) -> Estimate {
   var request = example_with_durban()
@@ -205,130 +199,6 @@ test "a turn ends when its plans are used up, even partway through a route" {
   search = Search.new(Frozen.of(Inquiry.new(request)), request.ships[0])
   expect search.after_turn(7).next == Place { route: 1, pace: 3, run: 1 }
   expect not search.after_turn(11).is_done() and search.after_turn(12).is_done()
-}
-
-// Plans that work rank by their merit, above those that don't, which rank by how far they got.
-// Given each stop's turn to be deepened, those that are too deep rank by how soon they'd work.
-fn standing(work_out: fn() -> Usd fails Setback, turns: [Int] = []) -> (Int, Int) {
-  found = work_out() catch e {
-    return (Int(e.reason), -(e.too_shallow.filter_map(at => turns.get(at)).max() else 0))
-  }
-
-  (Obstacle.all.size, found.units)
-}
-
-fn expect_true_ceilings(request: Request) {
-  inquiry = Inquiry.new(request)
-  ship = request.ships[0]
-  bands = all_bands(request.cargo, ship)
-  pace = Pace { ballast: ship.speeds[0], laden: ship.speeds[ship.speeds.size - 1] }
-  ports = model.order_of_deepening(request)
-  for route in all_routes(inquiry, ship).first_items(8) {
-    turns = route.map(stop => ports.find(stop.port.name) else panic("it's among her ports"))
-    each_band = bands.map(
-      band => standing(() => plan_voyage(inquiry, ship, route, pace, band).accounts.merit(), turns)
-    )
-    for from, first in bands {
-      for to in from..bands.size {
-        at_most = standing(() => ceiling(inquiry, ship, route, pace, first, bands[to]), turns)
-        expect each_band[from..to + 1].all(own => own <= at_most)
-      }
-    }
-  }
-}
-
-test "no band does better, or gets further, than the ceiling of a run that it's in" {
-  set_time_limit(120s)
-  for seed in 0..500 {
-    expect_true_ceilings(with_terms(tiny_world(u64(seed)), u64(seed)))
-    expect_true_ceilings(with_terms(close_call(u64(seed)), u64(seed)))
-    expect_true_ceilings(burning_off(u64(seed)))
-    expect_true_ceilings(with_ends_barely_deep(burning_off(u64(seed)), u64(seed)))
-    if seed < 100 { expect_true_ceilings(full_size(u64(seed))) }
-  }
-}
-
-test "no band does better, or gets further, than its ceiling where fuel comes first" {
-  set_time_limit(120s)
-  for seed in 0..300 {
-    for request in worlds_with_fuel_first(u64(seed)) { expect_true_ceilings(request) }
-    if seed < 100 {
-      expect_true_ceilings(with_fuel_first(full_size(u64(seed)), u64(seed)))
-    }
-  }
-}
-
-// These have too many routes and runs to try them all, so it draws runs of every size.
-test "no band does better, or gets further, than its ceiling on a short voyage" {
-  set_time_limit(120s)
-  for seed in 0..150 {
-    request = short_voyage(u64(seed))
-    inquiry = Inquiry.new(request)
-    ship = request.ships[0]
-    bands = all_bands(request.cargo, ship)
-    routes = all_routes(inquiry, ship)
-    pace = Pace { ballast: ship.speeds[0], laden: ship.speeds[1] }
-    var rng = random.new(u64(seed))
-    for route in [routes[0]] + rng.sample(routes, 4) {
-      each_band = bands.map(
-        band => standing(() => plan_voyage(inquiry, ship, route, pace, band).accounts.merit())
-      )
-      for _ in 0..100 {
-        from = rng.below(bands.size)
-        to = from + rng.below(min(bands.size - from, 2 << rng.below(12)))
-        at_most = standing(() => ceiling(inquiry, ship, route, pace, bands[from], bands[to]))
-        expect each_band[from..to + 1].all(own => own <= at_most)
-      }
-    }
-  }
-}
-
-test "a ceiling holds where the least cargo would take no time, but for rounding" {
-  var request = with_rates(example(), 1_000_000, 1_000_000)
-  request.cargo.min_tonnes = 1
-  request.ships[0].open_at = request.cargo.loading_window.opens
-  for edit distance in request.distances { distance.miles = 0 }
-  expect_true_ceilings(request)
-  expect estimate_for(request).cargo_tonnes == 41_666
-}
-
-// Tries each tonne of cargo by itself, so it uses neither the search's bands nor its ceilings.
-fn expect_best_of_every_tonne(request: Request) {
-  inquiry = Inquiry.new(request)
-  cargo = request.cargo
-  ship = request.ships[0]
-  var best: (Int, Int) = (0, 0)
-  for route in all_routes(inquiry, ship) {
-    for pace in ship.speeds.flat_map(ballast => ship.speeds.map(laden => Pace { ballast, laden })) {
-      for tonnes in cargo.min_tonnes..=cargo.max_tonnes {
-        band = Band {
-          least: tonnes,
-          most: tonnes,
-          load_hours: cargo.load_hours
-            + (tonnes * 24).ceil_div(cargo.load_tonnes_per_day else panic("it has rates")),
-          discharge_hours: cargo.discharge_hours
-            + (tonnes * 24).ceil_div(cargo.discharge_tonnes_per_day else panic("it has rates")),
-        }
-
-        own = standing(() => plan_voyage(inquiry, ship, route, pace, band).accounts.merit())
-        if own > best { best = own }
-      }
-    }
-  }
-
-  expect standing_of(request) == best
-}
-
-test "a full-size ship is shown at her best over every tonne of cargo" {
-  set_time_limit(120s)
-  for seed in 0..60 { expect_best_of_every_tonne(full_size(u64(seed))) }
-}
-
-test "a full-size ship is shown at her best over every tonne, where fuel comes first" {
-  set_time_limit(120s)
-  for seed in 0..60 {
-    expect_best_of_every_tonne(with_fuel_first(full_size(u64(seed)), u64(seed)))
-  }
 }
 
 test "a turn ends when its plans are used up, even among thousands of bands" {

@@ -1,21 +1,6 @@
 // Why a plan's estimate keeps the rules, given what's claimed of each step that made it.
 part of search
 
-spec fn is_plan_for(
-  inquiry: Inquiry,
-  ship: Ship,
-  route: [Stop],
-  pace: Pace,
-  band: Band,
-  plan: Plan,
-) -> Bool {
-  is_timetable(ship, route, pace, band, plan.visits)
-    and plan.is_right(inquiry.cargo, band, ship, route, overload: 0)
-    and every i, stop in route {
-      if stop.purpose is :load { keeps_window(plan.visits[i], inquiry.cargo.loading_window) }
-    }
-}
-
 proof fn keeps_the_rules(
   inquiry: Inquiry,
   ship: Ship,

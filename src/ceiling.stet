@@ -1,19 +1,53 @@
-// The most that a run of bands could earn, on one route at one pace.
+// The most that a run of bands could earn, on one route at one pace. The search passes over a run
+// whose ceiling is no better than its best plan, so a ceiling must never be too low. That's only
+// tested, in ceiling.tests. Everything here is rounded in her favor.
 //
-// It starts from the best plan that she'd have if every cargo took only the first band's hours, and
-// charges each cargo for its longer stays. Without their rounding, hours and port fuel rise in a
-// straight line with the cargo. Along a line, both profit and profit per day are greatest at one
-// end, so only a few corners have to be tried. Everything here is rounded in her favor.
+// There are two steps. The first finds the quickest plan, in which every cargo of the run takes
+// only the first band's hours. The second charges each cargo for its own longer stays.
 import ./accounts { merit, Accounts }
 import ./bands { Band }
-import ./estimate { Plan }
-import ./inquiry { Cargo }
+import ./estimate { plan_voyage, Plan }
+import ./inquiry { Cargo, Inquiry }
 import ./route { is_whole, Stop }
 import ./ship { Ship }
-import ./timetable { max_minutes, Visit }
+import ./timetable { fuel_burned, max_minutes, Pace, Visit }
 import ./units { minutes_per_day, Price, Tonnes, Usd, WorkRate }
+import ./unsuitable { Setback }
 
-pub fn most_merit(cargo: Cargo, ship: Ship, route: [Stop], first: Band, plan: Plan) -> Usd {
+pub type Ceiling { cargo: read Cargo, ship: read Ship, route: [Stop], first: Band, quickest: Plan }
+  claim is_whole(@route) and @quickest.is_in_range(@route)
+
+// The ceiling of the bands from `first` to `last`. If it fails, none of them gets any further.
+pub fn Ceiling.new(
+  inquiry: Inquiry,
+  ship: Ship,
+  route: [Stop],
+  pace: Pace,
+  first: Band,
+  last: Band,
+) -> Ceiling fails Setback {
+  proved require is_whole(route) and first.most <= last.most and first.load_hours <= last.load_hours
+  claim never panics
+
+  // The shortest stays burn least. But a longer one at the load port would also leave her lighter,
+  // so she may be overloaded by all that it could burn.
+  overload = fuel_burned(ship.port_fuel_per_day, (last.load_hours - first.load_hours) * 60)
+  quickest = plan_voyage(inquiry, ship, route, pace, Band { ..first, most: last.most }, overload)
+  Ceiling { cargo: inquiry.cargo, ship, route, first, quickest }
+}
+
+// False only if no cargo of the run has more merit than this. On a long voyage, the first step is
+// usually enough to show that.
+pub fn Ceiling.is_above(self, to_beat: Usd) -> Bool {
+  claim never panics
+
+  @quickest.accounts.merit() > to_beat
+    and most_merit(@cargo, @ship, @route, @first, @quickest) > to_beat
+}
+
+// Without their rounding, hours and port fuel rise in a straight line with the cargo. Along a line,
+// both profit and profit per day are greatest at one end, so only a few corners have to be tried.
+fn most_merit(cargo: Cargo, ship: Ship, route: [Stop], first: Band, plan: Plan) -> Usd {
   proved require is_whole(route) and plan.is_in_range(route)
   claim never panics
 
