@@ -6,16 +6,18 @@
 // only the first band's hours. The second charges each cargo for its own longer stays.
 import ./accounts { merit, Accounts }
 import ./bands { Band }
-import ./estimate { plan_voyage, Plan }
+import ./estimate { Plan }
 import ./inquiry { Cargo, Inquiry }
+import ./loading { best_within, leg_limits }
 import ./route { is_whole, Stop }
 import ./ship { Ship }
-import ./timetable { fuel_burned, max_minutes, Pace, Visit }
+import ./timetable { fuel_burned, max_minutes, timetable, Pace, Visit }
 import ./units { minutes_per_day, Price, Tonnes, Usd, WorkRate }
 import ./unsuitable { Setback }
 
+// `quickest` may be overloaded, so it isn't a plan that she could sail.
 pub type Ceiling { cargo: read Cargo, ship: read Ship, route: [Stop], first: Band, quickest: Plan }
-  claim is_whole(@route) and @quickest.is_in_range(@route)
+  claim is_whole(@route) and is_in_range(@quickest, @route)
 
 // The ceiling of the bands from `first` to `last`. If it fails, none of them gets any further.
 pub fn Ceiling.new(
@@ -29,11 +31,24 @@ pub fn Ceiling.new(
   proved require is_whole(route) and first.most <= last.most and first.load_hours <= last.load_hours
   claim never panics
 
+  cargo = inquiry.cargo
+  band = Band { ..first, most: last.most }
+  visits = timetable(ship, route, pace, band, cargo.loading_window)
+    else fail Setback { reason: :misses_window }
+
   // The shortest stays burn least. But a longer one at the load port would also leave her lighter,
   // so she may be overloaded by all that it could burn.
   overload = fuel_burned(ship.port_fuel_per_day, (last.load_hours - first.load_hours) * 60)
-  quickest = plan_voyage(inquiry, ship, route, pace, Band { ..first, most: last.most }, overload)
-  Ceiling { cargo: inquiry.cargo, ship, route, first, quickest }
+  var limits = leg_limits(ship, route, visits)
+  for edit leg in limits {
+    leg.weight_room += overload
+    leg.room_leaving += overload
+    leg.room_arriving += overload
+  }
+
+  loading = best_within(cargo, band, ship, route, visits, limits)
+  quickest = Plan.new(cargo, ship, route, visits, loading)
+  Ceiling { cargo, ship, route, first, quickest }
 }
 
 // False only if no cargo of the run has more merit than this. On a long voyage, the first step is
@@ -48,7 +63,7 @@ pub fn Ceiling.is_above(self, to_beat: Usd) -> Bool {
 // Without their rounding, hours and port fuel rise in a straight line with the cargo. Along a line,
 // both profit and profit per day are greatest at one end, so only a few corners have to be tried.
 fn most_merit(cargo: Cargo, ship: Ship, route: [Stop], first: Band, plan: Plan) -> Usd {
-  proved require is_whole(route) and plan.is_in_range(route)
+  proved require is_whole(route) and is_in_range(plan, route)
   claim never panics
 
   // Her last tonnes may have pushed fuel to a dearer port, and then they earn less than the others.
@@ -192,4 +207,11 @@ fn most_for_her_fuel(
 
 fn work_minutes(tonnes: Tonnes, per_day: WorkRate?) -> Int {
   if per_day is some(rate) { tonnes * minutes_per_day / rate } else { 0 }
+}
+
+// This only serves to prove that a ceiling can't panic or overflow.
+spec fn is_in_range(plan: Plan, route: [Stop]) -> Bool {
+  (plan.visits.size == route.size and plan.loading.bought.size == route.size)
+    and plan.accounts.minutes <= max_minutes
+    and every visit in plan.visits { visit.is_in_range() }
 }

@@ -6,32 +6,27 @@ import ./loading { best_loading, fuel_step, Loading }
 import ./route { is_whole, Purpose, Stop }
 import ./rules
 import ./ship { Ship }
-import ./timetable { has_length, is_timetable, keeps_window, max_minutes, timetable, Pace, Visit }
+import ./timetable { has_length, is_timetable, keeps_window, timetable, Pace, Visit }
 import ./units { Knots, Metres, Miles, Name, Time, Tonnes }
 import ./unsuitable { Setback }
 
 pub data Plan { visits: List<Visit>, loading: Loading, accounts: Accounts }
 
 // The most profitable plan on this route at this pace, for a cargo in this band.
-pub fn plan_voyage(
-  inquiry: Inquiry,
-  ship: Ship,
-  route: [Stop],
-  pace: Pace,
-  band: Band,
-  overload: Tonnes = 0,
-) -> Plan fails Setback {
+pub fn plan_voyage(inquiry: Inquiry, ship: Ship, route: [Stop], pace: Pace, band: Band) -> Plan
+    fails Setback {
   proved require is_whole(route)
-  claim if succeeds and overload == 0 { is_plan_for(inquiry, ship, route, pace, band, result) }
-  claim if succeeds { result.is_in_range(route) }
+  claim if succeeds { is_plan_for(inquiry, ship, route, pace, band, result) }
   claim never panics
 
   visits = timetable(ship, route, pace, band, inquiry.cargo.loading_window)
     else fail Setback { reason: :misses_window }
 
-  Plan.new(inquiry.cargo, band, ship, route, visits, overload)
+  loading = best_loading(inquiry.cargo, band, ship, route, visits)
+  Plan.new(inquiry.cargo, ship, route, visits, loading)
 }
 
+// It keeps the window, its loading is safe and in the band, and its accounts are right.
 pub spec fn is_plan_for(
   inquiry: Inquiry,
   ship: Ship,
@@ -41,62 +36,45 @@ pub spec fn is_plan_for(
   plan: Plan,
 ) -> Bool {
   is_timetable(ship, route, pace, band, plan.visits)
-    and plan.is_right(inquiry.cargo, band, ship, route, overload: 0)
+    and plan.loading.is_safe(ship, route, plan.visits)
+    and band.least <= plan.loading.cargo <= band.most
+    and plan.has_right_accounts(inquiry.cargo, ship, route)
     and every i, stop in route {
       if stop.purpose is :load { keeps_window(plan.visits[i], inquiry.cargo.loading_window) }
     }
 }
 
-// The most profitable plan that follows this timetable, which is for this band.
+// Works out the accounts for this timetable and loading.
 pub fn Plan.new(
   cargo: Cargo,
-  band: Band,
   ship: Ship,
   route: [Stop],
   take visits: List<Visit>,
-  overload: Tonnes,
-) -> Plan fails Setback {
-  proved require is_whole(route) and visits.size == route.size
-  proved require visits[0].sea_fuel + visits[0].port_fuel == 0 and has_length(ship, visits)
-  claim if succeeds {
-    result.visits == old visits and result.is_right(cargo, band, ship, route, overload)
-  }
-
+  take loading: Loading,
+) -> Plan {
+  proved require is_whole(route) and loading.is_fueled(ship, route, visits)
+  proved require has_length(ship, visits)
+  claim result.visits == old visits and result.loading == old loading
+  claim result.has_right_accounts(cargo, ship, route)
   claim never panics
 
-  loading = best_loading(cargo, band, ship, route, visits, overload)
   burned = visits.sum(visit => visit.sea_fuel + visit.port_fuel)
   items = itemize(cargo, ship, route, loading, Tonnes(burned - loading.bought.sum()))
   minutes = visits[visits.size - 1].departs.minutes - ship.open_at.minutes
   Plan { visits, loading, accounts: Accounts.new(items, minutes) }
 }
 
-// Its loading is safe, and its accounts are for that loading and its timetable.
-pub spec fn Plan.is_right(
-  self,
-  cargo: Cargo,
-  band: Band,
-  ship: Ship,
-  route: [Stop],
-  overload: Tonnes,
-) -> Bool {
-  if not @loading.is_safe(ship, route, @visits, overload) { return false }
+pub spec fn Plan.has_right_accounts(self, cargo: Cargo, ship: Ship, route: [Stop]) -> Bool {
+  if @visits.size != route.size or @loading.bought.size != route.size { return false }
   last = @visits.last() else return false
   from_tanks =
     Tonnes.of(ship.fuel_aboard - @loading.fuel_after(ship, @visits, route.size)) else return false
 
-  band.least <= @loading.cargo <= band.most
-    and @accounts.minutes == last.departs.minutes - ship.open_at.minutes
+  @accounts.minutes == last.departs.minutes - ship.open_at.minutes
     and @accounts.items
       == rules.cargo_items(cargo, @loading.cargo)
         + stop_items(cargo, route, @loading, route.size)
         + rules.tank_items(ship, from_tanks)
-}
-
-pub spec fn Plan.is_in_range(self, route: [Stop]) -> Bool {
-  (@visits.size == route.size and @loading.bought.size == route.size)
-    and @accounts.minutes <= max_minutes
-    and every visit in @visits { visit.is_in_range() }
 }
 
 pub data Estimate {
@@ -125,7 +103,7 @@ pub data Call {
 }
 
 pub fn Plan.write_up(self, ship: Ship, route: [Stop], hold_tonnes: Int?) -> Estimate {
-  proved require is_whole(route) and @loading.is_safe(ship, route, @visits, overload: 0)
+  proved require is_whole(route) and @loading.is_safe(ship, route, @visits)
   claim @is_shown_by(ship, route, result) and result.hold_tonnes == hold_tonnes
   claim never panics
 

@@ -15,21 +15,37 @@ pub data Loading { cargo: Tonnes, bought: List<Tonnes> }
 
 // The loading that makes the most profit. The voyage takes as long with any of the band.
 // It fails if even the least cargo and fuel won't do.
-// `overload` is how far she may pass her limits of weight and depth, which only a ceiling allows.
-pub fn best_loading(
+pub fn best_loading(cargo: Cargo, band: Band, ship: Ship, route: [Stop], visits: [Visit]) -> Loading
+    fails Setback {
+  proved require is_whole(route) and visits.size == route.size and burned(visits[..1]) == 0
+  claim if succeeds { result.is_safe(ship, route, visits) }
+  claim if succeeds { band.least <= result.cargo <= band.most }
+  claim never panics
+
+  limits = leg_limits(ship, route, visits)
+  loading = best_within(cargo, band, ship, route, visits, limits)
+  proof afloat_within_limits(ship, route, visits, limits, loading)
+  loading
+}
+
+// The same, by these limits. They have to be true to her fuel, but may give her any room for
+// weight.
+pub fn best_within(
   cargo: Cargo,
   band: Band,
   ship: Ship,
   route: [Stop],
   visits: [Visit],
-  overload: Tonnes = 0,
+  limits: [LegLimits],
 ) -> Loading fails Setback {
-  proved require is_whole(route) and visits.size == route.size and burned(visits[..1]) == 0
-  claim if succeeds { result.is_safe(ship, route, visits, overload) }
+  proved require are_fuel_limits(ship, route, visits, limits)
+  claim if succeeds {
+    result.is_fueled(ship, route, visits) and result.is_within(limits)
+  }
+
   claim if succeeds { band.least <= result.cargo <= band.most }
   claim never panics
 
-  limits = leg_limits(ship, route, visits, overload)
   if ship.fuel_aboard < ship.fuel_reserve or limits.any(leg => leg.least > leg.tank_room) {
     fail Setback { reason: :short_of_fuel }
   }
@@ -53,9 +69,9 @@ pub fn best_loading(
   tonnes = best_cargo(cargo, band.least, band.most, limits)
   totals = bunkers.cheapest_totals(legs_carrying(tonnes, limits))
   bought = bunkers.purchases(totals)
-  proof purchases_fit_the_tanks(ship, route, visits, overload, limits, tonnes, totals)
+  proof purchases_fit_the_tanks(ship, route, visits, limits, tonnes, totals)
   loading = Loading { cargo: Tonnes(tonnes), bought: bought.map(each => Tonnes(each)) + [0] }
-  proof safe_within_limits(ship, route, visits, overload, limits, loading, totals)
+  proof fueled_within_limits(ship, route, visits, limits, loading, totals)
   loading
 }
 
@@ -78,47 +94,56 @@ pub spec fn Loading.cargo_if(self, is_laden: Bool) -> Int {
   if is_laden { @cargo } else { 0 }
 }
 
-// She's safe at every stop, and buys no more fuel than it takes to end with her reserve.
-pub spec fn Loading.is_safe(
-  self,
-  ship: Ship,
-  route: [Stop],
-  visits: [Visit],
-  overload: Tonnes,
-) -> Bool {
+pub spec fn Loading.is_safe(self, ship: Ship, route: [Stop], visits: [Visit]) -> Bool {
+  @is_fueled(ship, route, visits) and every i, stop in route {
+    @is_afloat_at(ship, stop, visits[i], @bought[i], @fuel_after(ship, visits, i + 1))
+  }
+}
+
+// She's fueled at every stop, and buys no more than it takes to end with her reserve.
+pub spec fn Loading.is_fueled(self, ship: Ship, route: [Stop], visits: [Visit]) -> Bool {
   @bought.size == route.size
     and visits.size == route.size
     and @bought.last() == 0
     and @fuel_after(ship, visits, route.size)
       == max(ship.fuel_reserve, own_fuel_after(ship, visits, route.size))
     and every i, stop in route {
-      @is_safe_at(ship, stop, visits[i], @bought[i], @fuel_after(ship, visits, i + 1), overload)
+      is_fueled_at(ship, stop, visits[i], @bought[i], @fuel_after(ship, visits, i + 1))
     }
 }
 
-pub spec fn Loading.is_safe_at(
+// She keeps her reserve, doesn't overfill her tanks, and buys only where fuel is sold.
+spec fn is_fueled_at(ship: Ship, stop: Stop, visit: Visit, bought: Int, leaving: Int) -> Bool {
+  arriving = leaving - bought + visit.port_fuel
+  staying = fuel_as_stay_begins(stop, visit, bought, leaving)
+
+  (arriving >= ship.fuel_reserve and staying - visit.port_fuel >= ship.fuel_reserve)
+    and (staying <= ship.fuel_capacity and leaving <= ship.fuel_capacity)
+    and (bought == 0 or stop.port.fuel_price is not none)
+}
+
+// She's never too heavy or too deep.
+spec fn Loading.is_afloat_at(
   self,
   ship: Ship,
   stop: Stop,
   visit: Visit,
   bought: Int,
   leaving: Int,
-  overload: Tonnes,
 ) -> Bool {
-  arriving = leaving - bought + visit.port_fuel
-  staying = if stop.port.fuel_first { arriving + bought } else { arriving }  // as her stay begins
-  max_load = ship.max_load_at(stop.port.max_draft_cm()) + overload
-
-  (arriving >= ship.fuel_reserve and staying - visit.port_fuel >= ship.fuel_reserve)
-    and (staying <= ship.fuel_capacity and leaving <= ship.fuel_capacity)
-    and (bought == 0 or stop.port.fuel_price is not none)
-    and staying + @cargo_if(stop.is_laden) <= max_load
+  max_load = ship.max_load_at(stop.port.max_draft_cm())
+  fuel_as_stay_begins(stop, visit, bought, leaving) + @cargo_if(stop.is_laden) <= max_load
     and leaving + @cargo_if(stop.leaves_laden()) <= max_load
+}
+
+spec fn fuel_as_stay_begins(stop: Stop, visit: Visit, bought: Int, leaving: Int) -> Int {
+  arriving = leaving - bought + visit.port_fuel
+  if stop.port.fuel_first { arriving + bought } else { arriving }
 }
 
 // What limits one leg. As in bunkers.stet, fuel is counted as the total that has been bought so
 // far. The rooms for weight and depth are shared with any cargo that's aboard.
-data LegLimits {
+pub data LegLimits {
   price: Price?,
   is_laden: Bool,
   was_laden: Bool,    // as she came into the port where the leg begins
@@ -147,12 +172,10 @@ inline fn LegLimits.most_fuel(self, cargo: Int) -> Int {
   min(@tank_room, afloat)
 }
 
-fn leg_limits(ship: Ship, route: [Stop], visits: [Visit], overload: Tonnes) -> List<LegLimits> {
+pub fn leg_limits(ship: Ship, route: [Stop], visits: [Visit]) -> List<LegLimits> {
   proved require is_whole(route) and visits.size == route.size and burned(visits[..1]) == 0
-  claim result.size == route.size - 1 and are_in_step(result)
-  claim every i, leg in result { leg.is_for(ship, route, visits, overload, i) }
-  claim every i, leg in result { leg.least >= shortfall(ship, route, visits, i + 1) }
-  claim every leg in result { leg.least <= shortfall(ship, route, visits, route.size - 1) }
+  claim are_fuel_limits(ship, route, visits, result)
+  claim every i, leg in result { leg.has_her_rooms(ship, route, visits, i) }
 
   // `left` is the fuel that she'd have if she bought none, so it may be negative.
   var limits = List<LegLimits>(), left: Int = ship.fuel_aboard, has_met_seller = false
@@ -160,7 +183,8 @@ fn leg_limits(ship: Ship, route: [Stop], visits: [Visit], overload: Tonnes) -> L
     invariant limits.size == i - 1 and left == own_fuel_after(ship, visits, i)
     invariant -2_000_000_000 * i <= left <= ship.fuel_aboard
     invariant i > 1 or not has_met_seller
-    invariant every k, leg in limits { leg.is_for(ship, route, visits, overload, k) }
+    invariant every k, leg in limits { leg.is_for(ship, route, visits, k) }
+    invariant every k, leg in limits { leg.has_her_rooms(ship, route, visits, k) }
     invariant every k, leg in limits { leg.least == shortfall(ship, route, visits, k + 1) }
 
     from = route[i - 1].port
@@ -176,9 +200,9 @@ fn leg_limits(ship: Ship, route: [Stop], visits: [Visit], overload: Tonnes) -> L
       burned_since,
       least: max(ship.fuel_reserve - before_buying, 0),
       tank_room: if has_met_seller { ship.fuel_capacity - left - burned_since } else { 0 },
-      weight_room: ship.max_load() + overload - left,
-      room_leaving: ship.max_load_at(from.max_draft_cm()) + overload - left,
-      room_arriving: ship.max_load_at(route[i].port.max_draft_cm()) + overload - on_arrival,
+      weight_room: ship.max_load() - left,
+      room_leaving: ship.max_load_at(from.max_draft_cm()) - left,
+      room_arriving: ship.max_load_at(route[i].port.max_draft_cm()) - on_arrival,
     })
 
     left = after_stay

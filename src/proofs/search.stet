@@ -36,6 +36,14 @@ proof fn keeps_the_rules(
     rules.is_real_leg(inquiry, ship, calls[i - 1], calls[i], route[i].is_laden)
   }
 
+  // No draft is shown for just after a delivery, so that load comes from the loading's claim.
+  prove every i, call in calls {
+    load = plan.loading.cargo_if(route[i].is_laden) + call.fuel_on_arrival + call.fuel_bought
+    if route[i].port.fuel_first { rules.can_lie_at(ship, route[i].port.value, load) }
+  } by {
+    fuel_step(ship, plan.visits, plan.loading, i)
+  }
+
   // The window comes straight from the timetable's claim, and the drafts from the write-up's.
   prove rules.keeps_window(inquiry.cargo, calls) and rules.stays_afloat(inquiry, ship, estimate)
   prove rules.charges_the_voyage(inquiry, ship, estimate) by {
