@@ -2,9 +2,9 @@
 // whose ceiling is no better than its best plan, so a ceiling must never be too low. That's only
 // tested, in ceiling.tests. Everything here is rounded in her favor.
 //
-// There are two steps. The first finds the quickest plan, in which every cargo of the run takes
-// only the first band's hours. The second charges each cargo for its own longer stays.
-import ./accounts { merit, Accounts }
+// There are two steps. `Ceiling.new` finds the quickest plan, in which every cargo of the run takes
+// only the first band's hours. `most_with_longer_stays` then charges each cargo for its own.
+import ./accounts { merit }
 import ./bands { Band }
 import ./estimate { Plan }
 import ./inquiry { Cargo, Inquiry }
@@ -56,81 +56,102 @@ pub fn Ceiling.new(
 pub fn Ceiling.is_above(self, to_beat: Usd) -> Bool {
   claim never panics
 
-  @quickest.accounts.merit() > to_beat
-    and most_merit(@cargo, @ship, @route, @first, @quickest) > to_beat
+  @quickest.accounts.merit() > to_beat and @most_with_longer_stays() > to_beat
 }
 
-// Without their rounding, hours and port fuel rise in a straight line with the cargo. Along a line,
-// both profit and profit per day are greatest at one end, so only a few corners have to be tried.
-fn most_merit(cargo: Cargo, ship: Ship, route: [Stop], first: Band, plan: Plan) -> Usd {
-  proved require is_whole(route) and is_in_range(plan, route)
+// The second step. Without their rounding, hours and port fuel rise in a straight line with the
+// cargo. Along a line, both profit and profit per day are greatest at one end, so only the corners
+// have to be tried.
+fn Ceiling.most_with_longer_stays(self) -> Usd {
   claim never panics
 
-  // Her last tonnes may have pushed fuel to a dearer port, and then they earn less than the others.
-  // So a cargo that's within that much of the plan's is taken to make the same profit.
-  var cheapest: Price? = none, pushed = 0
-  for i, stop in route[..route.size - 1] {
+  full_profit_at = @least_cargo_for_full_profit()
+  most = most_for_her_fuel(@cargo, @ship, @route, @quickest.visits, full_profit_at)
+  lightest = @corner_at(@first.least, full_profit_at)
+  heaviest = @corner_at(most, full_profit_at)
+
+  // The line bends where her own fuel runs out, since its price then changes. If her own is the
+  // cheaper, more cargo may pay only until then, so that's a third corner.
+  supply = @supply()
+  bend = where_she_burns(supply.own, lightest, heaviest)
+
+  at_an_end = max(@merit_at(lightest, supply), @merit_at(heaviest, supply))
+  max(at_an_end, @merit_at(bend, supply))
+}
+
+// The quickest plan's last tonnes may have left no room for cheap fuel, and then they earn less
+// than the others. There can't be more of them than the fuel that she bought dearer while laden. So
+// a cargo that's within that much of the plan's is taken to make the same profit.
+fn Ceiling.least_cargo_for_full_profit(self) -> Tonnes {
+  claim result >= @first.least
+  claim never panics
+
+  var cheapest: Price? = none, bought_dearer = 0
+  for i, stop in @route[..@route.size - 1] {
     price = stop.port.fuel_price else continue
     if cheapest is some(earlier) and earlier < price {
-      if stop.is_laden { pushed += plan.loading.bought[i] }
+      if stop.is_laden { bought_dearer += @quickest.loading.bought[i] }
     } else {
       cheapest = price
     }
   }
 
-  full = Tonnes(max(first.least, plan.loading.cargo - pushed))
-  most = most_for_her_fuel(cargo, ship, route, plan.visits, full)
-  low = Corner.new(cargo, ship, first, first.least, full)
-  high = Corner.new(cargo, ship, first, most, full)
-
-  burned = plan.visits.sum(visit => visit.sea_fuel + visit.port_fuel)
-  supply = Supply {
-    own: Tonnes(max(ship.fuel_aboard - ship.fuel_reserve - burned, 0)),
-    own_price: ship.fuel_aboard_price,
-    lowest_price: cheapest else ship.fuel_aboard_price,
-  }
-
-  quickest = plan.accounts
-  at_an_end = max(low.merit(cargo, supply, quickest), high.merit(cargo, supply, quickest))
-  in_between = where_she_burns(supply.own, low, high).merit(cargo, supply, quickest)
-  max(at_an_end, in_between)
+  Tonnes(max(@first.least, @quickest.loading.cargo - bought_dearer))
 }
 
-// Longer stays burn what the plan leaves of her own fuel, and then the route's cheapest.
+// Longer stays burn what the quickest plan leaves of her own fuel, and then the route's cheapest.
 data Supply { own: Tonnes, own_price: Price, lowest_price: Price }
 
-// How a cargo differs from the plan's.
+fn Ceiling.supply(self) -> Supply {
+  claim never panics
+
+  var lowest: Price? = none
+  for stop in @route[..@route.size - 1] {
+    if stop.port.fuel_price is some(price) { lowest = min(lowest else price, price) }
+  }
+
+  burned = @quickest.visits.sum(visit => visit.sea_fuel + visit.port_fuel)
+  Supply {
+    own: Tonnes(max(@ship.fuel_aboard - @ship.fuel_reserve - burned, 0)),
+    own_price: @ship.fuel_aboard_price,
+    lowest_price: lowest else @ship.fuel_aboard_price,
+  }
+}
+
+// How a cargo differs from the quickest plan's.
 data Corner { fewer_tonnes: Tonnes, more_minutes: Change, more_fuel: Change }
 
 // A million tonnes at a tonne a day, in both ports, is within this. It only rules out overflow.
 type Change = Int where -1_200_000 <= it <= 3_000_000_000
 
-fn Corner.new(cargo: Cargo, ship: Ship, first: Band, tonnes: Tonnes, full: Tonnes) -> Corner {
-  require tonnes <= full
+fn Ceiling.corner_at(self, tonnes: Tonnes, full_profit_at: Tonnes) -> Corner {
+  require tonnes <= full_profit_at
 
-  more_minutes = work_minutes(tonnes, cargo.load_tonnes_per_day)
-    + work_minutes(tonnes, cargo.discharge_tonnes_per_day)
-    + (cargo.load_hours + cargo.discharge_hours - first.load_hours - first.discharge_hours) * 60
+  more_minutes = work_minutes(tonnes, @cargo.load_tonnes_per_day)
+    + work_minutes(tonnes, @cargo.discharge_tonnes_per_day)
+    + (@cargo.load_hours + @cargo.discharge_hours - @first.load_hours - @first.discharge_hours) * 60
 
   // Each of the plan's two stays may have had its fuel rounded up by most of a tonne.
-  more_fuel = (ship.port_fuel_per_day.units * more_minutes).floor_div(100 * minutes_per_day) - 2
-  Corner { fewer_tonnes: full - tonnes, more_minutes, more_fuel }
+  more_fuel = (@ship.port_fuel_per_day.units * more_minutes).floor_div(100 * minutes_per_day) - 2
+  Corner { fewer_tonnes: full_profit_at - tonnes, more_minutes, more_fuel }
 }
 
-fn Corner.merit(self, cargo: Cargo, supply: Supply, quickest: Accounts) -> Usd {
-  proved require quickest.minutes <= max_minutes
+fn Ceiling.merit_at(self, corner: Corner, supply: Supply) -> Usd {
+  Corner { fewer_tonnes, more_minutes, more_fuel } = corner
+  quickest = @quickest.accounts
 
   // Unrounded, a tiny voyage can take no time at all, and then only the plan's figure is safe.
-  minutes = quickest.minutes + @more_minutes
+  minutes = quickest.minutes + more_minutes
   if minutes < 1 { return quickest.merit() }
 
-  freight = cargo.freight_per_tonne * @fewer_tonnes
-  earnings = (freight * (10_000 - cargo.commission_percent.units)).div(10_000, :down)
-    - (cargo.load_cost_per_tonne + cargo.discharge_cost_per_tonne) * @fewer_tonnes
-  fuel_cost = supply.own_price * min(@more_fuel, supply.own)
-    + supply.lowest_price * max(@more_fuel - supply.own, 0)
+  freight = @cargo.freight_per_tonne * fewer_tonnes
+  lost_earnings = (freight * (10_000 - @cargo.commission_percent.units)).div(10_000, :down)
+    - (@cargo.load_cost_per_tonne + @cargo.discharge_cost_per_tonne) * fewer_tonnes
+  fuel_cost = supply.own_price * min(more_fuel, supply.own)
+    + supply.lowest_price * max(more_fuel - supply.own, 0)
 
-  profit = quickest.profit - earnings - fuel_cost + 0.01  // The cent is for rounding commission.
+  // The cent is for rounding commission.
+  profit = quickest.profit - lost_earnings - fuel_cost + 0.01
   merit(profit, (max(profit, 0) * minutes_per_day).div(minutes, :half_even))
 }
 
