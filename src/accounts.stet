@@ -88,10 +88,16 @@ pub fn itemize(
 
   freight = cargo.freight_per_tonne * loading.cargo
   commission = (freight * cargo.commission_percent.units).div(100 * 100, :half_up)
-  var items: List<Item> = [
-    Item { kind: :freight, tonnes: loading.cargo, price: cargo.freight_per_tonne, amount: freight },
-    Item { kind: :commission, amount: -commission },
-  ]
+  var items = List<Item>()
+  items.reserve(2 * route.size + 3)  // the most that a voyage can have
+  items.push(Item {
+    kind: :freight,
+    tonnes: loading.cargo,
+    price: cargo.freight_per_tonne,
+    amount: freight,
+  })
+
+  items.push(Item { kind: :commission, amount: -commission })
 
   for i, stop in route {
     invariant items

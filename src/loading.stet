@@ -179,6 +179,7 @@ pub fn leg_limits(ship: Ship, route: [Stop], visits: [Visit]) -> List<LegLimits>
 
   // `left` is the fuel that she'd have if she bought none, so it may be negative.
   var limits = List<LegLimits>(), left: Int = ship.fuel_aboard, has_met_seller = false
+  limits.reserve(route.size - 1)
   for i in 1..route.size {
     invariant limits.size == i - 1 and left == own_fuel_after(ship, visits, i)
     invariant -2_000_000_000 * i <= left <= ship.fuel_aboard

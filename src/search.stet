@@ -151,9 +151,10 @@ fn Search.try_band(edit self) {
   pace = @paces[@next.pace]
   band = @bands[@next.band]
   plan = plan_voyage(inquiry, @ship, route, pace, band) catch e {
-    if @best is not none { return }
-    why = e.explained(inquiry, @ship, route)
-    if why.is_further_than(@furthest, inquiry) { @furthest = why }
+    if @best is none and e.gets_further(inquiry, @ship, route, @furthest) {
+      @furthest = e.explained(inquiry, @ship, route)
+    }
+
     return
   }
 
@@ -177,7 +178,7 @@ fn Search.run_may_do_better(self) -> Bool {
   first = @bands[@next.band]
   last = @bands[@next.band + @next.run - 1]
   ceiling = Ceiling.new(inquiry, @ship, route, @paces[@next.pace], first, last) catch e {
-    return @best is none and e.explained(inquiry, @ship, route).is_further_than(@furthest, inquiry)
+    return @best is none and e.gets_further(inquiry, @ship, route, @furthest)
   }
 
   to_beat = @best?.accounts.merit() else return true

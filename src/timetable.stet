@@ -71,6 +71,7 @@ pub fn timetable(
   }
 
   var visits = List<Visit>(), now: Time = ship.open_at
+  visits.reserve(route.size)
   for i, stop in route {
     invariant is_timetable(ship, route[..i], pace, band, visits)
     invariant now == if i == 0 { ship.open_at } else { visits[i - 1].departs }

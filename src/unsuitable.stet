@@ -14,45 +14,42 @@ pub data Unsuitable { reason: Obstacle, port: Name? = none, hold_tonnes: Int? = 
 
 // What stops one plan. `too_shallow` has the place in its route of every port where she's too deep,
 // and she'd fit if just those were deeper. Choosing one to name costs about as much as the plan
-// did, so that's left to `explained`, which isn't needed once she has a plan that works.
+// did, so that's put off, and isn't done at all once she has a plan that works.
 pub data Setback { reason: Obstacle, too_shallow: List<Size> = [] }
 
-// What the broker would be told, if no other plan got further.
+// What the broker is told, if no other plan gets further.
 pub fn Setback.explained(self, inquiry: Inquiry, ship: Ship, route: [Stop]) -> Unsuitable {
-  if @reason is not :too_deep { return Unsuitable { reason: @reason } }
-
-  // The load port, or else the discharge port, is named if no plan could get her in.
-  least_load = inquiry.cargo.min_tonnes + ship.fuel_reserve
-  closed = route.first_where(stop => {
-    stop.purpose is :load | :discharge and least_load > ship.max_load_at(stop.port.max_draft_cm())
-  })
-
-  if closed is some(stop) {
-    return Unsuitable { reason: :too_deep, port: stop.port.name }
-  }
-
-  // Otherwise it's the last of this plan's shallow ports to be deepened, as the plan then works.
-  var last: read Name? = none
-  for at in @too_shallow {
-    port = route.get(at)?.port.name else continue
-    if last is some(so_far) and not is_deepened_before(inquiry, so_far, port) { continue }
-    last = port
-  }
-
-  Unsuitable { reason: :too_deep, port: last }
+  Unsuitable { reason: @reason, port: @port_to_name(inquiry, ship, route) }
 }
 
 // Of two plans that are too deep, the one that would work first has got further.
-pub fn Unsuitable.is_further_than(self, other: Unsuitable, inquiry: Inquiry) -> Bool {
-  if @port is some(port) and other.port is some(other_port) {
-    is_deepened_before(inquiry, port, other_port)
+pub fn Setback.gets_further(
+  self,
+  inquiry: Inquiry,
+  ship: Ship,
+  route: [Stop],
+  furthest: Unsuitable,
+) -> Bool {
+  if furthest.port is some(named) and @port_to_name(inquiry, ship, route) is some(port) {
+    port != named and turn_to_deepen(inquiry, port) < turn_to_deepen(inquiry, named)
   } else {
-    Int(@reason) > Int(other.reason)
+    Int(@reason) > Int(furthest.reason)
   }
 }
 
-fn is_deepened_before(inquiry: Inquiry, port: Str, other: Str) -> Bool {
-  port != other and turn_to_deepen(inquiry, port) < turn_to_deepen(inquiry, other)
+// The load port, or else the discharge port, if no plan could get her in. Otherwise it's the last
+// of this plan's shallow ports to be deepened, as the plan then works.
+fn Setback.port_to_name(self, inquiry: Inquiry, ship: Ship, route: [Stop]) -> Str? {
+  if @reason is not :too_deep { return none }
+
+  least_load = inquiry.cargo.min_tonnes + ship.fuel_reserve
+  for stop in route {
+    if stop.purpose is not :load | :discharge { continue }
+    if least_load > ship.max_load_at(stop.port.max_draft_cm()) { return stop.port.name }
+  }
+
+  shallow = @too_shallow.filter_map(at => route.get(at)?.port.name[..])
+  try shallow.max_by(port => turn_to_deepen(inquiry, port))
 }
 
 // Imagine the ports deepened in this order: the others as the broker listed them, then the
