@@ -14,7 +14,7 @@ import ./ship { Ship }
 import ./timetable { Pace }
 import ./unsuitable { Unsuitable }
 
-part proofs/search
+part proofs/keeps_the_rules, proofs/unbeaten
 
 // Searches on the helper threads, and returns none if its task is canceled. They take one address's
 // jobs in the order that they come, so each job is a turn of a few milliseconds. If it were a whole
@@ -33,7 +33,8 @@ pub fn best_estimate(
     search = try cores.compute(() => search.after_turn(plans_per_turn))
   }
 
-  // The audit is proved not to refuse this. It stays to guard a change that isn't proved yet.
+  // Each turn is proved to keep the rules, but it's only tested that a search comes back intact
+  // from the helper threads. So the claims above rest on this check of every winner.
   chosen = search.winner()
   if not audit.is_sound(inquiry.value, ship, chosen) { panic("the search chose an unsound plan") }
   chosen
@@ -225,102 +226,4 @@ fn Search.winner(self) -> Estimate fails Unsuitable {
   }
 
   @best else fail @furthest
-}
-
-// Nothing that comes before `next` is better than `best`.
-spec fn are_unbeaten(
-  inquiry: Inquiry,
-  ship: Ship,
-  routes: [Route],
-  paces: [Pace],
-  bands: [Band],
-  next: Place,
-  best: Estimate?,
-) -> Bool {
-  every i, route in routes {
-    every j, pace in paces {
-      every k in 0..bands.size {
-        if next.is_past(i, j, k) { is_unbeaten_by(inquiry, ship, route, pace, bands, k, best) }
-      }
-    }
-  }
-}
-
-// No two of her speeds give a plan on this route, with any of these bands, that's better than
-// `best`. If that's none, they give no plan at all.
-spec fn is_unbeaten_on(
-  inquiry: Inquiry,
-  ship: Ship,
-  route: [Stop],
-  bands: [Band],
-  best: Estimate?,
-) -> Bool {
-  opaque
-  every ballast in ship.speeds {
-    every laden in ship.speeds {
-      every k in 0..bands.size {
-        is_unbeaten_by(inquiry, ship, route, Pace { ballast, laden }, bands, k, best)
-      }
-    }
-  }
-}
-
-// That goes for this band's own plan, or else for the ceiling of a run of several that includes it.
-spec fn is_unbeaten_by(
-  inquiry: Inquiry,
-  ship: Ship,
-  route: [Stop],
-  pace: Pace,
-  bands: [Band],
-  at: Int,
-  best: Estimate?,
-) -> Bool {
-  opaque
-  band = bands.get(at) else return false
-  is_unbeaten_by_plan(inquiry, ship, route, pace, band, best) or any from in 0..=at {
-    any to in at..bands.size {
-      from < to and is_unbeaten_by_ceiling(inquiry, ship, route, pace, bands[from], bands[to], best)
-    }
-  }
-}
-
-spec fn is_unbeaten_by_plan(
-  inquiry: Inquiry,
-  ship: Ship,
-  route: [Stop],
-  pace: Pace,
-  band: Band,
-  best: Estimate?,
-) -> Bool {
-  opaque
-  if is_whole(route) and plan_voyage(inquiry, ship, route, pace, band) returns plan {
-    best is some(estimate) and not is_better(plan.accounts, estimate.accounts)
-  }
-}
-
-spec fn is_unbeaten_by_ceiling(
-  inquiry: Inquiry,
-  ship: Ship,
-  route: [Stop],
-  pace: Pace,
-  first: Band,
-  last: Band,
-  best: Estimate?,
-) -> Bool {
-  opaque
-  is_whole(route)
-    and first.most <= last.most
-    and first.load_hours <= last.load_hours
-    and if Ceiling.new(inquiry, ship, route, pace, first, last) returns ceiling {
-      best is some(estimate) and not ceiling.is_above(estimate.accounts.merit())
-    }
-}
-
-// It earns more per day, or if either loses money, it has the greater profit.
-spec fn is_better(one: Accounts, other: Accounts) -> Bool {
-  if one.profit >= 0 and other.profit >= 0 {
-    one.daily_earnings > other.daily_earnings
-  } else {
-    one.profit > other.profit
-  }
 }

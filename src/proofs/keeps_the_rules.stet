@@ -72,62 +72,3 @@ proof fn same_items(inquiry: Inquiry, route: [Stop], loading: Loading, calls: [C
 
   if stops > 0 { same_items(inquiry, route, loading, calls, stops - 1) }
 }
-
-// The rest is why no plan that has been tried beats the best so far.
-
-spec fn are_her_paces(ship: Ship, paces: [Pace]) -> Bool {
-  (every pace in paces {
-    ship.speeds.has(pace.ballast) and ship.speeds.has(pace.laden)
-  })
-    and every ballast in ship.speeds {
-      every laden in ship.speeds { paces.has(Pace { ballast, laden }) }
-    }
-}
-
-spec fn Search.is_run_unbeaten(self) -> Bool {
-  route = @routes.get(@next.route) else return false
-  pace = @paces.get(@next.pace) else return false
-  every k in @next.band..@next.band + @next.run {
-    is_unbeaten_by(@inquiry.value, @ship, route, pace, @bands.value, k, @best)
-  }
-}
-
-proof fn stay_unbeaten(
-  inquiry: Inquiry,
-  ship: Ship,
-  routes: [Route],
-  paces: [Pace],
-  bands: [Band],
-  next: Place,
-  best: Estimate?,
-  better: Estimate,
-) {
-  require are_unbeaten(inquiry, ship, routes, paces, bands, next, best)
-  require if best is some(so_far) { is_better(better.accounts, so_far.accounts) }
-  claim are_unbeaten(inquiry, ship, routes, paces, bands, next, better)
-
-  prove every route in routes {
-    every pace in paces {
-      every k in 0..bands.size {
-        if is_unbeaten_by(inquiry, ship, route, pace, bands, k, best) {
-          is_unbeaten_by(inquiry, ship, route, pace, bands, k, better)
-        }
-      }
-    }
-  }
-}
-
-proof fn route_is_done(
-  inquiry: Inquiry,
-  ship: Ship,
-  routes: [Route],
-  paces: [Pace],
-  bands: [Band],
-  next: Place,
-  route: Route,
-  best: Estimate?,
-) {
-  require routes.has(route), next.route == routes.size, are_her_paces(ship, paces)
-  require are_unbeaten(inquiry, ship, routes, paces, bands, next, best)
-  claim is_unbeaten_on(inquiry, ship, route, bands, best)
-}
