@@ -2,7 +2,6 @@
 import format { Flat }
 import json { Json }
 import ./batch { News, Report, Summary }
-import ./chart { Mistake }
 import ./estimate { Estimate }
 import ./inquiry { Request }
 import ./units { Name }
@@ -30,17 +29,23 @@ pub data Cancellation { ship: Name, reason: CancelReason? = none }
 pub type CancelReason = | estimate_failed
 pub data Refusal { reason: Text }
 
-// Worse than a Mistake, since the client may be speaking some other protocol.
-pub data NotJson {}
+// Why a line isn't a command, in words for the broker.
+pub data BadLine { reason: Text, is_json: Bool }
 
-pub fn is_blank(line: [u8]) -> Bool { line.all(byte => byte is ' ' | '\t' | '\r') }
+// Returns none for a blank line. Unknown fields are refused, so that a misspelled one can't
+// silently change an estimate.
+pub fn parse_command(line: [u8]) -> Command? fails BadLine {
+  if line.all(byte => byte is ' ' | '\t' | '\r') { return none }
 
-// Unknown fields are refused, so that a misspelled one can't silently change an estimate.
-pub fn parse_command(line: [u8]) -> Command fails NotJson | Mistake {
   // A field that's given twice is still JSON, so it's left for the decoding to refuse.
   any_json = json.Options { allow_duplicates: true, keep_deeper_raw: true }
-  _ = json.parse_with(line, any_json) catch _ { fail NotJson {} }
-  json.decode_strict<Command>(line) catch e { fail Mistake { reason: e.public_message() } }
+  _ = json.parse_with(line, any_json) catch _ {
+    fail BadLine { reason: "that line isn't JSON", is_json: false }
+  }
+
+  json.decode_strict<Command>(line) catch e {
+    fail BadLine { reason: e.public_message(), is_json: true }
+  }
 }
 
 pub fn refusal(reason: Str) -> Message { :refused(Refusal { reason }) }

@@ -4,7 +4,10 @@ import ./samples { example_with_durban }
 fn mistake_after(right: Str, wrong: Str) -> Text? {
   line = json.encode(Command.estimate(example_with_durban()))
   expect line.contains(right)
-  _ = parse_command(line.replace(right, wrong)) catch Mistake { reason } { return reason }
+  _ = parse_command(line.replace(right, wrong)) catch BadLine { reason, is_json: true } {
+    return reason
+  }
+
   none
 }
 

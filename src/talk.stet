@@ -3,11 +3,10 @@ import net
 import tasks { Notify }
 import server/listener
 import ./batch { Batch, Outcome }
-import ./chart { Mistake }
 import ./estimating { estimate_all, Running }
 import ./inquiry { Inquiry }
 import ./protocol {
-  max_line_size, message_for, refusal, Command, Message, NotJson, ShipChoice, Started,
+  max_line_size, message_for, parse_command, refusal, Command, Message, ShipChoice, Started,
 }
 import ./ship { Ship }
 
@@ -26,36 +25,30 @@ pub fn handle_connection(
   edit connection: listener.Connection,
   estimator: concurrent fn(Frozen<Inquiry>, Ship) -> Outcome?,
 ) {
-  take_commands(edit connection, estimator) catch NotJson {} { refuse_not_json(edit connection) }
-}
-
-fn take_commands(
-  edit connection: listener.Connection,
-  estimator: concurrent fn(Frozen<Inquiry>, Ship) -> Outcome?,
-) {
   var has_started = false
   loop {
     connection.mark_idle()  // A shutdown doesn't wait for a connection that is between requests.
     line = connection.read_line(max_line_size) catch :closed { last_line(edit connection) }
+    command = parse_command(line) catch bad {
+      refuse(edit connection, bad.reason)
 
-    // Until a batch has started, a client that doesn't send JSON may be speaking another protocol.
-    command = if has_started {
-      understand_or_refuse(edit connection, line) else continue
-    } else {
-      understand(edit connection, line) else continue
+      // Before its first batch, a client that doesn't send JSON may be speaking another protocol.
+      if not has_started and not bad.is_json { return }
+      continue
     }
 
     match take command {
-      :estimate(request) => {
+      none => {}
+      some(:estimate(request)) => {
         inquiry = Inquiry.new(request) catch e {
-          connection.send(refusal(e.reason).line())
+          refuse(edit connection, e.reason)
           continue
         }
 
         has_started = true
         run_batch(edit connection, Frozen.of(inquiry), estimator)
       }
-      :cancel_ship(_) | :cancel_batch => connection.send(refusal("no batch is running").line())
+      some(:cancel_ship(_) | :cancel_batch) => refuse(edit connection, "no batch is running")
     }
   }
 }
@@ -69,25 +62,8 @@ fn last_line(edit connection: listener.Connection) -> List<u8> {
   line
 }
 
-// Returns none for a blank line, and for a mistaken command, which it refuses.
-fn understand(edit connection: listener.Connection, line: [u8]) -> Command? {
-  if protocol.is_blank(line) { return none }
-  protocol.parse_command(line) catch Mistake { reason } {
-    connection.send(refusal(reason).line())
-    return none
-  }
-}
-
-// The same, but it also refuses a line that isn't JSON.
-fn understand_or_refuse(edit connection: listener.Connection, line: [u8]) -> Command? {
-  understand(edit connection, line) catch NotJson {} {
-    refuse_not_json(edit connection)
-    return none
-  }
-}
-
-fn refuse_not_json(edit connection: listener.Connection) {
-  connection.send(refusal("that line isn't JSON").line())
+fn refuse(edit connection: listener.Connection, reason: Str) {
+  connection.send(refusal(reason).line())
 }
 
 fn run_batch(
@@ -152,8 +128,12 @@ fn stream(edit connection: listener.Connection, changed: Notify) {
       last_line(edit connection)
     }
 
-    command = understand_or_refuse(edit connection, line else continue) else continue
-    if obey(command) is some(reason) { connection.send(refusal(reason).line()) }
+    command = parse_command(line else continue) catch bad {
+      refuse(edit connection, bad.reason)
+      continue
+    }
+
+    if obey(command else continue) is some(reason) { refuse(edit connection, reason) }
     changed.wake_all()
   }
 }
