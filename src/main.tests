@@ -5,6 +5,7 @@ import net
 import sim
 import server/scenarios { checkpoint, close, send_sigterm, wait, write_bytes }
 import ./haystacks { last_needle }
+import ./inquiry { Request }
 import ./protocol { Cancellation, Command, Message, ShipChoice }
 import ./samples { aurora, example, example_request, example_with_durban }
 import ./units { Price, Time }
@@ -15,8 +16,7 @@ fn with_server(scenario: fn()) {
 
 // Sends a line on the named connection, and returns the lines that arrive in time.
 fn send(connection: Str, line: [u8], timeout: Duration = 1s) -> List<Text> {
-  reply = write_bytes(connection, concat([line, "\n"]), timeout)
-  reply.bytes().utf8_lossy().lines().map(each => Text(each))
+  lines_in(write_bytes(connection, concat([line, "\n"]), timeout).bytes())
 }
 
 const cancel_batch = `{"type":"cancel_batch"}`
@@ -39,7 +39,7 @@ test "before her first batch, a line that isn't JSON closes the connection" with
     }
 
     reply = write_bytes("ann", "hello\n{cancel_batch}\n", 1s)
-    expect reply.bytes().utf8_lossy().lines() == [not_json]
+    expect lines_in(reply.bytes()) == [not_json]
     expect reply.is_closed()
   })
 }
@@ -50,7 +50,7 @@ test "only spaces, tabs and carriage returns make a line blank" with scenarios {
       // It's sent twice, since a digit by itself is JSON.
       reply = write_bytes("ann", concat([" ", [u8(byte), '\t', u8(byte)], "\n"]), 1s)
       is_blank = " \t\r\n".bytes.has(u8(byte))
-      expect reply.bytes().utf8_lossy().lines() == if is_blank { [] } else { [not_json] }
+      expect lines_in(reply.bytes()) == if is_blank { [] } else { [not_json] }
       expect reply.is_closed() == not is_blank
       close("ann")
     }
@@ -59,7 +59,7 @@ test "only spaces, tabs and carriage returns make a line blank" with scenarios {
 
 test "a line that's too long closes the connection" with scenarios {
   with_server(() => {
-    if each(false, true) { expect_example_batch(send("ann", example_with(fixed_hours))) }
+    if each(false, true) { expect_example_batch(send("ann", example_line())) }
     reply = write_bytes("ann", "{" ".repeat(1 << 20)}{cancel_batch}\n", 1s)
     expect reply.bytes().contains("a line can't be over 1048576 bytes")
     expect reply.is_closed()
@@ -82,34 +82,57 @@ test "a shutdown doesn't wait for an idle client" with scenarios {
   })
 }
 
-test "a batch streams each ship's workings, and then the ranking" with scenarios {
-  with_server(() => {
-    var request = example_with_durban()
-    request.ships.push(Ship { ..aurora(), name: "Deep", summer_draft: 18 })
-    lines = send("ann", json.encode(Command.estimate(request)))
-    expect lines.size == 4
-    expect lines[0] == `{"type":"started","ships":2}`
-    expect lines.has(`{"type":"unsuitable","ship":"Deep","reason":"too_deep","port":"Santos"}`)
-    expect lines.has(aurora_estimate.lines().map(line => line.trim()).join(""))
-    expect lines[3]
-      == `{"type":"closed","ranking":[{"ship":"Aurora","daily_earnings":22018.87,"profit":1497283.00}],`
-        + `"unsuitable":["Deep"],"canceled":[]}`
-  })
+fn connect() -> net.Conn {
+  :ok(socket) = Net.connect("127.0.0.1", 8090) else panic("the server is listening")
+  socket
 }
 
-test "the example in README.md ranks Aurora" with scenarios {
-  with_server(() => {
-    lines = send("ann", example_request.replace("\n", ""))
-    expect lines.has(aurora_estimate.lines().map(line => line.trim()).join(""))
-    expect gist(lines).last() == "closed Aurora/Borealis/"
-  })
-}
+fn lines_in(bytes: [u8]) -> List<Text> { bytes.utf8_lossy().lines().map(line => Text(line)) }
+
+fn line_for(request: Request) -> Text { json.encode(Command.estimate(request)) }
+
+fn example_line() -> Text { example_request.replace("\n", "") }
 
 const aurora_estimate: Str = embed "../examples/aurora_estimate.json"
 
+// The `closed` that ranks just that ship, who earns what Aurora does, and ends with these fields.
+fn closed_with_winner(ship: Str, rest: Str) -> Text {
+  `{"type":"closed","ranking":[{"ship":"`
+    + ship
+    + `","daily_earnings":22018.87,"profit":1497283.00}],`
+    + rest
+    + "}"
+}
+
+// Aurora gets the example's estimate, and the other ship is unsuitable. Either may finish first.
+fn expect_example_batch(
+  lines: [Text],
+  other: Str = "Borealis",
+  why: Str = `"reason":"misses_window"`,
+) {
+  expect lines.size == 4
+  expect lines[0] == `{"type":"started","ships":2}`
+  expect lines.has(aurora_estimate.lines().map(line => line.trim()).join(""))
+  expect lines.has("\{\"type\":\"unsuitable\",\"ship\":\"{other}\",{why}}")
+  expect lines[3] == closed_with_winner("Aurora", "\"unsuitable\":[\"{other}\"],\"canceled\":[]")
+}
+
+test "the example in README.md ranks Aurora" with scenarios {
+  with_server(() => expect_example_batch(send("ann", example_line())))
+}
+
+test "a batch streams each ship's workings, and then the ranking" with scenarios {
+  var request = example_with_durban()
+  request.ships.push(Ship { ..aurora(), name: "Deep", summer_draft: 18 })
+  with_server(() => {
+    lines = send("ann", line_for(request))
+    expect_example_batch(lines, "Deep", `"reason":"too_deep","port":"Santos"`)
+  })
+}
+
 test "blank lines around a request get no reply" with scenarios {
   with_server(() => {
-    request = example_request.replace("\n", "")
+    request = example_line()
     lines = send("ann", "\n \t\r\n{request}\n")
     expect_example_batch(lines)
     expect_example_batch(send("ann", request))
@@ -118,18 +141,18 @@ test "blank lines around a request get no reply" with scenarios {
 
 // Sends the text on a new connection, closes the sending side, and returns every line of the reply.
 fn send_and_close(text: [u8]) -> List<Text> {
-  :ok(socket) = Net.connect("127.0.0.1", 8090) else panic("the server is listening")
+  socket = connect()
   expect Net.write(socket, text) is :sent
   Net.shutdown(socket)
   var reply = List<u8>()
   while Net.read(socket, edit reply, 1 << 16) is :ok(_) {}
   expect Net.read(socket, edit reply, 1) is :closed  // A reset could have lost some of the reply.
-  reply.utf8_lossy().lines().map(each => Text(each))
+  lines_in(reply)
 }
 
 test "a last line needs no newline" with scenarios {
   with_server(() => {
-    request = example_request.replace("\n", "")
+    request = example_line()
     expect_example_batch(send_and_close(request + "\n"))
     expect_example_batch(send_and_close(request))
     expect send_and_close(request[..50]) == [not_json]
@@ -137,22 +160,10 @@ test "a last line needs no newline" with scenarios {
   })
 }
 
-// The ships may finish in either order.
-fn expect_example_batch(lines: [Text]) {
-  expect lines.size == 4
-  expect lines[0] == `{"type":"started","ships":2}`
-  expect lines.has(aurora_estimate.lines().map(line => line.trim()).join(""))
-  expect lines.has(`{"type":"unsuitable","ship":"Borealis","reason":"misses_window"}`)
-  expect lines[3]
-    == `{"type":"closed","ranking":[{"ship":"Aurora","daily_earnings":22018.87,"profit":1497283.00}],`
-      + `"unsuitable":["Borealis"],"canceled":[]}`
-}
-
 // The example on one line, with these fields in place of the cargo's hours, and these for each
 // ship.
 fn example_with(terms: Str, for_aurora: Str = "", for_borealis: Str = "") -> Text {
-  example_request
-    .replace("\n", "")
+  example_line()
     .replace(`"load_hours": 96,`, "")
     .replace(`"discharge_hours": 72`, terms)
     .replace(`"Aurora",`, `"Aurora",` + for_aurora)
@@ -189,7 +200,7 @@ test "a broker is shown the cost of handling" with scenarios {
   })
 }
 
-const the_rates = `"load_tonnes_per_day":8000,"load_hours":12,"discharge_tonnes_per_day":10000`
+const typical_rates = `"load_tonnes_per_day":8000,"load_hours":12,"discharge_tonnes_per_day":10000`
 
 // Each ship's cargo, ports, profit and daily earnings, in the order of the ranking.
 fn ranked_voyages(lines: [Text]) -> List<Text> {
@@ -205,7 +216,7 @@ fn ranked_voyages(lines: [Text]) -> List<Text> {
 }
 
 test "the terms work together, and holds can change which ship is first" with scenarios {
-  terms = the_rates + `,"discharge_cost_per_tonne":2`
+  terms = typical_rates + `,"discharge_cost_per_tonne":2`
   (by_weight, by_bulk) = (terms, terms + `,"stowage_factor":1.36`)
   with_server(() => {
     rankings = [by_weight, by_bulk].map(cargo => {
@@ -288,7 +299,7 @@ test "mistaken terms are refused, and the connection goes on" with scenarios {
 // The example on one line, with these fields for that port.
 fn example_at(port: Str, fields: Str) -> Text {
   name = "\"name\": \"{port}\","
-  example_request.replace("\n", "").replace(name, "{name}{fields},")
+  example_line().replace(name, "{name}{fields},")
 }
 
 test "a mistaken fuel_first is refused, and the connection goes on" with scenarios {
@@ -320,7 +331,7 @@ test "a ship that idles and loses more ranks below her sister" with scenarios {
   open_at = Time.read("2026-12-01T00:00:00Z") else panic("that's a time")
   request.ships.push(Ship { ..request.ships[0], name: "Calypso", open_at })
   with_server(() => {
-    expect send("ann", json.encode(Command.estimate(request))).last()
+    expect send("ann", line_for(request)).last()
       == `{"type":"closed","ranking":` + ranking + `,"unsuitable":[],"canceled":[]}`
   })
 }
@@ -329,8 +340,7 @@ test "ships that tie are ranked by the bytes of their names" with scenarios {
   var request = example()
   request.ships = ["Ship 2", "aurora", "Ship 10", "Zeta"].map(name => Ship { ..aurora(), name })
   with_server(() => {
-    expect gist(send("ann", json.encode(Command.estimate(request)))).last()
-      == "closed Ship 10,Ship 2,Zeta,aurora//"
+    expect gist(send("ann", line_for(request))).last() == "closed Ship 10,Ship 2,Zeta,aurora//"
   })
 }
 
@@ -339,15 +349,15 @@ test "a broker is shown the best plan of the largest ship on the largest chart" 
   whole = last_needle.in_haystack()
   alone = last_needle.without_other_routes(last_needle.without_other_speeds(whole))
   with_server(() => {
-    lines = send_and_close(json.encode(Command.estimate(whole)))
+    lines = send_and_close(line_for(whole))
     expect gist(lines) == ["started 1", "estimated Aurora", "closed Aurora//"]
-    expect lines == send_and_close(json.encode(Command.estimate(alone)))
+    expect lines == send_and_close(line_for(alone))
   })
 }
 
 test "a mistaken inquiry is refused, and starts no batch" with scenarios {
   with_server(() => {
-    line = json.encode(Command.estimate(example_with_durban()))
+    line = line_for(example_with_durban())
     (right, wrong, reason) = each(
       (`"open_port":"Dakar"`, `"open_port":"Oslo"`, "Oslo isn't among the ports"),
       (`"knots":10.00`, `"knots":0`, `"ships[0].speeds[0].knots": must be 1 to 100`),
@@ -426,7 +436,7 @@ fn buggy_outcome() -> Outcome { panic("a bug in the search") }
 fn batch_of(names: [Str]) -> Text {
   var request = example_with_durban()
   request.ships = names.map(name => Ship { ..aurora(), name })
-  json.encode(Command.estimate(request))
+  line_for(request)
 }
 
 // Each message in a few words. A `closed` lists the ranked, the unsuitable and the canceled.
@@ -448,7 +458,7 @@ fn gist(lines: [Text]) -> List<Text> {
 // What has arrived on the connection after this long.
 fn heard_after(connection: Str, delay: Duration) -> List<Text> {
   wait(delay)
-  gist(write_bytes(connection, "", 100ms).bytes().utf8_lossy().lines().map(each => Text(each)))
+  gist(lines_in(write_bytes(connection, "", 100ms).bytes()))
 }
 
 test "estimates arrive as they finish, and another batch can follow" with scenarios {
@@ -593,8 +603,7 @@ test "a breakdown can be told from the broker's own cancel" with scenarios {
         `{"type":"started","ships":3}`,
         `{"type":"canceled","ship":"A20"}`,
         `{"type":"canceled","ship":"!5","reason":"estimate_failed"}`,
-        `{"type":"closed","ranking":[{"ship":"B10","daily_earnings":22018.87,"profit":1497283.00}],`
-          + `"unsuitable":[],"canceled":["!5","A20"]}`,
+        closed_with_winner("B10", `"unsuitable":[],"canceled":["!5","A20"]`),
       ]
   })
 }
@@ -780,16 +789,6 @@ test "a blank line isn't silence" with scenarios {
   })
 }
 
-test "a batch stops once its broker is found to have gone" with scenarios {
-  with_slow_server(() => {
-    since = checkpoint()
-    _ = send("ann", batch_of(["A1", "B6", "C7", "D60"]))
-    close("ann")
-    wait(90s)
-    expect since.was_logged("worked for 1 s") and not since.was_logged("worked for 60 s")
-  })
-}
-
 test "ships that take ten minutes stop within 15 seconds of a hang-up" with scenarios {
   with_slow_server(() => {
     since = checkpoint()
@@ -837,7 +836,7 @@ test "however and whenever a broker hangs up, no estimate is running 15 seconds 
 ) with scenarios {
   with_slow_server(() => {
     since = checkpoint()
-    :ok(socket) = Net.connect("127.0.0.1", 8090) else panic("the server is listening")
+    socket = connect()
     var heard = List<u8>()
     expect Net.write(socket, batch_taking(durations) + "\n") is :sent
     listen_for(socket, Duration.from_seconds(talks_for) + 100ms, edit heard)
@@ -859,7 +858,7 @@ test "however and whenever a broker hangs up, no estimate is running 15 seconds 
 
 // What a broker hears in six minutes, if she closes her sending side after that long.
 fn heard_by_listener(request: Str, talks_for: Duration?) -> Text {
-  :ok(socket) = Net.connect("127.0.0.1", 8090) else panic("the server is listening")
+  socket = connect()
   var heard = List<u8>()
   expect Net.write(socket, "{request}\n") is :sent
   if talks_for is some(time) {
@@ -992,7 +991,7 @@ test "whenever a broker starts, cancels or mistypes, she hears what a plain mode
     var model = PlainBatch {}
     for move in [Move.start] + moves + List.filled(4, Move.pause) {
       heard = match move {
-        :start => gist(send("ann", json.encode(Command.estimate(request))))
+        :start => gist(send("ann", line_for(request)))
         :pause => heard_after("ann", 10s)
         :cancel(hull) => gist(send("ann", cancel_ship(hull.ship)))
         :cancel_all => gist(send("ann", cancel_batch))
