@@ -18,6 +18,7 @@ from fractions import Fraction
 from pathlib import Path
 
 PORT = int(os.environ["PORT"])
+LARGEST_SHIPS = int(os.environ.get("LARGEST_SHIPS", 8))
 
 
 class Broker:
@@ -42,6 +43,10 @@ class Broker:
             reports.append(message)
         check_batch(request, reports, message)
         return message
+
+    def hang_up(self):
+        self.lines.close()
+        self.socket.close()
 
 
 def check_batch(request, reports, summary):
@@ -149,8 +154,11 @@ def forty_ships():
     return inquiry(ships=40, speeds=5, fuel_ports=4, closes="2027-02-17T00:00:00Z", min_tonnes=55000)
 
 
-def hardest(ships):
-    """No plan is ruled out early, and cheap fuel at the load port competes with the cargo."""
+def largest(ships):
+    """The most speeds and fuel stops, on ordinary terms. `knife_edge` takes far longer.
+
+    No plan is ruled out early, and cheap fuel at the load port competes with the cargo.
+    """
     request = inquiry(
         ships, speeds=12, fuel_ports=12, closes="2028-01-01T00:00:00Z", min_tonnes=1, name_size=100
     )
@@ -239,6 +247,57 @@ def coastal(ships):
     return request
 
 
+def start_server(port, **settings):
+    command = [os.environ["PROGRAM"], "--listen", f"127.0.0.1:{port}"]
+    process = subprocess.Popen(command, stdout=subprocess.PIPE, env={**os.environ, **settings})
+    assert process.stdout.readline().startswith(b"listening on")
+    return process
+
+
+def timed_ranking(request):
+    """Runs a batch in which every ship should be ranked, and returns the ranking and its seconds."""
+    broker, began = Broker(), time.monotonic()
+    broker.start(request)
+    ranking = broker.finish(request)["ranking"]
+    assert len(ranking) == len(request["ships"])
+    return ranking, time.monotonic() - began
+
+
+def cpu_seconds():
+    with open(f"/proc/{server.pid}/stat") as stat:
+        user, system = stat.read().rpartition(")")[2].split()[11:13]
+    return (int(user) + int(system)) / os.sysconf("SC_CLK_TCK")
+
+
+def expect_work_to_stop(within):
+    """The server is idle for a whole second, which begins within that many seconds."""
+    if not os.path.isdir("/proc"):
+        return print("skipped: a process's CPU time is read from /proc")
+
+    time.sleep(0.5)
+    for _ in range(within):
+        before = cpu_seconds()
+        time.sleep(1)
+        if cpu_seconds() - before < 0.05:
+            return
+    raise AssertionError("her batch is still running")
+
+
+def expect_forty_ships_to_overtake(large_batches, request=forty_ships()):
+    """All forty are far less work than one ship of those batches, so they should finish first."""
+    rivals = [Broker() for _ in large_batches]
+    broker = Broker()
+    for rival, batch in zip(rivals, large_batches):
+        rival.start(batch)
+    broker.start(request)
+    assert not broker.finish(request)["canceled"]
+
+    for rival in rivals:
+        rival.send({"type": "cancel_batch"})
+    finished = [len(rival.finish(batch)["ranking"]) for rival, batch in zip(rivals, large_batches)]
+    assert not any(finished), f"she waited while the others got {finished} ships estimated"
+
+
 def many_brokers_rank_forty_ships():
     request = forty_ships()
     brokers = [Broker() for _ in range(20)]
@@ -251,32 +310,21 @@ def many_brokers_rank_forty_ships():
 
 def rates_add_little_to_forty_ships():
     """The range of cargo has 45 lengths of stay, so trying them all would take 45 times as long."""
-    def seconds_for(request):
-        broker, began = Broker(), time.monotonic()
-        broker.start(request)
-        assert len(broker.finish(request)["ranking"]) == 40
-        return time.monotonic() - began
-
     request = close_race(ships=40, speeds=5, fuel_ports=4, min_tonnes=50000)
     request["cargo"]["max_tonnes"] = 65000
-    without = seconds_for(request)
-    assert seconds_for(with_rates(request)) < max(1, 5 * without)
+    _, without = timed_ranking(request)
+    _, seconds = timed_ranking(with_rates(request))
+    assert seconds < max(1, 5 * without)
 
 
 def rates_add_little_on_a_short_voyage():
-    ships = min(int(os.environ.get("LARGEST_SHIPS", 8)), 40)
-
-    def seconds_for(request, daily_earnings):
-        broker, began = Broker(), time.monotonic()
-        broker.start(request)
-        ranking = broker.finish(request)["ranking"]
-        assert [each["daily_earnings"] for each in ranking] == [Decimal(daily_earnings)] * ships
-        return time.monotonic() - began
-
-    without = seconds_for(coastal(ships), "240382.41")
+    ships = min(LARGEST_SHIPS, 40)
+    ranking, without = timed_ranking(coastal(ships))
+    assert all(each["daily_earnings"] == Decimal("240382.41") for each in ranking)
     for rate, daily_earnings in [(1000, "16107.11"), (3000, "50014.48"), (8000, "126399.49")]:
-        ratio = seconds_for(with_rates(coastal(ships), rate, rate), daily_earnings) / without
-        assert ratio <= 5, f"at {rate} tonnes a day, it took {ratio:.0f} times as long"
+        ranking, seconds = timed_ranking(with_rates(coastal(ships), rate, rate))
+        assert all(each["daily_earnings"] == Decimal(daily_earnings) for each in ranking)
+        assert seconds <= 5 * without, f"at {rate} tonnes a day, it took {seconds / without:.0f} times as long"
 
 
 def a_broker_who_stops_sending_still_hears_everything():
@@ -293,9 +341,8 @@ def a_broker_who_stops_sending_is_sent_spaces_while_she_waits():
     broker.start(request)
     broker.socket.shutdown(socket.SHUT_WR)
     assert broker.lines.read(3) == b"   "
-    broker.lines.close()
-    broker.socket.close()
-    expect_work_to_stop()
+    broker.hang_up()
+    expect_work_to_stop(within=15)
 
 
 def a_last_line_needs_no_newline():
@@ -317,28 +364,17 @@ def a_last_line_needs_no_newline():
 
 
 def the_largest_batch_finishes():
-    request = hardest(int(os.environ.get("LARGEST_SHIPS", 8)))
-    broker = Broker()
-    broker.start(request)
-    assert len(broker.finish(request)["ranking"]) == len(request["ships"])
-
-
-def the_largest_batch_finishes_with_every_term():
-    request = with_every_term(hardest(int(os.environ.get("LARGEST_SHIPS", 8))))
-    broker = Broker()
-    broker.start(request)
-    assert len(broker.finish(request)["ranking"]) == len(request["ships"])
-
-
-def the_largest_batch_finishes_with_fuel_first():
-    request = with_fuel_first(with_every_term(hardest(int(os.environ.get("LARGEST_SHIPS", 8)))))
-    broker = Broker()
-    broker.start(request)
-    assert len(broker.finish(request)["ranking"]) == len(request["ships"])
+    for terms, request in [
+        ("no terms", largest(LARGEST_SHIPS)),
+        ("every term", with_every_term(largest(LARGEST_SHIPS))),
+        ("every term and fuel_first", with_fuel_first(with_every_term(largest(LARGEST_SHIPS)))),
+    ]:
+        _, seconds = timed_ranking(request)
+        print(f"the largest batch, with {terms}: {seconds:.2f} s", flush=True)
 
 
 def the_largest_batch_can_be_canceled():
-    request = hardest(200)
+    request = largest(200)
     broker = Broker()
     broker.start(request)
     time.sleep(0.2)
@@ -360,65 +396,23 @@ def a_cancel_is_prompt_on_the_worst_terms():
     assert not broker.finish(request)["canceled"]
 
 
-def cpu_seconds():
-    with open(f"/proc/{server.pid}/stat") as stat:
-        user, system = stat.read().rpartition(")")[2].split()[11:13]
-    return (int(user) + int(system)) / os.sysconf("SC_CLK_TCK")
-
-
 def a_reset_connection_stops_its_batch():
-    if not os.path.isdir("/proc"):
-        return print("skipped: a process's CPU time is read from /proc")
-
     broker = Broker()
-    broker.start(hardest(200))
+    broker.start(largest(200))
     broker.socket.setsockopt(socket.SOL_SOCKET, socket.SO_LINGER, struct.pack("ii", 1, 0))
-    broker.lines.close()
-    broker.socket.close()
-    time.sleep(0.5)
-    before = cpu_seconds()
-    time.sleep(1)
-    assert cpu_seconds() - before < 0.2
+    broker.hang_up()
+    expect_work_to_stop(within=1)
 
 
 def an_ordinary_close_stops_a_batch_on_the_worst_terms():
     broker = Broker()
     broker.start(knife_edge(40))
-    broker.lines.close()
-    broker.socket.close()
-    expect_work_to_stop()
-
-
-def expect_work_to_stop():
-    if not os.path.isdir("/proc"):
-        return print("skipped: a process's CPU time is read from /proc")
-
-    deadline = time.monotonic() + 15
-    while True:
-        assert time.monotonic() < deadline, "her batch is still running"
-        before = cpu_seconds()
-        time.sleep(1)
-        if cpu_seconds() - before < 0.05:
-            return
-
-
-def expect_forty_ships_to_overtake(large_batches, request=forty_ships()):
-    """All forty are far less work than one ship of those batches, so they should finish first."""
-    rivals = [Broker() for _ in large_batches]
-    broker = Broker()
-    for rival, batch in zip(rivals, large_batches):
-        rival.start(batch)
-    broker.start(request)
-    assert not broker.finish(request)["canceled"]
-
-    for rival in rivals:
-        rival.send({"type": "cancel_batch"})
-    finished = [len(rival.finish(batch)["ranking"]) for rival, batch in zip(rivals, large_batches)]
-    assert not any(finished), f"she waited while the others got {finished} ships estimated"
+    broker.hang_up()
+    expect_work_to_stop(within=15)
 
 
 def forty_ships_overtake_the_largest_batches():
-    expect_forty_ships_to_overtake([hardest(200)] * 4)
+    expect_forty_ships_to_overtake([largest(200)] * 4)
 
 
 def forty_ships_overtake_batches_on_the_worst_terms():
@@ -454,7 +448,7 @@ def a_full_server_says_so():
 
 
 def a_shutdown_closes_running_batches():
-    request = hardest(200)
+    request = largest(200)
     talker, listener = Broker(), Broker()
     talker.start(request)
     listener.start(request)
@@ -463,13 +457,6 @@ def a_shutdown_closes_running_batches():
     server.terminate()
     assert talker.finish(request)["canceled"] and listener.finish(request)["canceled"]
     assert server.wait(10) == 0
-
-
-def start_server(port, **settings):
-    command = [os.environ["PROGRAM"], "--listen", f"127.0.0.1:{port}"]
-    process = subprocess.Popen(command, stdout=subprocess.PIPE, env={**os.environ, **settings})
-    assert process.stdout.readline().startswith(b"listening on")
-    return process
 
 
 server = start_server(PORT)
@@ -482,8 +469,6 @@ try:
         a_broker_who_stops_sending_is_sent_spaces_while_she_waits,
         a_last_line_needs_no_newline,
         the_largest_batch_finishes,
-        the_largest_batch_finishes_with_every_term,
-        the_largest_batch_finishes_with_fuel_first,
         the_largest_batch_can_be_canceled,
         a_cancel_is_prompt_on_the_worst_terms,
         a_reset_connection_stops_its_batch,
