@@ -22,8 +22,7 @@ None.
 
 ## Other rules that a broker would notice
 ### The voyage
-- A ship sails as soon as she's open, and daily earnings count the time from then until she has
-  discharged. If she's early for the window, she waits for it. Loading may end after it closes.
+- A ship sails as soon as she's open. Loading may end after the window has closed.
 - She keeps one of her listed speeds in ballast and one laden. Speeds in between aren't tried.
 - Each leg and each stay rounds its own time up to a minute, and its own fuel up to a tonne.
 - A ship that's open at the load port may still fetch fuel and come back. She may call at a fuel stop
@@ -36,7 +35,6 @@ None.
 - Cargo may fill her holds exactly, and fuel takes no hold space.
 
 ### The money
-- What the voyage burns of the fuel already aboard is charged at the broker's price for that ship.
 - A ship that's open at the load port still pays its dues, as loading counts as another call.
 - Commission is worked out before any handling cost, and half a cent of it rounds up.
 
@@ -46,15 +44,11 @@ None.
   stops is chosen. Of those on one route at the same speeds, it's the one with the shortest stays.
 - She loads less than she could if that earns more per day, or if a shorter stay saves her reserve.
   She may also fit only with more than `min_tonnes`, if the longer stay burns off enough fuel.
-- A ship whose holds can't take `min_tonnes` is `too_bulky`, whatever else would stop her. Any other
-  reason is what stopped the plan that got furthest, in README.md's order, at any cargo that her
-  holds take.
-- She's `short_of_fuel` if her tanks can't hold a delivery that she needs, or if she's open with less
-  than her reserve, even at a port that sells fuel.
+- An unsuitable ship's reason goes by her plans for every cargo that her holds take, and not just
+  `min_tonnes`. She's `short_of_fuel` if her tanks can't hold a delivery that she needs, or if she's
+  open with less than her reserve, even at a port that sells fuel.
 
 ### Batches and connections
-- One mistake in a request, including an unknown field, refuses all of it. src/units.stet has each
-  quantity's range.
 - A batch works on 8 ships at a time, in the order given. Ships take turns of a few milliseconds,
   whatever the cargo's terms, so a small batch doesn't wait for other brokers' large ones to finish.
 - If a cancel and an estimate race, the first stands, and a cancel that loses is refused.
