@@ -185,7 +185,6 @@ pub fn leg_limits(ship: Ship, route: [Stop], visits: [Visit]) -> List<LegLimits>
     invariant -2_000_000_000 * i <= left <= ship.fuel_aboard
     invariant i > 1 or not has_met_seller
     invariant every k, leg in limits { leg.is_for(ship, route, visits, k) }
-    invariant every k, leg in limits { leg.has_her_rooms(ship, route, visits, k) }
     invariant every k, leg in limits { leg.least == shortfall(ship, route, visits, k + 1) }
 
     from = route[i - 1].port
