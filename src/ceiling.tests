@@ -124,6 +124,28 @@ test "a ceiling holds where the least cargo would take no time, but for rounding
   expect estimate_for(request).cargo_tonnes == 41_666
 }
 
+// She has room for 101 tonnes, and 100 of fuel aboard. Loading 20 tonnes burns 18, and loading 21
+// takes another hour, which burns 2 more.
+test "a ceiling holds where only a longer stay brings her within her deadweight" {
+  var request = example()
+  request.cargo.min_tonnes = 20
+  request.cargo.max_tonnes = 21
+  request = with_rates(request, 48, 48)
+  for edit distance in request.distances { distance.miles = 0 }
+  request.ships[0] = Ship {
+    ..request.ships[0],
+    open_port: "Santos",
+    open_at: request.cargo.loading_window.opens,
+    deadweight: 601,
+    fuel_reserve: 0,
+    fuel_aboard: 100,
+    port_fuel_per_day: 43.2,
+  }
+
+  expect_true_ceilings(request)
+  expect estimate_for(request).cargo_tonnes == 21
+}
+
 // Tries each tonne of cargo by itself, so it uses neither the search's bands nor its ceilings.
 fn expect_best_of_every_tonne(request: Request) {
   inquiry = Inquiry.new(request)
